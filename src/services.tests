@@ -1,0 +1,59 @@
+fn reread(text: Str) -> Text {
+  Service.read(text).map(service => "{service}") else "refused"
+}
+
+expect reread("Bleach") == "bleach:all"
+expect reread("dye:roots-ends") == "dye:all"
+expect reread("box-dye:middle-ends") == "box-dye:middle-ends"
+expect reread("dye:0-45@nape,front,nape") == "dye:0-45@front,nape"
+expect reread("dye@crown") == "dye:all@crown"
+
+test "a mistyped service is refused" {
+  typed = each(
+    "",
+    ":roots",
+    "box dye",
+    "dye:",
+    "dye:root",
+    "dye:ends-roots",
+    "dye:45",
+    "dye:45-45",
+    "dye:50-45",
+    "dye:0-10001",
+    "dye:-5-9",
+    "dye:roots-45",
+    "dye@",
+    "dye@top",
+    "dye@crown:roots",
+    "dye,perm",
+  )
+
+  expect reread(typed) == "refused"
+}
+
+fn reached(reach: Str, length: Size) -> Text {
+  (parse_reach(reach) else panic("it's valid")).span(length).map(span => "{span}") else "nothing"
+}
+
+test "zones are measured on the hair's length" {
+  expect ["roots", "middle", "ends"].map(zone => reached(zone, 300))
+    == ["0-30", "30-200", "200-300"]
+  expect ["roots", "middle", "ends"].map(zone => reached(zone, 60)) == ["0-20", "20-40", "40-60"]
+  expect ["roots", "middle", "ends"].map(zone => reached(zone, 1)) == ["0-1", "nothing", "nothing"]
+  expect reached("roots-middle", 301) == "0-200"
+  expect reached("all", 301) == "0-301"
+  expect reached("all", 0) == "nothing"
+}
+
+test "a range in millimeters stops at the tip" {
+  expect reached("100-200", 300) == "100-200"
+  expect reached("100-200", 101) == "100-101"
+  expect reached("100-200", 100) == "nothing"
+}
+
+test "a service reads back as it's printed" (reach: Reach, first: Section, others: List<Section>) {
+  if reach.span(10_000) is none { return }  // Its ends are the wrong way around.
+  sections = Section.all.filter(section => section == first or others.has(section))
+  service = Service { treatment: "dye", reach, sections }
+  expect Service.read("{service}") == service
+}
