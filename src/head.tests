@@ -1,0 +1,133 @@
+import time
+
+fn day(number: Int) -> time.Date {
+  time.Date { year: 2025, month: 1, day: 1 }.plus_days(number) else panic("it's in range")
+}
+
+fn everywhere(length: Length) -> Lengths { Map.of(Section.all, section => (section, length)) }
+
+fn did(typed: Str) -> List<Service> {
+  typed.words().map(word => Service.read(word) else panic("it's valid"))
+}
+
+fn outline(head: Head, section: Section, number: Int) -> Text {
+  bands = head.forecast(section, day(number)).bands()
+  bands
+    .map(band => "{band.span} [{band.layers.map(layer => layer.treatment).join(" ")}]")
+    .join(", ")
+}
+
+fn bleached() -> Head {
+  Head.at_first_visit(Visit { date: day(0), cut: everywhere(300), services: did("bleach") })
+}
+
+test "bleach from two years ago is still at the ends, under dye" {
+  head = bleached().after(Visit { date: day(700), cut: everywhere(320), services: did("dye") })
+  expect outline(head, :crown, 730) == "0-12 [], 12-292 [dye], 292-332 [bleach dye]"
+}
+
+test "sections are cut and treated separately" {
+  visit = Visit {
+    date: day(100),
+    cut: Map.of_pairs([(:nape, 40)]),
+    services: did("dye:roots@front"),
+  }
+
+  head = bleached().after(visit)
+  expect outline(head, :nape, 100) == "0-40 []"
+  expect outline(head, :front, 100) == "0-30 [dye], 30-40 [], 40-340 [bleach]"
+  expect outline(head, :crown, 100) == "0-40 [], 40-340 [bleach]"
+}
+
+test "one measured section sets the rate for all of them" {
+  head = bleached().after(Visit { date: day(60), grown_to: Map.of_pairs([(:crown, 336)]) })
+  expect outline(head, each(Section.all), 90) == "0-54 [], 54-354 [bleach]"
+}
+
+test "a cut that's longer than expected shows faster growth" {
+  head = bleached().after(Visit { date: day(60), cut: everywhere(330) })
+  expect outline(head, :crown, 90) == "0-45 [], 45-345 [bleach]"
+}
+
+test "a cut that's shorter than expected teaches nothing" {
+  head = bleached().after(Visit { date: day(60), cut: everywhere(310) })
+  expect not head.rate.is_learned()
+  expect outline(head, :crown, 60) == "0-24 [], 24-310 [bleach]"
+}
+
+test "hair that grew less than was assumed loses nothing at the tip" {
+  head = bleached()
+    .after(Visit { date: day(100), services: did("dye:339-340") })
+    .after(Visit { date: day(110), grown_to: everywhere(322) })
+  expect outline(head, :crown, 110) == "0-40 [], 40-339 [bleach], 339-340 [bleach dye]"
+  expect head.forecast(:crown, day(220)).length == 344
+}
+
+test "daily visits don't round the growth away" {
+  var head = bleached()
+  for number in 1..=30 { head = head.after(Visit { date: day(number) }) }
+  expect outline(head, :crown, 30) == "0-12 [], 12-312 [bleach]"
+}
+
+test "an impossible visit is refused" {
+  head = bleached()
+  date = day(10)
+  expect Head.at_first_visit(Visit {
+    date,
+    cut: Map.of_pairs([(:front, 90)]),
+  }) fails :no_first_length(:crown)
+
+  expect head.after(Visit { date, grown_to: everywhere(299) }) fails :shrank(:front, 300)
+  expect head.after(Visit { date, cut: everywhere(361) }) fails :grew_too_fast(:front, 300)
+  expect head.after(Visit { date, cut: everywhere(360) }).strand(:front).length == 360
+  expect head.after(Visit {
+    date,
+    grown_to: everywhere(305),
+    cut: everywhere(306),
+  }) fails :cut_adds_length(:front)
+
+  expect head.after(Visit { date, services: did("dye:304-400") }) fails :no_hair_there(_)
+}
+
+type Small = Int where 0 <= it <= 90
+data Trip { days_later: Small, grown_to: Small?, cut: Small?, dyed: services.Reach? }
+
+// The bleach is laid down once, so what's left of it is one stretch, which only a cut can shorten.
+test "bleach only ever moves outward, and only a cut shortens it" (trips: List<Trip>) {
+  var head =
+    Head.at_first_visit(Visit { date: day(0), cut: everywhere(40), services: did("bleach") })
+  var number = 0, start = 0, left = 40
+  for trip in trips {
+    number += trip.days_later
+    visit = Visit {
+      date: day(number),
+      grown_to: trip.grown_to.map(mm => everywhere(mm)) else Map(),
+      cut: trip.cut.map(mm => everywhere(mm)) else Map(),
+      services: if trip.dyed is some(reach) {
+        [Service { treatment: "dye", reach, sections: [:crown] }]
+      } else {
+        []
+      },
+    }
+
+    head = head.after(visit) catch _ { continue }  // A refused visit isn't recorded.
+    hair = head.strand(:crown)
+    if trip.cut is some(length) { expect hair.length == length }
+    bleach = hair.marks.filter(mark => mark.layer.treatment == "bleach")
+    [mark] = bleach else {
+      expect bleach.is_empty() and (left == 0 or trip.cut is not none)
+      left = 0
+      continue
+    }
+
+    expect mark.span.from >= start and mark.span.to == hair.length
+    start = mark.span.from
+    expect if trip.cut is none {
+      mark.span.to - start == left
+    } else {
+      mark.span.to - start <= left
+    }
+
+    left = mark.span.to - start
+  }
+}
