@@ -1,0 +1,49 @@
+// All that the salon keeps, and the changes that can be made to it.
+import json { Json }
+import unicode
+import ./services
+
+// A command that can't be done, and what to tell the stylist.
+pub data Refused { message: Text }
+
+pub data Client { name: Text }
+
+// Treatments and clients are added before they're used. Otherwise a misspelling would start a new
+// one, which no rule or history is about.
+pub data Salon { treatments: List<Text> = [], clients: List<Client> = [] }
+
+pub Salon is Json { is_saved = true }
+
+pub fn Salon.add_treatment(edit self, typed: Str) {
+  name = services.treatment_name(typed) else fail Refused {
+    message: "a treatment's name is one word with no : , or @, unlike \"{typed}\"",
+  }
+
+  @treatments.push_unique(name)
+}
+
+fn Salon.find_client(self, name: Str) -> Int? {
+  key = client_key(name)
+  @clients.find_where(client => client_key(client.name) == key)
+}
+
+fn single_spaced(name: Str) -> Text { unicode.trim(name).words().list().join(" ") }
+
+fn client_key(name: Str) -> Text { unicode.name_key(single_spaced(name)) }
+
+pub fn is_printable(text: Str) -> Bool { text.char_list().all(c => not c.is_unsafe_to_print()) }
+
+// Returns the name as it's kept.
+pub fn Salon.add_client(edit self, typed: Str) -> Text {
+  name = single_spaced(typed)
+  if name.is_empty() or not is_printable(name) {
+    fail Refused { message: "a client's name can't be blank or have control characters" }
+  }
+
+  if @find_client(name) is some(at) {
+    fail Refused { message: "there's already a client named {@clients[at].name}" }
+  }
+
+  @clients.push(Client { name })
+  name
+}
