@@ -46,6 +46,61 @@ test "a client is added once, however the name is typed" with scenarios {
   })
 }
 
+test "visits are replayed in date order, whenever they were entered" with scenarios {
+  in_salon(() => {
+    expect hair("visit ann dye:roots dye --on 2024-12-01 --cut nape=100 --cut 320")
+      == "Ann, visit 1: 2024-12-01  cut to 320 mm (front, crown, left, right, back), 100 mm (nape); dye:roots dye:all\n"
+    _ = hair("visit Ann bleach --on 2023-01-01 --cut 300")
+    expect hair("show Ann --on 2024-12-31") == """
+      Ann
+        2  2023-01-01  cut to 300 mm (whole head); bleach:all
+        1  2024-12-01  cut to 320 mm (front, crown, left, right, back), 100 mm (nape); dye:roots dye:all
+
+      On 2024-12-31, from the scalp outward:
+
+        front, crown, left, right, back
+             0-12 mm  untreated
+            12-42 mm  dye (2 times, last 2024-12-01)
+           42-292 mm  dye (2024-12-01)
+          292-332 mm  dye (2024-12-01) over bleach (2023-01-01)
+
+        nape
+            0-12 mm  untreated
+           12-42 mm  dye (2 times, last 2024-12-01)
+          42-112 mm  dye (2024-12-01)
+
+      Grows 12 mm in 30 days, assumed until four weeks of growth have been measured.
+
+      """
+    expect hair("show Ann --on 2022-12-31").ends_with("No visit is recorded by 2022-12-31.\n")
+  })
+}
+
+test "a visit teaches the growth rate, and says what its cut took away" with scenarios {
+  in_salon(() => {
+    _ = hair("visit Ann henna:ends --on 2024-01-01 --cut 300")
+    expect hair("visit Ann --on 2024-03-01 --grown-to crown=335 --cut 236 --cut left,right=235")
+      .ends_with("\nNo henna is left: left, right.\n")
+    page = hair("show Ann --on 2024-03-01")
+    expect page.contains("235-236 mm  henna (2024-01-01)")
+    expect page.contains("Grows 17.5 mm in 30 days, learned from 1 measurement.")
+  })
+}
+
+test "a visit that can't be right is refused" with scenarios {
+  in_salon(() => {
+    expect refusal("visit Anne --cut 300") == "there's no client named Anne; `hair client` adds one"
+    expect refusal("visit Ann") == "a visit needs a service, --cut or --grown-to"
+    expect refusal("visit Ann blech --cut 300").starts_with("blech isn't one of the salon's")
+    expect refusal("visit Ann --cut 300 --on 9999-01-01") == "9999-01-01 hasn't come yet"
+    expect refusal("visit Ann dye --on 2024-01-01").ends_with("every section, and front has none")
+    _ = hair("visit Ann --on 2024-01-01 --cut 300")
+    expect refusal("visit Ann --on 2023-12-01 --cut 30")
+      == "the visit on 2024-01-01 doesn't add up: front was 30 mm, and can't have grown that much"
+    expect run_command("visit Ann --cut {each("1.5", "-1", "10001", "top=3", "=3")}").exit_code == 2
+  })
+}
+
 test "a missing or damaged file is reported and left alone" with scenarios {
   in_salon(() => {
     expect run_command("--file other.json clients") == CommandResult {
@@ -70,7 +125,9 @@ test "a reader that goes away ends the tool with 141" with scenarios {
 table Concurrent | arguments: Str {
   add_treatment  | "treatments toner"
   add_client     | "client Bo"
-  read           | "clients"
+  bleach         | "visit Ann bleach --on 2024-01-01 --cut 300"
+  dye            | "visit Ann dye --on 2024-02-01 --cut 290"
+  read           | "show Ann --on 2024-03-01"
 }
 
 test "two commands at once act as if one ran after the other" (
@@ -81,5 +138,5 @@ test "two commands at once act as if one ran after the other" (
 }
 
 test "whatever fails, a change is saved whole or not at all" with scenarios {
-  in_salon(() => check_all_or_nothing("client Bo", reads: ["clients"]))
+  in_salon(() => check_all_or_nothing("visit Ann bleach --on 2024-01-01 --cut 300"))
 }

@@ -1,12 +1,15 @@
 // All that the salon keeps, and the changes that can be made to it.
 import json { Json }
+import time
 import unicode
+import ./head { Visit }
+import ./history { History }
 import ./services
 
 // A command that can't be done, and what to tell the stylist.
 pub data Refused { message: Text }
 
-pub data Client { name: Text }
+pub data Client { name: Text, history: History = History {} }
 
 // Treatments and clients are added before they're used. Otherwise a misspelling would start a new
 // one, which no rule or history is about.
@@ -22,9 +25,24 @@ pub fn Salon.add_treatment(edit self, typed: Str) {
   @treatments.push_unique(name)
 }
 
+fn Salon.check_treatment(self, name: Str) {
+  if not @treatments.any(known => known == name) {
+    fail Refused {
+      message: "{name} isn't one of the salon's treatments; `hair treatments` lists and adds them",
+    }
+  }
+}
+
 fn Salon.find_client(self, name: Str) -> Int? {
   key = client_key(name)
   @clients.find_where(client => client_key(client.name) == key)
+}
+
+pub fn Salon.client(self, name: Str) -> edit Client fails Refused {
+  at = @find_client(name)
+    else fail Refused { message: "there's no client named {name}; `hair client` adds one" }
+
+  @clients[at]
 }
 
 fn single_spaced(name: Str) -> Text { unicode.trim(name).words().list().join(" ") }
@@ -46,4 +64,18 @@ pub fn Salon.add_client(edit self, typed: Str) -> Text {
 
   @clients.push(Client { name })
   name
+}
+
+// Returns the visit's number.
+pub fn Salon.record(edit self, name: Str, take visit: Visit, today: time.Date) -> Int {
+  if visit.date > today { fail Refused { message: "{visit.date} hasn't come yet" } }
+  if visit.grown_to.is_empty() and visit.cut.is_empty() and visit.services.is_empty() {
+    fail Refused { message: "a visit needs a service, --cut or --grown-to" }
+  }
+
+  for service in visit.services { @check_treatment(service.treatment) }
+  edit visits = @client(name).history
+  visits.visits.push(visit)
+  _ = visits.latest_head()
+  visits.visits.size
 }

@@ -7,6 +7,15 @@ pub type Length = Int where 0 <= it <= 10_000
 
 pub type Section = front | crown | left | right | back | nape
 
+// Its text is what lets a Map of sections be saved as a JSON object.
+pub Section is Shown {
+  fn text(self) -> Text { @name }
+}
+
+pub Section is FromText {
+  fn read(text: Str) -> Section? { Section.from_name(text) }
+}
+
 pub type Zone = roots | middle | ends
 
 // How far along the hair a service reaches.

@@ -1,0 +1,55 @@
+// A client's visits. Only these are saved, and the bands are worked out from them when needed.
+import time
+import ./head { Head, Impossible, Visit }
+
+// A visit's number is its place in the list, counting from 1. The list is in the order of entry,
+// which needn't be that of the dates, since a client may recall an old treatment later.
+pub data History { visits: List<Visit> = [] }
+
+pub data NumberedVisit { number: Int, visit: Visit }
+
+pub data Inconsistent { date: time.Date, reason: Impossible }
+
+pub fn History.by_date(self) -> List<NumberedVisit> {
+  var numbered = List<NumberedVisit>()
+  for index, visit in @visits { numbered.push(NumberedVisit { number: index + 1, visit }) }
+  numbered.sort_by(each => each.visit.date)
+  numbered
+}
+
+// The head after every visit up to and including that date, or none if there was no visit by then.
+pub fn History.head_by(self, date: time.Date) -> Head? {
+  var latest: Head? = none
+  for numbered in @by_date() {
+    visit = numbered.visit
+    if visit.date > date { break }
+    latest = (if latest is some(was) {
+      was.after(visit)
+    } else {
+      Head.at_first_visit(visit)
+    }) catch reason {
+      fail Inconsistent { date: visit.date, reason }
+    }
+  }
+
+  latest
+}
+
+// The head after all of the visits. It fails if one of them doesn't fit those before it.
+pub fn History.latest_head(self) -> Head? { @head_by(try @by_date().last()?.visit.date) }
+
+pub Inconsistent is Shown {
+  fn text(self) -> Text {
+    why = match @reason {
+      :no_first_length(section) =>
+        "it's the first, so it needs --cut for every section, and {section.name} has none"
+      :shrank(section, was) =>
+        "{section.name} was already {was} mm, so it has been cut since; give that length as --cut"
+      :grew_too_fast(section, was) => "{section.name} was {was} mm, and can't have grown that much"
+      :cut_adds_length(section) => "{section.name} is longer after the cut than before it"
+      :no_hair_there(service) => "there's no hair where {service} would go"
+    }
+
+    "the visit on {@date} doesn't add up: {why}"
+  }
+}

@@ -1,0 +1,103 @@
+// The text that a stylist reads about a client.
+import time
+import unicode
+import ./head { Head, Lengths, Visit }
+import ./history { History }
+import ./salon { Client }
+import ./services { Section, Service }
+import ./strand { Layer, Strand }
+
+// Pairs each text with the names of the sections that have it, so that like sections print once.
+// Sections whose text is empty are left out.
+pub fn group_sections(text_for: fn(Section) -> Text) -> List<(Text, Text)> {
+  var groups = Map<Text, List<Text>>()
+  for section in Section.all {
+    text = text_for(section)
+    if not text.is_empty() { groups.get_or_insert(text, []).push(section.name) }
+  }
+
+  groups.map((text, names) => {
+    (if names.size == Section.all.size { "whole head" } else { names.join(", ") }, text)
+  })
+}
+
+pub fn indented(text: Str) -> Text { text.lines().map(line => "  {line}\n").join("") }
+
+pub fn list_services(listed: [Service]) -> Text { listed.map(service => "{service}").join(" ") }
+
+pub fn list_lengths(lengths: Lengths) -> Text {
+  groups = group_sections(section => lengths.get(section).map(mm => "{mm} mm") else "")
+  groups.map(((names, length)) => "{length} ({names})").join(", ")
+}
+
+pub fn describe_visit(visit: Visit) -> Text {
+  var parts = List<Text>()
+  if not visit.grown_to.is_empty() { parts.push("grown to {list_lengths(visit.grown_to)}") }
+  if not visit.cut.is_empty() { parts.push("cut to {list_lengths(visit.cut)}") }
+  if not visit.services.is_empty() { parts.push(list_services(visit.services)) }
+  "{visit.date}  {parts.join("; ")}"
+}
+
+fn list_visits(visits: History) -> Text {
+  rows =
+    visits.by_date().map(each => ["{each.number}", describe_visit(each.visit)].map(cell => cell))
+  unicode.format_table(rows, [:right])
+}
+
+pub fn describe_growth(hair: Head) -> Text {
+  source = if hair.rate.is_learned() {
+    "learned from {hair.rate.measurements.with_noun("measurement", "measurements")}"
+  } else {
+    "assumed until four weeks of growth have been measured"
+  }
+
+  "Grows {F64(hair.rate.over(300)) / 10.0} mm in 30 days, {source}.\n"
+}
+
+// Names each treatment once, the outermost first.
+fn describe_layers(layers: [Layer]) -> Text {
+  var dates = Map<Text, List<time.Date>>()
+  for layer in reverse layers { dates.get_or_insert(layer.treatment, []).push(layer.date) }
+  if dates.is_empty() { return "untreated" }
+  dates
+    .map((treatment, newest_first) => {
+      repeats = if newest_first.size > 1 { "{newest_first.size} times, last " } else { "" }
+      "{treatment} ({repeats}{newest_first[0]})"
+    })
+    .join(" over ")
+}
+
+fn list_bands(hair: Strand) -> Text {
+  rows =
+    hair.bands().map(band => ["{band.span} mm", describe_layers(band.layers)].map(cell => cell))
+  unicode.format_table(rows, [:right])
+}
+
+// A client's visits, and their hair as it's expected to be on a date.
+pub fn client_page(client: Client, date: time.Date) -> Text {
+  var page = "{client.name}\n{indented(list_visits(client.history))}"
+  hair = client.history.head_by(date) else return "{page}\nNo visit is recorded by {date}.\n"
+  page += "\nOn {date}, from the scalp outward:\n"
+  for (names, bands) in group_sections(section => list_bands(hair.forecast(section, date))) {
+    page += "\n  {names}\n{indented(indented(bands))}"
+  }
+
+  "{page}\n{describe_growth(hair)}"
+}
+
+// Says which treatments a section no longer has, so that a mistyped cut is noticed at once.
+pub fn cut_away(was: Head, now: Head) -> Text {
+  groups = group_sections(section => {
+    var gone = List<Text>()
+    for mark in was.strand(section).marks {
+      name = mark.layer.treatment
+      if not now.strand(section).marks.any(left => left.layer.treatment == name) {
+        gone.push_unique(name)
+      }
+    }
+
+    gone.join(" or ")
+  })
+
+  groups.map(((names, gone)) => "No {gone} is left: {names}.\n").join("")
+}
