@@ -96,7 +96,7 @@ fn Head.new_growth(self, section: Section, visit: Visit, rate: Growth) -> Size {
 }
 
 // Whether `now` has all that `was` had, moved outward by `moved`, except what lay past a cut.
-spec fn keeps_history(was: Strand, now: Strand, moved: Int, cut: Length?) -> Bool {
+pub spec fn keeps_history(was: Strand, now: Strand, moved: Int, cut: Length?) -> Bool {
   every layer: Layer, mm: Int {
     if was.carries(layer, mm) {
       now.carries(layer, mm + moved) or (cut is some(length) and mm + moved >= length)
