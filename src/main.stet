@@ -9,6 +9,7 @@ import ./head { Visit }
 import ./history
 import ./lengths { TypedLength }
 import ./pages
+import ./rules { Minutes, Rule }
 import ./salon { Refused, Salon }
 import ./services { Service }
 import ./storage
@@ -23,10 +24,27 @@ Options is cli.Cli { command as "COMMAND" }
 
 type Command =
   | treatments(names: List<Text>)  // list the treatments, after adding any that are named
+  | rule(treatment: Text, RuleOptions)  // warn whenever one treatment is planned over another
+  | drop_rule(treatment: Text, DropRuleOptions)  // stop warning of that
+  | rules  // list the rules
   | client(name: Text)  // add a client
   | clients  // list the clients
   | visit(client: Text, services: List<Service>, VisitOptions)  // record what was done at a visit
   | show(client: Text, ShowOptions)  // print a client's visits and bands
+
+data RuleOptions {
+  over: Text,            // what's already on the hair
+  minutes: Minutes = 0,  // the extra time to book
+  note: Text = "",       // what to tell the stylist
+}
+
+RuleOptions is cli.Cli { over as "--over TREATMENT" }
+
+data DropRuleOptions {
+  over: Text,  // what's already on the hair
+}
+
+DropRuleOptions is cli.Cli { over as "--over TREATMENT" }
 
 data VisitOptions {
   on: time.Date?,               // its date, if that isn't today
@@ -49,6 +67,23 @@ fn as_lines(items: [Text]) -> Text { items.map(item => "{item}\n").join("") }
 fn add_treatments(edit kept: Salon, names: [Text]) -> Text {
   for name in names { kept.add_treatment(name) }
   as_lines(kept.treatments)
+}
+
+fn set_rule(edit kept: Salon, treatment: Str, options: RuleOptions) -> Text {
+  rule = Rule {
+    planned: unicode.name_key(treatment),
+    over: unicode.name_key(options.over),
+    extra_minutes: options.minutes,
+    note: options.note,
+  }
+
+  kept.set_rule(rule)
+  "Will warn of {rule.summary()}\n"
+}
+
+fn drop_rule(edit kept: Salon, treatment: Str, over: Str) -> Text {
+  rule = kept.drop_rule(unicode.name_key(treatment), unicode.name_key(over))
+  "Won't warn of {rule.summary()}\n"
 }
 
 fn list_clients(kept: Salon) -> Text {
@@ -85,6 +120,10 @@ fn run(file: Path, command: Command, today: time.Date) -> Text {
   match command {
     :treatments([]) => as_lines(storage.load(file).treatments)
     :treatments(names) => storage.change(file, (edit kept) => add_treatments(edit kept, names))
+    :rule(name, options) => storage.change(file, (edit kept) => set_rule(edit kept, name, options))
+    :drop_rule(name, options) =>
+      storage.change(file, (edit kept) => drop_rule(edit kept, name, options.over))
+    :rules => as_lines(storage.load(file).rules.map(rule => rule.summary()))
     :client(name) => storage.change(file, (edit kept) => "Added {kept.add_client(name)}.\n")
     :clients => list_clients(storage.load(file))
     :visit(name, done, options) =>

@@ -37,6 +37,19 @@ test "treatments are listed once each" with scenarios {
   })
 }
 
+test "the salon sets, replaces and drops its rules" with scenarios {
+  in_salon(() => {
+    expect hair("rule Bleach --over HENNA") == "Will warn of bleach over henna\n"
+    _ = hair("rule henna --over bleach")
+    _ = hair("rule bleach --over henna --minutes 45 --note 'Strand test first'")
+    expect hair("rules") == "bleach over henna (+45 min): Strand test first\nhenna over bleach\n"
+    expect hair("drop-rule henna --over bleach") == "Won't warn of henna over bleach\n"
+    expect refusal("drop-rule henna --over bleach") == "there's no rule about henna over bleach"
+    expect refusal(each("rule hena --over dye", "rule dye --over hena")).starts_with("hena isn't")
+    expect run_command("rule dye --over dye --minutes=-5").exit_code == 2
+  })
+}
+
 test "a client is added once, however the name is typed" with scenarios {
   in_salon(() => {
     expect hair("client ' abé  Lee '") == "Added abé Lee.\n"

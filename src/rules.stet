@@ -7,6 +7,13 @@ pub type Minutes = Int where 0 <= it <= 24 * 60
 // Applying `planned` on hair that has had `over` needs a warning, and perhaps more time.
 pub data Rule { planned: Text, over: Text, extra_minutes: Minutes = 0, note: Text = "" }
 
+pub fn Rule.summary(self) -> Text {
+  var line = "{@planned} over {@over}"
+  if @extra_minutes > 0 { line += " (+{@extra_minutes} min)" }
+  if not @note.is_empty() { line += ": {@note}" }
+  line
+}
+
 // A section's hair as the services will find it, and the marks that they'll leave, in order.
 pub data SectionPlan { section: Section, hair: Strand, planned: List<Mark> }
 

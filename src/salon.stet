@@ -4,6 +4,7 @@ import time
 import unicode
 import ./head { Visit }
 import ./history { History }
+import ./rules { Rule }
 import ./services
 
 // A command that can't be done, and what to tell the stylist.
@@ -13,7 +14,7 @@ pub data Client { name: Text, history: History = History {} }
 
 // Treatments and clients are added before they're used. Otherwise a misspelling would start a new
 // one, which no rule or history is about.
-pub data Salon { treatments: List<Text> = [], clients: List<Client> = [] }
+pub data Salon { treatments: List<Text> = [], rules: List<Rule> = [], clients: List<Client> = [] }
 
 pub Salon is Json { is_saved = true }
 
@@ -31,6 +32,31 @@ fn Salon.check_treatment(self, name: Str) {
       message: "{name} isn't one of the salon's treatments; `hair treatments` lists and adds them",
     }
   }
+}
+
+// Replaces any rule about the same two treatments, so that their time isn't counted twice.
+pub fn Salon.set_rule(edit self, take rule: Rule) {
+  @check_treatment(rule.planned)
+  @check_treatment(rule.over)
+  if not is_printable(rule.note) {
+    fail Refused { message: "a note can't have control characters" }
+  }
+
+  if @find_rule(rule.planned, rule.over) is some(at) {
+    @rules[at] = rule
+  } else {
+    @rules.push(rule)
+  }
+}
+
+pub fn Salon.drop_rule(edit self, planned: Str, over: Str) -> Rule {
+  at = @find_rule(planned, over)
+    else fail Refused { message: "there's no rule about {planned} over {over}" }
+  @rules.remove(at)
+}
+
+fn Salon.find_rule(self, planned: Str, over: Str) -> Int? {
+  @rules.find_where(rule => rule.planned == planned and rule.over == over)
 }
 
 fn Salon.find_client(self, name: Str) -> Int? {
