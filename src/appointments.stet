@@ -6,12 +6,20 @@ import ./rules { Rule, SectionPlan, Warning }
 import ./services { Section, Service }
 import ./strand { Layer, Strand }
 
+pub type StartTime = time.TimeOfDay where it.second == 0 and it.ms == 0, "must be like 14:30"
+
 // As at a visit, any cut comes first, and then the services in order.
 pub data Appointment {
   date: time.Date,
-  time: time.TimeOfDay,
+  time: StartTime,
   cut: Lengths = Map(),
   services: List<Service> = [],
+}
+
+pub fn Appointment.starts(self) -> (time.Date, Int) { (@date, @time.ms_since_midnight()) }
+
+pub fn Appointment.clock_time(self) -> Text {
+  "{@time.hour.zero_pad(2)}:{@time.minute.zero_pad(2)}"
 }
 
 // The plans are in the order of Section.all.

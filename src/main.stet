@@ -5,6 +5,7 @@ import system
 import time
 import unicode
 import zone
+import ./appointments { Appointment, StartTime }
 import ./head { Visit }
 import ./history
 import ./lengths { TypedLength }
@@ -12,6 +13,7 @@ import ./pages
 import ./rules { Minutes, Rule }
 import ./salon { Refused, Salon }
 import ./services { Service }
+import ./sheet
 import ./storage
 
 // Remembers the treatments along each client's hair, and shows what an appointment will work on.
@@ -31,6 +33,11 @@ type Command =
   | clients  // list the clients
   | visit(client: Text, services: List<Service>, VisitOptions)  // record what was done at a visit
   | show(client: Text, ShowOptions)  // print a client's visits and bands
+  // book an appointment, and print its warnings
+  | book(client: Text, date: time.Date, time: StartTime, services: List<Service>, BookOptions)
+  | cancel(client: Text, date: time.Date, time: StartTime)  // cancel an appointment
+  | tomorrow  // print the sheet for tomorrow's appointments
+  | day(date: time.Date?)  // print the sheet for today, or for another day
 
 data RuleOptions {
   over: Text,            // what's already on the hair
@@ -61,6 +68,12 @@ data ShowOptions {
 }
 
 ShowOptions is cli.Cli { on as "--on DATE" }
+
+data BookOptions {
+  cut: List<TypedLength>,  // the length that it will be cut to before the services
+}
+
+BookOptions is cli.Cli { cut as "--cut LENGTH" }
 
 fn as_lines(items: [Text]) -> Text { items.map(item => "{item}\n").join("") }
 
@@ -115,6 +128,17 @@ fn record_visit(
   reply
 }
 
+fn book(edit kept: Salon, name: Str, booked: Appointment, today: time.Date) -> Text {
+  kept.book(name, booked, today)
+  entry = sheet.entry(kept.client(name), booked, kept.rules)
+  "Booked for {sheet.long_date(booked.date)}\n\n{entry.text}"
+}
+
+fn cancel(edit kept: Salon, name: Str, date: time.Date, start: StartTime) -> Text {
+  booked = kept.cancel(name, date, start)
+  "Canceled {date} {booked.clock_time()}  {pages.describe_plan(booked)}\n"
+}
+
 // Returns what to print.
 fn run(file: Path, command: Command, today: time.Date) -> Text {
   match command {
@@ -130,6 +154,23 @@ fn run(file: Path, command: Command, today: time.Date) -> Text {
       storage.change(file, (edit kept) => record_visit(edit kept, name, done, options, today))
     :show(name, options) =>
       pages.client_page(storage.load(file).client(name), options.on else today)
+    :book(name, date, start, planned, options) => {
+      booked = Appointment {
+        date,
+        time: start,
+        cut: lengths.by_section(options.cut),
+        services: planned,
+      }
+
+      storage.change(file, (edit kept) => book(edit kept, name, booked, today))
+    }
+    :cancel(name, date, start) =>
+      storage.change(file, (edit kept) => cancel(edit kept, name, date, start))
+    :tomorrow => sheet.for_day(
+      storage.load(file),
+      today.plus_days(1) else panic("the clock is before the year 9999"),
+    )
+    :day(date) => sheet.for_day(storage.load(file), date else today)
   }
 }
 

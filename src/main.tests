@@ -1,4 +1,5 @@
 // These tests run the real main on a simulated machine.
+import time
 import server/scenarios {
   CommandResult, check_all_or_nothing, check_concurrent, read_file, run_command, start_command,
   write_file,
@@ -20,8 +21,12 @@ fn refusal(arguments: Str) -> Text {
   outcome.stderr.trim_prefix("hair: ").trim()
 }
 
+// The scene begins at noon UTC on 9 January 2027.
 fn in_salon(scene: fn()) {
   scenarios.run(main, autostart: false, () => {
+    scenarios.move_clock(
+      (time.parse("2027-01-09T12:00:00Z") else panic("it's valid")) - Clock.now()
+    )
     _ = hair("treatments bleach dye henna perm")
     _ = hair("client Ann")
     scene()
@@ -105,12 +110,90 @@ test "a visit that can't be right is refused" with scenarios {
     expect refusal("visit Anne --cut 300") == "there's no client named Anne; `hair client` adds one"
     expect refusal("visit Ann") == "a visit needs a service, --cut or --grown-to"
     expect refusal("visit Ann blech --cut 300").starts_with("blech isn't one of the salon's")
-    expect refusal("visit Ann --cut 300 --on 9999-01-01") == "9999-01-01 hasn't come yet"
+    expect refusal("visit Ann --cut 300 --on 2027-01-10") == "2027-01-10 hasn't come yet"
     expect refusal("visit Ann dye --on 2024-01-01").ends_with("every section, and front has none")
     _ = hair("visit Ann --on 2024-01-01 --cut 300")
     expect refusal("visit Ann --on 2023-12-01 --cut 30")
       == "the visit on 2024-01-01 doesn't add up: front was 30 mm, and can't have grown that much"
     expect run_command("visit Ann --cut {each("1.5", "-1", "10001", "top=3", "=3")}").exit_code == 2
+  })
+}
+
+fn with_old_bleach(scene: fn()) {
+  in_salon(() => {
+    _ = hair("rule perm --over bleach --minutes 20 --note 'Strand test first'")
+    _ = hair("visit Ann bleach --on 2025-01-10 --cut 300")
+    _ = hair("visit Ann dye --on 2026-12-11 --cut 320 --cut nape=100")
+    scene()
+  })
+}
+
+test "tomorrow's sheet has its appointments in order, with warnings and time" with scenarios {
+  with_old_bleach(() => {
+    expect hair("tomorrow") == "Sunday 10 January 2027: no appointments\n"
+    expect hair("book Ann 2027-01-10 14:30 perm").contains("WARNING  perm over bleach")
+    _ = hair("book Ann 2027-01-11 09:00 dye")
+    _ = hair("client Bo")
+    _ = hair("book Bo 2027-01-10 09:00 dye:roots --cut 200")
+    expect hair("tomorrow") == """
+      Sunday 10 January 2027: 2 appointments, 1 warning, 20 min extra to book, 1 to check by hand
+
+      09:00  Bo: cut to 200 mm (whole head); dye:roots
+        CHECK    Nothing could be checked: no visit is recorded, so ask what's on the hair.
+
+      14:30  Ann: perm:all
+        Last visit 2026-12-11. Grows 12 mm in 30 days, assumed until four weeks of growth have been measured.
+
+        WARNING  perm over bleach (+20 min): Strand test first
+                 front, crown, left, right, back: 292-332 mm (latest bleach: 2025-01-10)
+        Book 20 min extra.
+
+      """
+    expect hair("day 2027-01-10") == hair("tomorrow")
+    expect hair("day") == "Saturday 9 January 2027: no appointments\n"
+  })
+}
+
+test "tomorrow is the salon's, and not UTC's" with scenarios {
+  in_salon(() => expect hair("TZ=NZDT-13 tomorrow").starts_with("Monday 11 January"))
+}
+
+test "the sheet follows rules and visits that came after the booking" with scenarios {
+  with_old_bleach(() => {
+    expect hair("book Ann 2027-01-10 10:00 bleach:roots").ends_with("No warnings.\n")
+    _ = hair("visit Ann henna:0-10 henna:5-20 henna:30-40")
+    _ = hair("rule bleach --over henna")
+    expect hair("tomorrow")
+      .contains("whole head: 0-20 mm, edge to edge at 30 mm (latest henna: 2027-01-09)")
+  })
+}
+
+test "the sheet never gives an all-clear for what it couldn't check" with scenarios {
+  with_old_bleach(() => {
+    _ = hair("book Ann 2027-01-09 16:00 bleach:roots")
+    expect hair("book Ann 2027-01-10 10:00 perm:roots").ends_with(
+      "CHECK    No visit is recorded for 2027-01-09 16:00, so this leaves out: bleach:roots.\n"
+    )
+    expect hair("cancel Ann 2027-01-09 16:00") == "Canceled 2027-01-09 16:00  bleach:roots\n"
+    expect hair("tomorrow").ends_with("No warnings.\n")
+    expect hair("book Ann 2027-01-10 09:00 perm:340-400")
+      .ends_with("CHECK    No hair is expected where perm:340-400 would go.\n")
+    _ = hair("drop-rule perm --over bleach")
+    expect hair("tomorrow").ends_with("CHECK    The salon has no rules to check this against.\n")
+  })
+}
+
+test "a booking that can't be right is refused" with scenarios {
+  in_salon(() => {
+    _ = hair("book Ann 2027-01-10 10:00 dye")
+    expect hair("show Ann").contains("Booked 2027-01-10 10:00  dye:all")
+    expect refusal("book Ann 2027-01-10 10:00 perm")
+      == "Ann is already booked then; cancel that first"
+    expect refusal("book Ann 2027-01-08 10:00 dye") == "2027-01-08 has passed"
+    expect refusal("book Ann 2027-01-10 11:00") == "an appointment needs a service or --cut"
+    expect refusal("book Ann 2027-01-10 11:00 prem").starts_with("prem isn't")
+    expect refusal("cancel Ann 2027-01-10 11:00") == "Ann isn't booked then"
+    expect run_command("book Ann 2027-01-10 11:00:30 dye").exit_code == 2
   })
 }
 
@@ -140,6 +223,7 @@ table Concurrent | arguments: Str {
   add_client     | "client Bo"
   bleach         | "visit Ann bleach --on 2024-01-01 --cut 300"
   dye            | "visit Ann dye --on 2024-02-01 --cut 290"
+  book           | "book Ann 2027-01-10 10:00 perm"
   read           | "show Ann --on 2024-03-01"
 }
 

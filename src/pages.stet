@@ -1,6 +1,7 @@
 // The text that a stylist reads about a client.
 import time
 import unicode
+import ./appointments { Appointment }
 import ./head { Head, Lengths, Visit }
 import ./history { History }
 import ./salon { Client }
@@ -21,21 +22,29 @@ pub fn group_sections(text_for: fn(Section) -> Text) -> List<(Text, Text)> {
   })
 }
 
-pub fn indented(text: Str) -> Text { text.lines().map(line => "  {line}\n").join("") }
+pub fn indented(text: Str) -> Text {
+  text.lines().map(line => if line.is_empty() { "\n" } else { "  {line}\n" }).join("")
+}
 
-pub fn list_services(listed: [Service]) -> Text { listed.map(service => "{service}").join(" ") }
-
-pub fn list_lengths(lengths: Lengths) -> Text {
+fn list_lengths(lengths: Lengths) -> Text {
   groups = group_sections(section => lengths.get(section).map(mm => "{mm} mm") else "")
   groups.map(((names, length)) => "{length} ({names})").join(", ")
 }
 
-pub fn describe_visit(visit: Visit) -> Text {
+fn describe_work(grown_to: Lengths, cut: Lengths, applied: [Service]) -> Text {
   var parts = List<Text>()
-  if not visit.grown_to.is_empty() { parts.push("grown to {list_lengths(visit.grown_to)}") }
-  if not visit.cut.is_empty() { parts.push("cut to {list_lengths(visit.cut)}") }
-  if not visit.services.is_empty() { parts.push(list_services(visit.services)) }
-  "{visit.date}  {parts.join("; ")}"
+  if not grown_to.is_empty() { parts.push("grown to {list_lengths(grown_to)}") }
+  if not cut.is_empty() { parts.push("cut to {list_lengths(cut)}") }
+  if not applied.is_empty() { parts.push(applied.map(service => "{service}").join(" ")) }
+  parts.join("; ")
+}
+
+pub fn describe_visit(visit: Visit) -> Text {
+  "{visit.date}  {describe_work(visit.grown_to, visit.cut, visit.services)}"
+}
+
+pub fn describe_plan(booked: Appointment) -> Text {
+  describe_work(Map(), booked.cut, booked.services)
 }
 
 fn list_visits(visits: History) -> Text {
@@ -76,6 +85,12 @@ fn list_bands(hair: Strand) -> Text {
 // A client's visits, and their hair as it's expected to be on a date.
 pub fn client_page(client: Client, date: time.Date) -> Text {
   var page = "{client.name}\n{indented(list_visits(client.history))}"
+  for booked in client.appointments {
+    if booked.date >= date {
+      page += "  Booked {booked.date} {booked.clock_time()}  {describe_plan(booked)}\n"
+    }
+  }
+
   hair = client.history.head_by(date) else return "{page}\nNo visit is recorded by {date}.\n"
   page += "\nOn {date}, from the scalp outward:\n"
   for (names, bands) in group_sections(section => list_bands(hair.forecast(section, date))) {

@@ -2,6 +2,7 @@
 import json { Json }
 import time
 import unicode
+import ./appointments { Appointment, StartTime }
 import ./head { Visit }
 import ./history { History }
 import ./rules { Rule }
@@ -10,7 +11,7 @@ import ./services
 // A command that can't be done, and what to tell the stylist.
 pub data Refused { message: Text }
 
-pub data Client { name: Text, history: History = History {} }
+pub data Client { name: Text, history: History = History {}, appointments: List<Appointment> = [] }
 
 // Treatments and clients are added before they're used. Otherwise a misspelling would start a new
 // one, which no rule or history is about.
@@ -104,4 +105,27 @@ pub fn Salon.record(edit self, name: Str, take visit: Visit, today: time.Date) -
   visits.visits.push(visit)
   _ = visits.latest_head()
   visits.visits.size
+}
+
+pub fn Salon.book(edit self, name: Str, take booked: Appointment, today: time.Date) {
+  if booked.date < today { fail Refused { message: "{booked.date} has passed" } }
+  if booked.cut.is_empty() and booked.services.is_empty() {
+    fail Refused { message: "an appointment needs a service or --cut" }
+  }
+
+  for service in booked.services { @check_treatment(service.treatment) }
+  edit client = @client(name)
+  if client.appointments.any(other => other.starts() == booked.starts()) {
+    fail Refused { message: "{client.name} is already booked then; cancel that first" }
+  }
+
+  client.appointments.push(booked)
+  client.appointments.sort_by(each => each.starts())
+}
+
+pub fn Salon.cancel(edit self, name: Str, date: time.Date, start: StartTime) -> Appointment {
+  edit client = @client(name)
+  at = client.appointments.find_where(booked => booked.date == date and booked.time == start)
+    else fail Refused { message: "{client.name} isn't booked then" }
+  client.appointments.remove(at)
 }

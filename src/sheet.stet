@@ -1,0 +1,126 @@
+// The sheet for a day's appointments: what each will be working on, and what to watch for.
+import time
+import zone
+import ./appointments { Appointment, Review }
+import ./head { Head }
+import ./pages { describe_plan, group_sections, indented }
+import ./rules { Contact, Rule, Warning }
+import ./salon { Client, Salon }
+
+// An appointment's part of the sheet.
+pub data Entry { text: Text, warnings: Int = 0, extra_minutes: Int = 0, is_fully_checked: Bool }
+
+// Joins the contacts that run into each other, as those of repeated root treatments do.
+fn describe_contacts(contacts: [Contact]) -> Text {
+  newest = contacts.max_by(contact => (contact.is_planned_too, contact.layer.date)) else return ""
+  var stretches = List<(Int, Int)>()
+  for contact in contacts.sorted_by(contact => contact.from) {
+    if edit stretches.last() is some(last) and contact.from <= last.1 {
+      last.1 = max(last.1, contact.to)
+    } else {
+      stretches.push((contact.from, contact.to))
+    }
+  }
+
+  places = stretches.map(((from, to)) => {
+    if from == to { "edge to edge at {from} mm" } else { "{from}-{to} mm" }
+  })
+
+  applied = if newest.is_planned_too {
+    "earlier in this appointment"
+  } else {
+    "{newest.layer.date}"
+  }
+
+  "{places.join(", ")} (latest {newest.layer.treatment}: {applied})"
+}
+
+fn describe_warning(warning: Warning) -> Text {
+  var text = "WARNING  {warning.rule.summary()}\n"
+  groups = group_sections(section => {
+    describe_contacts(warning.contacts.filter(contact => contact.section == section))
+  })
+
+  for (names, places) in groups { text += "         {names}: {places}\n" }
+  text
+}
+
+// An earlier appointment with no visit on its day may put something on the hair that isn't known.
+fn unrecorded_work(client: Client, booked: Appointment) -> List<Text> {
+  recorded = Set.of(client.history.by_date().map(each => each.visit.date))
+  client.appointments
+    .filter(other => other.starts() < booked.starts() and not recorded.has(other.date))
+    .map(other => {
+      "No visit is recorded for {other.date} {other.clock_time()}, so this leaves out: {describe_plan(other)}."
+    })
+}
+
+fn misplaced_services(booked: Appointment, review: Review) -> List<Text> {
+  booked.services
+    .filter(
+      service => review.plans.all(plan => service.span(plan.section, plan.hair.length) is none)
+    )
+    .map(service => "No hair is expected where {service} would go.")
+}
+
+fn list_doubts(doubts: [Text]) -> Text { doubts.map(doubt => "CHECK    {doubt}\n").join("") }
+
+fn describe_review(client: Client, booked: Appointment, hair: Head, salon_rules: [Rule]) -> Entry {
+  review = booked.review(hair, salon_rules)
+  var doubts = unrecorded_work(client, booked) + misplaced_services(booked, review)
+  if salon_rules.is_empty() { doubts.push("The salon has no rules to check this against.") }
+
+  var text = "Last visit {hair.last_visit}. {pages.describe_growth(hair)}\n"
+  for warning in review.warnings { text += describe_warning(warning) }
+  text += list_doubts(doubts)
+  if review.warnings.is_empty() and doubts.is_empty() { text += "No warnings.\n" }
+  if review.extra_minutes > 0 { text += "Book {review.extra_minutes} min extra.\n" }
+  Entry {
+    text,
+    warnings: review.warnings.size,
+    extra_minutes: review.extra_minutes,
+    is_fully_checked: doubts.is_empty(),
+  }
+}
+
+fn unchecked(reason: Str) -> Entry {
+  Entry { text: list_doubts(["Nothing could be checked: {reason}."]), is_fully_checked: false }
+}
+
+// One client's broken history doesn't keep the other appointments off the sheet.
+fn entry_body(client: Client, booked: Appointment, salon_rules: [Rule]) -> Entry {
+  known = client.history.head_by(booked.date) catch e { return unchecked("{e}") }
+  hair = known else return unchecked("no visit is recorded, so ask what's on the hair")
+  describe_review(client, booked, hair, salon_rules)
+}
+
+pub fn entry(client: Client, booked: Appointment, salon_rules: [Rule]) -> Entry {
+  body = entry_body(client, booked, salon_rules)
+  heading = "{booked.clock_time()}  {client.name}: {describe_plan(booked)}"
+  Entry { ..body, text: "{heading}\n{indented(body.text)}" }
+}
+
+pub fn long_date(date: time.Date) -> Text { zone.format("%A %-d %B %Y", date.start_of_day()) }
+
+pub fn for_day(kept: Salon, date: time.Date) -> Text {
+  var timed = List<(Int, Entry)>()
+  for client in kept.clients {
+    for booked in client.appointments {
+      if booked.date == date {
+        timed.push((booked.starts().1, entry(client, booked, kept.rules)))
+      }
+    }
+  }
+
+  if timed.is_empty() { return "{long_date(date)}: no appointments\n" }
+  entries = timed.sorted_by(pair => pair.0).map(pair => pair.1)
+  var totals: List<Text> = [
+    entries.size.with_noun("appointment", "appointments"),
+    entries.sum(each => each.warnings).with_noun("warning", "warnings"),
+    "{entries.sum(each => each.extra_minutes)} min extra to book",
+  ]
+
+  in_doubt = entries.count(each => not each.is_fully_checked)
+  if in_doubt > 0 { totals.push("{in_doubt} to check by hand") }
+  "{long_date(date)}: {totals.join(", ")}\n\n{entries.map(each => each.text).join("\n")}"
+}
