@@ -77,12 +77,21 @@ test "visits are replayed in date order, whenever they were entered" with scenar
       On 2024-12-31, from the scalp outward:
 
         front, crown, left, right, back
+          mm      0         70        140       210       280
+          strand  ·▒▒▒▒▒░░░░░░░░░░░░░░░░░░░░░░░░░░░░░░░░░░░▒▒▒▒▒▒▒  332 mm long
+          bleach                                           ━━━━━━━  292-332 mm
+          dye      ━━━━━━━━━━━━━━━━━━━━━━━━━━━━━━━━━━━━━━━━━━━━━━━  12-332 mm
+
              0-12 mm  untreated
             12-42 mm  dye (2 times, last 2024-12-01)
            42-292 mm  dye (2024-12-01)
           292-332 mm  dye (2024-12-01) over bleach (2023-01-01)
 
         nape
+          mm      0         70
+          strand  ·▒▒▒▒▒░░░░░░░░░░  112 mm long
+          dye      ━━━━━━━━━━━━━━━  12-112 mm
+
             0-12 mm  untreated
            12-42 mm  dye (2 times, last 2024-12-01)
           42-112 mm  dye (2024-12-01)
@@ -137,12 +146,26 @@ test "tomorrow's sheet has its appointments in order, with warnings and time" wi
     _ = hair("book Bo 2027-01-10 09:00 dye:roots --cut 200")
     expect hair("tomorrow") == """
       Sunday 10 January 2027: 2 appointments, 1 warning, 20 min extra to book, 1 to check by hand
+      Scalp on the left. Strand: · untreated, ░ ▒ ▓ █ 1 to 4+ layers. Plan: = clear, ! warning.
 
       09:00  Bo: cut to 200 mm (whole head); dye:roots
         CHECK    Nothing could be checked: no visit is recorded, so ask what's on the hair.
 
       14:30  Ann: perm:all
         Last visit 2026-12-11. Grows 12 mm in 30 days, assumed until four weeks of growth have been measured.
+
+        front, crown, left, right, back
+          mm         0         70        140       210       280
+          strand     ·░░░░░░░░░░░░░░░░░░░░░░░░░░░░░░░░░░░░░░░░▒▒▒▒▒▒▒  332 mm long
+          bleach                                              ━━━━━━━  292-332 mm
+          dye         ━━━━━━━━━━━━━━━━━━━━━━━━━━━━━━━━━━━━━━━━━━━━━━━  12-332 mm
+          plan perm  =========================================!!!!!!!  0-332 mm
+
+        nape
+          mm         0         70
+          strand     ·░░░░░░░░░░░░░░░  112 mm long
+          dye         ━━━━━━━━━━━━━━━  12-112 mm
+          plan perm  ================  0-112 mm
 
         WARNING  perm over bleach (+20 min): Strand test first
                  front, crown, left, right, back: 292-332 mm (latest bleach: 2025-01-10)

@@ -2,8 +2,10 @@
 import time
 import unicode
 import ./appointments { Appointment }
+import ./diagram { Scale }
 import ./head { Head, Lengths, Visit }
 import ./history { History }
+import ./rules { SectionPlan }
 import ./salon { Client }
 import ./services { Section, Service }
 import ./strand { Layer, Strand }
@@ -24,6 +26,10 @@ pub fn group_sections(text_for: fn(Section) -> Text) -> List<(Text, Text)> {
 
 pub fn indented(text: Str) -> Text {
   text.lines().map(line => if line.is_empty() { "\n" } else { "  {line}\n" }).join("")
+}
+
+pub fn under_section_names(text_for: fn(Section) -> Text) -> Text {
+  group_sections(text_for).map(((names, text)) => "{names}\n{indented(text)}\n").join("")
 }
 
 fn list_lengths(lengths: Lengths) -> Text {
@@ -92,12 +98,19 @@ pub fn client_page(client: Client, date: time.Date) -> Text {
   }
 
   hair = client.history.head_by(date) else return "{page}\nNo visit is recorded by {date}.\n"
-  page += "\nOn {date}, from the scalp outward:\n"
-  for (names, bands) in group_sections(section => list_bands(hair.forecast(section, date))) {
-    page += "\n  {names}\n{indented(indented(bands))}"
-  }
+  plans = Section.all.map(section => SectionPlan {
+    section,
+    hair: hair.forecast(section, date),
+    planned: [],
+  })
 
-  "{page}\n{describe_growth(hair)}"
+  scale = Scale.fitting(plans.map(plan => plan.hair.length))
+  sections = under_section_names(section => {
+    plan = plans[Int(section)]
+    "{diagram.draw(plan, [], scale)}\n{list_bands(plan.hair)}"
+  })
+
+  "{page}\nOn {date}, from the scalp outward:\n\n{indented(sections)}{describe_growth(hair)}"
 }
 
 // Says which treatments a section no longer has, so that a mistyped cut is noticed at once.

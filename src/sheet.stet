@@ -2,6 +2,7 @@
 import time
 import zone
 import ./appointments { Appointment, Review }
+import ./diagram { Scale }
 import ./head { Head }
 import ./pages { describe_plan, group_sections, indented }
 import ./rules { Contact, Rule, Warning }
@@ -10,29 +11,16 @@ import ./salon { Client, Salon }
 // An appointment's part of the sheet.
 pub data Entry { text: Text, warnings: Int = 0, extra_minutes: Int = 0, is_fully_checked: Bool }
 
-// Joins the contacts that run into each other, as those of repeated root treatments do.
 fn describe_contacts(contacts: [Contact]) -> Text {
   newest = contacts.max_by(contact => (contact.is_planned_too, contact.layer.date)) else return ""
-  var stretches = List<(Int, Int)>()
-  for contact in contacts.sorted_by(contact => contact.from) {
-    if edit stretches.last() is some(last) and contact.from <= last.1 {
-      last.1 = max(last.1, contact.to)
-    } else {
-      stretches.push((contact.from, contact.to))
-    }
-  }
-
-  places = stretches.map(((from, to)) => {
-    if from == to { "edge to edge at {from} mm" } else { "{from}-{to} mm" }
-  })
-
+  places = diagram.list_stretches(contacts.map(contact => (contact.from, contact.to)))
   applied = if newest.is_planned_too {
     "earlier in this appointment"
   } else {
     "{newest.layer.date}"
   }
 
-  "{places.join(", ")} (latest {newest.layer.treatment}: {applied})"
+  "{places} (latest {newest.layer.treatment}: {applied})"
 }
 
 fn describe_warning(warning: Warning) -> Text {
@@ -65,12 +53,20 @@ fn misplaced_services(booked: Appointment, review: Review) -> List<Text> {
 
 fn list_doubts(doubts: [Text]) -> Text { doubts.map(doubt => "CHECK    {doubt}\n").join("") }
 
+fn draw_sections(review: Review) -> Text {
+  scale = Scale.fitting(review.plans.map(plan => plan.hair.length))
+  pages.under_section_names(
+    section => diagram.draw(review.plans[Int(section)], review.warnings, scale)
+  )
+}
+
 fn describe_review(client: Client, booked: Appointment, hair: Head, salon_rules: [Rule]) -> Entry {
   review = booked.review(hair, salon_rules)
   var doubts = unrecorded_work(client, booked) + misplaced_services(booked, review)
   if salon_rules.is_empty() { doubts.push("The salon has no rules to check this against.") }
 
   var text = "Last visit {hair.last_visit}. {pages.describe_growth(hair)}\n"
+  text += draw_sections(review)
   for warning in review.warnings { text += describe_warning(warning) }
   text += list_doubts(doubts)
   if review.warnings.is_empty() and doubts.is_empty() { text += "No warnings.\n" }
@@ -122,5 +118,6 @@ pub fn for_day(kept: Salon, date: time.Date) -> Text {
 
   in_doubt = entries.count(each => not each.is_fully_checked)
   if in_doubt > 0 { totals.push("{in_doubt} to check by hand") }
-  "{long_date(date)}: {totals.join(", ")}\n\n{entries.map(each => each.text).join("\n")}"
+  listed = entries.map(each => each.text).join("\n")
+  "{long_date(date)}: {totals.join(", ")}\n{diagram.legend}\n{listed}"
 }
