@@ -2,17 +2,42 @@
 import time
 import ./head { Head, Impossible, Visit }
 
+// A visit as it now stands, or none if it was struck out, and the mistakes that were entered for
+// it.
+pub data Entry { visit: Visit?, mistakes: List<Visit> = [] }
+
 // A visit's number is its place in the list, counting from 1. The list is in the order of entry,
 // which needn't be that of the dates, since a client may recall an old treatment later.
-pub data History { visits: List<Visit> = [] }
+pub data History { entries: List<Entry> = [] }
 
 pub data NumberedVisit { number: Int, visit: Visit }
 
 pub data Inconsistent { date: time.Date, reason: Impossible }
 
+// Returns the visit's number.
+pub fn History.add(edit self, take visit: Visit) -> Int {
+  @entries.push(Entry { visit })
+  @entries.size
+}
+
+// Returns none if there's no such visit, or it was struck out.
+pub fn History.visit(self, number: Int) -> Visit? {
+  if 1 <= number <= @entries.size { @entries[number - 1].visit } else { none }
+}
+
+// With no correction, the visit is struck out. Either way, what was entered is kept as a mistake.
+pub fn History.correct(edit self, number: Int, take correction: Visit?) {
+  edit entry = @entries[number - 1]
+  if replace(edit entry.visit, correction) is some(mistake) { entry.mistakes.push(mistake) }
+}
+
+// The visits that stand. Those on the same day are in the order of entry.
 pub fn History.by_date(self) -> List<NumberedVisit> {
   var numbered = List<NumberedVisit>()
-  for index, visit in @visits { numbered.push(NumberedVisit { number: index + 1, visit }) }
+  for index, entry in @entries {
+    if entry.visit is some(visit) { numbered.push(NumberedVisit { number: index + 1, visit }) }
+  }
+
   numbered.sort_by(each => each.visit.date)
   numbered
 }
@@ -35,8 +60,11 @@ pub fn History.head_by(self, date: time.Date) -> Head? {
   latest
 }
 
-// The head after all of the visits. It fails if one of them doesn't fit those before it.
+// The head after all of the visits.
 pub fn History.latest_head(self) -> Head? { @head_by(try @by_date().last()?.visit.date) }
+
+// Fails if a visit doesn't fit those before it.
+pub fn History.check(self) { _ = @latest_head() }
 
 pub Inconsistent is Shown {
   fn text(self) -> Text {

@@ -32,6 +32,7 @@ type Command =
   | client(name: Text)  // add a client
   | clients  // list the clients
   | visit(client: Text, services: List<Service>, VisitOptions)  // record what was done at a visit
+  | strike(client: Text, number: Int)  // strike out a visit that never happened
   | show(client: Text, ShowOptions)  // print a client's visits and bands
   // book an appointment, and print its warnings
   | book(client: Text, date: time.Date, time: StartTime, services: List<Service>, BookOptions)
@@ -57,10 +58,14 @@ data VisitOptions {
   on: time.Date?,               // its date, if that isn't today
   grown_to: List<TypedLength>,  // the length on arrival, if it's uncut since the last one recorded
   cut: List<TypedLength>,       // the length after a cut, here or elsewhere
+  instead_of: Int?,             // the number of a mistyped visit that this corrects
 }
 
 VisitOptions is cli.Cli {
-  on as "--on DATE", grown_to as "--grown-to LENGTH", cut as "--cut LENGTH"
+  on as "--on DATE",
+  grown_to as "--grown-to LENGTH",
+  cut as "--cut LENGTH",
+  instead_of as "--instead-of NUMBER"
 }
 
 data ShowOptions {
@@ -110,22 +115,31 @@ fn record_visit(
   options: VisitOptions,
   today: time.Date,
 ) -> Text {
+  before = copy kept.client(name)
+  usual_date = if options.instead_of is some(number) { before.visit(number).date } else { today }
   visit = Visit {
-    date: options.on else today,
+    date: options.on else usual_date,
     grown_to: lengths.by_section(options.grown_to),
     cut: lengths.by_section(options.cut),
     services: done,
   }
 
-  before = kept.client(name).history.latest_head()
-  number = kept.record(name, visit, today)
-  client = kept.client(name)
-  var reply = "{client.name}, visit {number}: {pages.describe_visit(visit)}\n"
-  if before is some(was) and client.history.latest_head() is some(now) {
-    reply += pages.cut_away(was, now)
+  number = if options.instead_of is some(mistaken) {
+    kept.correct(name, mistaken, visit, today)
+    mistaken
+  } else {
+    kept.record(name, visit, today)
   }
 
-  reply
+  "{before.name}, visit {number}: {pages.describe_visit(visit)}\n"
+    + pages.treatments_gone(before.history, kept.client(name).history)
+}
+
+fn strike_visit(edit kept: Salon, name: Str, number: Int, today: time.Date) -> Text {
+  before = copy kept.client(name)
+  kept.correct(name, number, none, today)
+  "Struck out {before.name}'s visit {number}: {pages.describe_visit(before.visit(number))}\n"
+    + pages.treatments_gone(before.history, kept.client(name).history)
 }
 
 fn book(edit kept: Salon, name: Str, booked: Appointment, today: time.Date) -> Text {
@@ -152,6 +166,8 @@ fn run(file: Path, command: Command, today: time.Date) -> Text {
     :clients => list_clients(storage.load(file))
     :visit(name, done, options) =>
       storage.change(file, (edit kept) => record_visit(edit kept, name, done, options, today))
+    :strike(name, number) =>
+      storage.change(file, (edit kept) => strike_visit(edit kept, name, number, today))
     :show(name, options) =>
       pages.client_page(storage.load(file).client(name), options.on else today)
     :book(name, date, start, planned, options) => {

@@ -206,6 +206,48 @@ test "the sheet never gives an all-clear for what it couldn't check" with scenar
   })
 }
 
+test "correcting a mistyped cut brings back the bleach that it hid" with scenarios {
+  with_old_bleach(() => {
+    expect hair("visit Ann --on 2027-01-05 --cut 33 --cut nape=100").contains("No bleach is left")
+    expect hair("book Ann 2027-01-10 10:00 perm").ends_with("No warnings.\n")
+    expect hair("visit Ann --instead-of 3 --cut 330 --cut nape=100")
+      .starts_with("Ann, visit 3: 2027-01-05  cut to 330 mm")
+    expect hair("tomorrow").contains("WARNING  perm over bleach")
+    expect hair("show Ann").contains("3  (struck out) 2027-01-05  cut to 33 mm")
+  })
+}
+
+test "a visit that's struck out stays on the record" with scenarios {
+  with_old_bleach(() => {
+    _ = hair("visit Ann henna")
+    expect hair("strike Ann 3")
+      == "Struck out Ann's visit 3: 2027-01-09  henna:all\nNo henna is left: whole head.\n"
+    expect hair("show Ann").contains("3  (struck out) 2027-01-09  henna:all")
+    expect hair("visit Ann perm").starts_with("Ann, visit 4:")
+    number = each(3, 0, 5, Int.min_value())
+    expect refusal("strike Ann {number}") == "Ann has no visit {number}; `hair show` lists them"
+  })
+}
+
+test "a correction is refused if later visits wouldn't add up" with scenarios {
+  in_salon(() => {
+    _ = hair("visit Ann --on 2026-01-01 --cut 300")
+    _ = hair("visit Ann dye")
+    expect refusal("strike Ann 1").starts_with("the visit on 2027-01-09 doesn't add up")
+  })
+}
+
+test "a history that doesn't add up spoils only its own entry, and can be mended" with scenarios {
+  with_old_bleach(() => {
+    _ = hair("book Ann 2027-01-10 10:00 perm")
+    saved = read_file("salon.json") else panic("it was saved")
+    write_file("salon.json", saved.replace(`"nape":100`, `"nape":9000`))
+    expect hair("tomorrow").contains("CHECK    Nothing could be checked: the visit on 2026-12-11")
+    _ = hair("visit Ann dye --instead-of 2 --cut 320")
+    expect hair("tomorrow").contains("WARNING  perm over bleach")
+  })
+}
+
 test "a booking that can't be right is refused" with scenarios {
   in_salon(() => {
     _ = hair("book Ann 2027-01-10 10:00 dye")

@@ -54,8 +54,14 @@ pub fn describe_plan(booked: Appointment) -> Text {
 }
 
 fn list_visits(visits: History) -> Text {
-  rows =
-    visits.by_date().map(each => ["{each.number}", describe_visit(each.visit)].map(cell => cell))
+  var rows = List<List<Text>>()
+  for each in visits.by_date() { rows.push(["{each.number}", describe_visit(each.visit)]) }
+  for index, entry in visits.entries {
+    for mistake in entry.mistakes {
+      rows.push(["{index + 1}", "(struck out) {describe_visit(mistake)}"])
+    }
+  }
+
   unicode.format_table(rows, [:right])
 }
 
@@ -83,8 +89,8 @@ fn describe_layers(layers: [Layer]) -> Text {
 }
 
 fn list_bands(hair: Strand) -> Text {
-  rows =
-    hair.bands().map(band => ["{band.span} mm", describe_layers(band.layers)].map(cell => cell))
+  var rows = List<List<Text>>()
+  for band in hair.bands() { rows.push(["{band.span} mm", describe_layers(band.layers)]) }
   unicode.format_table(rows, [:right])
 }
 
@@ -113,18 +119,18 @@ pub fn client_page(client: Client, date: time.Date) -> Text {
   "{page}\nOn {date}, from the scalp outward:\n\n{indented(sections)}{describe_growth(hair)}"
 }
 
-// Says which treatments a section no longer has, so that a mistyped cut is noticed at once.
-pub fn cut_away(was: Head, now: Head) -> Text {
-  groups = group_sections(section => {
-    var gone = List<Text>()
-    for mark in was.strand(section).marks {
-      name = mark.layer.treatment
-      if not now.strand(section).marks.any(left => left.layer.treatment == name) {
-        gone.push_unique(name)
-      }
-    }
+fn treatments_on(hair: Head?, section: Section) -> Set<Text> {
+  known = hair else return Set()
+  Set.of(known.strand(section).marks.map(mark => mark.layer.treatment))
+}
 
-    gone.join(" or ")
+// Says which treatments a section no longer has, so that a mistyped cut is noticed at once.
+pub fn treatments_gone(before: History, after: History) -> Text {
+  // A history that didn't add up has no hair to compare with, and has to stay open to correction.
+  was = before.latest_head() catch _ { return "" }
+  now = after.latest_head()
+  groups = group_sections(section => {
+    treatments_on(was, section).difference(treatments_on(now, section)).keys().join(" or ")
   })
 
   groups.map(((names, gone)) => "No {gone} is left: {names}.\n").join("")

@@ -93,18 +93,36 @@ pub fn Salon.add_client(edit self, typed: Str) -> Text {
   name
 }
 
-// Returns the visit's number.
-pub fn Salon.record(edit self, name: Str, take visit: Visit, today: time.Date) -> Int {
+pub fn Client.visit(self, number: Int) -> Visit {
+  @history.visit(number)
+    else fail Refused { message: "{@name} has no visit {number}; `hair show` lists them" }
+}
+
+fn Salon.check_visit(self, visit: Visit, today: time.Date) {
   if visit.date > today { fail Refused { message: "{visit.date} hasn't come yet" } }
   if visit.grown_to.is_empty() and visit.cut.is_empty() and visit.services.is_empty() {
     fail Refused { message: "a visit needs a service, --cut or --grown-to" }
   }
 
   for service in visit.services { @check_treatment(service.treatment) }
-  edit visits = @client(name).history
-  visits.visits.push(visit)
-  _ = visits.latest_head()
-  visits.visits.size
+}
+
+// Returns the visit's number.
+pub fn Salon.record(edit self, name: Str, take visit: Visit, today: time.Date) -> Int {
+  @check_visit(visit, today)
+  edit client = @client(name)
+  number = client.history.add(visit)
+  client.history.check()
+  number
+}
+
+// With no correction, the visit is struck out.
+pub fn Salon.correct(edit self, name: Str, number: Int, take correction: Visit?, today: time.Date) {
+  if correction is some(visit) { @check_visit(visit, today) }
+  edit client = @client(name)
+  _ = client.visit(number)
+  client.history.correct(number, correction)
+  client.history.check()
 }
 
 pub fn Salon.book(edit self, name: Str, take booked: Appointment, today: time.Date) {
