@@ -195,7 +195,7 @@ test "the sheet never gives an all-clear for what it couldn't check" with scenar
   with_old_bleach(() => {
     _ = hair("book Ann 2027-01-09 16:00 bleach:roots")
     expect hair("book Ann 2027-01-10 10:00 perm:roots").ends_with(
-      "CHECK    No visit is recorded for 2027-01-09 16:00, so this leaves out: bleach:roots.\n"
+      "CHECK    Booked for 2027-01-09 16:00 but not recorded or canceled: bleach:roots.\n"
     )
     expect hair("cancel Ann 2027-01-09 16:00") == "Canceled 2027-01-09 16:00  bleach:roots\n"
     expect hair("tomorrow").ends_with("No warnings.\n")
@@ -203,6 +203,18 @@ test "the sheet never gives an all-clear for what it couldn't check" with scenar
       .ends_with("CHECK    No hair is expected where perm:340-400 would go.\n")
     _ = hair("drop-rule perm --over bleach")
     expect hair("tomorrow").ends_with("CHECK    The salon has no rules to check this against.\n")
+  })
+}
+
+test "an earlier booking is in doubt until its treatments are recorded" with scenarios {
+  with_old_bleach(() => {
+    _ = hair("book Ann 2027-01-09 16:00 bleach:roots")
+    _ = hair("book Ann 2027-01-10 10:00 perm:roots")
+    _ = hair("visit Ann --cut 300 --cut nape=100")
+    expect hair("tomorrow").contains("CHECK    Booked for 2027-01-09 16:00 but not recorded")
+    _ = hair("visit Ann bleach:roots")
+    expect hair("tomorrow").contains("WARNING  perm over bleach")
+    expect not hair("tomorrow").contains("CHECK")
   })
 }
 

@@ -4,6 +4,7 @@ import zone
 import ./appointments { Appointment, Review }
 import ./diagram { Scale }
 import ./head { Head }
+import ./history { History }
 import ./pages { describe_plan, group_sections, indented }
 import ./rules { Contact, Rule, Warning }
 import ./salon { Client, Salon }
@@ -33,13 +34,23 @@ fn describe_warning(warning: Warning) -> Text {
   text
 }
 
-// An earlier appointment with no visit on its day may put something on the hair that isn't known.
+// Whether that day has a visit, and its visits have every treatment that was booked.
+fn is_recorded(booked: Appointment, past: History) -> Bool {
+  that_day = past.entries.filter_map(entry => {
+    if entry.visit is some(visit) and visit.date == booked.date { visit } else { none }
+  })
+
+  done = that_day.flat_map(visit => visit.services)
+  not that_day.is_empty()
+    and booked.services.all(planned => done.any(service => service.treatment == planned.treatment))
+}
+
+// An earlier appointment that isn't recorded may put something on the hair that isn't known.
 fn unrecorded_work(client: Client, booked: Appointment) -> List<Text> {
-  recorded = Set.of(client.history.by_date().map(each => each.visit.date))
   client.appointments
-    .filter(other => other.starts() < booked.starts() and not recorded.has(other.date))
+    .filter(other => other.starts() < booked.starts() and not is_recorded(other, client.history))
     .map(other => {
-      "No visit is recorded for {other.date} {other.clock_time()}, so this leaves out: {describe_plan(other)}."
+      "Booked for {other.date} {other.clock_time()} but not recorded or canceled: {describe_plan(other)}."
     })
 }
 
