@@ -68,9 +68,10 @@ fn Head.measured_length(self, section: Section, visit: Visit) -> Length? {
   if cut > @tresses[Int(section)].expected_length(@rate, visit.date) { cut } else { none }
 }
 
-// Refuses a length that can't be right, since it would move the bands to the wrong place.
+// The growth to learn from. It refuses a length that can't be right, since that would move the
+// bands to the wrong place.
 fn Head.spurts(self, visit: Visit) -> List<Spurt> {
-  var spurts = List<Spurt>()
+  var measured = List<Spurt>(), implied = List<Spurt>()
   for section in Section.all {
     length = @measured_length(section, visit) else continue
     tress = @tresses[Int(section)]
@@ -81,10 +82,13 @@ fn Head.spurts(self, visit: Visit) -> List<Spurt> {
       fail Impossible.cut_adds_length(section)
     }
 
-    spurts.push(Spurt { mm, days })
+    spurt = Spurt { mm, days }
+    if visit.grown_to.has(section) { measured.push(spurt) } else { implied.push(spurt) }
   }
 
-  spurts
+  // Long cuts only count if most of the head has one. Otherwise a whole-head length that forgot a
+  // short fringe would speed up every section, and push old treatments off the ends.
+  if implied.size > Section.all.size / 2 { measured + implied } else { measured }
 }
 
 // How far a section has grown since the last visit: as measured, or else at the client's rate.

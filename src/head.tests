@@ -49,6 +49,14 @@ test "a cut that's longer than expected shows faster growth" {
   expect outline(head, :crown, 90) == "0-45 [], 45-345 [bleach]"
 }
 
+test "a forgotten fringe doesn't push the bleach off the other sections" {
+  head = bleached()
+    .after(Visit { date: day(0), cut: Map.of_pairs([(:front, 100)]) })
+    .after(Visit { date: day(200), cut: everywhere(300) })
+  expect not head.rate.is_learned()
+  expect outline(head, :crown, 200) == "0-80 [], 80-300 [bleach]"
+}
+
 test "a cut that's shorter than expected teaches nothing" {
   head = bleached().after(Visit { date: day(60), cut: everywhere(310) })
   expect not head.rate.is_learned()
