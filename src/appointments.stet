@@ -1,5 +1,4 @@
 // What's planned for a client, and what it will be working on.
-import arrays
 import time
 import ./head { Head, Lengths }
 import ./rules { Rule, SectionPlan, Warning }
@@ -23,7 +22,7 @@ pub fn Appointment.clock_time(self) -> Text {
 }
 
 // The plans are in the order of Section.all.
-pub data Review { plans: [SectionPlan; 6], warnings: List<Warning>, extra_minutes: Int }
+pub data Review { plans: List<SectionPlan>, warnings: List<Warning>, extra_minutes: Int }
 
 // Whether `found` is the hair that's forecast, with all of its history but for what's to be cut.
 spec fn is_cut_from(forecast: Strand, found: Strand, cut: services.Length?) -> Bool {
@@ -75,7 +74,7 @@ pub fn Appointment.review(self, hair: Head, salon_rules: [Rule]) -> Review {
       .filter(rule => result.plans.any(plan => rule.is_broken_in(plan)))
       .sum(rule => rule.extra_minutes)
 
-  plans = arrays.map(Section.all, section => @plan(hair, section))
+  plans = Section.all.map(section => @plan(hair, section))
   warnings = rules.warnings(salon_rules, plans)
   Review { plans, warnings, extra_minutes: warnings.sum(warning => warning.rule.extra_minutes) }
 }

@@ -1,5 +1,4 @@
 // A client's whole head, worked out by going through their visits in order.
-import arrays
 import time
 import ./growth { Growth, Spurt }
 import ./services { Length, Section, Service }
@@ -40,22 +39,22 @@ fn Tress.expected_length(self, rate: Growth, date: time.Date) -> Size {
 }
 
 // The tresses are in the order of Section.all, as they were after the last visit.
-pub type Head { tresses: [Tress; 6], pub readonly rate: Growth, pub readonly last_visit: time.Date }
+pub type Head {
+  tresses: List<Tress>,
+  pub readonly rate: Growth,
+  pub readonly last_visit: time.Date,
+}
+  claim @tresses.size == Section.all.size
 
 pub fn Head.strand(self, section: Section) -> read Strand { @tresses[Int(section)].strand }
 
 pub fn Head.at_first_visit(visit: Visit) -> Head {
-  var tresses = [Tress { strand: Strand.untreated(0), recorded: 0, recorded_on: visit.date }; 6]
-  for section in Section.all {
+  tresses = Section.all.map(section => {
     length = visit.grown_to.get(section)
       else visit.cut.get(section)
       else fail Impossible.no_first_length(section)
-    tresses[Int(section)] = Tress {
-      strand: Strand.untreated(length),
-      recorded: length,
-      recorded_on: visit.date,
-    }
-  }
+    Tress { strand: Strand.untreated(length), recorded: length, recorded_on: visit.date }
+  })
 
   Head { tresses, rate: Growth.unknown(), last_visit: visit.date }.after(visit)
 }
@@ -181,7 +180,7 @@ pub fn Head.after(self, visit: Visit) -> Head {
   }
 
   rate = @rate.learning(@spurts(visit))
-  tresses = arrays.map(Section.all, section => @tress_after(section, visit, rate))
+  tresses = Section.all.map(section => @tress_after(section, visit, rate))
   for service in visit.services {
     if Section.all.all(
       section => service.span(section, tresses[Int(section)].strand.length) is none
