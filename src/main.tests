@@ -177,6 +177,139 @@ test "tomorrow's sheet has its appointments in order, with warnings and time" wi
   })
 }
 
+// Ann's ends are bleached, and then nobody measures her hair for 300 days.
+fn with_unmeasured_bleach(scene: fn()) {
+  in_salon(() => {
+    _ = hair("rule perm --over bleach --minutes 20")
+    _ = hair("visit Ann bleach:ends --on 2026-01-09 --cut 300")
+    _ = hair("visit Ann dye:roots --on 2026-06-08")
+    _ = hair("visit Ann dye:roots --on 2026-10-06")
+    scene()
+  })
+}
+
+test "a slow grower's cut takes off only the difference, and her perm is warned of" with scenarios {
+  with_unmeasured_bleach(() => {
+    _ = hair("book Ann 2027-01-10 10:00 perm")
+    expect hair("visit Ann --on 2026-11-05 --grown-to 375 --cut 305")
+      == "Ann, visit 4: 2026-11-05  grown to 375 mm (whole head); cut to 305 mm (whole head)\n"
+    expect hair("day 2027-01-10") == """
+      Sunday 10 January 2027: 1 appointment, 1 warning, 20 min extra to book
+      Scalp on the left. Strand: · untreated, ░ ▒ ▓ █ 1 to 4+ layers. Plan: = clear, ! warning.
+
+      10:00  Ann: perm:all
+        Last visit 2026-11-05. Grows 7.5 mm in 30 days, learned from 1 measurement.
+
+        whole head
+          mm         0         70        140       210       280
+          strand     ···░░░░░░░░░·····························░░░░░  322 mm long
+          bleach                                              ━━━━━  292-322 mm
+          dye           ━━━━━━━━━                                    24-84 mm
+          plan perm  =========================================!!!!!  0-322 mm
+
+        WARNING  perm over bleach (+20 min)
+                 whole head: 292-322 mm (latest bleach: 2026-01-09)
+        Book 20 min extra.
+
+      """
+  })
+}
+
+test "slow growth that's measured is shared over the visits before it" with scenarios {
+  with_unmeasured_bleach(() => {
+    _ = hair("visit Ann --on 2026-11-05 --grown-to 375")
+    expect hair("show Ann --on 2026-11-05") == """
+      Ann
+        1  2026-01-09  cut to 300 mm (whole head); bleach:ends
+        2  2026-06-08  dye:roots
+        3  2026-10-06  dye:roots
+        4  2026-11-05  grown to 375 mm (whole head)
+
+      On 2026-11-05, from the scalp outward:
+
+        whole head
+          mm      0         80        160       240       320
+          strand  ░░░░░░░░░·························░░░░░░░░░░░░░  375 mm long
+          bleach                                    ━━━━━━━━━━━━━  275-375 mm
+          dye     ━━━━━━━━━                                        7-67 mm
+
+              0-7 mm  untreated
+             7-37 mm  dye (2026-10-06)
+            37-67 mm  dye (2026-06-08)
+           67-275 mm  untreated
+          275-375 mm  bleach (2026-01-09)
+
+      Grows 7.5 mm in 30 days, learned from 1 measurement.
+
+      """
+  })
+}
+
+test "fast growth that's measured is shared over the visits before it" with scenarios {
+  in_salon(() => {
+    _ = hair("client Bea")
+    _ = hair("visit Bea dye:ends --on 2026-01-09 --cut 300")
+    _ = hair("visit Bea bleach:roots --on 2026-10-06")
+    _ = hair("visit Bea --on 2026-11-05 --grown-to 450")
+    expect hair("show Bea --on 2026-11-05") == """
+      Bea
+        1  2026-01-09  cut to 300 mm (whole head); dye:ends
+        2  2026-10-06  bleach:roots
+        3  2026-11-05  grown to 450 mm (whole head)
+
+      On 2026-11-05, from the scalp outward:
+
+        whole head
+          mm      0         90        180       270       360
+          strand  ·░░░░·································░░░░░░░░░░░░  450 mm long
+          dye                                           ━━━━━━━━━━━━  350-450 mm
+          bleach   ━━━━                                               15-45 mm
+
+             0-15 mm  untreated
+            15-45 mm  bleach (2026-10-06)
+           45-350 mm  untreated
+          350-450 mm  dye (2026-01-09)
+
+      Grows 15 mm in 30 days, learned from 1 measurement.
+
+      """
+  })
+}
+
+test "a service that turns out to be past the tip is on the last millimeter" with scenarios {
+  in_salon(() => {
+    _ = hair("client Eve")
+    _ = hair("visit Eve --on 2026-01-09 --cut 300 --cut front=100")
+    _ = hair("visit Eve bleach:390-408 --on 2026-10-06")
+    _ = hair("visit Eve --on 2026-11-05 --grown-to 375 --grown-to front=175")
+    expect hair("show Eve --on 2026-11-05") == """
+      Eve
+        1  2026-01-09  cut to 100 mm (front), 300 mm (crown, left, right, back, nape)
+        2  2026-10-06  bleach:390-408
+        3  2026-11-05  grown to 175 mm (front), 375 mm (crown, left, right, back, nape)
+
+      On 2026-11-05, from the scalp outward:
+
+        front
+          mm      0         80        160
+          strand  ······················   175 mm long
+
+          0-175 mm  untreated
+
+        crown, left, right, back, nape
+          mm      0         80        160       240       320
+          strand  ··············································░  375 mm long
+          bleach                                                ━  374-375 mm
+
+            0-374 mm  untreated
+          374-375 mm  bleach (2026-10-06)
+
+      Grows 7.5 mm in 30 days, learned from 1 measurement.
+
+      """
+  })
+}
+
 test "tomorrow is the salon's, and not UTC's" with scenarios {
   in_salon(() => expect hair("TZ=NZDT-13 tomorrow").starts_with("Monday 11 January"))
 }
