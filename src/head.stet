@@ -179,6 +179,15 @@ pub fn Head.after(self, visit: Visit) -> Head {
     }
   }
 
+  // The hair is as long as the stylist says it is.
+  claim if succeeds {
+    every section: Section {
+      if (visit.cut.get(section) else visit.grown_to.get(section)) is some(length) {
+        result.strand(section).length == length
+      }
+    }
+  }
+
   rate = @rate.learning(@spurts(visit))
   tresses = Section.all.map(section => @tress_after(section, visit, rate))
   for service in visit.services {

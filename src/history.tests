@@ -1,0 +1,166 @@
+import time
+import ./head { Lengths }
+import ./services { Length, Reach, Section, Service, Zone }
+import ./strand { Mark }
+
+fn day(number: Int) -> time.Date {
+  time.Date { year: 2025, month: 1, day: 1 }.plus_days(number) else panic("it's in range")
+}
+
+// Drawn histories. Each length is relative to the last one, so that most visits are accepted.
+type Mm = Int where 0 <= it <= 60
+type Place = whole_head | crown | all_but_front
+type Aim = zone(Zone) | all | around_tip(from: Mm, size: Mm)
+
+table Gap   | days: Int {
+  same_day  | 0
+  next_day  | 1
+  two_weeks | 14
+  month     | 30
+  season    | 101
+  half_year | 180
+}
+
+type Tape = unused | grown(Mm) | cut(Mm) | grown_and_cut(grew: Mm, off: Mm)
+data Trip { gap: Gap, tape: Tape, place: Place, aim: Aim? }
+type Trips = List<Trip> where it.size <= 12
+
+fn Place.sections(self) -> List<Section> {
+  match self {
+    :whole_head => copy Section.all
+    :crown => [:crown]
+    :all_but_front => Section.all.filter(section => section != :front)
+  }
+}
+
+fn Aim.reach(self, length: Int) -> Reach {
+  match self {
+    :zone(zone) => :zones(zone, zone)
+    :all => :zones(:roots, :ends)
+    :around_tip(from, size) => {
+      start = max(length - 10 + from, 0)
+      :exactly(start, start + size + 1)
+    }
+  }
+}
+
+fn History.visits(self) -> List<Visit> { @by_date().map(each => each.visit) }
+
+fn length_given(visit: Visit, section: Section) -> Length? {
+  visit.cut.get(section) else visit.grown_to.get(section)
+}
+
+fn last_length(visits: [Visit], section: Section) -> Length {
+  visits.filter_map(visit => length_given(visit, section)).last() else panic("the first has one")
+}
+
+// Each visit's treatment has a name of its own, so that it can be followed.
+fn Trip.visit_after(self, visits: [Visit]) -> Visit {
+  date = visits[visits.size - 1].date.plus_days(@gap.days) else panic("it's in range")
+  var visit = Visit { date }
+  for section in @place.sections() {
+    was = last_length(visits, section)
+    match @tape {
+      :unused => {}
+      :grown(grew) => visit.grown_to[section] = was + grew
+      :cut(change) => visit.cut[section] = max(was + 2 * change - 40, 0)
+      :grown_and_cut(grew, off) => {
+        visit.grown_to[section] = was + grew
+        visit.cut[section] = max(was + grew - off, 0)
+      }
+    }
+  }
+
+  if @aim is some(aim) {
+    reach = aim.reach(last_length(visits, :crown))
+    visit.services = [Service { treatment: "dye{visits.size}", reach, sections: Section.all }]
+  }
+
+  visit
+}
+
+fn first_visit() -> Visit {
+  Visit {
+    date: day(0),
+    cut: Map.of(Section.all, section => (section, if section == :front { 20 } else { 80 })),
+    services: [Service.read("bleach") else panic("it's valid")],
+  }
+}
+
+// Returns none if the visit is refused.
+fn History.recording(self, visit: Visit) -> History? {
+  var changed = copy self
+  _ = changed.add(visit)
+  changed.check() catch _ { return none }
+  changed
+}
+
+fn drawn(trips: [Trip]) -> History {
+  var past = History { entries: [Entry { visit: first_visit() }] }
+  for trip in trips {
+    past = past.recording(trip.visit_after(past.visits())) else continue
+  }
+
+  past
+}
+
+fn History.hair_on(self, section: Section, date: time.Date) -> strand.Strand {
+  (@head_by(date) else panic("there's a visit by then")).forecast(section, date)
+}
+
+test "on the day of a length, the bands end at the last one that was given" (trips: Trips) {
+  past = drawn(trips)
+  for visit in past.visits() {
+    so_far = past.visits().filter(other => other.date <= visit.date)
+    for section in Section.all.filter(section => length_given(visit, section) is not none) {
+      tip = past.hair_on(section, visit.date).bands().last()?.span.to else 0
+      expect tip == last_length(so_far, section)
+    }
+  }
+}
+
+test "a cut from a measured length takes off just the difference" (
+  trips: Trips,
+  gap: Gap,
+  grew: Mm,
+  off: Mm,
+  is_one_visit: Bool,
+) {
+  past = drawn(trips)
+  both = Trip { gap, tape: :grown_and_cut(grew, off), place: :whole_head, aim: none }.visit_after(
+    past.visits()
+  )
+  measured = past.recording(Visit { ..both, cut: Map() }) else return
+  recorded = if is_one_visit {
+    past.recording(both)
+  } else {
+    measured.recording(Visit { ..both, grown_to: Map() })
+  }
+
+  cut = recorded else panic("a measured length can be cut")
+  for section, length in both.cut {
+    uncut = measured.hair_on(section, both.date)
+    expect uncut.length == both.grown_to.get(section)
+    expect cut.hair_on(section, both.date) == uncut.cut(length)
+  }
+}
+
+type Day = Int where 0 <= it <= 600
+
+test "a visit with no length leaves the other treatments where they were" (
+  trips: Trips,
+  on: Day,
+  shown: Day,
+) {
+  past = drawn(trips)
+  toner = Service.read("toner") else panic("it's valid")
+  toned = past.recording(Visit { date: day(on), services: [toner] }) else return
+  for date in past.visits().map(visit => visit.date) + [day(shown)] {
+    for section in Section.all {
+      was = past.hair_on(section, date)
+      now = toned.hair_on(section, date)
+      expect now.length == was.length
+      expect now.marks.filter(mark => mark.layer.treatment != "toner") == was.marks
+    }
+  }
+}
