@@ -1,14 +1,7 @@
 # Notes
 
 ## Open questions
-- **May a mistyped visit be taken back?** The spec says that only cutting removes a treatment. But a
-  cut typed as 30 for 300 would hide old bleach for good, so a visit that was entered by mistake can
-  be struck out or corrected. What was first entered stays on the client's record.
-- **What is the growth rate learned from?** A cut length alone can't say how much was cut off. So a
-  visit may also give the length that the hair had grown to before the cut.
-- **Does a service touch a band that it only meets edge to edge?** Here it does, since positions are
-  estimates and a needless warning costs less than a missing one.
-- **Is a rule two-way?** Here it isn't: toner over bleach and bleach over toner are separate rules.
+None.
 
 ## Rules that must always hold
 1. Every millimeter of a section, from the scalp to the tip, is in exactly one band.
@@ -17,8 +10,15 @@
 4. A planned service that touches a band that the salon has ruled incompatible always gets a warning.
 5. The extra time to book is that of the rules that were warned about, each counted once.
 6. A visit that was recorded is never lost, even in a crash or when two stylists save at once.
+7. On the day that a section is measured or cut, its bands end at the last length that was given.
+8. A cut from a measured length takes off just the difference, and every treatment on the rest stays.
+9. Recording a visit that gives no length never moves or removes another visit's treatment.
 
 ## Other rules
+- A visit that was entered by mistake can be struck out or corrected, and rule 2 doesn't keep its
+  treatments. What was first entered stays on the client's record.
+- A service touches a band that it only meets edge to edge.
+- A rule is one-way: toner over bleach and bleach over toner are separate rules.
 - Names of clients and treatments match whatever their case, and have to be added before they're used.
 - A length is at most 10,000 mm, and a rule's extra time at most 24 hours.
 - A section's own length wins over a whole-head one. Of two for the same section, the last wins.
@@ -26,9 +26,19 @@
   gives one measurement: that of its median section, or the slower of the middle two.
 - A cut that leaves more hair than was expected shows that the section grew that far. It teaches the
   rate only if at least four sections show it.
-- Growth up to a visit uses the rate that's known at that visit, so later visits don't change the past.
-- If hair grew less than an unmeasured visit assumed, its bands wait for it to catch up. Nothing is
-  taken off the tip.
+- The rate is learned, and a visit is refused, by what's known at that visit. There, a section's
+  expected length is its last recorded length plus growth at the rate then known.
+- The bands are worked out from one recorded length to the next, using the visits up to the day shown.
+  - Up to a `--grown-to`, the section grew to exactly that, evenly over the days between. If both
+    lengths are on one day, the growth comes at the later visit.
+  - Up to a `--cut` alone, it grew at the rate known at that visit, counting what that visit taught.
+    If the cut is longer than that allows, or than was expected before the visit, it grew evenly to
+    just the cut's length.
+  - After the last recorded length, it grows at the learned rate.
+  - The length at a visit in between is counted from the earlier recorded length, to the nearest
+    millimeter, halves up. That visit's services land on hair of that length.
+- A service that landed on a section as known at its own visit, but now misses that section's hair,
+  counts as on the last millimeter, if there's any hair.
 - A visit is refused if it's in the future, if hair shrank without `--cut` or is longer after the cut
   than on arrival, if hair grew by more than 1 mm a day plus 50 mm, or if a service lands on no hair.
   So is an old visit or a correction that would make a later visit impossible.

@@ -3,7 +3,7 @@ import time
 import ./head { Head, Lengths }
 import ./rules { Rule, SectionPlan, Warning }
 import ./services { Section, Service }
-import ./strand { Layer, Strand }
+import ./strand { Layer, Mark, Strand }
 
 pub type StartTime = time.TimeOfDay where it.second == 0 and it.ms == 0, "must be like 14:30"
 
@@ -34,6 +34,12 @@ fn Appointment.plan(self, hair: Head, section: Section) -> SectionPlan {
   require @date >= hair.last_visit
   claim if hair.forecast(section, @date) returns forecast {
     is_cut_from(forecast, result.hair, @cut.get(section))
+  }
+
+  claim every service in @services {
+    if service.span(section, result.hair.length) is some(span) {
+      result.planned.has(Mark { layer: Layer { treatment: service.treatment, date: @date }, span })
+    }
   }
 
   var found = hair.forecast(section, @date)
@@ -74,7 +80,8 @@ pub fn Appointment.review(self, hair: Head, salon_rules: [Rule]) -> Review {
       .filter(rule => result.plans.any(plan => rule.is_broken_in(plan)))
       .sum(rule => rule.extra_minutes)
 
-  plans = Section.all.map(section => @plan(hair, section))
+  var plans = List<SectionPlan>()
+  for section in Section.all { plans.push(@plan(hair, section)) }
   warnings = rules.warnings(salon_rules, plans)
   Review { plans, warnings, extra_minutes: warnings.sum(warning => warning.rule.extra_minutes) }
 }

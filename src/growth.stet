@@ -4,8 +4,18 @@ import ./services { Length }
 // How far one section grew in some days.
 pub data Spurt { mm: Length, days: Size }
 
-// Hair typically grows 12 mm in 30 days.
-const typical = (12, 30)
+// Steady growth, of this many millimeters in this many days.
+pub data Pace { mm: Size, days: Size } where days > 0
+
+// Shares growth evenly over some days. With no days, there's none to share.
+pub fn Pace.even(mm: Size, days: Size) -> Pace {
+  if days == 0 { Pace { mm: 0, days: 1 } } else { Pace { mm, days } }
+}
+
+// How far the hair grows in this many days, to the nearest millimeter, halves up.
+pub fn Pace.over(self, days: Size) -> Size { (2 * @mm * days + @days) / (2 * @days) }
+
+const typical = Pace { mm: 12, days: 30 }
 
 // Over a shorter time than this, a slip of the tape measure outweighs the growth.
 const days_to_learn = 28
@@ -17,11 +27,11 @@ pub fn Growth.unknown() -> Growth { Growth {} }
 
 pub fn Growth.is_learned(self) -> Bool { @days >= days_to_learn }
 
-// How far the hair grows in this many days, to the nearest millimeter.
-pub fn Growth.over(self, days: Size) -> Size {
-  (mm, period) = if @is_learned() { (@mm, @days) } else { typical }
-  (2 * mm * days + period) / (2 * period)
+pub fn Growth.pace(self) -> Pace {
+  if @is_learned() { Pace { mm: @mm, days: @days } } else { typical }
 }
+
+pub fn Growth.over(self, days: Size) -> Size { @pace().over(days) }
 
 // Takes in the sections that were measured at one visit. Only the median counts, so that one slip,
 // or a fringe that was trimmed at home, doesn't change the rate. Of two in the middle it takes the

@@ -3,6 +3,7 @@ import time
 import ./growth { Growth, Spurt }
 import ./services { Length, Section, Service }
 import ./strand { Layer, Mark, Strand }
+import ./tress { Stop, Tress }
 
 pub type Lengths = Map<Section, Length>
 
@@ -22,23 +23,7 @@ pub type Impossible =
   | cut_adds_length(Section)
   | no_hair_there(Service)
 
-// One section's hair, and its last recorded length. Growth is always counted from that day, so
-// that rounding doesn't build up over visits where nobody measured.
-type Tress {
-  strand: Strand,
-  recorded: Length,
-  recorded_on: time.Date,
-  moved: Size = 0,  // how far the bands moved between the last two visits
-}
-
-fn Tress.days_until(self, date: time.Date) -> Size { time.days_between(@recorded_on, date) }
-
-// A slower rate that's learned later doesn't pull hair back into the scalp.
-fn Tress.expected_length(self, rate: Growth, date: time.Date) -> Size {
-  max(@recorded + rate.over(@days_until(date)), @strand.length)
-}
-
-// The tresses are in the order of Section.all, as they were after the last visit.
+// The tresses are in the order of Section.all.
 pub type Head {
   tresses: List<Tress>,
   pub readonly rate: Growth,
@@ -46,14 +31,17 @@ pub type Head {
 }
   claim @tresses.size == Section.all.size
 
-pub fn Head.strand(self, section: Section) -> read Strand { @tresses[Int(section)].strand }
+// A section's hair as the last visit left it, by all that's known now.
+pub fn Head.strand(self, section: Section) -> Strand {
+  @tresses[Int(section)].strand(section, @rate.pace())
+}
 
 pub fn Head.at_first_visit(visit: Visit) -> Head {
   tresses = Section.all.map(section => {
     length = visit.grown_to.get(section)
       else visit.cut.get(section)
       else fail Impossible.no_first_length(section)
-    Tress { strand: Strand.untreated(length), recorded: length, recorded_on: visit.date }
+    Tress { recorded: length, recorded_on: visit.date }
   })
 
   Head { tresses, rate: Growth.unknown(), last_visit: visit.date }.after(visit)
@@ -64,7 +52,7 @@ pub fn Head.at_first_visit(visit: Visit) -> Head {
 fn Head.measured_length(self, section: Section, visit: Visit) -> Length? {
   if visit.grown_to.get(section) is some(length) { return length }
   cut = try visit.cut.get(section)
-  if cut > @tresses[Int(section)].expected_length(@rate, visit.date) { cut } else { none }
+  if cut > @tresses[Int(section)].expected_length(@rate.pace(), visit.date) { cut } else { none }
 }
 
 // The growth to learn from. It refuses a length that can't be right, since that would move the
@@ -73,10 +61,10 @@ fn Head.spurts(self, visit: Visit) -> List<Spurt> {
   var measured = List<Spurt>(), implied = List<Spurt>()
   for section in Section.all {
     length = @measured_length(section, visit) else continue
-    tress = @tresses[Int(section)]
-    days = tress.days_until(visit.date)
-    mm = Length.of(length - tress.recorded) else fail Impossible.shrank(section, tress.recorded)
-    if mm > growth.most_possible(days) { fail Impossible.grew_too_fast(section, tress.recorded) }
+    was = @tresses[Int(section)]
+    days = was.days_until(visit.date)
+    mm = Length.of(length - was.recorded) else fail Impossible.shrank(section, was.recorded)
+    if mm > growth.most_possible(days) { fail Impossible.grew_too_fast(section, was.recorded) }
     if visit.cut.get(section) is some(cut) and cut > length {
       fail Impossible.cut_adds_length(section)
     }
@@ -88,14 +76,6 @@ fn Head.spurts(self, visit: Visit) -> List<Spurt> {
   // Long cuts only count if most of the head has one. Otherwise a whole-head length that forgot a
   // short fringe would speed up every section, and push old treatments off the ends.
   if implied.size > Section.all.size / 2 { measured + implied } else { measured }
-}
-
-// How far a section has grown since the last visit: as measured, or else at the client's rate.
-fn Head.new_growth(self, section: Section, visit: Visit, rate: Growth) -> Size {
-  tress = @tresses[Int(section)]
-  on_arrival: Int = @measured_length(section, visit) else tress.expected_length(rate, visit.date)
-  at_least = max(tress.strand.length, visit.cut.get(section) else 0)
-  max(on_arrival, at_least) - tress.strand.length
 }
 
 // Whether `now` has all that `was` had, moved outward by `moved`, except what lay past a cut.
@@ -122,60 +102,42 @@ pub fn marks_of(applied: [Service], section: Section, length: Size, date: time.D
   })
 }
 
-// A visit only takes a treatment off hair that it cuts off, and all that it applies is remembered.
-spec fn follows(was: Strand, now: Strand, moved: Int, section: Section, visit: Visit) -> Bool {
-  cut = visit.cut.get(section)
-  keeps_history(was, now, moved, cut)
-    and now.length == min(was.length + moved, cut else was.length + moved)
-    and every service in visit.services {
-      if service.span(section, now.length) is some(span) {
-        now.marks.has(Mark {
-          layer: Layer { treatment: service.treatment, date: visit.date },
-          span,
-        })
-      }
-    }
+spec fn is_stop_of(stop: Stop, visit: Visit, section: Section) -> Bool {
+  stop.date == visit.date
+    and stop.services == visit.services
+    and stop.cut == visit.cut.get(section)
+    and if visit.grown_to.get(section) is some(length) { stop.measured == length }
 }
 
-fn strand_after(was: Strand, moved: Size, section: Section, visit: Visit) -> Strand {
-  claim follows(was, result, moved, section, visit)
-
-  var now = was.grown(moved)
-  if visit.cut.get(section) is some(length) { now = now.cut(length) }
-  spec untreated = now
-  marks = marks_of(visit.services, section, now.length, visit.date)
-  for done, mark in marks {
-    invariant now.length == untreated.length and now.marks == untreated.marks + marks[..done]
-
-    now.treat(mark)
-  }
-
-  now
-}
-
-fn Head.tress_after(self, section: Section, visit: Visit, rate: Growth) -> Tress {
-  claim follows(@strand(section), result.strand, result.moved, section, visit)
-
+// What's known of a section at a visit. The rate counts what that visit taught.
+fn Head.stop(self, section: Section, visit: Visit, rate: Growth) -> Stop {
   was = @tresses[Int(section)]
-  moved = @new_growth(section, visit, rate)
-  hair = strand_after(was.strand, moved, section, visit)
-  recorded = visit.cut.get(section)
-    else visit.grown_to.get(section)
-    else return Tress { ..was, strand: hair, moved }
-  Tress { strand: hair, recorded, recorded_on: visit.date, moved }
+  measured = @measured_length(section, visit)
+  cut = visit.cut.get(section)
+  Stop {
+    date: visit.date,
+    from: was.recorded,
+    days: was.days_until(visit.date),
+    measured,
+    cut,
+    services: visit.services,
+    pace: rate.pace(),
+    assumed_length: cut else measured else was.expected_length(rate.pace(), visit.date),
+  }
 }
 
-pub fn Head.after(self, visit: Visit) -> Head {
+// The rate is learned, and the visit is refused, by what's known at that visit alone.
+pub fn Head.after(take self, visit: Visit) -> Head {
   require visit.date >= @last_visit
+
+  // Every section keeps its earlier visits, and gains this one.
   claim if succeeds {
     every section: Section {
-      follows(
-        @strand(section),
-        result.strand(section),
-        result.tresses[Int(section)].moved,
-        section,
-        visit,
-      )
+      was = (old self).tresses[Int(section)].stops
+      now = result.tresses[Int(section)].stops
+      now.size == was.size + 1
+        and now[..was.size] == was
+        and is_stop_of(now[was.size], visit, section)
     }
   }
 
@@ -183,19 +145,29 @@ pub fn Head.after(self, visit: Visit) -> Head {
   claim if succeeds {
     every section: Section {
       if (visit.cut.get(section) else visit.grown_to.get(section)) is some(length) {
-        result.strand(section).length == length
+        if result.strand(section) returns hair { hair.length == length }
       }
     }
   }
 
   rate = @rate.learning(@spurts(visit))
-  tresses = Section.all.map(section => @tress_after(section, visit, rate))
+  stops = Section.all.map(section => @stop(section, visit, rate))
   for service in visit.services {
     if Section.all.all(
-      section => service.span(section, tresses[Int(section)].strand.length) is none
+      section => service.span(section, stops[Int(section)].assumed_length) is none
     ) {
       fail Impossible.no_hair_there(service)
     }
+  }
+
+  var tresses = take @tresses
+  spec before = tresses
+  for at, stop in stops {
+    invariant tresses.size == before.size
+    invariant every i in 0..at { tresses[i].stops == before[i].stops + [stops[i]] }
+    invariant every i in at..before.size { tresses[i].stops == before[i].stops }
+
+    tresses[at].add(stop)
   }
 
   Head { tresses, rate, last_visit: visit.date }
@@ -208,6 +180,6 @@ pub fn Head.forecast(self, section: Section, date: time.Date) -> Strand {
   // Time alone removes nothing.
   claim keeps_history(@strand(section), result, result.length - @strand(section).length, none)
 
-  tress = @tresses[Int(section)]
-  tress.strand.grown(tress.expected_length(@rate, date) - tress.strand.length)
+  hair = @strand(section)
+  hair.grown(@tresses[Int(section)].expected_length(@rate.pace(), date) - hair.length)
 }

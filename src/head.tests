@@ -67,8 +67,40 @@ test "hair that grew less than was assumed loses nothing at the tip" {
   head = bleached()
     .after(Visit { date: day(100), services: did("dye:339-340") })
     .after(Visit { date: day(110), grown_to: everywhere(322) })
-  expect outline(head, :crown, 110) == "0-40 [], 40-339 [bleach], 339-340 [bleach dye]"
+  expect outline(head, :crown, 110) == "0-22 [], 22-321 [bleach], 321-322 [bleach dye]"
   expect head.forecast(:crown, day(220)).length == 344
+}
+
+test "growth on the day of the last length comes at the visit that measures it" {
+  head = bleached()
+    .after(Visit { date: day(0), services: did("dye:roots") })
+    .after(Visit { date: day(0), grown_to: everywhere(310) })
+  expect outline(head, :crown, 0) == "0-10 [], 10-40 [bleach dye], 40-310 [bleach]"
+}
+
+test "a service lands on hair that turns out to have been longer" {
+  head = bleached()
+    .after(Visit { date: day(0), cut: Map.of_pairs([(:front, 100)]) })
+    .after(Visit { date: day(100), services: did("dye:145-200") })
+    .after(Visit { date: day(100), grown_to: Map.of_pairs([(:front, 150)]) })
+  expect outline(head, :front, 100) == "0-50 [], 50-145 [bleach], 145-150 [bleach dye]"
+}
+
+test "a service has no last millimeter on a section that turns out to have been bare" {
+  head = Head.at_first_visit(Visit { date: day(0), cut: everywhere(0) })
+    .after(Visit { date: day(10), services: did("dye") })
+    .after(Visit { date: day(100), grown_to: everywhere(4) })
+  expect outline(head, :crown, 100) == "0-4 []"
+}
+
+test "a visit is judged by the last recorded length, and not by one that was once assumed" {
+  head = bleached()
+    .after(Visit { date: day(300) })
+    .after(Visit { date: day(300), grown_to: everywhere(360) })
+  date = day(300)
+  expect head.after(Visit { date, services: did("dye:360-420") }) fails :no_hair_there(_)
+  expect head.after(Visit { date, cut: everywhere(411) }) fails :grew_too_fast(:front, 360)
+  expect head.after(Visit { date: day(400), cut: everywhere(400) }).rate.over(400) == 100
 }
 
 test "daily visits don't round the growth away" {
@@ -101,10 +133,11 @@ type Small = Int where 0 <= it <= 90
 data Trip { days_later: Small, grown_to: Small?, cut: Small?, dyed: services.Reach? }
 
 // The bleach is laid down once, so what's left of it is one stretch, which only a cut can shorten.
+// A length may take back growth that was only assumed, but none from before the last length.
 test "bleach only ever moves outward, and only a cut shortens it" (trips: List<Trip>) {
   var head =
     Head.at_first_visit(Visit { date: day(0), cut: everywhere(40), services: did("bleach") })
-  var number = 0, start = 0, left = 40
+  var number = 0, start = 0, start_at_last_length = 0, left = 40
   for trip in trips {
     number += trip.days_later
     visit = Visit {
@@ -128,8 +161,11 @@ test "bleach only ever moves outward, and only a cut shortens it" (trips: List<T
       continue
     }
 
-    expect mark.span.from >= start and mark.span.to == hair.length
+    has_length = trip.grown_to is not none or trip.cut is not none
+    expect mark.span.from >= if has_length { start_at_last_length } else { start }
+    expect mark.span.to == hair.length
     start = mark.span.from
+    if has_length { start_at_last_length = start }
     expect if trip.cut is none {
       mark.span.to - start == left
     } else {

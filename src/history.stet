@@ -48,7 +48,7 @@ pub fn History.head_by(self, date: time.Date) -> Head? {
   for numbered in @by_date() {
     visit = numbered.visit
     if visit.date > date { break }
-    latest = (if latest is some(was) {
+    latest = (if latest.take() is some(was) {
       was.after(visit)
     } else {
       Head.at_first_visit(visit)

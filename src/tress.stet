@@ -1,0 +1,144 @@
+// One section's visits, and the hair that they add up to. A later length says how the hair grew
+// before it, so the visits are kept, and the strand is worked out again from all of them.
+import time
+import ./growth { Pace }
+import ./services { Length, Section, Service }
+import ./strand { Layer, Mark, Span, Strand }
+
+// A visit to one section, and what was known at that visit.
+pub data Stop {
+  date: time.Date,
+  from: Length,       // the last recorded length before it
+  days: Size,         // since that length was recorded
+  measured: Length?,  // the length on arrival, if the visit showed it
+  cut: Length?,
+  services: List<Service>,
+  pace: Pace,            // counting what the visit taught
+  assumed_length: Size,  // that the services were thought to go on
+}
+
+// A visit in hindsight: the hair grew to one length, was left at another, and was then treated.
+data Step { on_arrival: Size, length: Size, marks: List<Mark> } where length <= on_arrival
+
+// The pace from the last recorded length to this visit, or none if it gives no length.
+fn Stop.pace_before(self) -> Pace? {
+  if @measured is some(length) { return Pace.even(length - @from, @days) }
+  cut = try @cut
+  if cut > @from + @pace.over(@days) { Pace.even(cut - @from, @days) } else { @pace }
+}
+
+// A service that was thought to land isn't forgotten if the hair turns out to have been shorter.
+fn Stop.span(self, service: Service, section: Section, length: Size) -> Span? {
+  if service.span(section, length) is some(span) { return span }
+  if length == 0 or service.span(section, @assumed_length) is none { return none }
+  Span { from: length - 1, to: length }
+}
+
+// Whether a step has the visit's lengths, takes hair off only by its cut, and has its services.
+spec fn Step.is_true_to(self, stop: Stop, section: Section) -> Bool {
+  @on_arrival == (stop.measured else @on_arrival)
+    and @length == (stop.cut else @on_arrival)
+    and every service in stop.services {
+      layer = Layer { treatment: service.treatment, date: stop.date }
+      if service.span(section, @length) is some(span) {
+        @marks.has(Mark { layer, span })
+      } else if @length > 0 and service.span(section, stop.assumed_length) is not none {
+        @marks.has(Mark { layer, span: Span { from: @length - 1, to: @length } })
+      }
+    }
+}
+
+fn Stop.step(self, section: Section, pace: Pace) -> Step {
+  claim result.is_true_to(self, section)
+
+  on_arrival: Size = @measured else max(@from + pace.over(@days), @cut else 0)
+  length: Size = @cut else on_arrival
+  marks = @services.filter_map(service => Mark {
+    layer: Layer { treatment: service.treatment, date: @date },
+    span: try @span(service, section, length),
+  })
+
+  Step { on_arrival, length, marks }
+}
+
+// Each visit takes its pace from the next recorded length, or else from the learned rate.
+fn steps_of(stops: [Stop], section: Section, learned: Pace) -> List<Step> {
+  claim result.size == stops.size
+  claim every at, step in result { step.is_true_to(stops[at], section) }
+
+  var steps = List<Step>(), pace = learned
+  for stop in reverse stops {
+    pace = stop.pace_before() else pace
+    steps.push(stop.step(section, pace))
+  }
+
+  steps.reverse()
+  steps
+}
+
+spec fn cut_off(steps: [Step]) -> Int { steps.sum(step => step.on_arrival - step.length) }
+
+// Whether every millimeter that was ever treated is still on the hair, and nearer to the tip by
+// just what has been cut off since, unless that much has reached it.
+spec fn remembers(hair: Strand, steps: [Step]) -> Bool {
+  every at, step in steps {
+    every mark in step.marks {
+      every mm in mark.span.from..mark.span.to {
+        from_tip = step.length - mm - cut_off(steps[at + 1..])
+        if from_tip > 0 { hair.carries(mark.layer, hair.length - from_tip) }
+      }
+    }
+  }
+}
+
+fn replay(steps: [Step]) -> Strand {
+  claim result.length == (steps.last()?.length else 0)
+  claim remembers(result, steps)
+
+  var hair = Strand.untreated(0)
+  for done, step in steps {
+    invariant hair.length == (steps[..done].last()?.length else 0)
+    invariant remembers(hair, steps[..done])
+
+    hair = hair.grown(step.on_arrival - hair.length)
+    if step.length < hair.length { hair = hair.cut(step.length) }
+    spec untreated = hair
+    for applied, mark in step.marks {
+      invariant hair.length == untreated.length
+      invariant hair.marks == untreated.marks + step.marks[..applied]
+
+      hair.treat(mark)
+    }
+  }
+
+  hair
+}
+
+// Growth is always counted from the last recorded length, so that rounding doesn't build up over
+// visits where nobody measured.
+pub data Tress { recorded: Length, recorded_on: time.Date, stops: List<Stop> = [] }
+
+pub fn Tress.days_until(self, date: time.Date) -> Size { time.days_between(@recorded_on, date) }
+
+pub fn Tress.expected_length(self, pace: Pace, date: time.Date) -> Size {
+  @recorded + pace.over(@days_until(date))
+}
+
+pub fn Tress.add(edit self, take stop: Stop) {
+  if (stop.cut else stop.measured) is some(length) {
+    @recorded = length
+    @recorded_on = stop.date
+  }
+
+  @stops.push(stop)
+}
+
+// The hair as the last visit left it.
+pub fn Tress.strand(self, section: Section, learned: Pace) -> Strand {
+  claim if steps_of(@stops, section, learned) returns steps { remembers(result, steps) }
+  claim if @stops.last() is some(last) and (last.cut else last.measured) is some(length) {
+    result.length == length
+  }
+
+  replay(steps_of(@stops, section, learned))
+}
