@@ -310,6 +310,86 @@ test "a service that turns out to be past the tip is on the last millimeter" wit
   })
 }
 
+test "a slower rate that's learned later brings back bleach that seemed cut off" with scenarios {
+  in_salon(() => {
+    _ = hair("rule perm --over bleach --minutes 20")
+    _ = hair("client Cy")
+    _ = hair("visit Cy bleach --on 2025-01-10 --cut 220")
+    _ = hair("visit Cy dye --on 2026-09-02 --cut 220")
+    _ = hair("visit Cy --on 2026-12-31 --grown-to crown=250")
+
+    // A page uses only the visits up to its own day.
+    expect hair("show Cy --on 2026-09-02") == """
+      Cy
+        1  2025-01-10  cut to 220 mm (whole head); bleach:all
+        2  2026-09-02  cut to 220 mm (whole head); dye:all
+        3  2026-12-31  grown to 250 mm (crown)
+
+      On 2026-09-02, from the scalp outward:
+
+        whole head
+          mm      0         50        100       150       200
+          strand  ░░░░░░░░░░░░░░░░░░░░░░░░░░░░░░░░░░░░░░░░░░░░  220 mm long
+          dye     ━━━━━━━━━━━━━━━━━━━━━━━━━━━━━━━━━━━━━━━━━━━━  0-220 mm
+
+          0-220 mm  dye (2026-09-02)
+
+      Grows 12 mm in 30 days, assumed until four weeks of growth have been measured.
+
+      """
+    _ = hair("book Cy 2027-01-10 10:00 perm")
+    expect hair("day 2027-01-10") == """
+      Sunday 10 January 2027: 1 appointment, 1 warning, 20 min extra to book
+      Scalp on the left. Strand: · untreated, ░ ▒ ▓ █ 1 to 4+ layers. Plan: = clear, ! warning.
+
+      10:00  Cy: perm:all
+        Last visit 2026-12-31. Grows 7.5 mm in 30 days, learned from 1 measurement.
+
+        whole head
+          mm         0         60        120       180       240
+          strand     ·····░░░░░░░░░░░░░░░░░░░░░░░░░▒▒▒▒▒▒▒▒▒▒▒▒▒  253 mm long
+          bleach                                   ━━━━━━━━━━━━━  183-253 mm
+          dye             ━━━━━━━━━━━━━━━━━━━━━━━━━━━━━━━━━━━━━━  33-253 mm
+          plan perm  ==============================!!!!!!!!!!!!!  0-253 mm
+
+        WARNING  perm over bleach (+20 min)
+                 whole head: 183-253 mm (latest bleach: 2025-01-10)
+        Book 20 min extra.
+
+      """
+  })
+}
+
+test "a faster rate that's learned later takes nothing off" with scenarios {
+  in_salon(() => {
+    _ = hair("client Di")
+    _ = hair("visit Di bleach --on 2025-01-10 --cut 260")
+    _ = hair("visit Di dye --on 2026-09-02 --cut 260")
+    _ = hair("visit Di --on 2026-12-31 --grown-to 320")
+    expect hair("show Di --on 2026-12-31") == """
+      Di
+        1  2025-01-10  cut to 260 mm (whole head); bleach:all
+        2  2026-09-02  cut to 260 mm (whole head); dye:all
+        3  2026-12-31  grown to 320 mm (whole head)
+
+      On 2026-12-31, from the scalp outward:
+
+        whole head
+          mm      0         70        140       210       280
+          strand  ········░░░░░░░░░░░░░░░░░░░░░░░░░░░░░░░░░░▒▒▒▒  320 mm long
+          bleach                                            ━━━━  300-320 mm
+          dye             ━━━━━━━━━━━━━━━━━━━━━━━━━━━━━━━━━━━━━━  60-320 mm
+
+             0-60 mm  untreated
+           60-300 mm  dye (2026-09-02)
+          300-320 mm  dye (2026-09-02) over bleach (2025-01-10)
+
+      Grows 15 mm in 30 days, learned from 1 measurement.
+
+      """
+  })
+}
+
 test "tomorrow is the salon's, and not UTC's" with scenarios {
   in_salon(() => expect hair("TZ=NZDT-13 tomorrow").starts_with("Monday 11 January"))
 }
