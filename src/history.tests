@@ -164,3 +164,87 @@ test "a visit with no length leaves the other treatments where they were" (
     }
   }
 }
+
+// A slow model of where the treatments are, written from the rules in NOTES.md. It keeps a list of
+// treatments for each millimeter. A rate is (mm, days).
+fn grown_in(days: Int, rate: (Int, Int)) -> Int {
+  whole = rate.0 * days / rate.1
+  if 2 * (rate.0 * days % rate.1) >= rate.1 { whole + 1 } else { whole }
+}
+
+// The rate that's known before each visit, and after the last. growth.tests checks the learning.
+fn rates_known(visits: [Visit]) -> List<(Int, Int)> {
+  var rates: List<(Int, Int)> = [(12, 30)], so_far = History {}
+  for visit in visits {
+    _ = so_far.add(visit)
+    pace = (so_far.latest_head() else panic("it has a visit")).rate.pace()
+    rates.push((pace.mm, pace.days))
+  }
+
+  rates
+}
+
+// A visit's length on arrival, and the length that its services were thought to go on.
+fn model_lengths(visits: [Visit], at: Int, section: Section, rates: [(Int, Int)]) -> (Int, Int) {
+  if at == 0 {
+    return (last_length(visits[..1], section), last_length(visits[..1], section))
+  }
+
+  earlier = visits[..at].last_where(visit => length_given(visit, section) is not none)
+    else panic("the first has one")
+  from = last_length(visits[..at], section)
+  days = time.days_between(earlier.date, visits[at].date)
+  thought = length_given(visits[at], section) else (from + grown_in(days, rates[at + 1]))
+  learned = rates[visits.size]
+  ahead = visits[at..].find_where(visit => length_given(visit, section) is not none)
+    else return (from + grown_in(days, learned), thought)
+
+  later = visits[at + ahead]
+  all_days = time.days_between(earlier.date, later.date)
+  to = later.grown_to.get(section) else last_length([later], section)
+  if not later.grown_to.has(section) {
+    known = rates[at + ahead + 1]
+    slower = if learned.0 * known.1 < known.0 * learned.1 { learned } else { known }
+    if to - from <= min(grown_in(all_days, slower), grown_in(all_days, rates[at + ahead])) {
+      return (from + grown_in(days, slower), thought)
+    }
+  }
+
+  if ahead == 0 { return (to, thought) }
+  (if all_days == 0 { from } else { from + grown_in(days, (to - from, all_days)) }, thought)
+}
+
+fn model_hair(visits: [Visit], section: Section, date: time.Date) -> List<List<Text>> {
+  and_shown = visits + [Visit { date }]
+  rates = rates_known(and_shown)
+  var hair = List<List<Text>>()
+  for at, visit in and_shown {
+    (on_arrival, thought) = model_lengths(and_shown, at, section, rates)
+    hair = List.filled(on_arrival - hair.size, List<Text>()) + hair
+    if visit.cut.get(section) is some(length) { hair.truncate(length) }
+    for service in visit.services {
+      if service.span(section, hair.size) is some(span) {
+        for mm in span.from..span.to { hair[mm].push(service.treatment) }
+      } else if service.span(section, thought) is not none and edit hair.last() is some(tip) {
+        tip.push(service.treatment)
+      }
+    }
+  }
+
+  hair
+}
+
+test "the treatments are where a plain model puts them" (trips: Trips, shown: Day) {
+  past = drawn(trips)
+  for date in [day(shown), day(2200)] {
+    so_far = past.visits().filter(visit => visit.date <= date)
+    for section in [Section.front, :crown, :nape] {
+      var unrolled = List<List<Text>>()
+      for band in past.hair_on(section, date).bands() {
+        unrolled.grow_to(band.span.to, band.layers.map(layer => layer.treatment))
+      }
+
+      expect unrolled == model_hair(so_far, section, date)
+    }
+  }
+}

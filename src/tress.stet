@@ -61,10 +61,24 @@ fn Stop.step(self, section: Section, pace: Pace) -> Step {
   Step { on_arrival, length, marks }
 }
 
+// Whether some growth is at most half a millimeter more than a pace gives in that many days.
+spec fn is_within(mm: Int, days: Int, pace: Pace) -> Bool {
+  (2 * mm - 1) * pace.days <= 2 * pace.mm * days
+}
+
 // Each visit takes its pace from the next recorded length, or else from the learned rate.
 fn steps_of(stops: [Stop], section: Section, learned: Pace) -> List<Step> {
   claim result.size == stops.size
   claim every at, step in result { step.is_true_to(stops[at], section) }
+
+  // Unless a length shows it, hair is never taken to have outgrown the learned rate or the one that
+  // was known at a cut. Otherwise that cut would remove treatments that are still there.
+  claim every at, stop in stops {
+    if stop.measured is none and stop.cut is some(cut) and result[at].on_arrival > cut {
+      is_within(result[at].on_arrival - stop.from, stop.days, learned)
+        and is_within(result[at].on_arrival - stop.from, stop.days, stop.pace)
+    }
+  }
 
   var steps = List<Step>(), pace = learned
   for stop in reverse stops {
