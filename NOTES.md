@@ -31,9 +31,9 @@ None.
 - The bands are worked out from one recorded length to the next, using the visits up to the day shown.
   - Up to a `--grown-to`, the section grew to exactly that, evenly over the days between. If both
     lengths are on one day, the growth comes at the later visit.
-  - Up to a `--cut` alone, it grew at the rate known at that visit, counting what that visit taught.
-    If the cut is longer than that allows, or than was expected before the visit, it grew evenly to
-    just the cut's length.
+  - Up to a `--cut` alone, it grew at the slower of the learned rate and the rate known at that
+    visit, counting what that visit taught. If the cut is longer than that allows, or than was
+    expected before the visit, it grew evenly to just the cut's length.
   - After the last recorded length, it grows at the learned rate.
   - The length at a visit in between is counted from the earlier recorded length, to the nearest
     millimeter, halves up. That visit's services land on hair of that length.

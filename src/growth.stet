@@ -15,6 +15,8 @@ pub fn Pace.even(mm: Size, days: Size) -> Pace {
 // How far the hair grows in this many days, to the nearest millimeter, halves up.
 pub fn Pace.over(self, days: Size) -> Size { (2 * @mm * days + @days) / (2 * @days) }
 
+pub fn Pace.is_slower_than(self, other: Pace) -> Bool { @mm * other.days < other.mm * @days }
+
 const typical = Pace { mm: 12, days: 30 }
 
 // Over a shorter time than this, a slip of the tape measure outweighs the growth.

@@ -162,9 +162,10 @@ pub fn Head.after(take self, visit: Visit) -> Head {
 
   var tresses = take @tresses
   spec before = tresses
-  for at, stop in stops {
+  spec added = stops
+  for at, stop in take stops {
     invariant tresses.size == before.size
-    invariant every i in 0..at { tresses[i].stops == before[i].stops + [stops[i]] }
+    invariant every i in 0..at { tresses[i].stops == before[i].stops + [added[i]] }
     invariant every i in at..before.size { tresses[i].stops == before[i].stops }
 
     tresses[at].add(stop)

@@ -93,6 +93,14 @@ test "a service has no last millimeter on a section that turns out to have been 
   expect outline(head, :crown, 100) == "0-4 []"
 }
 
+test "a cut that's longer than the slower rate allows shows that the hair grew that far" {
+  head = bleached()
+    .after(Visit { date: day(50), services: did("dye:roots") })
+    .after(Visit { date: day(100), cut: everywhere(330) })
+    .after(Visit { date: day(200), grown_to: everywhere(350) })
+  expect outline(head, :crown, 200) == "0-35 [], 35-50 [dye], 50-65 [bleach dye], 65-350 [bleach]"
+}
+
 test "a visit is judged by the last recorded length, and not by one that was once assumed" {
   head = bleached()
     .after(Visit { date: day(300) })
@@ -137,7 +145,7 @@ data Trip { days_later: Small, grown_to: Small?, cut: Small?, dyed: services.Rea
 test "bleach only ever moves outward, and only a cut shortens it" (trips: List<Trip>) {
   var head =
     Head.at_first_visit(Visit { date: day(0), cut: everywhere(40), services: did("bleach") })
-  var number = 0, start = 0, start_at_last_length = 0, left = 40
+  var number = 0, start = 0, start_at_last_length = 0, left = 40, had_unmeasured_cut = false
   for trip in trips {
     number += trip.days_later
     visit = Visit {
@@ -151,12 +159,20 @@ test "bleach only ever moves outward, and only a cut shortens it" (trips: List<T
       },
     }
 
+    pace = head.rate.pace()
     head = head.after(visit) catch _ { continue }  // A refused visit isn't recorded.
+
+    // A new rate changes how much an unmeasured cut took off. The model in history.tests checks
+    // that.
+    is_revised = had_unmeasured_cut and head.rate.pace() != pace
+    if trip.cut is not none and trip.grown_to is none { had_unmeasured_cut = true }
+    if is_revised { start_at_last_length = 0 }
+
     hair = head.strand(:crown)
     if trip.cut is some(length) { expect hair.length == length }
     bleach = hair.marks.filter(mark => mark.layer.treatment == "bleach")
     [mark] = bleach else {
-      expect bleach.is_empty() and (left == 0 or trip.cut is not none)
+      expect bleach.is_empty() and (left == 0 or trip.cut is not none or is_revised)
       left = 0
       continue
     }
@@ -166,7 +182,9 @@ test "bleach only ever moves outward, and only a cut shortens it" (trips: List<T
     expect mark.span.to == hair.length
     start = mark.span.from
     if has_length { start_at_last_length = start }
-    expect if trip.cut is none {
+    expect if is_revised {
+      mark.span.to - start <= 40
+    } else if trip.cut is none {
       mark.span.to - start == left
     } else {
       mark.span.to - start <= left

@@ -20,11 +20,26 @@ pub data Stop {
 // A visit in hindsight: the hair grew to one length, was left at another, and was then treated.
 data Step { on_arrival: Size, length: Size, marks: List<Mark> } where length <= on_arrival
 
+// Whether some growth is at most half a millimeter more than a pace gives in that many days.
+spec fn is_within(mm: Int, days: Int, pace: Pace) -> Bool {
+  (2 * mm - 1) * pace.days <= 2 * pace.mm * days
+}
+
 // The pace from the last recorded length to this visit, or none if it gives no length.
-fn Stop.pace_before(self) -> Pace? {
+fn Stop.pace_before(self, learned: Pace) -> Pace? {
+  claim if @measured is none and @cut is some(cut) {
+    result is some(pace)
+      and if pace.over(@days) returns grown and @from + grown > cut {
+        is_within(grown, @days, learned) and is_within(grown, @days, @pace)
+      }
+  }
+
   if @measured is some(length) { return Pace.even(length - @from, @days) }
   cut = try @cut
-  if cut > @from + @pace.over(@days) { Pace.even(cut - @from, @days) } else { @pace }
+
+  // A cut doesn't say how much came off. The slower pace keeps old treatments on the hair.
+  slower = if learned.is_slower_than(@pace) { learned } else { @pace }
+  if cut > @from + slower.over(@days) { Pace.even(cut - @from, @days) } else { slower }
 }
 
 // A service that was thought to land isn't forgotten if the hair turns out to have been shorter.
@@ -61,28 +76,28 @@ fn Stop.step(self, section: Section, pace: Pace) -> Step {
   Step { on_arrival, length, marks }
 }
 
-// Whether some growth is at most half a millimeter more than a pace gives in that many days.
-spec fn is_within(mm: Int, days: Int, pace: Pace) -> Bool {
-  (2 * mm - 1) * pace.days <= 2 * pace.mm * days
+// Unless a length shows it, hair is never taken to have outgrown the learned rate or the one that
+// was known at a cut. Otherwise that cut would remove treatments that are still there.
+spec fn Step.is_cautious(self, stop: Stop, learned: Pace) -> Bool {
+  if stop.measured is none and stop.cut is some(cut) and @on_arrival > cut {
+    is_within(@on_arrival - stop.from, stop.days, learned)
+      and is_within(@on_arrival - stop.from, stop.days, stop.pace)
+  }
 }
 
 // Each visit takes its pace from the next recorded length, or else from the learned rate.
 fn steps_of(stops: [Stop], section: Section, learned: Pace) -> List<Step> {
   claim result.size == stops.size
   claim every at, step in result { step.is_true_to(stops[at], section) }
-
-  // Unless a length shows it, hair is never taken to have outgrown the learned rate or the one that
-  // was known at a cut. Otherwise that cut would remove treatments that are still there.
-  claim every at, stop in stops {
-    if stop.measured is none and stop.cut is some(cut) and result[at].on_arrival > cut {
-      is_within(result[at].on_arrival - stop.from, stop.days, learned)
-        and is_within(result[at].on_arrival - stop.from, stop.days, stop.pace)
-    }
-  }
+  claim every at, step in result { step.is_cautious(stops[at], learned) }
 
   var steps = List<Step>(), pace = learned
-  for stop in reverse stops {
-    pace = stop.pace_before() else pace
+  for at, stop in reverse stops {
+    invariant steps.size == stops.size - at
+    invariant every i, step in steps { step.is_true_to(stops[stops.size - 1 - i], section) }
+    invariant every i, step in steps { step.is_cautious(stops[stops.size - 1 - i], learned) }
+
+    pace = stop.pace_before(learned) else pace
     steps.push(stop.step(section, pace))
   }
 
