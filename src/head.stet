@@ -28,6 +28,7 @@ pub type Head {
   tresses: List<Tress>,
   pub readonly rate: Growth,
   pub readonly last_visit: time.Date,
+  is_lenient: Bool,
 }
   claim @tresses.size == Section.all.size
 
@@ -36,7 +37,7 @@ pub fn Head.strand(self, section: Section) -> Strand {
   @tresses[Int(section)].strand(section, @rate.pace())
 }
 
-pub fn Head.at_first_visit(visit: Visit) -> Head {
+pub fn Head.at_first_visit(visit: Visit, is_lenient: Bool = false) -> Head {
   tresses = Section.all.map(section => {
     length = visit.grown_to.get(section)
       else visit.cut.get(section)
@@ -44,7 +45,14 @@ pub fn Head.at_first_visit(visit: Visit) -> Head {
     Tress { recorded: length, recorded_on: visit.date }
   })
 
-  Head { tresses, rate: Growth.unknown(), last_visit: visit.date }.after(visit)
+  Head { tresses, rate: Growth.unknown(), last_visit: visit.date, is_lenient }.after(visit)
+}
+
+// Earlier versions never took back growth that they had assumed, so they saved visits that only fit
+// on that longer hair. A lenient head lets a cut or a service reach that far.
+fn Head.allowance(self, section: Section) -> Size {
+  if not @is_lenient { return 0 }
+  @tresses[Int(section)].stops.last()?.assumed_length else 0
 }
 
 // The length that a visit shows a section to have grown to, if it does. A cut that leaves more hair
@@ -64,7 +72,11 @@ fn Head.spurts(self, visit: Visit) -> List<Spurt> {
     was = @tresses[Int(section)]
     days = was.days_until(visit.date)
     mm = Length.of(length - was.recorded) else fail Impossible.shrank(section, was.recorded)
-    if mm > growth.most_possible(days) { fail Impossible.grew_too_fast(section, was.recorded) }
+    if mm > growth.most_possible(days) {
+      if not visit.grown_to.has(section) and length <= @allowance(section) { continue }
+      fail Impossible.grew_too_fast(section, was.recorded)
+    }
+
     if visit.cut.get(section) is some(cut) and cut > length {
       fail Impossible.cut_adds_length(section)
     }
@@ -114,6 +126,7 @@ fn Head.stop(self, section: Section, visit: Visit, rate: Growth) -> Stop {
   was = @tresses[Int(section)]
   measured = @measured_length(section, visit)
   cut = visit.cut.get(section)
+  uncut: Size = measured else was.expected_length(rate.pace(), visit.date)
   Stop {
     date: visit.date,
     from: was.recorded,
@@ -122,7 +135,7 @@ fn Head.stop(self, section: Section, visit: Visit, rate: Growth) -> Stop {
     cut,
     services: visit.services,
     pace: rate.pace(),
-    assumed_length: cut else measured else was.expected_length(rate.pace(), visit.date),
+    assumed_length: cut else max(uncut, @allowance(section)),
   }
 }
 
@@ -171,7 +184,7 @@ pub fn Head.after(take self, visit: Visit) -> Head {
     tresses[at].add(stop)
   }
 
-  Head { tresses, rate, last_visit: visit.date }
+  Head { tresses, rate, last_visit: visit.date, is_lenient: @is_lenient }
 }
 
 // A section's hair as it's expected to be on a later day.

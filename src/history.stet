@@ -42,16 +42,16 @@ pub fn History.by_date(self) -> List<NumberedVisit> {
   numbered
 }
 
-// The head after every visit up to and including that date, or none if there was no visit by then.
-pub fn History.head_by(self, date: time.Date) -> Head? {
+// With no date, it goes through all of the visits.
+fn History.replay(self, until: time.Date?, is_lenient: Bool) -> Head? {
   var latest: Head? = none
   for numbered in @by_date() {
     visit = numbered.visit
-    if visit.date > date { break }
+    if until is some(date) and visit.date > date { break }
     latest = (if latest.take() is some(was) {
       was.after(visit)
     } else {
-      Head.at_first_visit(visit)
+      Head.at_first_visit(visit, is_lenient)
     }) catch reason {
       fail Inconsistent { date: visit.date, reason }
     }
@@ -60,11 +60,23 @@ pub fn History.head_by(self, date: time.Date) -> Head? {
   latest
 }
 
+// The head after every visit up to and including that date, or none if there was no visit by then.
+pub fn History.head_by(self, date: time.Date) -> Head? {
+  @replay(date, is_lenient: false) catch _ { @replay(date, is_lenient: true) }
+}
+
 // The head after all of the visits.
 pub fn History.latest_head(self) -> Head? { @head_by(try @by_date().last()?.visit.date) }
 
 // Fails if a visit doesn't fit those before it.
-pub fn History.check(self) { _ = @latest_head() }
+pub fn History.check(self, is_lenient: Bool = false) { _ = @replay(none, is_lenient) }
+
+// Whether it has a visit that would be refused today, as one that an earlier version saved may.
+// That mustn't keep other visits from being recorded.
+pub fn History.needs_leniency(self) -> Bool {
+  @check() catch _ { return true }
+  false
+}
 
 pub Inconsistent is Shown {
   fn text(self) -> Text {

@@ -390,6 +390,45 @@ test "a faster rate that's learned later takes nothing off" with scenarios {
   })
 }
 
+// Ann's hair was assumed to be 408 mm long, and then measured at 340.
+fn with_slow_growth(scene: fn()) {
+  with_unmeasured_bleach(() => {
+    _ = hair("visit Ann --on 2026-10-06 --grown-to 340")
+    _ = hair("book Ann 2027-01-10 10:00 perm")
+    scene()
+  })
+}
+
+fn edit_saved(from: Str, to: Str) {
+  saved = read_file("salon.json") else panic("it was saved")
+  expect saved.contains(from)
+  write_file("salon.json", saved.replace(from, to))
+}
+
+test "a service that an earlier version saved past the measured tip still counts" with scenarios {
+  with_slow_growth(() => {
+    expect refusal("visit Ann henna:390-408 --on 2026-10-06").contains("there's no hair where")
+    _ = hair("visit Ann henna:1-2 --on 2026-10-06")
+    edit_saved("henna:1-2", "henna:390-408")
+    expect hair("show Ann --on 2026-10-06").contains("339-340 mm  henna (2026-10-06) over bleach")
+    expect hair("tomorrow").contains("WARNING  perm over bleach")
+    expect hair("visit Ann dye").starts_with("Ann, visit 6:")
+    expect hair("strike Ann 6").starts_with("Struck out")
+    expect refusal("visit Ann henna:408-420").contains("there's no hair where")
+  })
+}
+
+test "a cut that an earlier version saved far past the measured tip still counts" with scenarios {
+  with_slow_growth(() => {
+    expect refusal("visit Ann --cut 408 --on 2026-10-06").ends_with("can't have grown that much")
+    _ = hair("visit Ann --cut 333 --on 2026-10-06")
+    edit_saved(":333", ":408")
+    expect hair("show Ann --on 2026-10-06").contains("308-408 mm  bleach (2026-01-09)")
+    edit_saved(":408", ":409")
+    expect hair("tomorrow").contains("CHECK    Nothing could be checked: the visit on 2026-10-06")
+  })
+}
+
 test "tomorrow is the salon's, and not UTC's" with scenarios {
   in_salon(() => expect hair("TZ=NZDT-13 tomorrow").starts_with("Monday 11 January"))
 }

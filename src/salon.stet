@@ -111,8 +111,9 @@ fn Salon.check_visit(self, visit: Visit, today: time.Date) {
 pub fn Salon.record(edit self, name: Str, take visit: Visit, today: time.Date) -> Int {
   @check_visit(visit, today)
   edit client = @client(name)
+  is_lenient = client.history.needs_leniency()
   number = client.history.add(visit)
-  client.history.check()
+  client.history.check(is_lenient)
   number
 }
 
@@ -121,8 +122,9 @@ pub fn Salon.correct(edit self, name: Str, number: Int, take correction: Visit?,
   if correction is some(visit) { @check_visit(visit, today) }
   edit client = @client(name)
   _ = client.visit(number)
+  is_lenient = client.history.needs_leniency()
   client.history.correct(number, correction)
-  client.history.check()
+  client.history.check(is_lenient)
 }
 
 pub fn Salon.book(edit self, name: Str, take booked: Appointment, today: time.Date) {
