@@ -1,7 +1,9 @@
 # Notes
 
 ## Open questions
-None.
+- **May a slow rate that speeds up again take off what it brought back?** Here it may. An unmeasured
+  cut uses the slower of its own rate and the one learned by the day shown. So if the rate goes from
+  12 to 7.5 and then to 10, that cut is worked out at 10. It never takes off more than it first did.
 
 ## Rules that must always hold
 1. Every millimeter of a section, from the scalp to the tip, is in exactly one band.
