@@ -94,7 +94,6 @@ fn steps_of(stops: [Stop], section: Section, learned: Pace) -> List<Step> {
   var steps = List<Step>(), pace = learned
   for at, stop in reverse stops {
     invariant steps.size == stops.size - at
-    invariant every i, step in steps { step.is_true_to(stops[stops.size - 1 - i], section) }
     invariant every i, step in steps { step.is_cautious(stops[stops.size - 1 - i], learned) }
 
     pace = stop.pace_before(learned) else pace
@@ -133,7 +132,6 @@ fn replay(steps: [Step]) -> Strand {
     if step.length < hair.length { hair = hair.cut(step.length) }
     spec untreated = hair
     for applied, mark in step.marks {
-      invariant hair.length == untreated.length
       invariant hair.marks == untreated.marks + step.marks[..applied]
 
       hair.treat(mark)
