@@ -50,7 +50,8 @@
 - Visits on the same day count in the order they were entered. A correction replaces the whole visit,
   but keeps its number, and its date unless `--on` is given.
 - A range in millimeters stops at the tip.
-- A second rule about the same two treatments replaces the first.
+- A second rule about the same two treatments replaces the first. A file that was edited to have
+  both is reported as damaged.
 - A planned service is also checked against those listed before it in the same appointment.
 - A sheet uses today's rules, and all visits up to and including its own day.
 - A sheet says CHECK, and never "No warnings", if the client has no visit, the salon has no rules, a

@@ -55,6 +55,30 @@ test "the salon sets, replaces and drops its rules" with scenarios {
   })
 }
 
+test "rules that share just one treatment are separate" with scenarios {
+  in_salon(() => {
+    _ = hair("rule perm --over bleach")
+    _ = hair("rule perm --over henna")
+    _ = hair("rule dye --over henna")
+    expect hair("rules") == "perm over bleach\nperm over henna\ndye over henna\n"
+    expect refusal("drop-rule perm --over dye") == "there's no rule about perm over dye"
+    _ = hair("drop-rule perm --over henna")
+    expect hair("rules") == "perm over bleach\ndye over henna\n"
+  })
+}
+
+test "a file with two rules for one pair is reported, and isn't counted twice" with scenarios {
+  in_salon(() => {
+    _ = hair("rule perm --over bleach")
+    _ = hair("rule perm --over henna")
+    edit_saved(`"over":"henna"`, `"over":"bleach"`)
+    expect run_command("tomorrow") == CommandResult {
+      exit_code: 3,
+      stderr: "hair: the salon's file is damaged, and was left as it is: breaks a rule on \"rules\"\n",
+    }
+  })
+}
+
 test "a client is added once, however the name is typed" with scenarios {
   in_salon(() => {
     expect hair("client ' abé  Lee '") == "Added abé Lee.\n"

@@ -15,9 +15,20 @@ pub data Client { name: Text, history: History = History {}, appointments: List<
 
 // Treatments and clients are added before they're used. Otherwise a misspelling would start a new
 // one, which no rule or history is about.
-pub data Salon { treatments: List<Text> = [], rules: List<Rule> = [], clients: List<Client> = [] }
+pub type Salon {
+  pub readonly treatments: List<Text> = [],
+  pub readonly rules: List<Rule> = [],
+  pub readonly clients: List<Client> = [],
+}
+  // There's just one rule for a pair of treatments, so its time can't be counted twice.
+  // allow(slow-guard): The rules are typed in one at a time, so there are few.
+  claim every at, rule in @rules {
+    every other in @rules[..at] { other.planned != rule.planned or other.over != rule.over }
+  }
 
 pub Salon is Json { is_saved = true }
+
+pub fn Salon.empty() -> Salon { Salon {} }
 
 pub fn Salon.add_treatment(edit self, typed: Str) {
   name = services.treatment_name(typed) else fail Refused {
@@ -37,6 +48,17 @@ fn Salon.check_treatment(self, name: Str) {
 
 // Replaces any rule about the same two treatments, so that their time isn't counted twice.
 pub fn Salon.set_rule(edit self, take rule: Rule) {
+  claim succeeds
+    == (@treatments.has((old rule).planned)
+      and @treatments.has((old rule).over)
+      and is_printable((old rule).note))
+  claim if succeeds { @rules.has(old rule) }
+  claim every other: Rule {
+    if other.planned != (old rule).planned or other.over != (old rule).over {
+      @rules.has(other) == (old @rules).has(other)
+    }
+  }
+
   @check_treatment(rule.planned)
   @check_treatment(rule.over)
   if not is_printable(rule.note) {
@@ -51,6 +73,11 @@ pub fn Salon.set_rule(edit self, take rule: Rule) {
 }
 
 pub fn Salon.drop_rule(edit self, planned: Str, over: Str) -> Rule {
+  claim succeeds == any rule in old @rules { rule.planned == planned and rule.over == over }
+  claim every rule: Rule {
+    @rules.has(rule) == ((old @rules).has(rule) and (rule.planned != planned or rule.over != over))
+  }
+
   at = @find_rule(planned, over)
     else fail Refused { message: "there's no rule about {planned} over {over}" }
   @rules.remove(at)

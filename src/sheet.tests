@@ -28,7 +28,8 @@ test "every warning reaches the sheet, in words and in the diagram" (
   planned: List<Dab>,
   cut: Small?,
 ) {
-  var kept = Salon { treatments: ["bleach", "dye"] }
+  var kept = Salon.empty()
+  for product in Product.all { kept.add_treatment(product.name) }
   kept.set_rule(Rule { planned: "bleach", over: "dye", extra_minutes: 15 })
   _ = kept.add_client("Ann")
   for trip in [Trip { days_ago: 120, grown_to: none, cut: 60, dabs: [] }] + trips {

@@ -24,7 +24,7 @@ pub fn load(file: Path) -> Salon {
 pub fn change<E>(file: Path, apply: pure fn(edit Salon) -> Text fails E) -> Text {
   var reply = ""
   io.update(file, saved => {
-    var kept = if saved is some(contents) { decode(contents) } else { Salon {} }
+    var kept = if saved is some(contents) { decode(contents) } else { Salon.empty() }
     reply = apply(edit kept)
     json.encode(kept).into_bytes()
   }) catch io.Error(e) {
