@@ -14,6 +14,21 @@ pub data NumberedVisit { number: Int, visit: Visit }
 
 pub data Inconsistent { date: time.Date, reason: Impossible }
 
+// Whether it has all of an earlier history's entries, unchanged and under the same numbers.
+pub spec fn History.continues(self, was: History) -> Bool {
+  was.entries.size <= @entries.size and identical(@entries[..was.entries.size], was.entries)
+}
+
+// Whether it's an earlier history with just one visit replaced, and that visit kept as a mistake.
+pub spec fn History.corrects(self, was: History, number: Int, correction: Visit?) -> Bool {
+  at = number - 1
+  0 <= at < was.entries.size == @entries.size
+    and identical(@entries, was.entries.with_item_at(at, @entries[at]))
+    and identical(@entries[at].visit, correction)
+    and was.entries[at].visit is some(mistake)
+    and identical(@entries[at].mistakes, was.entries[at].mistakes + [mistake])
+}
+
 // Returns the visit's number.
 pub fn History.add(edit self, take visit: Visit) -> Int {
   @entries.push(Entry { visit })
@@ -74,6 +89,8 @@ pub fn History.check(self, is_lenient: Bool = false) { _ = @replay(none, is_leni
 // Whether it has a visit that would be refused today, as one that an earlier version saved may.
 // That mustn't keep other visits from being recorded.
 pub fn History.needs_leniency(self) -> Bool {
+  claim result == not (@replay(none, is_lenient: false) returns _)
+
   @check() catch _ { return true }
   false
 }

@@ -453,6 +453,29 @@ test "a cut that an earlier version saved far past the measured tip still counts
   })
 }
 
+test "a correction can't use the allowance for what earlier versions saved" with scenarios {
+  with_slow_growth(() => {
+    _ = hair("visit Ann henna:1-2 --on 2026-10-06")
+    expect refusal("visit Ann henna:390-408 --instead-of 5").contains("there's no hair where")
+    expect refusal("visit Ann --cut 408 --instead-of 5").ends_with("can't have grown that much")
+
+    // Nor can one that leaves a later visit needing it.
+    _ = hair("visit Ann henna:330-340 --instead-of 5")
+    expect refusal("visit Ann --grown-to 330 --instead-of 4").contains("there's no hair where")
+  })
+}
+
+test "the allowance ends when the visit that needed it is corrected" with scenarios {
+  with_slow_growth(() => {
+    _ = hair("visit Ann henna:1-2 --on 2026-10-06")
+    edit_saved("henna:1-2", "henna:390-408")
+    _ = hair("visit Ann dye:390-408 --on 2026-10-06")
+    _ = hair("strike Ann 6")
+    _ = hair("visit Ann henna:ends --instead-of 5")
+    expect refusal("visit Ann dye:390-408 --on 2026-10-06").contains("there's no hair where")
+  })
+}
+
 test "tomorrow is the salon's, and not UTC's" with scenarios {
   in_salon(() => expect hair("TZ=NZDT-13 tomorrow").starts_with("Monday 11 January"))
 }

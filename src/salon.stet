@@ -26,6 +26,15 @@ pub type Salon {
     every other in @rules[..at] { other.planned != rule.planned or other.over != rule.over }
   }
 
+  claim every method except [set_rule, drop_rule] { @rules == old @rules }
+
+  // Nobody loses a visit, unless it's to a correction.
+  claim every method except [correct] {
+    @clients.size >= old @clients.size and every at, was in old @clients {
+      @clients[at].name == was.name and @clients[at].history.continues(was.history)
+    }
+  }
+
 pub Salon is Json { is_saved = true }
 
 pub fn Salon.empty() -> Salon { Salon {} }
@@ -92,12 +101,12 @@ fn Salon.find_client(self, name: Str) -> Int? {
   @clients.find_where(client => client_key(client.name) == key)
 }
 
-pub fn Salon.client(self, name: Str) -> edit Client fails Refused {
-  at = @find_client(name)
+fn Salon.client_index(self, name: Str) -> Int {
+  @find_client(name)
     else fail Refused { message: "there's no client named {name}; `hair client` adds one" }
-
-  @clients[at]
 }
+
+pub fn Salon.client(self, name: Str) -> read Client { @clients[@client_index(name)] }
 
 fn single_spaced(name: Str) -> Text { unicode.trim(name).words().list().join(" ") }
 
@@ -134,10 +143,28 @@ fn Salon.check_visit(self, visit: Visit, today: time.Date) {
   for service in visit.services { @check_treatment(service.treatment) }
 }
 
+// Whether all is as it was, but for the history of the client at this index.
+spec fn changes_one_history(was: [Client], now: [Client], at: Int) -> Bool {
+  0 <= at < was.size == now.size
+    and identical(now, was.with_item_at(at, Client { ..was[at], history: now[at].history }))
+}
+
 // Returns the visit's number.
 pub fn Salon.record(edit self, name: Str, take visit: Visit, today: time.Date) -> Int {
+  claim if succeeds {
+    (old self).find_client(name) is some(at)
+      and changes_one_history(old @clients, @clients, at)
+      and result == @clients[at].history.entries.size == (old @clients)[at].history.entries.size + 1
+      and identical(@clients[at].history.entries[result - 1].visit, some(old visit))
+  }
+
+  // The allowance is only for a history that needed it already.
+  claim if succeeds and (old self).find_client(name) is some(at) {
+    (old @clients)[at].history.needs_leniency() or not @clients[at].history.needs_leniency()
+  }
+
   @check_visit(visit, today)
-  edit client = @client(name)
+  edit client = @clients[@client_index(name)]
   is_lenient = client.history.needs_leniency()
   number = client.history.add(visit)
   client.history.check(is_lenient)
@@ -146,8 +173,19 @@ pub fn Salon.record(edit self, name: Str, take visit: Visit, today: time.Date) -
 
 // With no correction, the visit is struck out.
 pub fn Salon.correct(edit self, name: Str, number: Int, take correction: Visit?, today: time.Date) {
+  claim if succeeds {
+    (old self).find_client(name) is some(at)
+      and changes_one_history(old @clients, @clients, at)
+      and @clients[at].history.corrects((old @clients)[at].history, number, old correction)
+  }
+
+  // The allowance is only for a history that needed it already.
+  claim if succeeds and (old self).find_client(name) is some(at) {
+    (old @clients)[at].history.needs_leniency() or not @clients[at].history.needs_leniency()
+  }
+
   if correction is some(visit) { @check_visit(visit, today) }
-  edit client = @client(name)
+  edit client = @clients[@client_index(name)]
   _ = client.visit(number)
   is_lenient = client.history.needs_leniency()
   client.history.correct(number, correction)
@@ -161,7 +199,7 @@ pub fn Salon.book(edit self, name: Str, take booked: Appointment, today: time.Da
   }
 
   for service in booked.services { @check_treatment(service.treatment) }
-  edit client = @client(name)
+  edit client = @clients[@client_index(name)]
   if client.appointments.any(other => other.starts() == booked.starts()) {
     fail Refused { message: "{client.name} is already booked then; cancel that first" }
   }
@@ -171,7 +209,7 @@ pub fn Salon.book(edit self, name: Str, take booked: Appointment, today: time.Da
 }
 
 pub fn Salon.cancel(edit self, name: Str, date: time.Date, start: StartTime) -> Appointment {
-  edit client = @client(name)
+  edit client = @clients[@client_index(name)]
   at = client.appointments.find_where(booked => booked.date == date and booked.time == start)
     else fail Refused { message: "{client.name} isn't booked then" }
   client.appointments.remove(at)
