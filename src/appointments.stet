@@ -63,8 +63,7 @@ pub fn Appointment.review(self, hair: Head, salon_rules: [Rule]) -> Review {
     found = result.plans[Int(section)].hair
     every service in @services {
       every rule in salon_rules {
-        if service.span(section, found.length) is some(span)
-            and span.from - 1 <= mm <= span.to
+        if service.lands_near(section, found.length, mm)
             and found.carries(layer, mm)
             and rule.planned == service.treatment
             and rule.over == layer.treatment {

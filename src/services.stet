@@ -38,6 +38,33 @@ fn Zone.bounds(self, length: Size) -> (Int, Int) {
   }
 }
 
+// The zone of the millimeter that begins `mm` from the scalp. One that straddles a third counts as
+// roots or ends.
+spec fn zone_at(mm: Int, length: Int) -> Zone {
+  if mm < 30 and 3 * mm < length {
+    :roots
+  } else if 3 * (mm + 1) > 2 * length {
+    :ends
+  } else {
+    :middle
+  }
+}
+
+// Whether a service names this millimeter of a section that has this length.
+pub spec fn Service.lands_on(self, section: Section, length: Int, mm: Int) -> Bool {
+  @sections.has(section) and 0 <= mm < length and match @reach {
+    :zones(first, last) => Int(first) <= Int(zone_at(mm, length)) <= Int(last)
+    :exactly(from, to) => from <= mm < to
+  }
+}
+
+// Whether it lands on this millimeter, or on the next one either way.
+pub spec fn Service.lands_near(self, section: Section, length: Int, mm: Int) -> Bool {
+  @lands_on(section, length, mm - 1)
+    or @lands_on(section, length, mm)
+    or @lands_on(section, length, mm + 1)
+}
+
 // The part of hair of this length that's reached, or none if there's no hair there.
 pub fn Reach.span(self, length: Size) -> Span? {
   claim if result is some(span) { span.to <= length }
@@ -52,6 +79,9 @@ pub fn Reach.span(self, length: Size) -> Span? {
 
 pub fn Service.span(self, section: Section, length: Size) -> Span? {
   claim if result is some(span) { span.to <= length }
+  claim every mm: Int {
+    @lands_on(section, length, mm) == (result is some(span) and span.from <= mm < span.to)
+  }
 
   if @sections.has(section) { @reach.span(length) } else { none }
 }

@@ -57,3 +57,35 @@ test "a service reads back as it's printed" (reach: Reach, first: Section, other
   service = Service { treatment: "dye", reach, sections }
   expect Service.read("{service}") == service
 }
+
+test "a typed service names its own sections and millimeters" (
+  from: Length,
+  to: Length,
+  first: Section,
+  others: List<Section>,
+) {
+  named = others + [first]
+  typed = "dye:{from}-{to}@{named.map(section => section.name).join(",")}"
+  service = Service.read(typed) else {
+    expect from >= to
+    return
+  }
+
+  for section in Section.all {
+    expected = if named.has(section) { Span { from, to } } else { none }
+    expect service.span(section, 10_000) == expected
+  }
+}
+
+test "a typed run of zones goes from its first to its last" {
+  (first, last) = (each(Zone.all), each(Zone.all))
+  expected = if Int(first) <= Int(last) { Reach.zones(first, last) } else { none }
+  expect parse_reach("{first.name}-{last.name}") == expected
+}
+
+// A saved service is read as if it were typed, but a saved rule isn't. If reading a name again
+// changed it, the two would stop matching, and there'd be no warning.
+test "a treatment's name is the same when it's read again" (typed: Text) {
+  name = treatment_name(typed) else return
+  expect treatment_name(name) == name
+}
