@@ -12,8 +12,26 @@ pub fn Pace.even(mm: Size, days: Size) -> Pace {
   if days == 0 { Pace { mm: 0, days: 1 } } else { Pace { mm, days } }
 }
 
+// Of `mm` that grew evenly in `all_days`, how much grew in `days`: the nearest millimeter, halves
+// up.
+pub spec fn share(mm: Int, all_days: Int, days: Int) -> Int {
+  opaque
+
+  claim if all_days > 0 {
+    (2 * result - 1) * all_days <= 2 * mm * days < (2 * result + 1) * all_days
+  }
+
+  if all_days <= 0 { 0 } else { (2 * mm * days + all_days).floor_div(2 * all_days) }
+}
+
+pub spec fn Pace.growth_in(self, days: Int) -> Int { share(@mm, @days, days) }
+
 // How far the hair grows in this many days, to the nearest millimeter, halves up.
-pub fn Pace.over(self, days: Size) -> Size { (2 * @mm * days + @days) / (2 * @days) }
+pub fn Pace.over(self, days: Size) -> Size {
+  claim result == @growth_in(days)
+
+  (2 * @mm * days + @days) / (2 * @days)
+}
 
 pub fn Pace.is_slower_than(self, other: Pace) -> Bool { @mm * other.days < other.mm * @days }
 
@@ -30,21 +48,62 @@ pub fn Growth.unknown() -> Growth { Growth {} }
 pub fn Growth.is_learned(self) -> Bool { @days >= days_to_learn }
 
 pub fn Growth.pace(self) -> Pace {
+  claim (result.mm, result.days) == if @days >= 28 { (@mm, @days) } else { (12, 30) }
+
   if @is_learned() { Pace { mm: @mm, days: @days } } else { typical }
 }
 
 pub fn Growth.over(self, days: Size) -> Size { @pace().over(days) }
 
+spec fn Spurt.is_slower_than(self, other: Spurt) -> Bool { @mm * other.days < other.mm * @days }
+
+// Whether fewer than half of the spurts are slower than this one, and at most half are faster.
+spec fn Spurt.is_median_of(self, spurts: [Spurt]) -> Bool {
+  2 * spurts.count(other => other.is_slower_than(self)) < spurts.size
+    and 2 * spurts.count(other => @is_slower_than(other)) <= spurts.size
+}
+
+// Whether it's an earlier total with the median added, of the spurts that took a day or more.
+pub spec fn Growth.has_learned(self, was: Growth, spurts: [Spurt]) -> Bool {
+  timed = spurts.filter(spurt => spurt.days > 0)
+  if timed.is_empty() { return self == was }
+  @measurements == was.measurements + 1 and any median in timed {
+    median.is_median_of(timed) and @mm == was.mm + median.mm and @days == was.days + median.days
+  }
+}
+
 // Takes in the sections that were measured at one visit. Only the median counts, so that one slip,
 // or a fringe that was trimmed at home, doesn't change the rate. Of two in the middle it takes the
 // slower, which keeps old treatments on the hair for longer.
 pub fn Growth.learning(self, spurts: [Spurt]) -> Growth {
+  claim result.has_learned(self, spurts)
+
   var ranked = spurts.filter(spurt => spurt.days > 0)
   if ranked.is_empty() { return self }
 
-  ranked.sort_with((a, b) => a.mm * b.days < b.mm * a.days)
+  spec timed = ranked
+  proof speeds_can_be_ranked(timed)
+  ranked.sort_with((a, b) => i128(a.mm) * b.days < i128(b.mm) * a.days)
   median = ranked[(ranked.size - 1) / 2]
+  proof middle_is_median(ranked)
+  prove median.is_median_of(timed)
   Growth { mm: @mm + median.mm, days: @days + median.days, measurements: @measurements + 1 }
+}
+
+proof fn speeds_can_be_ranked(spurts: [Spurt]) {
+  require every spurt in spurts { spurt.days > 0 }
+  claim is_strict_weak_order(spurts, (a, b) => a.mm * b.days < b.mm * a.days)
+}
+
+proof fn middle_is_median(ranked: [Spurt]) {
+  require ranked.size > 0
+  require ranked.sorted((a, b) => a.mm * b.days < b.mm * a.days)
+
+  claim ranked[(ranked.size - 1) / 2].is_median_of(ranked)
+
+  at = (ranked.size - 1) / 2
+  prove ranked[at..].count(other => other.is_slower_than(ranked[at])) == 0
+  prove ranked[..at + 1].count(other => ranked[at].is_slower_than(other)) == 0
 }
 
 // The fastest hair grows under 1 mm a day. The rest is room for measuring curls.

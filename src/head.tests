@@ -57,6 +57,12 @@ test "a forgotten fringe doesn't push the bleach off the other sections" {
   expect outline(head, :crown, 200) == "0-80 [], 80-300 [bleach]"
 }
 
+test "long cuts teach the rate only if at least four sections have one" {
+  count = each(3, 4)
+  long_cuts = Map.of(Section.all[..count], section => (section, Length(330)))
+  expect bleached().after(Visit { date: day(60), cut: long_cuts }).rate.is_learned() == (count == 4)
+}
+
 test "a cut that's shorter than expected teaches nothing" {
   head = bleached().after(Visit { date: day(60), cut: everywhere(310) })
   expect not head.rate.is_learned()

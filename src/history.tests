@@ -9,7 +9,7 @@ fn day(number: Int) -> time.Date {
 
 // Drawn histories. Each length is relative to the last one, so that most visits are accepted.
 type Mm = Int where 0 <= it <= 60
-type Place = whole_head | crown | all_but_front
+type Place = whole_head | crown | all_but_front | three_sections | four_sections
 type Aim = zone(Zone) | all | around_tip(from: Mm, size: Mm)
 
 table Gap   | days: Int {
@@ -30,6 +30,8 @@ fn Place.sections(self) -> List<Section> {
     :whole_head => copy Section.all
     :crown => [:crown]
     :all_but_front => Section.all.filter(section => section != :front)
+    :three_sections => [:front, :left, :right]
+    :four_sections => [:crown, :left, :back, :nape]
   }
 }
 
@@ -172,13 +174,35 @@ fn grown_in(days: Int, rate: (Int, Int)) -> Int {
   if 2 * (rate.0 * days % rate.1) >= rate.1 { whole + 1 } else { whole }
 }
 
-// The rate that's known before each visit, and after the last. growth.tests checks the learning.
+// The growth that a visit teaches, given the rate that was known before it.
+fn model_measurement(earlier: [Visit], visit: Visit, rate: (Int, Int)) -> (Int, Int)? {
+  var measured = List<(Int, Int)>(), long_cuts = List<(Int, Int)>()
+  for section in Section.all {
+    last = try earlier.last_where(other => length_given(other, section) is not none)
+    from = last_length(earlier, section)
+    days = time.days_between(last.date, visit.date)
+    if visit.grown_to.get(section) is some(length) {
+      measured.push((length - from, days))
+    } else if visit.cut.get(section) is some(length) and length > from + grown_in(days, rate) {
+      long_cuts.push((length - from, days))
+    }
+  }
+
+  if long_cuts.size >= 4 { measured += long_cuts }
+  ranked = measured.filter(((_, days)) => days > 0).sorted_by(((mm, days)) => F64(mm) / F64(days))
+  ranked.get((ranked.size + 1) / 2 - 1)
+}
+
+// The rate that's known before each visit, and after the last.
 fn rates_known(visits: [Visit]) -> List<(Int, Int)> {
-  var rates: List<(Int, Int)> = [(12, 30)], so_far = History {}
-  for visit in visits {
-    _ = so_far.add(visit)
-    pace = (so_far.latest_head() else panic("it has a visit")).rate.pace()
-    rates.push((pace.mm, pace.days))
+  var rates: List<(Int, Int)> = [(12, 30)], all_mm = 0, all_days = 0
+  for at, visit in visits {
+    if model_measurement(visits[..at], visit, rates[at]) is some((mm, days)) {
+      all_mm += mm
+      all_days += days
+    }
+
+    rates.push(if all_days >= 28 { (all_mm, all_days) } else { (12, 30) })
   }
 
   rates
@@ -247,4 +271,10 @@ test "the treatments are where a plain model puts them" (trips: Trips, shown: Da
       expect unrolled == model_hair(so_far, section, date)
     }
   }
+}
+
+test "the rate is the one that a plain model learns" (trips: Trips) {
+  past = drawn(trips)
+  pace = (past.latest_head() else panic("it has a visit")).rate.pace()
+  expect rates_known(past.visits()).last() == (Int(pace.mm), Int(pace.days))
 }
