@@ -35,6 +35,12 @@ pub fn Pace.over(self, days: Size) -> Size {
 
 pub fn Pace.is_slower_than(self, other: Pace) -> Bool { @mm * other.days < other.mm * @days }
 
+// Rounding never lets a slower pace overtake a faster one.
+pub proof fn slower_grows_less(slow: Pace, fast: Pace, days: Int) {
+  require days >= 0, slow.mm * fast.days <= fast.mm * slow.days
+  claim slow.growth_in(days) <= fast.growth_in(days)
+}
+
 const typical = Pace { mm: 12, days: 30 }
 
 // Over a shorter time than this, a slip of the tape measure outweighs the growth.

@@ -2,6 +2,7 @@
 // before it, so the visits are kept, and the strand is worked out again from all of them.
 import time
 import ./growth { Pace }
+import ./hindsight { grown_by, length_after, length_before }
 import ./services { Length, Section, Service }
 import ./strand { Layer, Mark, Span, Strand }
 
@@ -34,11 +35,26 @@ fn Stop.pace_before(self, learned: Pace) -> Pace? {
       }
   }
 
+  claim (result is none) == (@measured is none and @cut is none)
+  claim if result is some(pace) {
+    every days: Size { pace.growth_in(days) == grown_by([self], 0, days, learned) }
+  }
+
   if @measured is some(length) { return Pace.even(length - @from, @days) }
   cut = try @cut
 
   // A cut doesn't say how much came off. The slower pace keeps old treatments on the hair.
   slower = if learned.is_slower_than(@pace) { learned } else { @pace }
+  prove every days: Size {
+    slower.growth_in(days) == hindsight.slower_growth(self, days, learned)
+  } by {
+    if learned.mm * @pace.days < @pace.mm * learned.days {
+      growth.slower_grows_less(learned, @pace, days)
+    } else {
+      growth.slower_grows_less(@pace, learned, days)
+    }
+  }
+
   if cut > @from + slower.over(@days) { Pace.even(cut - @from, @days) } else { slower }
 }
 
@@ -90,11 +106,20 @@ fn steps_of(stops: [Stop], section: Section, learned: Pace) -> List<Step> {
   claim result.size == stops.size
   claim every at, step in result { step.is_true_to(stops[at], section) }
   claim every at, step in result { step.is_cautious(stops[at], learned) }
+  claim every at, step in result {
+    step.on_arrival == length_before(stops, at, learned)
+      and step.length == length_after(stops, at, learned)
+  }
 
   var steps = List<Step>(), pace = learned
   for at, stop in reverse stops {
     invariant steps.size == stops.size - at
     invariant every i, step in steps { step.is_cautious(stops[stops.size - 1 - i], learned) }
+    invariant every days: Size { pace.growth_in(days) == grown_by(stops, at, days, learned) }
+    invariant every i, step in steps {
+      step.on_arrival == length_before(stops, stops.size - 1 - i, learned)
+        and step.length == length_after(stops, stops.size - 1 - i, learned)
+    }
 
     pace = stop.pace_before(learned) else pace
     steps.push(stop.step(section, pace))
