@@ -1,6 +1,8 @@
 // What a section's visits add up to, as NOTES.md words it. Only claims use this, so it shares no
 // code with what it checks.
 import ./growth { Pace, share }
+import ./services { Section }
+import ./strand { Layer }
 import ./tress { Stop }
 
 // How far the hair had grown, that many days after its last recorded length. That's settled by the
@@ -39,4 +41,49 @@ pub spec fn length_before(stops: [Stop], at: Int, learned: Pace) -> Int {
 pub spec fn length_after(stops: [Stop], at: Int, learned: Pace) -> Int {
   stop = stops.get(at) else return 0
   if stop.cut is some(cut) { cut } else { length_before(stops, at, learned) }
+}
+
+// All that was cut off at this visit and the later ones.
+pub spec fn cut_since(stops: [Stop], at: Int, learned: Pace) -> Int {
+  decreases stops.size - at
+
+  if not (0 <= at < stops.size) { return 0 }
+  length_before(stops, at, learned)
+    - length_after(stops, at, learned)
+    + cut_since(stops, at + 1, learned)
+}
+
+// Whether a visit put a layer on this millimeter of hair that had this length. A service that was
+// thought to land, but turns out to miss, is on the last millimeter.
+pub spec fn treats(stop: Stop, section: Section, length: Int, layer: Layer, mm: Int) -> Bool {
+  layer.date == stop.date and any service in stop.services {
+    service.treatment == layer.treatment
+      and if service.lands(section, length) {
+        service.lands_on(section, length, mm)
+      } else {
+        0 <= mm == length - 1 and service.lands(section, stop.assumed_length)
+      }
+  }
+}
+
+// Whether some visit put a layer on the hair that's now `from_tip` from the tip, where 1 is the
+// last millimeter. Hair grows at the scalp, so only a cut changes how far it is from the tip.
+pub spec fn was_treated(
+  stops: [Stop],
+  section: Section,
+  learned: Pace,
+  layer: Layer,
+  from_tip: Int,
+) -> Bool {
+  any at, stop in stops {
+    length = length_after(stops, at, learned)
+    from_tip > 0
+      and treats(
+        stop,
+        section,
+        length,
+        layer,
+        length - from_tip - cut_since(stops, at + 1, learned),
+      )
+  }
 }

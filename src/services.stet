@@ -58,6 +58,11 @@ pub spec fn Service.lands_on(self, section: Section, length: Int, mm: Int) -> Bo
   }
 }
 
+// Whether it lands on any of the section's hair.
+pub spec fn Service.lands(self, section: Section, length: Int) -> Bool {
+  any mm in 0..length { @lands_on(section, length, mm) }
+}
+
 // Whether it lands on this millimeter, or on the next one either way.
 pub spec fn Service.lands_near(self, section: Section, length: Int, mm: Int) -> Bool {
   @lands_on(section, length, mm - 1)
@@ -79,11 +84,15 @@ pub fn Reach.span(self, length: Size) -> Span? {
 
 pub fn Service.span(self, section: Section, length: Size) -> Span? {
   claim if result is some(span) { span.to <= length }
+  claim (result is not none) == @lands(section, length)
   claim every mm: Int {
     @lands_on(section, length, mm) == (result is some(span) and span.from <= mm < span.to)
   }
 
-  if @sections.has(section) { @reach.span(length) } else { none }
+  if not @sections.has(section) { return none }
+  span = try @reach.span(length)
+  prove @lands_on(section, length, span.from)
+  span
 }
 
 // No hair escapes the three zones, and none is in two of them.

@@ -2,7 +2,7 @@
 // before it, so the visits are kept, and the strand is worked out again from all of them.
 import time
 import ./growth { Pace }
-import ./hindsight { grown_by, length_after, length_before }
+import ./hindsight { cut_since, grown_by, length_after, length_before, treats, was_treated }
 import ./services { Length, Section, Service }
 import ./strand { Layer, Mark, Span, Strand }
 
@@ -60,6 +60,15 @@ fn Stop.pace_before(self, learned: Pace) -> Pace? {
 
 // A service that was thought to land isn't forgotten if the hair turns out to have been shorter.
 fn Stop.span(self, service: Service, section: Section, length: Size) -> Span? {
+  claim every mm: Int {
+    (result is some(span) and span.from <= mm < span.to)
+      == if service.lands(section, length) {
+        service.lands_on(section, length, mm)
+      } else {
+        0 <= mm == length - 1 and service.lands(section, @assumed_length)
+      }
+  }
+
   if service.span(section, length) is some(span) { return span }
   if length == 0 or service.span(section, @assumed_length) is none { return none }
   Span { from: length - 1, to: length }
@@ -79,8 +88,20 @@ spec fn Step.is_true_to(self, stop: Stop, section: Section) -> Bool {
     }
 }
 
+spec fn Step.puts(self, layer: Layer, mm: Int) -> Bool {
+  any mark in @marks { mark.layer == layer and mark.span.from <= mm < mark.span.to }
+}
+
+// Whether a step treats the hair that the visit's services name, and no other.
+spec fn Step.has_just_services_of(self, stop: Stop, section: Section) -> Bool {
+  every layer: Layer, mm: Int {
+    @puts(layer, mm) == treats(stop, section, @length, layer, mm)
+  }
+}
+
 fn Stop.step(self, section: Section, pace: Pace) -> Step {
   claim result.is_true_to(self, section)
+  claim result.has_just_services_of(self, section)
 
   on_arrival: Size = @measured else max(@from + pace.over(@days), @cut else 0)
   length: Size = @cut else on_arrival
@@ -105,6 +126,7 @@ spec fn Step.is_cautious(self, stop: Stop, learned: Pace) -> Bool {
 fn steps_of(stops: [Stop], section: Section, learned: Pace) -> List<Step> {
   claim result.size == stops.size
   claim every at, step in result { step.is_true_to(stops[at], section) }
+  claim every at, step in result { step.has_just_services_of(stops[at], section) }
   claim every at, step in result { step.is_cautious(stops[at], learned) }
   claim every at, step in result {
     step.on_arrival == length_before(stops, at, learned)
@@ -144,14 +166,27 @@ spec fn remembers(hair: Strand, steps: [Step]) -> Bool {
   }
 }
 
+// Whether every treatment on the hair was put on that same hair at some step.
+spec fn invents_nothing(hair: Strand, steps: [Step]) -> Bool {
+  every layer: Layer, mm: Int {
+    if hair.carries(layer, mm) {
+      any at, step in steps {
+        step.puts(layer, step.length - (hair.length - mm) - cut_off(steps[at + 1..]))
+      }
+    }
+  }
+}
+
 fn replay(steps: [Step]) -> Strand {
   claim result.length == (steps.last()?.length else 0)
   claim remembers(result, steps)
+  claim invents_nothing(result, steps)
 
   var hair = Strand.untreated(0)
   for done, step in steps {
     invariant hair.length == (steps[..done].last()?.length else 0)
     invariant remembers(hair, steps[..done])
+    invariant invents_nothing(hair, steps[..done])
 
     hair = hair.grown(step.on_arrival - hair.length)
     if step.length < hair.length { hair = hair.cut(step.length) }
@@ -192,5 +227,14 @@ pub fn Tress.strand(self, section: Section, learned: Pace) -> Strand {
     result.length == length
   }
 
-  replay(steps_of(@stops, section, learned))
+  claim result.length == length_after(@stops, @stops.size - 1, learned)
+
+  // The hair has every treatment that was put on it and not cut off since, and no other.
+  claim every layer: Layer, mm: Int {
+    result.carries(layer, mm) == was_treated(@stops, section, learned, layer, result.length - mm)
+  }
+
+  steps = steps_of(@stops, section, learned)
+  prove every at in 0..=steps.size { cut_off(steps[at..]) == cut_since(@stops, at, learned) }
+  replay(steps)
 }
