@@ -1,6 +1,9 @@
 // A client's whole head, worked out by going through their visits in order.
 import time
 import ./growth { Growth, Spurt }
+import ./hindsight {
+  days_since_length, follows, is_first, is_stop_of, last_length, records, was_treated,
+}
 import ./services { Length, Section, Service }
 import ./strand { Layer, Mark, Strand }
 import ./tress { Stop, Tress }
@@ -28,9 +31,27 @@ pub type Head {
   tresses: List<Tress>,
   pub readonly rate: Growth,
   pub readonly last_visit: time.Date,
-  is_lenient: Bool,
+  pub readonly is_lenient: Bool,
+  pub readonly visits: ProofOnly<List<Visit>>,
 }
   claim @tresses.size == Section.all.size
+
+  // Each section has a stop for each visit, and no other.
+  claim every section: Section {
+    records(@tresses[Int(section)].stops, @visits, section, @is_lenient)
+  }
+
+  claim every tress in @tresses { is_up_to_date(tress, @rate, @last_visit) }
+
+// Whether a section is ready to count on from its last visit, at the rate that's now known.
+spec fn is_up_to_date(tress: Tress, rate: Growth, last_visit: time.Date) -> Bool {
+  last = tress.stops.last() else return tress.recorded_on == last_visit
+  last.date == last_visit
+    and last.pace == rate.pace()
+    and tress.recorded == last_length(last)
+    and time.epoch_day(last_visit) - time.epoch_day(tress.recorded_on)
+      == days_since_length(last, last_visit)
+}
 
 // A section's hair as the last visit left it, by all that's known now.
 pub fn Head.strand(self, section: Section) -> Strand {
@@ -38,6 +59,10 @@ pub fn Head.strand(self, section: Section) -> Strand {
 }
 
 pub fn Head.at_first_visit(visit: Visit, is_lenient: Bool = false) -> Head {
+  claim if succeeds {
+    identical(result.visits, [visit]) and result.is_lenient == is_lenient
+  }
+
   tresses = Section.all.map(section => {
     length = visit.grown_to.get(section)
       else visit.cut.get(section)
@@ -45,7 +70,13 @@ pub fn Head.at_first_visit(visit: Visit, is_lenient: Bool = false) -> Head {
     Tress { recorded: length, recorded_on: visit.date }
   })
 
-  Head { tresses, rate: Growth.unknown(), last_visit: visit.date, is_lenient }.after(visit)
+  Head {
+    tresses,
+    rate: Growth.unknown(),
+    last_visit: visit.date,
+    is_lenient,
+    visits: proof_only([]),
+  }.after(visit)
 }
 
 // Earlier versions never took back growth that they had assumed, so they saved visits that only fit
@@ -114,15 +145,25 @@ pub fn marks_of(applied: [Service], section: Section, length: Size, date: time.D
   })
 }
 
-spec fn is_stop_of(stop: Stop, visit: Visit, section: Section) -> Bool {
-  stop.date == visit.date
-    and stop.services == visit.services
-    and stop.cut == visit.cut.get(section)
-    and if visit.grown_to.get(section) is some(length) { stop.measured == length }
+// A head with no visits is only made to be given the one that its lengths came from.
+pub spec fn Head.can_start_from(self, visit: Visit) -> Bool {
+  if @visits.is_empty() {
+    visit.date == @last_visit and every section: Section {
+      (visit.grown_to.get(section) else visit.cut.get(section)) == @tresses[Int(section)].recorded
+    }
+  }
 }
 
 // What's known of a section at a visit. The rate counts what that visit taught.
 fn Head.stop(self, section: Section, visit: Visit, rate: Growth) -> Stop {
+  proved require visit.date >= @last_visit and @can_start_from(visit)
+  claim is_stop_of(result, visit, section) and result.pace == rate.pace()
+  claim if @tresses[Int(section)].stops.last() is some(before) {
+    follows(result, before, visit, section, @is_lenient)
+  } else {
+    is_first(result, visit, section)
+  }
+
   was = @tresses[Int(section)]
   measured = @measured_length(section, visit)
   cut = visit.cut.get(section)
@@ -142,6 +183,12 @@ fn Head.stop(self, section: Section, visit: Visit, rate: Growth) -> Stop {
 // The rate is learned, and the visit is refused, by what's known at that visit alone.
 pub fn Head.after(take self, visit: Visit) -> Head {
   require visit.date >= @last_visit
+  proved require @can_start_from(visit)
+
+  claim if succeeds {
+    identical(result.visits, (old self).visits + [visit])
+      and result.is_lenient == (old self).is_lenient
+  }
 
   // Every section keeps its earlier visits, and gains this one.
   claim if succeeds {
@@ -173,23 +220,56 @@ pub fn Head.after(take self, visit: Visit) -> Head {
     }
   }
 
+  spec visits = @visits + [visit]
   var tresses = take @tresses
   spec before = tresses
   spec added = stops
   for at, stop in take stops {
     invariant tresses.size == before.size
     invariant every i in 0..at { tresses[i].stops == before[i].stops + [added[i]] }
-    invariant every i in at..before.size { tresses[i].stops == before[i].stops }
+    invariant every i in 0..at { is_up_to_date(tresses[i], rate, visit.date) }
+    invariant every i in at..before.size { tresses[i] == before[i] }
 
     tresses[at].add(stop)
   }
 
-  Head { tresses, rate, last_visit: visit.date, is_lenient: @is_lenient }
+  Head {
+    tresses,
+    rate,
+    last_visit: visit.date,
+    is_lenient: @is_lenient,
+    visits: proof_only(visits),
+  }
+}
+
+// A section's length on a day after its visits: the last that was recorded, and growth since then.
+pub spec fn Head.length_on(self, section: Section, date: time.Date) -> Int {
+  tress = @tresses[Int(section)]
+  last = tress.stops.last() else return tress.recorded
+    + @rate.pace().growth_in(time.epoch_day(date) - time.epoch_day(tress.recorded_on))
+  last_length(last) + @rate.pace().growth_in(days_since_length(last, date))
+}
+
+// Whether the visits left a layer on the hair that's `mm` from the scalp on that day.
+pub spec fn Head.carries_on(
+  self,
+  section: Section,
+  date: time.Date,
+  layer: Layer,
+  mm: Int,
+) -> Bool {
+  from_tip = @length_on(section, date) - mm
+  was_treated(@tresses[Int(section)].stops, section, @rate.pace(), layer, from_tip)
 }
 
 // A section's hair as it's expected to be on a later day.
 pub fn Head.forecast(self, section: Section, date: time.Date) -> Strand {
   require date >= @last_visit
+
+  claim result.length == @length_on(section, date)
+  claim every layer: Layer, mm: Int {
+    result.carries(layer, mm) == @carries_on(section, date, layer, mm)
+  }
 
   // Time alone removes nothing.
   claim keeps_history(@strand(section), result, result.length - @strand(section).length, none)

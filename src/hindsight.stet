@@ -1,9 +1,66 @@
 // What a section's visits add up to, as NOTES.md words it. Only claims use this, so it shares no
 // code with what it checks.
+import time
 import ./growth { Pace, share }
+import ./head { Visit }
 import ./services { Section }
 import ./strand { Layer }
 import ./tress { Stop }
+
+// The last length that was recorded, at this visit or before it.
+pub spec fn last_length(stop: Stop) -> Int { stop.cut else stop.measured else stop.from }
+
+// The days from when that length was recorded until a later date.
+pub spec fn days_since_length(stop: Stop, date: time.Date) -> Int {
+  since_visit = time.epoch_day(date) - time.epoch_day(stop.date)
+  if stop.cut is none and stop.measured is none { stop.days + since_visit } else { since_visit }
+}
+
+// Whether these are the stops that some visits, in order, make at a section.
+pub spec fn records(stops: [Stop], visits: [Visit], section: Section, is_lenient: Bool) -> Bool {
+  stops.size == visits.size
+    and (every at, stop in stops { is_stop_of(stop, visits[at], section) })
+    and (if stops.size > 0 { is_first(stops[0], visits[0], section) })
+    and every at in 1..stops.size {
+      follows(stops[at], stops[at - 1], visits[at], section, is_lenient)
+    }
+}
+
+pub spec fn is_stop_of(stop: Stop, visit: Visit, section: Section) -> Bool {
+  stop.date == visit.date
+    and stop.services == visit.services
+    and stop.cut == visit.cut.get(section)
+    and if visit.grown_to.get(section) is some(length) { stop.measured == length }
+}
+
+// A first visit gives a length, and there's no growth before it.
+pub spec fn is_first(stop: Stop, visit: Visit, section: Section) -> Bool {
+  stop.measured == visit.grown_to.get(section)
+    and (stop.measured else stop.cut) == stop.from
+    and stop.days == 0
+    and stop.assumed_length == last_length(stop)
+}
+
+// A later one counts from the last recorded length. With no --grown-to, it's measured only by a cut
+// that leaves more hair than was expected before it.
+pub spec fn follows(
+  stop: Stop,
+  before: Stop,
+  visit: Visit,
+  section: Section,
+  is_lenient: Bool,
+) -> Bool {
+  expected = stop.from + before.pace.growth_in(stop.days)
+  uncut = stop.measured else (stop.from + stop.pace.growth_in(stop.days))
+  allowance = if is_lenient { before.assumed_length } else { 0 }
+  before.date <= stop.date
+    and stop.from == last_length(before)
+    and stop.days == days_since_length(before, stop.date)
+    and (if not visit.grown_to.has(section) {
+      stop.measured == if stop.cut is some(cut) and cut > expected { stop.cut } else { none }
+    })
+    and stop.assumed_length == (stop.cut else max(uncut, allowance))
+}
 
 // How far the hair had grown, that many days after its last recorded length. That's settled by the
 // first visit from `next` on that gives a length, or if none does, by the learned rate.
