@@ -48,8 +48,30 @@ pub fn History.correct(edit self, number: Int, take correction: Visit?) {
 
 // The visits that stand. Those on the same day are in the order of entry.
 pub fn History.by_date(self) -> List<NumberedVisit> {
+  claim every each in result {
+    @entries.get(each.number - 1) is some(entry) and identical(entry.visit, some(each.visit))
+  }
+
+  claim every index, entry in @entries {
+    if entry.visit is not none {
+      any each in result { each.number == index + 1 }
+    }
+  }
+
+  claim every at, each in result {
+    every earlier in result[..at] {
+      earlier.visit.date < each.visit.date
+        or (earlier.visit.date == each.visit.date and earlier.number < each.number)
+    }
+  }
+
   var numbered = List<NumberedVisit>()
   for index, entry in @entries {
+    invariant every each in numbered { each.number <= index }
+    invariant every j in 0..numbered.size {
+      every i in 0..j { numbered[i].number < numbered[j].number }
+    }
+
     if entry.visit is some(visit) { numbered.push(NumberedVisit { number: index + 1, visit }) }
   }
 
@@ -57,10 +79,35 @@ pub fn History.by_date(self) -> List<NumberedVisit> {
   numbered
 }
 
+// Whether a head was worked out from just the visits up to a date, in the order listed. There's no
+// head if there are no such visits.
+pub spec fn is_made_from(made: Head?, listed: [NumberedVisit], until: time.Date?) -> Bool {
+  due = listed.filter(each => each.visit.date <= (until else each.visit.date))
+  if made is some(hair) {
+    not due.is_empty() and identical(hair.visits, due.map(each => each.visit))
+  } else {
+    due.is_empty()
+  }
+}
+
 // With no date, it goes through all of the visits.
 fn History.replay(self, until: time.Date?, is_lenient: Bool) -> Head? {
+  claim if succeeds and @by_date() returns listed { is_made_from(result, listed, until) }
+  claim if succeeds and result is some(hair) { hair.is_lenient == is_lenient }
+
+  listed = @by_date()
   var latest: Head? = none
-  for numbered in @by_date() {
+  for done, numbered in listed {
+    invariant (latest is none) == (done == 0)
+    invariant if latest is some(hair) {
+      identical(hair.visits, listed[..done].map(each => each.visit))
+        and hair.is_lenient == is_lenient
+    }
+
+    invariant if until is some(date) {
+      every each in listed[..done] { each.visit.date <= date }
+    }
+
     visit = numbered.visit
     if until is some(date) and visit.date > date { break }
     latest = (if latest.take() is some(was) {
@@ -77,6 +124,22 @@ fn History.replay(self, until: time.Date?, is_lenient: Bool) -> Head? {
 
 // The head after every visit up to and including that date, or none if there was no visit by then.
 pub fn History.head_by(self, date: time.Date) -> Head? {
+  claim if succeeds and @by_date() returns listed { is_made_from(result, listed, date) }
+
+  // No saved visit is left out.
+  claim if succeeds {
+    every entry in @entries {
+      if entry.visit is some(visit) and visit.date <= date {
+        result is some(hair) and any used in hair.visits { identical(used, visit) }
+      }
+    }
+  }
+
+  // The allowance is only for visits that don't fit without it.
+  claim if @replay(date, is_lenient: false) returns _ {
+    succeeds and if result is some(hair) { not hair.is_lenient }
+  }
+
   @replay(date, is_lenient: false) catch _ { @replay(date, is_lenient: true) }
 }
 
