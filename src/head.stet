@@ -94,11 +94,68 @@ fn Head.measured_length(self, section: Section, visit: Visit) -> Length? {
   if cut > @tresses[Int(section)].expected_length(@rate.pace(), visit.date) { cut } else { none }
 }
 
+// Whether the lengths that a visit gives for a section can be right. Hair doesn't shrink uncut, and
+// grows by at most 1 mm a day plus 50 mm. Only a lenient head lets a cut alone be longer than that.
+spec fn Head.is_possible(self, section: Section, visit: Visit) -> Bool {
+  tress = @tresses[Int(section)]
+  most = tress.recorded + 50 + @days_since_recorded(section, visit.date)
+  if visit.grown_to.get(section) is some(length) {
+    return tress.recorded <= length <= most and (visit.cut.get(section) else 0) <= length
+  }
+
+  cut = visit.cut.get(section) else return true
+  cut <= max(most, @length_on(section, visit.date))
+    or (@is_lenient and tress.stops.last() is some(last) and cut <= last.assumed_length)
+}
+
+spec fn Head.days_since_recorded(self, section: Section, date: time.Date) -> Int {
+  time.epoch_day(date) - time.epoch_day(@tresses[Int(section)].recorded_on)
+}
+
+// Whether a section's cut shows more growth than was expected, and no more than is possible.
+spec fn Head.is_long_cut(self, section: Section, visit: Visit) -> Bool {
+  most = @tresses[Int(section)].recorded + 50 + @days_since_recorded(section, visit.date)
+  not visit.grown_to.has(section)
+    and visit.cut.get(section) is some(cut)
+    and @length_on(section, visit.date) < cut <= most
+}
+
+// Whether there's a spurt for each of these sections, from its last recorded length to this visit.
+spec fn Head.are_spurts_of(self, spurts: [Spurt], sections: [Section], visit: Visit) -> Bool {
+  spurts.size == sections.size and every at, section in sections {
+    length = visit.grown_to.get(section) else visit.cut.get(section) else 0
+    spurts[at].mm == length - @tresses[Int(section)].recorded
+      and spurts[at].days == @days_since_recorded(section, visit.date)
+  }
+}
+
 // The growth to learn from. It refuses a length that can't be right, since that would move the
 // bands to the wrong place.
 fn Head.spurts(self, visit: Visit) -> List<Spurt> {
+  claim succeeds == every section: Section { @is_possible(section, visit) }
+  claim if succeeds {
+    grown = Section.all.filter(section => visit.grown_to.has(section))
+    long = Section.all.filter(section => @is_long_cut(section, visit))
+    @are_spurts_of(result, if long.size >= 4 { grown + long } else { grown }, visit)
+  }
+
   var measured = List<Spurt>(), implied = List<Spurt>()
-  for section in Section.all {
+  for done, section in Section.all {
+    invariant every each: Section {
+      if Int(each) < done { @is_possible(each, visit) }
+    }
+
+    invariant @are_spurts_of(
+      measured,
+      Section.all[..done].filter(each => visit.grown_to.has(each)),
+      visit,
+    )
+    invariant @are_spurts_of(
+      implied,
+      Section.all[..done].filter(each => @is_long_cut(each, visit)),
+      visit,
+    )
+
     length = @measured_length(section, visit) else continue
     was = @tresses[Int(section)]
     days = was.days_until(visit.date)
@@ -190,6 +247,20 @@ pub fn Head.after(take self, visit: Visit) -> Head {
       and result.is_lenient == (old self).is_lenient
   }
 
+  claim if succeeds {
+    (old self).spurts(visit) returns spurts and result.rate.has_learned((old self).rate, spurts)
+  }
+
+  // A visit with possible lengths is refused just when one of its services lands on no hair.
+  claim if (old self).spurts(visit) returns spurts {
+    rate = (old self).rate.learning(spurts)
+    succeeds == every service in visit.services {
+      any section: Section {
+        service.lands(section, (old self).stop(section, visit, rate).assumed_length)
+      }
+    }
+  }
+
   // Every section keeps its earlier visits, and gains this one.
   claim if succeeds {
     every section: Section {
@@ -244,10 +315,7 @@ pub fn Head.after(take self, visit: Visit) -> Head {
 
 // A section's length on a day after its visits: the last that was recorded, and growth since then.
 pub spec fn Head.length_on(self, section: Section, date: time.Date) -> Int {
-  tress = @tresses[Int(section)]
-  last = tress.stops.last() else return tress.recorded
-    + @rate.pace().growth_in(time.epoch_day(date) - time.epoch_day(tress.recorded_on))
-  last_length(last) + @rate.pace().growth_in(days_since_length(last, date))
+  @tresses[Int(section)].recorded + @rate.pace().growth_in(@days_since_recorded(section, date))
 }
 
 // Whether the visits left a layer on the hair that's `mm` from the scalp on that day.

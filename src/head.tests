@@ -117,6 +117,18 @@ test "a visit is judged by the last recorded length, and not by one that was onc
   expect head.after(Visit { date: day(400), cut: everywhere(400) }).rate.over(400) == 100
 }
 
+test "a first visit's services go on the length that its cut leaves" {
+  head = Head.at_first_visit(Visit {
+    date: day(0),
+    grown_to: everywhere(300),
+    cut: Map.of_pairs([(:nape, 90)]),
+    services: did("bleach:ends"),
+  })
+
+  expect outline(head, :crown, 30) == "0-212 [], 212-312 [bleach]"
+  expect outline(head, :nape, 30) == "0-72 [], 72-102 [bleach]"
+}
+
 test "daily visits don't round the growth away" {
   var head = bleached()
   for number in 1..=30 { head = head.after(Visit { date: day(number) }) }

@@ -148,6 +148,10 @@ test "a visit that can't be right is refused" with scenarios {
     _ = hair("visit Ann --on 2024-01-01 --cut 300")
     expect refusal("visit Ann --on 2023-12-01 --cut 30")
       == "the visit on 2024-01-01 doesn't add up: front was 30 mm, and can't have grown that much"
+    expect refusal("visit Ann --grown-to 299")
+      .ends_with("front was already 300 mm, so it has been cut since; give that length as --cut")
+    expect refusal("visit Ann --grown-to 400 --cut nape=401")
+      .ends_with("nape is longer after the cut than before it")
     expect run_command("visit Ann --cut {each("1.5", "-1", "10001", "top=3", "=3")}").exit_code == 2
   })
 }
