@@ -1,4 +1,6 @@
 // What's planned for a client, and what it will be working on.
+part proofs/appointments
+
 import time
 import ./head { Head, Lengths }
 import ./rules { Rule, SectionPlan, Warning }
@@ -30,6 +32,35 @@ spec fn is_cut_from(forecast: Strand, found: Strand, cut: services.Length?) -> B
     and found.length == min(forecast.length, cut else forecast.length)
 }
 
+// The length that the services will go on, after any cut.
+pub spec fn Appointment.length_left(self, hair: Head, section: Section) -> Int {
+  grown = hair.length_on(section, @date)
+  min(grown, @cut.get(section) else grown)
+}
+
+// Whether a service goes on or next to a millimeter that it's ruled incompatible with, because of
+// a visit or of an earlier service in this appointment.
+pub spec fn Appointment.breaks_in(self, rule: Rule, hair: Head, section: Section) -> Bool {
+  opaque
+
+  length = @length_left(hair, section)
+  any at, service in @services {
+    service.treatment == rule.planned and any mm in 0..length {
+      service.lands_near(section, length, mm)
+        and ((any layer: Layer {
+          layer.treatment == rule.over and hair.carries_on(section, @date, layer, mm)
+        })
+          or any earlier in @services[..at] {
+            earlier.treatment == rule.over and earlier.lands_on(section, length, mm)
+          })
+    }
+  }
+}
+
+pub spec fn Appointment.broken_rules(self, hair: Head, salon_rules: [Rule]) -> [Rule] {
+  salon_rules.filter(rule => any section: Section { @breaks_in(rule, hair, section) })
+}
+
 fn Appointment.plan(self, hair: Head, section: Section) -> SectionPlan {
   require @date >= hair.last_visit
   claim if hair.forecast(section, @date) returns forecast {
@@ -42,10 +73,18 @@ fn Appointment.plan(self, hair: Head, section: Section) -> SectionPlan {
     }
   }
 
+  claim every rule: Rule { rule.is_broken_in(result) == @breaks_in(rule, hair, section) }
+
   var found = hair.forecast(section, @date)
   if @cut.get(section) is some(length) { found = found.cut(length) }
   planned = head.marks_of(@services, section, found.length, @date)
-  SectionPlan { section, hair: found, planned }
+  plan = SectionPlan { section, hair: found, planned }
+  prove every rule: Rule { rule.is_broken_in(plan) == @breaks_in(rule, hair, section) } by {
+    if rule.is_broken_in(plan) { contact_breaks_rule(self, hair, plan, rule) }
+    if @breaks_in(rule, hair, section) { broken_rule_has_contact(self, hair, plan, rule) }
+  }
+
+  plan
 }
 
 pub fn Appointment.review(self, hair: Head, salon_rules: [Rule]) -> Review {
@@ -79,8 +118,24 @@ pub fn Appointment.review(self, hair: Head, salon_rules: [Rule]) -> Review {
       .filter(rule => result.plans.any(plan => rule.is_broken_in(plan)))
       .sum(rule => rule.extra_minutes)
 
+  claim result.warnings.map(warning => warning.rule) == @broken_rules(hair, salon_rules)
+  claim result.extra_minutes == @broken_rules(hair, salon_rules).sum(rule => rule.extra_minutes)
+
   var plans = List<SectionPlan>()
   for section in Section.all { plans.push(@plan(hair, section)) }
+  prove every rule: Rule, section: Section {
+    rule.is_broken_in(plans[Int(section)]) == @breaks_in(rule, hair, section)
+  }
+
+  prove every rule in salon_rules {
+    plans.any(plan => rule.is_broken_in(plan))
+      == any section: Section { @breaks_in(rule, hair, section) }
+  } by {
+    if plans.find_where(plan => rule.is_broken_in(plan)) is some(at) {
+      prove @breaks_in(rule, hair, Section.all[at])
+    }
+  }
+
   warnings = rules.warnings(salon_rules, plans)
   Review { plans, warnings, extra_minutes: warnings.sum(warning => warning.rule.extra_minutes) }
 }

@@ -187,6 +187,49 @@ pub spec fn keeps_history(was: Strand, now: Strand, moved: Int, cut: Length?) ->
   }
 }
 
+// Whether a mark is a service's treatment, on just the millimeters that it names.
+pub spec fn is_mark_of(mark: Mark, service: Service, section: Section, length: Int) -> Bool {
+  mark.layer.treatment == service.treatment and every mm: Int {
+    service.lands_on(section, length, mm) == (mark.span.from <= mm < mark.span.to)
+  }
+}
+
+// Whether each mark is a service's, and those before it are from earlier services.
+pub spec fn are_only_marks_of(
+  marks: [Mark],
+  applied: [Service],
+  section: Section,
+  length: Int,
+) -> Bool {
+  every i, mark in marks {
+    any at, service in applied {
+      is_mark_of(mark, service, section, length) and every under in marks[..i] {
+        any earlier in applied[..at] { is_mark_of(under, earlier, section, length) }
+      }
+    }
+  }
+}
+
+// Whether each service that lands has a mark, which comes after those of the earlier services.
+pub spec fn are_all_marks_of(
+  marks: [Mark],
+  applied: [Service],
+  section: Section,
+  length: Int,
+) -> Bool {
+  every at, service in applied {
+    if service.lands(section, length) {
+      any i, mark in marks {
+        is_mark_of(mark, service, section, length) and every earlier in applied[..at] {
+          if earlier.lands(section, length) {
+            any under in marks[..i] { is_mark_of(under, earlier, section, length) }
+          }
+        }
+      }
+    }
+  }
+}
+
 // The marks that some services leave on a section of this length, in the order given.
 pub fn marks_of(applied: [Service], section: Section, length: Size, date: time.Date) -> List<Mark> {
   claim every mark in result { mark.span.to <= length }
@@ -195,6 +238,9 @@ pub fn marks_of(applied: [Service], section: Section, length: Size, date: time.D
       result.has(Mark { layer: Layer { treatment: service.treatment, date }, span })
     }
   }
+
+  claim are_only_marks_of(result, applied, section, length)
+  claim are_all_marks_of(result, applied, section, length)
 
   applied.filter_map(service => {
     span = try service.span(section, length)
@@ -326,6 +372,8 @@ pub spec fn Head.carries_on(
   layer: Layer,
   mm: Int,
 ) -> Bool {
+  opaque
+
   from_tip = @length_on(section, date) - mm
   was_treated(@tresses[Int(section)].stops, section, @rate.pace(), layer, from_tip)
 }
