@@ -61,3 +61,100 @@ test "every warning reaches the sheet, in words and in the diagram" (
   expect text.contains("Book 15 min extra.") == is_warned
   expect not (is_warned and text.contains("No warnings"))
 }
+
+// A client who had one visit today, and is booked for later. Her hair is 12 mm long.
+type Treatment = bleach | dye | henna
+type Place = Int where 0 <= it <= 11
+data Patch { treatment: Treatment, one_end: Place, other_end: Place, section: Section? }
+type Patches = List<Patch> where it.size <= 5
+data Guest { had: Patches, wants: Patches }
+type Guests = List<Guest> where 1 <= it.size <= 3
+
+fn Patch.first(self) -> Int { min(@one_end, @other_end) }
+fn Patch.last(self) -> Int { max(@one_end, @other_end) }
+
+fn Patch.service(self) -> Service {
+  Service {
+    treatment: @treatment.name,
+    reach: :exactly(@first(), @last() + 1),
+    sections: Section.all.filter(section => section == (@section else section)),
+  }
+}
+
+fn Patch.is_near(self, other: Patch) -> Bool {
+  (@section is none or other.section is none or @section == other.section)
+    and @first() <= other.last() + 1
+    and other.first() <= @last() + 1
+}
+
+fn Guest.breaks(self, rule: Rule) -> Bool {
+  for at, work in @wants {
+    for under in @had + @wants[..at] {
+      is_about = work.treatment.name == rule.planned and under.treatment.name == rule.over
+      if is_about and work.is_near(under) { return true }
+    }
+  }
+
+  false
+}
+
+// Each pair has a rule unless it's left out, and no two sets of rules take the same time.
+fn rules_but(left_out: [(Treatment, Treatment)]) -> List<Rule> {
+  var made = List<Rule>()
+  for planned in Treatment.all {
+    for over in Treatment.all.filter(over => not left_out.has((planned, over))) {
+      made.push(Rule { planned: planned.name, over: over.name, extra_minutes: 1 << made.size })
+    }
+  }
+
+  made
+}
+
+test "the day's sheet has just the warnings and times that a plain model gives" (
+  guests: Guests,
+  left_out: List<(Treatment, Treatment)>,
+) {
+  salon_rules = rules_but(left_out.first_items(4))
+  var kept = Salon.empty()
+  for treatment in Treatment.all { kept.add_treatment(treatment.name) }
+  for rule in salon_rules { kept.set_rule(rule) }
+
+  var expected = List<Text>(), all_warnings = 0, all_minutes = 0
+  for at, guest in guests {
+    name = kept.add_client("Guest {at}")
+    done = guest.had.map(patch => patch.service())
+    _ = kept.record(name, Visit { date: today, cut: everywhere(12), services: done }, today)
+
+    // The last client to be added comes in first.
+    start = time.TimeOfDay { hour: 15 - at, minute: 0, second: 0, ms: 0 }
+    planned = guest.wants.map(patch => patch.service())
+    kept.book(
+      name,
+      Appointment { date: today, time: start, cut: everywhere(12), services: planned },
+      today,
+    )
+
+    broken = salon_rules.filter(rule => guest.breaks(rule))
+    minutes = broken.sum(rule => rule.extra_minutes)
+    var lines: List<Text> = ["{15 - at}:00  {name}"]
+    for rule in broken {
+      lines.push("  WARNING  {rule.planned} over {rule.over} (+{rule.extra_minutes} min)")
+    }
+
+    lines.push(if broken.is_empty() { "  No warnings." } else { "  Book {minutes} min extra." })
+    expected = lines + expected
+    all_warnings += broken.size
+    all_minutes += minutes
+  }
+
+  text = for_day(kept, today)
+  verdicts = text.lines().filter_map(line => {
+    if line.contains(":00  Guest") { return Text(line.cut_text(": ").0) }
+    is_verdict = ["WARNING", "No warnings", "Book ", "CHECK"].any(word => line.contains(word))
+    if is_verdict { Text(line) } else { none }
+  })
+
+  expect verdicts == expected
+  expect text.lines()[0]
+    .ends_with(", {all_warnings.with_noun("warning", "warnings")}, {all_minutes} min extra to book")
+}
