@@ -58,6 +58,8 @@ pub spec fn Appointment.breaks_in(self, rule: Rule, hair: Head, section: Section
 }
 
 pub spec fn Appointment.broken_rules(self, hair: Head, salon_rules: [Rule]) -> [Rule] {
+  opaque
+
   salon_rules.filter(rule => any section: Section { @breaks_in(rule, hair, section) })
 }
 

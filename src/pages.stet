@@ -9,6 +9,7 @@ import ./rules { SectionPlan }
 import ./salon { Client }
 import ./services { Section, Service }
 import ./strand { Layer, Strand }
+import ./wording { is_one_line, says, says_all }
 
 // Pairs each text with the names of the sections that have it, so that like sections print once.
 // Sections whose text is empty are left out.
@@ -25,7 +26,21 @@ pub fn group_sections(text_for: fn(Section) -> Text) -> List<(Text, Text)> {
 }
 
 pub fn indented(text: Str) -> Text {
-  text.lines().map(line => if line.is_empty() { "\n" } else { "  {line}\n" }).join("")
+  claim says_all(result, text)
+
+  lines = text.lines()
+  moved = lines.map(line => if line.is_empty() { "\n" } else { "  {line}\n" })
+  prove every words: [u8] {
+    if is_one_line(words) and says(text, words) { says(moved.join(""), words) }
+  } by {
+    wording.lines_keep_words(text, words)
+    if lines.find_where(line => line.ends_with(words)) is some(at) {
+      prove appears_at(moved[at], words + ['\n'], moved[at].size - words.size - 1)
+      wording.join_contains(moved, "", at, words + ['\n'])
+    }
+  }
+
+  moved.join("")
 }
 
 pub fn under_section_names(text_for: fn(Section) -> Text) -> Text {

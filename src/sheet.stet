@@ -8,9 +8,46 @@ import ./history { History }
 import ./pages { describe_plan, group_sections, indented }
 import ./rules { Contact, Rule, Warning }
 import ./salon { Client, Salon }
+import ./wording { is_one_line, says, says_all }
 
 // An appointment's part of the sheet.
 pub data Entry { text: Text, warnings: Int = 0, extra_minutes: Int = 0, is_fully_checked: Bool }
+
+spec fn warning_line(rule: Rule) -> [u8] {
+  "WARNING  {rule.planned} over {rule.over}".bytes
+    + (if rule.extra_minutes > 0 { " (+{rule.extra_minutes} min)".bytes } else { [] })
+    + if rule.note.is_empty() { [] } else { ": {rule.note}".bytes }
+}
+
+spec fn time_line(minutes: Int) -> [u8] {
+  "Book ".bytes + signed_decimal(minutes) + " min extra.".bytes
+}
+
+// Whether a text warns of each of these rules, and says how much time they take. A rule only has a
+// line break if the file was edited by hand.
+pub spec fn reports(text: [u8], broken: [Rule]) -> Bool {
+  minutes = broken.sum(rule => rule.extra_minutes)
+  (every rule in broken {
+    if is_one_line(warning_line(rule)) { says(text, warning_line(rule)) }
+  }) and if minutes > 0 { says(text, time_line(minutes)) }
+}
+
+pub spec fn Entry.is_true_to(self, broken: [Rule]) -> Bool {
+  reports(@text, broken)
+    and @warnings == broken.size
+    and @extra_minutes == broken.sum(rule => rule.extra_minutes)
+}
+
+proof fn still_reports(text: [u8], part: [u8]) {
+  require says_all(text, part)
+  claim every broken: [Rule] {
+    if reports(part, broken) { reports(text, broken) }
+  }
+
+  prove every broken: [Rule] {
+    is_one_line(time_line(broken.sum(rule => rule.extra_minutes)))
+  }
+}
 
 fn describe_contacts(contacts: [Contact]) -> Text {
   newest = contacts.max_by(contact => (contact.is_planned_too, contact.layer.date)) else return ""
@@ -25,12 +62,19 @@ fn describe_contacts(contacts: [Contact]) -> Text {
 }
 
 fn describe_warning(warning: Warning) -> Text {
+  claim says(result, warning_line(warning.rule))
+
   var text = "WARNING  {warning.rule.summary()}\n"
   groups = group_sections(section => {
     describe_contacts(warning.contacts.filter(contact => contact.section == section))
   })
 
-  for (names, places) in groups { text += "         {names}: {places}\n" }
+  for (names, places) in groups {
+    invariant appears_at(text, warning_line(warning.rule) + ['\n'], 0)
+
+    text += "         {names}: {places}\n"
+  }
+
   text
 }
 
@@ -72,16 +116,35 @@ fn draw_sections(review: Review) -> Text {
 }
 
 fn describe_review(client: Client, booked: Appointment, hair: Head, salon_rules: [Rule]) -> Entry {
+  claim result.is_true_to(booked.broken_rules(hair, salon_rules))
+
   review = booked.review(hair, salon_rules)
   var doubts = unrecorded_work(client, booked) + misplaced_services(booked, review)
   if salon_rules.is_empty() { doubts.push("The salon has no rules to check this against.") }
 
-  var text = "Last visit {hair.last_visit}. {pages.describe_growth(hair)}\n"
-  text += draw_sections(review)
-  for warning in review.warnings { text += describe_warning(warning) }
-  text += list_doubts(doubts)
-  if review.warnings.is_empty() and doubts.is_empty() { text += "No warnings.\n" }
-  if review.extra_minutes > 0 { text += "Book {review.extra_minutes} min extra.\n" }
+  warned = review.warnings.map(warning => describe_warning(warning))
+  parts: List<Text> = [
+    "Last visit {hair.last_visit}. {pages.describe_growth(hair)}\n",
+    draw_sections(review),
+    warned.join(""),
+    list_doubts(doubts),
+    if review.warnings.is_empty() and doubts.is_empty() { "No warnings.\n" } else { "" },
+    if review.extra_minutes > 0 { "Book {review.extra_minutes} min extra.\n" } else { "" },
+  ]
+
+  text = parts.join("")
+  proof wording.join_says_all(warned, "")
+  proof wording.join_says_all(parts, "")
+  prove says_all(text, parts[2]) and says_all(text, parts[5])
+  prove every at, warning in review.warnings {
+    says(warned[at], warning_line(warning.rule)) and says_all(parts[2], warned[at])
+  }
+
+  prove is_one_line(time_line(review.extra_minutes))
+  prove if review.extra_minutes > 0 {
+    appears_at(parts[5], time_line(review.extra_minutes) + ['\n'], 0)
+  }
+
   Entry {
     text,
     warnings: review.warnings.size,
@@ -102,9 +165,19 @@ fn entry_body(client: Client, booked: Appointment, salon_rules: [Rule]) -> Entry
 }
 
 pub fn entry(client: Client, booked: Appointment, salon_rules: [Rule]) -> Entry {
+  claim if client.history.head_by(booked.date) returns some(hair) {
+    result.is_true_to(booked.broken_rules(hair, salon_rules))
+  } else {
+    not result.is_fully_checked
+  }
+
   body = entry_body(client, booked, salon_rules)
   heading = "{booked.clock_time()}  {client.name}: {describe_plan(booked)}"
-  Entry { ..body, text: "{heading}\n{indented(body.text)}" }
+  below = indented(body.text)
+  text = "{heading}\n{below}"
+  proof wording.sum_says_all("{heading}\n", below)
+  proof still_reports(text, body.text)
+  Entry { ..body, text }
 }
 
 pub fn long_date(date: time.Date) -> Text { zone.format("%A %-d %B %Y", date.start_of_day()) }

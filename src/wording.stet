@@ -1,0 +1,94 @@
+// What it means for a text to say something, and why putting texts together doesn't lose it. Only
+// claims use this.
+
+// Whether one of the text's lines ends with these words.
+pub spec fn says(text: [u8], words: [u8]) -> Bool { text.contains(words + ['\n']) }
+
+// Whether the words are on one line, and begin with an ASCII character.
+pub spec fn is_one_line(words: [u8]) -> Bool {
+  words.size > 0 and words[0] < 128 and not words.has('\n') and not words.has('\r')
+}
+
+// Whether a text says all that another does.
+pub spec fn says_all(text: [u8], part: [u8]) -> Bool {
+  every words: [u8] {
+    if is_one_line(words) and says(part, words) { says(text, words) }
+  }
+}
+
+pub proof fn sum_says_all(first: [u8], second: [u8]) {
+  claim says_all(first + second, first) and says_all(first + second, second)
+
+  prove every words: [u8] {
+    if says(first, words) or says(second, words) { says(first + second, words) }
+  } by {
+    sum_contains(first, second, words + ['\n'])
+  }
+}
+
+pub proof fn join_says_all(pieces: [[u8]], between: [u8]) {
+  claim every piece in pieces { says_all(pieces.join(between), piece) }
+
+  prove every at, piece in pieces {
+    every words: [u8] {
+      if says(piece, words) { says(pieces.join(between), words) }
+    }
+  } by {
+    join_contains(pieces, between, at, words + ['\n'])
+  }
+}
+
+proof fn sum_contains(first: [u8], second: [u8], part: [u8]) {
+  claim if first.contains(part) or second.contains(part) { (first + second).contains(part) }
+
+  prove every at in 0..=first.size {
+    if appears_at(first, part, at) { appears_at(first + second, part, at) }
+  }
+
+  prove every at in 0..=second.size {
+    if appears_at(second, part, at) { appears_at(first + second, part, first.size + at) }
+  }
+}
+
+pub proof fn join_contains(pieces: [[u8]], between: [u8], at: Int, part: [u8]) {
+  require 0 <= at < pieces.size, pieces[at].contains(part)
+  claim pieces.join(between).contains(part)
+
+  if pieces.size > 1 {
+    earlier = pieces[..pieces.size - 1]
+    if at < earlier.size { join_contains(earlier, between, at, part) }
+    sum_contains(earlier.join(between), between, part)
+    sum_contains(earlier.join(between) + between, pieces[earlier.size], part)
+  }
+}
+
+// Words that are followed by a line break end one of the lines.
+proof fn some_line_ends_with(text: [u8], words: [u8], at: Int) {
+  require is_one_line(words), appears_at(text, words + ['\n'], at)
+  decreases text.size
+  claim any line in text.line_list() { line.ends_with(words) }
+
+  end = text.find_or_end('\n')
+  prove text[at + words.size] == '\n'
+  prove every i in at..at + words.size { text[i] == words[i - at] }
+  if end < at {
+    some_line_ends_with(text[end + 1..], words, at - end - 1)
+  } else {
+    prove end == at + words.size
+    prove text.line_list()[0] == text[..end]
+    prove text[..end].ends_with(words)
+  }
+}
+
+pub proof fn lines_keep_words(text: Str, words: [u8]) {
+  require is_one_line(words), says(text, words)
+  claim any line in text.lines() { line.ends_with(words) }
+
+  prove every at in 0..=text.size {
+    if appears_at(text, words + ['\n'], at) {
+      any line in text.bytes.line_list() { line.ends_with(words) }
+    }
+  } by {
+    some_line_ends_with(text, words, at)
+  }
+}
