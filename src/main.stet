@@ -15,6 +15,7 @@ import ./salon { Refused, Salon }
 import ./services { Service }
 import ./sheet
 import ./storage
+import ./wording
 
 // Remembers the treatments along each client's hair, and shows what an appointment will work on.
 data Options {
@@ -143,9 +144,17 @@ fn strike_visit(edit kept: Salon, name: Str, number: Int, today: time.Date) -> T
 }
 
 fn book(edit kept: Salon, name: Str, booked: Appointment, today: time.Date) -> Text {
+  claim if succeeds {
+    kept.client(name) returns client and sheet.covers(result, client, booked, kept.rules)
+  }
+
   kept.book(name, booked, today)
   entry = sheet.entry(kept.client(name), booked, kept.rules)
-  "Booked for {sheet.long_date(booked.date)}\n\n{entry.text}"
+  heading = "Booked for {sheet.long_date(booked.date)}\n\n"
+  reply = "{heading}{entry.text}"
+  proof wording.sum_says_all(heading, entry.text)
+  proof sheet.still_reports(reply, entry.text)
+  reply
 }
 
 fn cancel(edit kept: Salon, name: Str, date: time.Date, start: StartTime) -> Text {
@@ -155,6 +164,19 @@ fn cancel(edit kept: Salon, name: Str, date: time.Date, start: StartTime) -> Tex
 
 // Returns what to print.
 fn run(file: Path, command: Command, today: time.Date) -> Text {
+  // A sheet has the warnings for its own day, by what's in the salon's file.
+  claim if succeeds and command is :day(date) {
+    any storage.load(path) returned kept {
+      path == file and sheet.covers_day(result, kept, date else today)
+    }
+  }
+
+  claim if succeeds and command is :tomorrow {
+    any storage.load(path) returned kept {
+      path == file and today.plus_days(1) is some(date) and sheet.covers_day(result, kept, date)
+    }
+  }
+
   match command {
     :treatments([]) => as_lines(storage.load(file).treatments)
     :treatments(names) => storage.change(file, (edit kept) => add_treatments(edit kept, names))
@@ -195,6 +217,10 @@ fn report(exit_code: u8, message: Str) -> u8 {
 }
 
 fn main() -> u8 {
+  claim if run called and result == 0 {
+    any run(_, _, _) returned output { io.printed() == output.bytes }
+  }
+
   options = cli.read<Options>("hair") catch e { return cli.report(e) }
   local = zone.local(system.time_zone()) catch e { return report(2, "{e}") }
   today = local.to_local(Clock.now()).date

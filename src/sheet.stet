@@ -38,7 +38,7 @@ pub spec fn Entry.is_true_to(self, broken: [Rule]) -> Bool {
     and @extra_minutes == broken.sum(rule => rule.extra_minutes)
 }
 
-proof fn still_reports(text: [u8], part: [u8]) {
+pub proof fn still_reports(text: [u8], part: [u8]) {
   require says_all(text, part)
   claim every broken: [Rule] {
     if reports(part, broken) { reports(text, broken) }
@@ -182,18 +182,69 @@ pub fn entry(client: Client, booked: Appointment, salon_rules: [Rule]) -> Entry 
 
 pub fn long_date(date: time.Date) -> Text { zone.format("%A %-d %B %Y", date.start_of_day()) }
 
-pub fn for_day(kept: Salon, date: time.Date) -> Text {
+// Whether a text reports every rule that an appointment breaks, by the client's saved visits.
+pub spec fn covers(text: [u8], client: Client, booked: Appointment, salon_rules: [Rule]) -> Bool {
+  opaque
+
+  if client.history.head_by(booked.date) returns some(hair) {
+    reports(text, booked.broken_rules(hair, salon_rules))
+  }
+}
+
+pub spec fn covers_day(text: [u8], kept: Salon, date: time.Date) -> Bool {
+  every client in kept.clients {
+    every booked in client.appointments {
+      if booked.date == date { covers(text, client, booked, kept.rules) }
+    }
+  }
+}
+
+// Whether each of these bookings that's on the day has an entry that covers it.
+spec fn has_entries(
+  timed: [(Int, Entry)],
+  client: Client,
+  bookings: [Appointment],
+  date: time.Date,
+  salon_rules: [Rule],
+) -> Bool {
+  every booked in bookings {
+    if booked.date == date {
+      any pair in timed { covers(pair.1.text, client, booked, salon_rules) }
+    }
+  }
+}
+
+// A day's entries, in order of time.
+fn entries_for(kept: Salon, date: time.Date) -> List<Entry> {
+  claim every client in kept.clients {
+    every booked in client.appointments {
+      if booked.date == date {
+        any each in result { covers(each.text, client, booked, kept.rules) }
+      }
+    }
+  }
+
   var timed = List<(Int, Entry)>()
-  for client in kept.clients {
-    for booked in client.appointments {
+  for done, client in kept.clients {
+    invariant every each in kept.clients[..done] {
+      has_entries(timed, each, each.appointments, date, kept.rules)
+    }
+
+    spec earlier = timed
+    for seen, booked in client.appointments {
+      invariant earlier.is_prefix_of(timed)
+      invariant has_entries(timed, client, client.appointments[..seen], date, kept.rules)
+
       if booked.date == date {
         timed.push((booked.starts().1, entry(client, booked, kept.rules)))
       }
     }
   }
 
-  if timed.is_empty() { return "{long_date(date)}: no appointments\n" }
-  entries = timed.sorted_by(pair => pair.0).map(pair => pair.1)
+  timed.sorted_by(pair => pair.0).map(pair => pair.1)
+}
+
+fn describe_totals(entries: [Entry]) -> Text {
   var totals: List<Text> = [
     entries.size.with_noun("appointment", "appointments"),
     entries.sum(each => each.warnings).with_noun("warning", "warnings"),
@@ -202,6 +253,26 @@ pub fn for_day(kept: Salon, date: time.Date) -> Text {
 
   in_doubt = entries.count(each => not each.is_fully_checked)
   if in_doubt > 0 { totals.push("{in_doubt} to check by hand") }
-  listed = entries.map(each => each.text).join("\n")
-  "{long_date(date)}: {totals.join(", ")}\n{diagram.legend}\n{listed}"
+  totals.join(", ")
+}
+
+pub fn for_day(kept: Salon, date: time.Date) -> Text {
+  claim covers_day(result, kept, date)
+
+  entries = entries_for(kept, date)
+  if entries.is_empty() { return "{long_date(date)}: no appointments\n" }
+  heading = "{long_date(date)}: {describe_totals(entries)}\n{diagram.legend}\n"
+  texts = entries.map(each => each.text)
+  page = "{heading}{texts.join("\n")}"
+  proof wording.join_says_all(texts, "\n")
+  proof wording.sum_says_all(heading, texts.join("\n"))
+  prove every at, each in entries {
+    every broken: [Rule] {
+      if reports(each.text, broken) { reports(page, broken) }
+    }
+  } by {
+    still_reports(page, texts[at])
+  }
+
+  page
 }
