@@ -563,6 +563,25 @@ test "a history that doesn't add up spoils only its own entry, and can be mended
   })
 }
 
+test "canceling a booking leaves the others" with scenarios {
+  in_salon(() => {
+    _ = hair("client Bo")
+    for booking in [
+      "Ann 2027-01-11 10:00",
+      "Ann 2027-01-10 11:00",
+      "Ann 2027-01-10 10:00",
+      "Bo 2027-01-11 10:00",
+    ] {
+      _ = hair("book {booking} dye")
+    }
+
+    _ = hair("cancel Ann 2027-01-11 10:00")
+    expect hair("show Ann").lines().filter(line => line.contains("Booked"))
+      == ["  Booked 2027-01-10 10:00  dye:all", "  Booked 2027-01-10 11:00  dye:all"]
+    expect hair("day 2027-01-11").contains("1 appointment,")
+  })
+}
+
 test "a booking that can't be right is refused" with scenarios {
   in_salon(() => {
     _ = hair("book Ann 2027-01-10 10:00 dye")

@@ -35,6 +35,13 @@ pub type Salon {
     }
   }
 
+  // Nor a booking, unless it's canceled.
+  claim every method except [cancel] {
+    @clients.size >= old @clients.size and every at, was in old @clients {
+      every booked in was.appointments { @clients[at].appointments.has(booked) }
+    }
+  }
+
 pub Salon is Json { is_saved = true }
 
 pub fn Salon.empty() -> Salon { Salon {} }
@@ -193,6 +200,11 @@ pub fn Salon.correct(edit self, name: Str, number: Int, take correction: Visit?,
 }
 
 pub fn Salon.book(edit self, name: Str, take booked: Appointment, today: time.Date) {
+  claim if succeeds {
+    (old self).find_client(name) is some(at)
+      and is_permutation(@clients[at].appointments, (old @clients)[at].appointments + [old booked])
+  }
+
   if booked.date < today { fail Refused { message: "{booked.date} has passed" } }
   if booked.cut.is_empty() and booked.services.is_empty() {
     fail Refused { message: "an appointment needs a service or --cut" }
@@ -209,6 +221,13 @@ pub fn Salon.book(edit self, name: Str, take booked: Appointment, today: time.Da
 }
 
 pub fn Salon.cancel(edit self, name: Str, date: time.Date, start: StartTime) -> Appointment {
+  claim @clients.size == old @clients.size and every at, was in old @clients {
+    every booked in was.appointments {
+      @clients[at].appointments.has(booked)
+        or ((old self).find_client(name) == at and booked.date == date and booked.time == start)
+    }
+  }
+
   edit client = @clients[@client_index(name)]
   at = client.appointments.find_where(booked => booked.date == date and booked.time == start)
     else fail Refused { message: "{client.name} isn't booked then" }
