@@ -1,4 +1,6 @@
 // A client's whole head, worked out by going through their visits in order.
+part proofs/head
+
 import time
 import ./growth { Growth, Spurt }
 import ./hindsight {
