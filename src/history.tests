@@ -90,17 +90,17 @@ fn first_visit() -> Visit {
 }
 
 // Returns none if the visit is refused.
-fn History.recording(self, visit: Visit) -> History? {
+fn History.recording(self, visit: Visit, is_lenient: Bool = false) -> History? {
   var changed = copy self
   _ = changed.add(visit)
-  changed.check() catch _ { return none }
+  changed.check(is_lenient) catch _ { return none }
   changed
 }
 
-fn drawn(trips: [Trip]) -> History {
+fn drawn(trips: [Trip], is_lenient: Bool = false) -> History {
   var past = History { entries: [Entry { visit: first_visit() }] }
   for trip in trips {
-    past = past.recording(trip.visit_after(past.visits())) else continue
+    past = past.recording(trip.visit_after(past.visits()), is_lenient) else continue
   }
 
   past
@@ -117,6 +117,27 @@ test "on the day of a length, the bands end at the last one that was given" (tri
     for section in Section.all.filter(section => length_given(visit, section) is not none) {
       tip = past.hair_on(section, visit.date).bands().last()?.span.to else 0
       expect tip == last_length(so_far, section)
+    }
+  }
+}
+
+// It begins with hair that's 70 mm shorter than was assumed, so that later visits can use the
+// allowance.
+test "a history that needs the allowance opens on every day, at the lengths given" (trips: Trips) {
+  slow_start = [
+    Trip { gap: :half_year, tape: :unused, place: :whole_head, aim: :all },
+    Trip { gap: :same_day, tape: :grown(2), place: :whole_head, aim: none },
+    Trip { gap: :same_day, tape: :unused, place: :whole_head, aim: :around_tip(30, 5) },
+  ]
+
+  past = drawn(slow_start + trips, is_lenient: true)
+  expect past.needs_leniency()
+  for visit in past.visits() {
+    so_far = past.visits().filter(other => other.date <= visit.date)
+    for section in Section.all {
+      length = past.hair_on(section, visit.date).length
+      expect length >= last_length(so_far, section)
+      if length_given(visit, section) is not none { expect length == last_length(so_far, section) }
     }
   }
 }

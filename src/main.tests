@@ -51,6 +51,8 @@ test "the salon sets, replaces and drops its rules" with scenarios {
     expect hair("drop-rule henna --over bleach") == "Won't warn of henna over bleach\n"
     expect refusal("drop-rule henna --over bleach") == "there's no rule about henna over bleach"
     expect refusal(each("rule hena --over dye", "rule dye --over hena")).starts_with("hena isn't")
+    expect refusal("rule dye --over dye --note 'a\u{1b}b'")
+      == "a note can't have control characters"
     expect run_command("rule dye --over dye --minutes=-5").exit_code == 2
   })
 }
@@ -518,6 +520,46 @@ test "an earlier booking is in doubt until its treatments are recorded" with sce
     _ = hair("visit Ann bleach:roots")
     expect hair("tomorrow").contains("WARNING  perm over bleach")
     expect not hair("tomorrow").contains("CHECK")
+  })
+}
+
+test "only a standing visit on its day, with all its treatments, records a booking" with scenarios {
+  with_old_bleach(() => {
+    _ = hair("book Ann 2027-01-09 16:00 henna dye")
+    _ = hair("book Ann 2027-01-10 10:00 dye:roots")
+    _ = hair("book Ann 2027-01-10 11:00 dye:ends")
+    _ = hair("visit Ann henna dye --on 2027-01-08")
+    _ = hair("visit Ann henna")
+    expect hair("tomorrow").count("CHECK    Booked for 2027-01-09 16:00") == 2
+    _ = hair("visit Ann dye")
+    expect hair("tomorrow").count("CHECK    Booked for 2027-01-09 16:00") == 0
+    expect hair("tomorrow").count("CHECK    Booked for 2027-01-10 10:00") == 1
+    expect hair("tomorrow").lines()[0].ends_with(", 1 to check by hand")
+    _ = hair("strike Ann 4")
+    expect hair("tomorrow").count("CHECK    Booked for 2027-01-09 16:00") == 2
+  })
+}
+
+test "a booking for just a cut is in doubt until that day has a visit" with scenarios {
+  with_old_bleach(() => {
+    _ = hair("book Ann 2027-01-09 16:00 --cut 100")
+    expect hair("book Ann 2027-01-10 10:00 dye").contains("CHECK    Booked for 2027-01-09 16:00")
+    _ = hair("visit Ann --cut 100")
+    expect hair("tomorrow").ends_with("No warnings.\n")
+  })
+}
+
+test "a service that lands on just some sections is in no doubt" with scenarios {
+  with_old_bleach(
+    () => expect hair("book Ann 2027-01-10 10:00 dye:200-250").ends_with("No warnings.\n")
+  )
+}
+
+test "a correction is checked as a new visit is" with scenarios {
+  with_old_bleach(() => {
+    expect refusal("visit Ann dye --instead-of 2 --on 2027-01-10") == "2027-01-10 hasn't come yet"
+    expect refusal("visit Ann blech --instead-of 2").starts_with("blech isn't one of the salon's")
+    expect refusal("visit Ann --instead-of 2") == "a visit needs a service, --cut or --grown-to"
   })
 }
 
