@@ -64,7 +64,7 @@ test "rules that share just one treatment are separate" with scenarios {
     _ = hair("rule dye --over henna")
     expect hair("rules") == "perm over bleach\nperm over henna\ndye over henna\n"
     expect refusal("drop-rule perm --over dye") == "there's no rule about perm over dye"
-    _ = hair("drop-rule perm --over henna")
+    _ = hair("drop-rule Perm --over HENNA")
     expect hair("rules") == "perm over bleach\ndye over henna\n"
   })
 }
@@ -87,6 +87,18 @@ test "a client is added once, however the name is typed" with scenarios {
     expect refusal("client 'ABÉ LEE'") == "there's already a client named abé Lee"
     expect refusal("client ' '") == "a client's name can't be blank or have control characters"
     expect hair("clients") == "abé Lee\nAnn\n"
+  })
+}
+
+test "part of a name doesn't match a client or a treatment" with scenarios {
+  in_salon(() => {
+    _ = hair("client 'Bo Lee'")
+    expect refusal("visit {each("Bo", "Lee", "'Bo Leeson'")} --cut 300")
+      .starts_with("there's no client")
+    expect refusal("visit Ann {each("blea", "each", "bleached")} --cut 300")
+      .contains("isn't one of")
+    _ = hair("client Bo")
+    expect hair("visit Bo --cut 300").starts_with("Bo, visit 1:")
   })
 }
 

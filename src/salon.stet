@@ -104,6 +104,9 @@ fn Salon.find_rule(self, planned: Str, over: Str) -> Int? {
 }
 
 fn Salon.find_client(self, name: Str) -> Int? {
+  // One client's visits and warnings never go to another who has a similar name.
+  claim if result is some(at) { client_key(@clients[at].name) == client_key(name) }
+
   key = client_key(name)
   @clients.find_where(client => client_key(client.name) == key)
 }
