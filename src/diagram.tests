@@ -38,3 +38,18 @@ expect drawn(0, [], []) == "no hair\n"
 test "any hair fits the page" (length: services.Length) {
   expect length.ceil_div(Scale.fitting([length, 0]).mm_per_column) <= 50
 }
+
+type Place = Int where 0 <= it <= 20
+
+test "joined stretches list the same millimeters" (ends: List<(Place, Place)>) {
+  stretches = ends.map(((one, other)) => (Int(min(one, other)), max(one, other) + 1))
+  listed = list_stretches(stretches).words().filter_map(word => {
+    (from, to) = word.cut('-')
+    (try from.to_int(), try (try to).to_int())
+  })
+
+  for mm in 0..=21 {
+    is_given = stretches.any(((from, to)) => from <= mm < to)
+    expect listed.count(((from, to)) => from <= mm < to) == if is_given { 1 } else { 0 }
+  }
+}

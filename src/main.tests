@@ -508,6 +508,26 @@ test "the sheet follows rules and visits that came after the booking" with scena
   })
 }
 
+test "a warning says where it applies in each section, and marks only its own service"
+    with scenarios {
+  in_salon(() => {
+    _ = hair("rule perm --over bleach")
+    _ = hair("visit Ann bleach:10-20@front,crown --on 2027-01-08 --cut 40")
+    _ = hair("visit Ann bleach:30-35@crown")
+    page = hair("book Ann 2027-01-09 16:00 bleach:0-5@nape dye perm")
+    expect page.ends_with("""
+      WARNING  perm over bleach
+                 front: 10-20 mm (latest bleach: 2027-01-08)
+                 crown: 10-20 mm, 30-35 mm (latest bleach: 2027-01-09)
+                 nape: 0-5 mm (latest bleach: earlier in this appointment)
+
+      """)
+    expect page.lines().filter(line => line.contains("!")).map(line => line.words().get(1))
+      == ["perm", "perm", "perm"]
+    expect hair("show Ann").contains("Booked 2027-01-09 16:00")
+  })
+}
+
 test "the sheet never gives an all-clear for what it couldn't check" with scenarios {
   with_old_bleach(() => {
     _ = hair("book Ann 2027-01-09 16:00 bleach:roots")

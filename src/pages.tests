@@ -1,0 +1,44 @@
+import ./strand { Mark, Span }
+
+type Product = bleach | dye | henna | perm | toner
+type Place = Int where 0 <= it <= 19
+data Patch { product: Product, one_end: Place, other_end: Place }
+
+fn Patch.covers(self, mm: Int) -> Bool {
+  min(@one_end, @other_end) <= mm <= max(@one_end, @other_end)
+}
+
+test "the printed bands cover the hair, and name just the treatments on it" (patches: List<Patch>) {
+  var hair = Strand.untreated(20)
+  for patch in patches {
+    layer = Layer {
+      treatment: patch.product.name,
+      date: time.Date { year: 2025, month: 1, day: 1 },
+    }
+
+    span = Span {
+      from: min(patch.one_end, patch.other_end),
+      to: max(patch.one_end, patch.other_end) + 1,
+    }
+
+    hair.treat(Mark { layer, span })
+  }
+
+  var reached = 0
+  for row in list_bands(hair).lines() {
+    (from, some(to)) = row.trim().cut(' ').0.cut('-') else panic("a row begins with its span")
+    expect from.to_int() == reached
+    end = to.to_int() else panic("it's a number")
+    expect end > reached
+    for mm in reached..end {
+      for product in Product.all {
+        is_there = patches.any(patch => patch.product == product and patch.covers(mm))
+        expect row.contains(product.name) == is_there
+      }
+    }
+
+    reached = end
+  }
+
+  expect reached == 20
+}
