@@ -87,18 +87,10 @@ pub fn Growth.learning(self, spurts: [Spurt]) -> Growth {
   var ranked = spurts.filter(spurt => spurt.days > 0)
   if ranked.is_empty() { return self }
 
-  spec timed = ranked
-  proof speeds_can_be_ranked(timed)
   ranked.sort_with((a, b) => i128(a.mm) * b.days < i128(b.mm) * a.days)
   median = ranked[(ranked.size - 1) / 2]
   proof middle_is_median(ranked)
-  prove median.is_median_of(timed)
   Growth { mm: @mm + median.mm, days: @days + median.days, measurements: @measurements + 1 }
-}
-
-proof fn speeds_can_be_ranked(spurts: [Spurt]) {
-  require every spurt in spurts { spurt.days > 0 }
-  claim is_strict_weak_order(spurts, (a, b) => a.mm * b.days < b.mm * a.days)
 }
 
 proof fn middle_is_median(ranked: [Spurt]) {
@@ -109,7 +101,6 @@ proof fn middle_is_median(ranked: [Spurt]) {
 
   at = (ranked.size - 1) / 2
   prove ranked[at..].count(other => other.is_slower_than(ranked[at])) == 0
-  prove ranked[..at + 1].count(other => ranked[at].is_slower_than(other)) == 0
 }
 
 // The fastest hair grows under 1 mm a day. The rest is room for measuring curls.

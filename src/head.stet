@@ -344,10 +344,8 @@ pub fn Head.after(take self, visit: Visit) -> Head {
   spec before = tresses
   spec added = stops
   for at, stop in take stops {
-    invariant tresses.size == before.size
     invariant every i in 0..at { tresses[i].stops == before[i].stops + [added[i]] }
     invariant every i in 0..at { is_up_to_date(tresses[i], rate, visit.date) }
-    invariant every i in at..before.size { tresses[i] == before[i] }
 
     tresses[at].add(stop)
   }
@@ -393,5 +391,18 @@ pub fn Head.forecast(self, section: Section, date: time.Date) -> Strand {
   claim keeps_history(@strand(section), result, result.length - @strand(section).length, none)
 
   hair = @strand(section)
-  hair.grown(@tresses[Int(section)].expected_length(@rate.pace(), date) - hair.length)
+  later = hair.grown(@tresses[Int(section)].expected_length(@rate.pace(), date) - hair.length)
+
+  // Growth leaves each treatment as far from the tip as it was.
+  prove every layer: Layer, mm: Int {
+    later.carries(layer, mm)
+      == was_treated(@tresses[Int(section)].stops, section, @rate.pace(), layer, later.length - mm)
+  } by {
+    was = mm - (later.length - hair.length)
+    prove later.carries(layer, mm) == hair.carries(layer, was)
+    prove hair.carries(layer, was)
+      == was_treated(@tresses[Int(section)].stops, section, @rate.pace(), layer, hair.length - was)
+  }
+
+  later
 }

@@ -132,6 +132,8 @@ pub spec fn was_treated(
   layer: Layer,
   from_tip: Int,
 ) -> Bool {
+  opaque
+
   any at, stop in stops {
     length = length_after(stops, at, learned)
     from_tip > 0

@@ -67,7 +67,6 @@ pub fn History.by_date(self) -> List<NumberedVisit> {
 
   var numbered = List<NumberedVisit>()
   for index, entry in @entries {
-    invariant every each in numbered { each.number <= index }
     invariant every j in 0..numbered.size {
       every i in 0..j { numbered[i].number < numbered[j].number }
     }

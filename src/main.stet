@@ -15,7 +15,6 @@ import ./salon { Refused, Salon }
 import ./services { Service }
 import ./sheet
 import ./storage
-import ./wording
 
 // Remembers the treatments along each client's hair, and shows what an appointment will work on.
 data Options {
@@ -150,11 +149,7 @@ fn book(edit kept: Salon, name: Str, booked: Appointment, today: time.Date) -> T
 
   kept.book(name, booked, today)
   entry = sheet.entry(kept.client(name), booked, kept.rules)
-  heading = "Booked for {sheet.long_date(booked.date)}\n\n"
-  reply = "{heading}{entry.text}"
-  proof wording.sum_says_all(heading, entry.text)
-  proof sheet.still_reports(reply, entry.text)
-  reply
+  "Booked for {sheet.long_date(booked.date)}\n\n{entry.text}"
 }
 
 fn cancel(edit kept: Salon, name: Str, date: time.Date, start: StartTime) -> Text {

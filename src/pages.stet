@@ -34,10 +34,6 @@ pub fn indented(text: Str) -> Text {
     if is_one_line(words) and says(text, words) { says(moved.join(""), words) }
   } by {
     wording.lines_keep_words(text, words)
-    if lines.find_where(line => line.ends_with(words)) is some(at) {
-      prove appears_at(moved[at], words + ['\n'], moved[at].size - words.size - 1)
-      wording.join_contains(moved, "", at, words + ['\n'])
-    }
   }
 
   moved.join("")

@@ -38,7 +38,7 @@ pub spec fn Entry.is_true_to(self, broken: [Rule]) -> Bool {
     and @extra_minutes == broken.sum(rule => rule.extra_minutes)
 }
 
-pub proof fn still_reports(text: [u8], part: [u8]) {
+proof fn still_reports(text: [u8], part: [u8]) {
   require says_all(text, part)
   claim every broken: [Rule] {
     if reports(part, broken) { reports(text, broken) }
@@ -69,12 +69,7 @@ fn describe_warning(warning: Warning) -> Text {
     describe_contacts(warning.contacts.filter(contact => contact.section == section))
   })
 
-  for (names, places) in groups {
-    invariant appears_at(text, warning_line(warning.rule) + ['\n'], 0)
-
-    text += "         {names}: {places}\n"
-  }
-
+  for (names, places) in groups { text += "         {names}: {places}\n" }
   text
 }
 
@@ -134,7 +129,6 @@ fn describe_review(client: Client, booked: Appointment, hair: Head, salon_rules:
 
   text = parts.join("")
   proof wording.join_says_all(warned, "")
-  proof wording.join_says_all(parts, "")
   prove says_all(text, parts[2]) and says_all(text, parts[5])
   prove every at, warning in review.warnings {
     says(warned[at], warning_line(warning.rule)) and says_all(parts[2], warned[at])
@@ -173,9 +167,7 @@ pub fn entry(client: Client, booked: Appointment, salon_rules: [Rule]) -> Entry 
 
   body = entry_body(client, booked, salon_rules)
   heading = "{booked.clock_time()}  {client.name}: {describe_plan(booked)}"
-  below = indented(body.text)
-  text = "{heading}\n{below}"
-  proof wording.sum_says_all("{heading}\n", below)
+  text = "{heading}\n{indented(body.text)}"
   proof still_reports(text, body.text)
   Entry { ..body, text }
 }
@@ -264,8 +256,6 @@ pub fn for_day(kept: Salon, date: time.Date) -> Text {
   heading = "{long_date(date)}: {describe_totals(entries)}\n{diagram.legend}\n"
   texts = entries.map(each => each.text)
   page = "{heading}{texts.join("\n")}"
-  proof wording.join_says_all(texts, "\n")
-  proof wording.sum_says_all(heading, texts.join("\n"))
   prove every at, each in entries {
     every broken: [Rule] {
       if reports(each.text, broken) { reports(page, broken) }

@@ -45,6 +45,8 @@ fn Stop.pace_before(self, learned: Pace) -> Pace? {
 
   // A cut doesn't say how much came off. The slower pace keeps old treatments on the hair.
   slower = if learned.is_slower_than(@pace) { learned } else { @pace }
+
+  // Whichever is slower gives no more growth than the other, over any number of days.
   prove every days: Size {
     slower.growth_in(days) == hindsight.slower_growth(self, days, learned)
   } by {
@@ -184,18 +186,13 @@ fn replay(steps: [Step]) -> Strand {
 
   var hair = Strand.untreated(0)
   for done, step in steps {
-    invariant hair.length == (steps[..done].last()?.length else 0)
+    // The hair is true to the steps that are done.
     invariant remembers(hair, steps[..done])
     invariant invents_nothing(hair, steps[..done])
 
     hair = hair.grown(step.on_arrival - hair.length)
     if step.length < hair.length { hair = hair.cut(step.length) }
-    spec untreated = hair
-    for applied, mark in step.marks {
-      invariant hair.marks == untreated.marks + step.marks[..applied]
-
-      hair.treat(mark)
-    }
+    for mark in step.marks { hair.treat(mark) }
   }
 
   hair

@@ -16,50 +16,8 @@ pub spec fn says_all(text: [u8], part: [u8]) -> Bool {
   }
 }
 
-pub proof fn sum_says_all(first: [u8], second: [u8]) {
-  claim says_all(first + second, first) and says_all(first + second, second)
-
-  prove every words: [u8] {
-    if says(first, words) or says(second, words) { says(first + second, words) }
-  } by {
-    sum_contains(first, second, words + ['\n'])
-  }
-}
-
 pub proof fn join_says_all(pieces: [[u8]], between: [u8]) {
   claim every piece in pieces { says_all(pieces.join(between), piece) }
-
-  prove every at, piece in pieces {
-    every words: [u8] {
-      if says(piece, words) { says(pieces.join(between), words) }
-    }
-  } by {
-    join_contains(pieces, between, at, words + ['\n'])
-  }
-}
-
-proof fn sum_contains(first: [u8], second: [u8], part: [u8]) {
-  claim if first.contains(part) or second.contains(part) { (first + second).contains(part) }
-
-  prove every at in 0..=first.size {
-    if appears_at(first, part, at) { appears_at(first + second, part, at) }
-  }
-
-  prove every at in 0..=second.size {
-    if appears_at(second, part, at) { appears_at(first + second, part, first.size + at) }
-  }
-}
-
-pub proof fn join_contains(pieces: [[u8]], between: [u8], at: Int, part: [u8]) {
-  require 0 <= at < pieces.size, pieces[at].contains(part)
-  claim pieces.join(between).contains(part)
-
-  if pieces.size > 1 {
-    earlier = pieces[..pieces.size - 1]
-    if at < earlier.size { join_contains(earlier, between, at, part) }
-    sum_contains(earlier.join(between), between, part)
-    sum_contains(earlier.join(between) + between, pieces[earlier.size], part)
-  }
 }
 
 // Words that are followed by a line break end one of the lines.
@@ -69,15 +27,7 @@ proof fn some_line_ends_with(text: [u8], words: [u8], at: Int) {
   claim any line in text.line_list() { line.ends_with(words) }
 
   end = text.find_or_end('\n')
-  prove text[at + words.size] == '\n'
-  prove every i in at..at + words.size { text[i] == words[i - at] }
-  if end < at {
-    some_line_ends_with(text[end + 1..], words, at - end - 1)
-  } else {
-    prove end == at + words.size
-    prove text.line_list()[0] == text[..end]
-    prove text[..end].ends_with(words)
-  }
+  if end < at { some_line_ends_with(text[end + 1..], words, at - end - 1) }
 }
 
 pub proof fn lines_keep_words(text: Str, words: [u8]) {

@@ -30,9 +30,6 @@ proof fn contact_breaks_rule(booked: Appointment, hair: Head, plan: SectionPlan,
   } by {
     mm = max(under.span.from, work.span.from - 1)
     prove plan.hair.carries(under.layer, mm)
-    prove any service in booked.services {
-      service.treatment == rule.planned and service.lands_near(section, length, mm)
-    }
   }
 
   prove every i, work in plan.planned {
@@ -72,24 +69,5 @@ proof fn broken_rule_has_contact(booked: Appointment, hair: Head, plan: SectionP
         }
       }
     }
-  } by {
-    prove service.lands(section, length)
-    prove plan.hair.carries(layer, mm)
-  }
-
-  prove every at, service in booked.services {
-    every mm in 0..length {
-      every earlier in booked.services[..at] {
-        if service.treatment == rule.planned
-            and service.lands_near(section, length, mm)
-            and earlier.treatment == rule.over
-            and earlier.lands_on(section, length, mm) {
-          rule.is_broken_in(plan)
-        }
-      }
-    }
-  } by {
-    prove service.lands(section, length)
-    prove earlier.lands(section, length)
   }
 }

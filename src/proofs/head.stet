@@ -71,10 +71,14 @@ pub proof fn uncut_hair_loses_nothing(
 
   stops = hair.tresses[Int(section)].stops
   learned = hair.rate.pace()
-  layer = Layer { treatment: service.treatment, date: hair.visits[at].date }
   prove every i in 0..stops.size - at { hindsight.cut_since(stops, stops.size - i, learned) == 0 }
   prove hindsight.cut_since(stops, at + 1, learned) == 0
-  prove hindsight.length_after(stops, at, learned) == length
+
+  // The visit itself is the one that accounts for the treatment.
+  layer = Layer { treatment: service.treatment, date: hair.visits[at].date }
   prove hindsight.treats(stops[at], section, length, layer, mm)
-  prove was_treated(stops, section, learned, layer, length - mm)
+  prove was_treated(stops, section, learned, layer, length - mm) by {
+    prove hindsight.length_after(stops, at, learned) == length
+    unfold was_treated(stops, section, learned, layer, length - mm)
+  }
 }
