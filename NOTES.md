@@ -44,9 +44,10 @@
 - A visit is refused if it's in the future, if hair shrank without `--cut` or is longer after the cut
   than on arrival, if hair grew by more than 1 mm a day plus 50 mm, or if a service lands on no hair.
   So is an old visit or a correction that would make a later visit impossible.
-- Earlier versions saved cuts and services that only fit on hair as long as was once assumed. A
-  client whose history has one is still judged by those longer lengths, so that it keeps working.
-  Such a service counts as on the last millimeter.
+- Earlier versions saved cuts and services that only fit on hair as long as was once assumed, or as
+  a rate of over 1 mm a day predicted. A client whose history has one is still judged by those
+  longer lengths, so that it keeps working. Such a service counts as on the last millimeter. No
+  visit or correction can bring that allowance to a history that didn't need it.
 - Visits on the same day count in the order they were entered. A correction replaces the whole visit,
   but keeps its number, and its date unless `--on` is given.
 - A range in millimeters stops at the tip.

@@ -106,7 +106,8 @@ spec fn Head.is_possible(self, section: Section, visit: Visit) -> Bool {
   }
 
   cut = visit.cut.get(section) else return true
-  cut <= max(most, @length_on(section, visit.date))
+  cut <= most
+    or (@is_lenient and cut <= @length_on(section, visit.date))
     or (@is_lenient and tress.stops.last() is some(last) and cut <= last.assumed_length)
 }
 
@@ -158,9 +159,18 @@ fn Head.spurts(self, visit: Visit) -> List<Spurt> {
       visit,
     )
 
-    length = @measured_length(section, visit) else continue
     was = @tresses[Int(section)]
     days = was.days_until(visit.date)
+
+    // A rate that was learned from a slip can predict more growth than is possible.
+    longest = was.recorded + growth.most_possible(days)
+    if not @is_lenient
+        and not visit.grown_to.has(section)
+        and (visit.cut.get(section) else 0) > longest {
+      fail Impossible.grew_too_fast(section, was.recorded)
+    }
+
+    length = @measured_length(section, visit) else continue
     mm = Length.of(length - was.recorded) else fail Impossible.shrank(section, was.recorded)
     if mm > growth.most_possible(days) {
       if not visit.grown_to.has(section) and length <= @allowance(section) { continue }

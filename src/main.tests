@@ -471,6 +471,21 @@ test "a cut that an earlier version saved far past the measured tip still counts
   })
 }
 
+// Her curls were measured badly, so the learned rate is over 1 mm a day.
+test "a cut can't show impossible growth, however fast the learned rate is" with scenarios {
+  in_salon(() => {
+    _ = hair("visit Ann bleach --on 2026-01-01 --cut 300")
+    _ = hair("visit Ann --on 2026-01-31 --grown-to 360")
+    expect refusal("visit Ann --on 2026-05-11 --cut 511").ends_with("can't have grown that much")
+    _ = hair("visit Ann --on 2026-05-11 --cut 510")
+
+    // Earlier versions saved one that was no longer than expected.
+    edit_saved(":510", ":560")
+    expect hair("show Ann --on 2026-05-11").contains("260-560 mm  bleach (2026-01-01)")
+    expect hair("visit Ann dye").starts_with("Ann, visit 4:")
+  })
+}
+
 test "a correction can't use the allowance for what earlier versions saved" with scenarios {
   with_slow_growth(() => {
     _ = hair("visit Ann henna:1-2 --on 2026-10-06")
