@@ -49,7 +49,11 @@ const days_to_learn = 28
 // The totals of all that has been measured.
 pub type Growth { mm: Size = 0, days: Size = 0, pub readonly measurements: Size = 0 }
 
-pub fn Growth.unknown() -> Growth { Growth {} }
+pub fn Growth.unknown() -> Growth {
+  claim result.mm == 0 and result.days == 0 and result.measurements == 0
+
+  Growth {}
+}
 
 pub fn Growth.is_learned(self) -> Bool { @days >= days_to_learn }
 
