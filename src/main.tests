@@ -587,6 +587,20 @@ test "only a standing visit on its day, with all its treatments, records a booki
   })
 }
 
+test "recording the morning's booking leaves the afternoon's in doubt" with scenarios {
+  with_old_bleach(() => {
+    afternoon = each("bleach:middle", "--cut 100")
+    _ = hair("book Ann 2027-01-09 09:00 bleach:0-10")
+    _ = hair("book Ann 2027-01-09 16:00 {afternoon}")
+    _ = hair("book Ann 2027-01-10 10:00 perm:50-90")
+    _ = hair("visit Ann bleach:0-10")
+    expect hair("tomorrow").contains("CHECK    Booked for 2027-01-09 16:00 but not recorded")
+    expect hair("tomorrow").count("CHECK") == 1
+    _ = hair("visit Ann {afternoon}")
+    expect not hair("tomorrow").contains("CHECK")
+  })
+}
+
 test "a booking for just a cut is in doubt until that day has a visit" with scenarios {
   with_old_bleach(() => {
     _ = hair("book Ann 2027-01-09 16:00 --cut 100")
