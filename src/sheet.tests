@@ -158,3 +158,50 @@ test "the day's sheet has just the warnings and times that a plain model gives" 
   expect text.lines()[0]
     .ends_with(", {all_warnings.with_noun("warning", "warnings")}, {all_minutes} min extra to book")
 }
+
+// A client's bookings for today, an hour apart. One with no services is for a cut.
+data Slot { wants: Patches, has_cut: Bool }
+type Slots = List<Slot> where 1 <= it.size <= 4
+type SlotCount = Int where 0 <= it <= 4
+
+fn Slot.booked_for(self, hour: Int) -> Appointment {
+  Appointment {
+    date: today,
+    time: time.TimeOfDay { hour, minute: 0, second: 0, ms: 0 },
+    cut: if @has_cut or @wants.is_empty() { everywhere(12) } else { Map() },
+    services: @wants.map(patch => patch.service()),
+  }
+}
+
+test "as a day's bookings are done and recorded, just those still to come are in doubt" (
+  slots: Slots,
+  finished: SlotCount,
+) {
+  var kept = Salon.empty()
+  for treatment in Treatment.all { kept.add_treatment(treatment.name) }
+  kept.set_rule(Rule { planned: "bleach", over: "dye" })
+  _ = kept.add_client("Ann")
+  yesterday = today.plus_days(-1) else panic("it's in range")
+  _ = kept.record("Ann", Visit { date: yesterday, cut: everywhere(12) }, today)
+
+  var to_come = List<Text>()
+  for at, slot in slots {
+    booked = slot.booked_for(10 + at)
+    kept.book("Ann", booked, today)
+    if at < finished {
+      _ = kept.record(
+        "Ann",
+        Visit { date: today, cut: booked.cut, services: booked.services },
+        today,
+      )
+    } else {
+      to_come.push(booked.clock_time())
+    }
+  }
+
+  evening = Slot { wants: [], has_cut: true }.booked_for(20)
+  text = entry(kept.client("Ann"), evening, kept.rules).text
+  doubts = text.lines().filter(line => line.contains("CHECK"))
+  expect doubts.filter_map(line => line.words().get(4).map(word => Text(word))) == to_come
+  expect text.contains("No warnings") == to_come.is_empty()
+}
