@@ -56,8 +56,10 @@
 - A planned service is also checked against those listed before it in the same appointment.
 - A sheet uses today's rules, and all visits up to and including its own day.
 - A sheet says CHECK, and never "No warnings", if the client has no visit, the salon has no rules, a
-  service lands on no hair, or an earlier booking is neither canceled nor recorded. A booking counts
-  as recorded once its day's visits have all of its treatments.
+  service lands on no hair, or an earlier booking is neither canceled nor recorded.
+- A booking counts as recorded once its day's visits have each of its treatments, on any part of the
+  head, more times than that day's earlier bookings do. One for just a cut needs a cut in the same
+  way. Visits have no time, so a walk-in's treatment counts too.
 - A booking is refused for a past day, or if the client already has one at that time.
 - Today and tomorrow are in the machine's time zone.
 - A command that only reads fails if the salon's file is missing. One that changes it creates it.

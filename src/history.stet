@@ -40,6 +40,13 @@ pub fn History.visit(self, number: Int) -> Visit? {
   if 1 <= number <= @entries.size { @entries[number - 1].visit } else { none }
 }
 
+// The visits that stand on one day, in the order of entry.
+pub fn History.visits_on(self, date: time.Date) -> List<Visit> {
+  @entries.filter_map(entry => {
+    if entry.visit is some(visit) and visit.date == date { visit } else { none }
+  })
+}
+
 // With no correction, the visit is struck out. Either way, what was entered is kept as a mistake.
 pub fn History.correct(edit self, number: Int, take correction: Visit?) {
   edit entry = @entries[number - 1]

@@ -601,10 +601,22 @@ test "recording the morning's booking leaves the afternoon's in doubt" with scen
   })
 }
 
-test "a booking for just a cut is in doubt until that day has a visit" with scenarios {
+test "one visit can record two bookings, and needn't repeat their places" with scenarios {
+  with_old_bleach(() => {
+    _ = hair("book Ann 2027-01-09 09:00 dye:roots")
+    _ = hair("book Ann 2027-01-09 16:00 dye:middle dye:ends")
+    _ = hair("book Ann 2027-01-10 10:00 henna")
+    _ = hair("visit Ann dye:0-45 dye:middle-ends")
+    expect hair("tomorrow").ends_with("No warnings.\n")
+  })
+}
+
+test "a booking for just a cut is in doubt until that day has a cut" with scenarios {
   with_old_bleach(() => {
     _ = hair("book Ann 2027-01-09 16:00 --cut 100")
     expect hair("book Ann 2027-01-10 10:00 dye").contains("CHECK    Booked for 2027-01-09 16:00")
+    _ = hair("visit Ann dye")
+    expect hair("tomorrow").contains("CHECK    Booked for 2027-01-09 16:00")
     _ = hair("visit Ann --cut 100")
     expect hair("tomorrow").ends_with("No warnings.\n")
   })

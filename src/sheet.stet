@@ -4,7 +4,6 @@ import zone
 import ./appointments { Appointment, Review }
 import ./diagram { Scale }
 import ./head { Head }
-import ./history { History }
 import ./pages { describe_plan, group_sections, indented }
 import ./rules { Contact, Rule, Warning }
 import ./salon { Client, Salon }
@@ -73,21 +72,31 @@ fn describe_warning(warning: Warning) -> Text {
   text
 }
 
-// Whether that day has a visit, and its visits have every treatment that was booked.
-fn is_recorded(booked: Appointment, past: History) -> Bool {
-  that_day = past.entries.filter_map(entry => {
-    if entry.visit is some(visit) and visit.date == booked.date { visit } else { none }
+// Whether that day's visits have each treatment that was booked, or the cut if that's all it was.
+// What the day's earlier bookings account for doesn't count again.
+fn is_recorded(booked: Appointment, client: Client) -> Bool {
+  that_day = client.history.visits_on(booked.date)
+  earlier = client.appointments.filter(other => {
+    other.date == booked.date and other.starts() < booked.starts()
   })
 
+  if booked.services.is_empty() {
+    return that_day.count(visit => not visit.cut.is_empty())
+      > earlier.count(other => not other.cut.is_empty())
+  }
+
   done = that_day.flat_map(visit => visit.services)
-  not that_day.is_empty()
-    and booked.services.all(planned => done.any(service => service.treatment == planned.treatment))
+  due_earlier = earlier.flat_map(other => other.services)
+  booked.services.all(planned => {
+    done.count(service => service.treatment == planned.treatment)
+      > due_earlier.count(service => service.treatment == planned.treatment)
+  })
 }
 
 // An earlier appointment that isn't recorded may put something on the hair that isn't known.
 fn unrecorded_work(client: Client, booked: Appointment) -> List<Text> {
   client.appointments
-    .filter(other => other.starts() < booked.starts() and not is_recorded(other, client.history))
+    .filter(other => other.starts() < booked.starts() and not is_recorded(other, client))
     .map(other => {
       "Booked for {other.date} {other.clock_time()} but not recorded or canceled: {describe_plan(other)}."
     })
