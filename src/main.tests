@@ -647,6 +647,24 @@ test "correcting a mistyped cut brings back the bleach that it hid" with scenari
   })
 }
 
+// Ann's last 10 mm are bleached, and today's trim is 5 mm.
+fn with_bleached_tips(scene: fn()) {
+  in_salon(() => {
+    _ = hair("rule perm --over bleach")
+    _ = hair("visit Ann bleach:290-300 --on 2026-09-01 --cut 300")
+    _ = hair("book Ann 2027-01-10 10:00 perm")
+    scene()
+  })
+}
+
+test "a measured trim that's entered twice doesn't come off twice" with scenarios {
+  with_bleached_tips(() => {
+    _ = hair("visit Ann dye:roots --grown-to 350 --cut 345")
+    _ = run_command("visit Ann dye:roots --grown-to 350 --cut 345")
+    expect hair("tomorrow").contains("whole head: 340-345 mm (latest bleach: 2026-09-01)")
+  })
+}
+
 test "a visit that's struck out stays on the record" with scenarios {
   with_old_bleach(() => {
     _ = hair("visit Ann henna")
