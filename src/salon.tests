@@ -1,3 +1,6 @@
+import ./services { Length, Section, Service }
+import ./strand { Mark }
+
 type Product = bleach | henna | perm
 type RuleChange = set(Product, over: Product, rules.Minutes) | drop(Product, over: Product)
 
@@ -25,5 +28,62 @@ test "the rules agree with a plain model" (changes: List<RuleChange>) {
 
     expect kept.rules.size == model.size
     expect Map.of(kept.rules, rule => ((rule.planned, rule.over), Int(rule.extra_minutes))) == model
+  }
+}
+
+// A visit's lengths are relative to the crown's last one, so that most visits are accepted.
+type Mm = Int where 0 <= it <= 60
+type Days = Int where 0 <= it <= 2
+data Trip { months_later: Days, grew: Mm?, cut_off: Mm?, is_crown_only: Bool, is_hennaed: Bool }
+type Trips = List<Trip> where it.size <= 6
+
+const opening_day = time.Date { year: 2025, month: 1, day: 1 }
+
+fn Trip.lengths(self, mm: Int?) -> head.Lengths {
+  length = mm else return Map()
+  sections = Section.all.filter(section => section == :crown or not @is_crown_only)
+  Map.of(sections, section => (section, Length(length)))
+}
+
+fn all_over(treatment: Str) -> List<Service> { [Service.read(treatment) else panic("it's valid")] }
+
+// Each section's length, and where its bleach is.
+fn Salon.bleach_on(self, date: time.Date) -> List<(Int, List<Mark>)> {
+  hair = @client("Ann").history.head_by(date) else panic("she has a visit")
+  Section.all.map(section => {
+    found = hair.forecast(section, date)
+    (Int(found.length), found.marks.filter(mark => mark.layer.treatment == "bleach"))
+  })
+}
+
+test "entering a visit again is refused, or else moves and removes nothing" (trips: Trips) {
+  var kept = stocked(), date = opening_day, crown = 400
+  _ = kept.add_client("Ann")
+  first_cut = Map.of(Section.all, section => (section, Length(crown)))
+  _ = kept.record("Ann", Visit { date, cut: first_cut, services: all_over("bleach") }, date)
+
+  for trip in trips {
+    date = date.plus_days(30 * trip.months_later) else panic("it's in range")
+    on_arrival = crown + (trip.grew else 0)
+    visit = Visit {
+      date,
+      grown_to: trip.lengths(trip.grew.map(_ => on_arrival)),
+      cut: trip.lengths(trip.cut_off.map(mm => on_arrival - mm)),
+      services: if trip.is_hennaed { all_over("henna") } else { [] },
+    }
+
+    var once = copy kept
+    _ = once.record("Ann", visit, date) catch _ { continue }
+    kept = once
+    crown = on_arrival - (trip.cut_off else 0)
+
+    var twice = copy kept
+    _ = twice.record("Ann", visit, date) catch _ {
+      // One that could do no harm is accepted, such as a second round of a treatment.
+      expect trip.grew is not none and (trip.cut_off else 0) > 0
+      continue
+    }
+
+    expect twice.bleach_on(date) == kept.bleach_on(date)
   }
 }
