@@ -44,6 +44,8 @@
 - A visit is refused if it's in the future, if hair shrank without `--cut` or is longer after the cut
   than on arrival, if hair grew by more than 1 mm a day plus 50 mm, or if a service lands on no hair.
   So is an old visit or a correction that would make a later visit impossible.
+- A visit or a correction is also refused if it would give a section the same `--grown-to` twice on one
+  day, with a shorter cut between. A repeat that's already saved counts until it's struck out.
 - Earlier versions saved cuts and services that only fit on hair as long as was once assumed, or as
   a rate of over 1 mm a day predicted. A client whose history has one is still judged by those
   longer lengths, so that it keeps working. Such a service counts as on the last millimeter. No

@@ -1,6 +1,7 @@
 // A client's visits. Only these are saved, and the bands are worked out from them when needed.
 import time
 import ./head { Head, Impossible, Visit }
+import ./services { Length, Section }
 
 // A visit as it now stands, or none if it was struck out, and the mistakes that were entered for
 // it.
@@ -83,6 +84,34 @@ pub fn History.by_date(self) -> List<NumberedVisit> {
 
   numbered.sort_by(each => each.visit.date)
   numbered
+}
+
+// A visit that gives a section's length on arrival again, on a day when it has since been cut.
+// That would be taken for new growth, and its cut would then take the hair off a second time.
+pub data Repeat { number: Int, date: time.Date, section: Section, mm: Length }
+
+pub fn History.repeats(self) -> List<Repeat> {
+  var found = List<Repeat>()
+  listed = @by_date()
+  for day in listed.chunks_by(each => each.visit.date) {
+    for section in Section.all {
+      var measured = List<Length>(), latest: Length? = none
+      for each in day {
+        visit = each.visit
+        if visit.grown_to.get(section) is some(mm) {
+          if measured.has(mm) and latest is some(length) and length < mm {
+            found.push(Repeat { number: each.number, date: visit.date, section, mm })
+          }
+
+          measured.push(mm)
+        }
+
+        latest = visit.cut.get(section) else visit.grown_to.get(section) else latest
+      }
+    }
+  }
+
+  found
 }
 
 // Whether a head was worked out from just the visits up to a date, in the order listed. There's no

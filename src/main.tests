@@ -660,7 +660,39 @@ fn with_bleached_tips(scene: fn()) {
 test "a measured trim that's entered twice doesn't come off twice" with scenarios {
   with_bleached_tips(() => {
     _ = hair("visit Ann dye:roots --grown-to 350 --cut 345")
-    _ = run_command("visit Ann dye:roots --grown-to 350 --cut 345")
+    expect refusal("visit Ann dye:roots --grown-to 350 --cut 345")
+      == "front was already measured at 350 mm on 2027-01-09, and then cut; `hair show` lists what's recorded"
+    expect hair("tomorrow").contains("whole head: 340-345 mm (latest bleach: 2026-09-01)")
+  })
+}
+
+test "a trim can't be repeated in two steps, or by a correction" with scenarios {
+  with_bleached_tips(() => {
+    _ = hair("visit Ann dye")
+    _ = hair("visit Ann --grown-to nape=350")
+    _ = hair("visit Ann --grown-to nape=350 --cut nape=345")
+    expect refusal(
+      each("visit Ann --grown-to nape=350", "visit Ann --grown-to 350 --cut 345 --instead-of 2")
+    ).starts_with("nape was already measured at 350 mm")
+    expect hair("visit Ann henna --grown-to 350 --cut 346 --instead-of 4")
+      .starts_with("Ann, visit 4:")
+  })
+}
+
+test "the same trim can be made on another day" with scenarios {
+  with_bleached_tips(() => {
+    _ = hair("visit Ann --grown-to 350 --cut 345")
+    expect hair("visit Ann --grown-to 350 --cut 345 --on 2026-12-28").starts_with("Ann, visit 3:")
+  })
+}
+
+test "a trim that an earlier version saved twice blocks nothing, and can be struck" with scenarios {
+  with_bleached_tips(() => {
+    _ = hair("visit Ann --grown-to 350 --cut 345")
+    _ = hair("visit Ann --grown-to 349 --cut 345")
+    edit_saved(":349", ":350")
+    _ = hair("visit Ann dye")
+    _ = hair("strike Ann 3")
     expect hair("tomorrow").contains("whole head: 340-345 mm (latest bleach: 2026-09-01)")
   })
 }

@@ -4,7 +4,7 @@ import time
 import unicode
 import ./appointments { Appointment, StartTime }
 import ./head { Visit }
-import ./history { History }
+import ./history { History, Repeat }
 import ./rules { Rule }
 import ./services
 
@@ -153,6 +153,15 @@ fn Salon.check_visit(self, visit: Visit, today: time.Date) {
   for service in visit.services { @check_treatment(service.treatment) }
 }
 
+// Those that were already saved are let be, so that they don't keep other visits out.
+fn refuse_new_repeats(changed: History, saved: [Repeat]) {
+  if changed.repeats().first_where(each => not saved.has(each)) is some(again) {
+    fail Refused {
+      message: "{again.section} was already measured at {again.mm} mm on {again.date}, and then cut; `hair show` lists what's recorded",
+    }
+  }
+}
+
 // Whether all is as it was, but for the history of the client at this index.
 spec fn changes_one_history(was: [Client], now: [Client], at: Int) -> Bool {
   0 <= at < was.size == now.size
@@ -176,8 +185,10 @@ pub fn Salon.record(edit self, name: Str, take visit: Visit, today: time.Date) -
   @check_visit(visit, today)
   edit client = @clients[@client_index(name)]
   is_lenient = client.history.needs_leniency()
+  repeats = client.history.repeats()
   number = client.history.add(visit)
   client.history.check(is_lenient)
+  refuse_new_repeats(client.history, repeats)
   number
 }
 
@@ -198,8 +209,10 @@ pub fn Salon.correct(edit self, name: Str, number: Int, take correction: Visit?,
   edit client = @clients[@client_index(name)]
   _ = client.visit(number)
   is_lenient = client.history.needs_leniency()
+  repeats = client.history.repeats()
   client.history.correct(number, correction)
   client.history.check(is_lenient)
+  refuse_new_repeats(client.history, repeats)
 }
 
 pub fn Salon.book(edit self, name: Str, take booked: Appointment, today: time.Date) {
