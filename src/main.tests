@@ -486,6 +486,17 @@ test "a cut can't show impossible growth, however fast the learned rate is" with
   })
 }
 
+// Even at 1 mm a day plus 50 mm, her bleach would still be at 293-360 after the last cut.
+test "a rate that no hair grows at gives no all-clear" with scenarios {
+  in_salon(() => {
+    _ = hair("rule perm --over bleach")
+    _ = hair("visit Ann bleach --on 2026-06-01 --cut 300")
+    _ = hair("visit Ann --on 2026-06-29 --cut 360")
+    _ = hair("visit Ann --on 2026-12-29 --cut 360")
+    expect not hair("book Ann 2027-01-10 10:00 perm").contains("No warnings")
+  })
+}
+
 test "a correction can't use the allowance for what earlier versions saved" with scenarios {
   with_slow_growth(() => {
     _ = hair("visit Ann henna:1-2 --on 2026-10-06")
