@@ -1,6 +1,6 @@
 import time
 import ./head { Lengths, Visit }
-import ./services { Reach, Section, Service }
+import ./services { Length, Reach, Section, Service }
 
 type Small = Int where 0 <= it <= 120
 type Product = bleach | dye
@@ -9,7 +9,7 @@ data Trip { days_ago: Small, grown_to: Small?, cut: Small?, dabs: List<Dab> }
 
 const today = time.Date { year: 2027, month: 1, day: 9 }
 
-fn everywhere(length: Small?) -> Lengths {
+fn everywhere(length: Length?) -> Lengths {
   mm = length else return Map()
   Map.of(Section.all, section => (section, mm))
 }
@@ -204,4 +204,36 @@ test "as a day's bookings are done and recorded, just those still to come are in
   doubts = text.lines().filter(line => line.contains("CHECK"))
   expect doubts.filter_map(line => line.words().get(4).map(word => Text(word))) == to_come
   expect text.contains("No warnings") == to_come.is_empty()
+}
+
+type Days = Int where 1 <= it <= 300
+data Measurement { days_later: Days, short_of_most: Small }
+type Measurements = List<Measurement> where it.size <= 3
+
+// No more growth than 1 mm a day plus 50 mm is ever accepted. So a cut that leaves 1 mm more than
+// that has surely left some of the bleach that began at the scalp.
+test "there's no all-clear while even the fastest growth would have left bleach" (
+  measurements: Measurements,
+  days_to_cut: Days,
+) {
+  var kept = Salon.empty(), date = today, grown = 0
+  for treatment in Treatment.all { kept.add_treatment(treatment.name) }
+  kept.set_rule(Rule { planned: "dye", over: "bleach" })
+  _ = kept.add_client("Ann")
+  bleach = Service.read("bleach") else panic("it's valid")
+  _ = kept.record("Ann", Visit { date, cut: everywhere(400), services: [bleach] }, date)
+
+  for each in measurements {
+    date = date.plus_days(each.days_later) else panic("it's in range")
+    grown += max(each.days_later + 50 - each.short_of_most, 0)
+    _ = kept.record("Ann", Visit { date, grown_to: everywhere(400 + grown) }, date)
+  }
+
+  date = date.plus_days(days_to_cut) else panic("it's in range")
+  _ = kept.record("Ann", Visit { date, cut: everywhere(grown + days_to_cut + 51) }, date)
+
+  dye = Service.read("dye") else panic("it's valid")
+  noon = time.TimeOfDay { hour: 12, minute: 0, second: 0, ms: 0 }
+  booked = Appointment { date, time: noon, services: [dye] }
+  expect not entry(kept.client("Ann"), booked, kept.rules).text.contains("No warnings")
 }
