@@ -58,7 +58,8 @@
 - A planned service is also checked against those listed before it in the same appointment.
 - A sheet uses today's rules, and all visits up to and including its own day.
 - A sheet says CHECK, and never "No warnings", if the client has no visit, the salon has no rules, a
-  service lands on no hair, or an earlier booking is neither canceled nor recorded.
+  service lands on no hair, the learned rate is over 1 mm a day, or an earlier booking is neither
+  canceled nor recorded.
 - A booking counts as recorded once its day's visits have each of its treatments, on any part of the
   head, more times than that day's earlier bookings do. One for just a cut needs a cut in the same
   way. Visits have no time, so a walk-in's treatment counts too.

@@ -109,3 +109,6 @@ proof fn middle_is_median(ranked: [Spurt]) {
 
 // The fastest hair grows under 1 mm a day. The rest is room for measuring curls.
 pub fn most_possible(days: Size) -> Int { days + 50 }
+
+// That room can add up to a rate that no hair has, by which a cut takes off too much.
+pub fn Growth.is_too_fast(self) -> Bool { @pace().mm > @pace().days }

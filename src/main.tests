@@ -494,6 +494,13 @@ test "a rate that no hair grows at gives no all-clear" with scenarios {
     _ = hair("visit Ann --on 2026-06-29 --cut 360")
     _ = hair("visit Ann --on 2026-12-29 --cut 360")
     expect not hair("book Ann 2027-01-10 10:00 perm").contains("No warnings")
+    expect hair("tomorrow").contains("CHECK    No hair grows that fast, so a length is off")
+
+    // The doubt ends at 1 mm a day.
+    cut = each(328, 329)
+    _ = hair("visit Ann --cut {cut} --instead-of 2")
+    _ = hair("visit Ann --cut 320 --instead-of 3")
+    expect hair("tomorrow").contains("CHECK") == (cut == 329)
   })
 }
 

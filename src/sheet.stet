@@ -125,6 +125,11 @@ fn describe_review(client: Client, booked: Appointment, hair: Head, salon_rules:
   review = booked.review(hair, salon_rules)
   var doubts = unrecorded_work(client, booked) + misplaced_services(booked, review)
   if salon_rules.is_empty() { doubts.push("The salon has no rules to check this against.") }
+  if hair.rate.is_too_fast() {
+    doubts.push(
+      "No hair grows that fast, so a length is off, and older treatments may still be there."
+    )
+  }
 
   warned = review.warnings.map(warning => describe_warning(warning))
   parts: List<Text> = [
