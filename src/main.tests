@@ -69,6 +69,23 @@ test "rules that share just one treatment are separate" with scenarios {
   })
 }
 
+test "an option that takes one value can't be given twice" with scenarios {
+  in_salon(() => {
+    before = read_file("salon.json")
+    outcome = run_command(
+      each(
+        "rule perm --over bleach --over henna",
+        "rule perm --over bleach --note one --note two",
+        "visit Ann bleach --cut 300 --on 2026-01-01 --on 2026-02-01",
+      )
+    )
+
+    expect (outcome.exit_code, outcome.stdout) == (2, "")
+    expect outcome.stderr.contains("was given twice")
+    expect read_file("salon.json") == before
+  })
+}
+
 test "a file with two rules for one pair is reported, and isn't counted twice" with scenarios {
   in_salon(() => {
     _ = hair("rule perm --over bleach")
