@@ -64,5 +64,6 @@
   head, more times than that day's earlier bookings do. One for just a cut needs a cut in the same
   way. Visits have no time, so a walk-in's treatment counts too.
 - A booking is refused for a past day, or if the client already has one at that time.
+- Only `--cut` and `--grown-to` can be repeated. Any other option that's given twice is an error.
 - Today and tomorrow are in the machine's time zone.
 - A command that only reads fails if the salon's file is missing. One that changes it creates it.

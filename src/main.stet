@@ -216,7 +216,7 @@ fn main() -> u8 {
     any run(_, _, _) returned output { io.printed() == output.bytes }
   }
 
-  options = cli.read<Options>("hair") catch e { return cli.report(e) }
+  options = cli.read<Options>("hair", reject_repeats: true) catch e { return cli.report(e) }
   local = zone.local(system.time_zone()) catch e { return report(2, "{e}") }
   today = local.to_local(Clock.now()).date
   output = run(options.file?.path() else "salon.json", options.command, today) catch e {
