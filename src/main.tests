@@ -763,6 +763,27 @@ test "a history that doesn't add up spoils only its own entry, and can be mended
   })
 }
 
+// The first version accepted these visits. It learned a faster rate from them than is learned now.
+test "a client whose visits don't add up is shown with the numbers to mend them by" with scenarios {
+  in_salon(() => {
+    _ = hair("visit Ann --cut 300 --on 2023-01-01")
+    _ = hair("visit Ann dye --on 2023-10-28")
+    _ = hair("visit Ann --grown-to 340 --on 2023-10-28")
+    _ = hair("visit Ann --cut 400 --on 2024-08-23")
+    _ = hair("visit Ann --grown-to 600 --on 2025-06-19")
+    _ = hair("visit Ann bleach:1-2 --on 2026-04-15")
+    edit_saved("bleach:1-2", "bleach:715-720")
+    expect hair("show Ann").ends_with("""
+      6  2026-04-15  bleach:715-720
+
+      CHECK    The hair can't be worked out: the visit on 2026-04-15 doesn't add up: there's no hair where bleach:715-720 would go.
+
+      """)
+    _ = hair("visit Ann bleach:ends --instead-of 6")
+    expect hair("show Ann").contains("bleach (2026-04-15)")
+  })
+}
+
 test "canceling a booking leaves the others" with scenarios {
   in_salon(() => {
     _ = hair("client Bo")
