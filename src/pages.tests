@@ -1,3 +1,4 @@
+import ./services { Length }
 import ./strand { Mark, Span }
 
 type Product = bleach | dye | henna | perm | toner
@@ -41,4 +42,31 @@ test "the printed bands cover the hair, and name just the treatments on it" (pat
   }
 
   expect reached == 20
+}
+
+// Any visits at all, whether or not they add up.
+type Month = Int where 1 <= it <= 12
+data Trip { month: Month, grown_to: Length?, cut: Length? }
+
+fn everywhere(length: Length?) -> Lengths {
+  mm = length else return Map()
+  Map.of(Section.all, section => (section, mm))
+}
+
+test "whatever was saved, a client's page lists each visit by its number" (trips: List<Trip>) {
+  var client = Client { name: "Ann" }
+  for trip in trips {
+    _ = client.history.add(Visit {
+      date: time.Date { year: 2026, month: trip.month, day: 1 },
+      grown_to: everywhere(trip.grown_to),
+      cut: everywhere(trip.cut),
+    })
+  }
+
+  page = client_page(client, time.Date { year: 2027, month: 1, day: 9 })
+  for at, trip in trips {
+    expect page.contains(" {at + 1}  2026-{trip.month.zero_pad(2)}-01")
+  }
+
+  expect page.contains("CHECK") != (trips.is_empty() or page.contains("from the scalp outward"))
 }
