@@ -50,6 +50,8 @@
   a rate of over 1 mm a day predicted. A client whose history has one is still judged by those
   longer lengths, so that it keeps working. Such a service counts as on the last millimeter. No
   visit or correction can bring that allowance to a history that didn't need it.
+- If a saved history doesn't add up even so, the sheet and `show` say CHECK in place of the hair, and
+  `show` still lists the visits. A change is refused unless the history then adds up.
 - Visits on the same day count in the order they were entered. A correction replaces the whole visit,
   but keeps its number, and its date unless `--on` is given.
 - A range in millimeters stops at the tip.

@@ -114,7 +114,12 @@ pub fn client_page(client: Client, date: time.Date) -> Text {
     }
   }
 
-  hair = client.history.head_by(date) else return "{page}\nNo visit is recorded by {date}.\n"
+  // Visits that don't add up are mended by their numbers, so those have to be shown.
+  known = client.history.head_by(date) catch e {
+    return "{page}\nCHECK    The hair can't be worked out: {e}.\n"
+  }
+
+  hair = known else return "{page}\nNo visit is recorded by {date}.\n"
   plans = Section.all.map(section => SectionPlan {
     section,
     hair: hair.forecast(section, date),
