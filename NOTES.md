@@ -4,6 +4,21 @@
 - **May a slow rate that speeds up again take off what it brought back?** Here it may. An unmeasured
   cut uses the slower of its own rate and the one learned by the day shown. So if the rate goes from
   12 to 7.5 and then to 10, that cut is worked out at 10. It never takes off more than it first did.
+  But a warning can vanish at a visit that only measures. The alternative is to keep the slowest
+  rate.
+- **Should the learned rate stop at 1 mm a day?** Here it doesn't, so one badly measured month can
+  teach 64 mm in 30 days, and the next cut then removes bleach that must still be there. The sheet
+  says CHECK, but has no warning or extra time for that bleach. A limit would bring those back.
+- **Should a first visit's `--grown-to` become a measurement when an older visit is added?** Here it
+  does. After `--grown-to 300` today, a recalled `bleach:roots --cut 300` a year ago teaches a rate
+  of 0, so the bleach stays at the roots, with no CHECK. The alternative is to treat it as `--cut`.
+- **Should a treatment that turns out to miss keep more than the last millimeter?** Here a 1 mm trim
+  removes it. On a shaved head that turns out to have been bare that day, it's lost with no cut at
+  all, despite rule 2. The alternative is to keep its full width, counted back from the tip.
+- **Should every history that the first version saved open as it is?** A rare one doesn't: that
+  version could learn a faster rate, and accept a range in millimeters that's now past the tip even
+  with the allowance. Here that visit has to be corrected first. The alternative is to keep the old
+  rate too.
 
 ## Rules that must always hold
 1. Every millimeter of a section, from the scalp to the tip, is in exactly one band.
@@ -44,17 +59,17 @@
 - A visit is refused if it's in the future, if hair shrank without `--cut` or is longer after the cut
   than on arrival, if hair grew by more than 1 mm a day plus 50 mm, or if a service lands on no hair.
   So is an old visit or a correction that would make a later visit impossible.
-- A visit or a correction is also refused if it would give a section the same `--grown-to` twice on one
-  day, with a shorter cut between. A repeat that's already saved counts until it's struck out.
+- A visit or a correction is also refused if it would give a section the same `--grown-to` twice on
+  one day, with a shorter cut between. A repeat that's already saved counts until it's struck out.
 - Earlier versions saved cuts and services that only fit on hair as long as was once assumed, or as
   a rate of over 1 mm a day predicted. A client whose history has one is still judged by those
   longer lengths, so that it keeps working. Such a service counts as on the last millimeter. No
   visit or correction can bring that allowance to a history that didn't need it.
-- If a saved history doesn't add up even so, the sheet and `show` say CHECK in place of the hair, and
-  `show` still lists the visits. A change is refused unless the history then adds up.
+- If a saved history doesn't add up even so, the sheet and `show` say CHECK in place of the hair,
+  and `show` still lists the visits. A change is refused unless the history then adds up.
 - Visits on the same day count in the order they were entered. A correction replaces the whole visit,
   but keeps its number, and its date unless `--on` is given.
-- A range in millimeters stops at the tip.
+- A range in millimeters stops at the tip. A booked cut that's longer than the hair changes nothing.
 - A second rule about the same two treatments replaces the first. A file that was edited to have
   both is reported as damaged.
 - A planned service is also checked against those listed before it in the same appointment.
