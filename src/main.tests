@@ -187,6 +187,51 @@ test "a visit that can't be right is refused" with scenarios {
   })
 }
 
+// Ann's hair was only measured at her first visit, and she then recalls an older one.
+fn with_measured_first_visit(scene: fn()) {
+  in_salon(() => {
+    _ = hair("rule perm --over bleach --minutes 20")
+    _ = hair("visit Ann --on 2026-12-30 --grown-to 300")
+    scene()
+  })
+}
+
+test "a recalled visit doesn't turn a first visit's length into growth" with scenarios {
+  with_measured_first_visit(() => {
+    recalled = "visit Ann bleach:roots --cut 300 --on 2026-01-09"
+    expect refusal(recalled)
+      == "visit 1 is the earliest, and an older one would turn its --grown-to into measured growth; correct it to --cut first, with --instead-of 1"
+    _ = hair("visit Ann --cut 300 --instead-of 1")
+    _ = hair(recalled)
+    expect hair("book Ann 2027-01-10 10:00 perm:100-200")
+      .contains("whole head: 146-176 mm (latest bleach: 2026-01-09)")
+  })
+}
+
+test "a first visit can be corrected back if the hair really was uncut" with scenarios {
+  with_measured_first_visit(() => {
+    _ = hair("visit Ann --cut 375 --instead-of 1")
+    _ = hair("visit Ann bleach:roots --cut 300 --on 2026-03-05")
+    expect hair("visit Ann --grown-to 375 --instead-of 1")
+      == "Ann, visit 1: 2026-12-30  grown to 375 mm (whole head)\n"
+    expect hair("show Ann").ends_with("Grows 7.5 mm in 30 days, learned from 1 measurement.\n")
+  })
+}
+
+test "a correction can't move a visit before a first --grown-to, even on its day" with scenarios {
+  in_salon(() => {
+    _ = hair("visit Ann --on 2026-12-30 --cut 300")
+    _ = hair("visit Ann --on 2026-06-01 --cut 300 --grown-to crown=310")
+    expect refusal("visit Ann --cut 300 --instead-of 1 --on {each("2026-05-31", "2026-06-01")}")
+      .starts_with("visit 2 is the earliest")
+
+    // These leave it the earliest.
+    _ = hair("visit Ann --cut 300 --instead-of 1 --on 2026-06-02")
+    _ = hair("visit Ann dye --on 2026-06-01")
+    _ = hair("visit Ann --grown-to 300 --instead-of 2 --on 2026-05-01")
+  })
+}
+
 fn with_old_bleach(scene: fn()) {
   in_salon(() => {
     _ = hair("rule perm --over bleach --minutes 20 --note 'Strand test first'")
