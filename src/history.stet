@@ -30,6 +30,26 @@ pub spec fn History.corrects(self, was: History, number: Int, correction: Visit?
     and identical(@entries[at].mistakes, was.entries[at].mistakes + [mistake])
 }
 
+// Whether the entry at this index stands, and comes before every other one that does.
+spec fn History.begins_at(self, at: Int) -> Bool {
+  first = @entries.get(at)?.visit else return false
+  every index, entry in @entries {
+    if entry.visit is some(other) {
+      first.date < other.date or (first.date == other.date and at <= index)
+    }
+  }
+}
+
+// Whether a first visit that gave --grown-to is still the first, so that no growth is measured up
+// to it. That leaves out the visit with this number, which the stylist has just typed.
+pub spec fn History.keeps_first_measurement(self, was: History, typed: Int) -> Bool {
+  every at, entry in was.entries {
+    if was.begins_at(at) and entry.visit is some(first) and not first.grown_to.is_empty() {
+      at + 1 == typed or @begins_at(at)
+    }
+  }
+}
+
 // Returns the visit's number.
 pub fn History.add(edit self, take visit: Visit) -> Int {
   @entries.push(Entry { visit })

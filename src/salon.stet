@@ -182,6 +182,11 @@ pub fn Salon.record(edit self, name: Str, take visit: Visit, today: time.Date) -
     (old @clients)[at].history.needs_leniency() or not @clients[at].history.needs_leniency()
   }
 
+  // An older visit never turns a first visit's --grown-to into measured growth.
+  claim if succeeds and (old self).find_client(name) is some(at) {
+    @clients[at].history.keeps_first_measurement((old @clients)[at].history, result)
+  }
+
   @check_visit(visit, today)
   edit client = @clients[@client_index(name)]
   is_lenient = client.history.needs_leniency()
@@ -203,6 +208,11 @@ pub fn Salon.correct(edit self, name: Str, number: Int, take correction: Visit?,
   // The allowance is only for a history that needed it already.
   claim if succeeds and (old self).find_client(name) is some(at) {
     (old @clients)[at].history.needs_leniency() or not @clients[at].history.needs_leniency()
+  }
+
+  // An older visit never turns a first visit's --grown-to into measured growth.
+  claim if succeeds and (old self).find_client(name) is some(at) {
+    @clients[at].history.keeps_first_measurement((old @clients)[at].history, number)
   }
 
   if correction is some(visit) { @check_visit(visit, today) }

@@ -87,3 +87,53 @@ test "entering a visit again is refused, or else moves and removes nothing" (tri
     expect twice.bleach_on(date) == kept.bleach_on(date)
   }
 }
+
+// Every length is 300 mm, so that the visits add up in any order.
+type Number = Int where 1 <= it <= 3
+type Tape = cut | grown | grown_and_cut | crown_grown_and_cut
+data Entered { months_later: Days, tape: Tape, instead_of: Number? }
+
+fn Entered.visit(self) -> Visit {
+  all = Map.of(Section.all, section => (section, Length(300)))
+  date = opening_day.plus_days(30 * @months_later) else panic("it's in range")
+  match @tape {
+    :cut => Visit { date, cut: all }
+    :grown => Visit { date, grown_to: all }
+    :grown_and_cut => Visit { date, grown_to: all, cut: all }
+    :crown_grown_and_cut => Visit { date, grown_to: Map.of_pairs([(:crown, 300)]), cut: all }
+  }
+}
+
+test "a visit is refused just when it would come before another's first --grown-to" (
+  entered: List<Entered>,
+) {
+  today = opening_day.plus_days(60) else panic("it's in range")
+  var kept = stocked(), model = List<Entered>()
+  _ = kept.add_client("Ann")
+  for each in entered {
+    number = each.instead_of else (model.size + 1)
+    if each.instead_of is not none and number > model.size { continue }
+    var changed = copy kept, wanted = copy model, refusal: Text? = none
+    if each.instead_of is none { wanted.push(each) } else { wanted[number - 1] = each }
+    {
+      if each.instead_of is none {
+        _ = changed.record("Ann", each.visit(), today)
+      } else {
+        changed.correct("Ann", number, each.visit(), today)
+      }
+    } catch Refused(refused) {
+      refusal = refused.message
+    }
+
+    if model.find_min_by(other => other.months_later) is some(first)
+        and model[first].tape != :cut
+        and first + 1 != number
+        and wanted.find_min_by(other => other.months_later) != first {
+      expect refusal is some(message) and message.starts_with("visit {first + 1} is the earliest")
+    } else {
+      expect refusal is none
+      kept = changed
+      model = wanted
+    }
+  }
+}
