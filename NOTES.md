@@ -9,9 +9,6 @@
 - **Should the learned rate stop at 1 mm a day?** Here it doesn't, so one badly measured month can
   teach 64 mm in 30 days, and the next cut then removes bleach that must still be there. The sheet
   says CHECK, but has no warning or extra time for that bleach. A limit would bring those back.
-- **Should a first visit's `--grown-to` become a measurement when an older visit is added?** Here it
-  does. After `--grown-to 300` today, a recalled `bleach:roots --cut 300` a year ago teaches a rate
-  of 0, so the bleach stays at the roots, with no CHECK. The alternative is to treat it as `--cut`.
 - **Should a treatment that turns out to miss keep more than the last millimeter?** Here a 1 mm trim
   removes it. On a shaved head that turns out to have been bare that day, it's lost with no cut at
   all, despite rule 2. The alternative is to keep its full width, counted back from the tip.
@@ -30,6 +27,7 @@
 7. On the day that a section is measured or cut, its bands end at the last length that was given.
 8. A cut from a measured length takes off just the difference, and every treatment on the rest stays.
 9. Recording a visit that gives no length never moves or removes another visit's treatment.
+10. Adding an older visit never turns a first visit's `--grown-to` into measured growth.
 
 ## Other rules
 - A visit that was entered by mistake can be struck out or corrected, and rule 2 doesn't keep its
@@ -61,6 +59,9 @@
   So is an old visit or a correction that would make a later visit impossible.
 - A visit or a correction is also refused if it would give a section the same `--grown-to` twice on
   one day, with a shorter cut between. A repeat that's already saved counts until it's struck out.
+- While the earliest standing visit gives `--grown-to` for any section, a correction can't move
+  another visit before it, even by having a lower number on the same day. That visit can itself be
+  moved to any date, and its `--grown-to` is then a measurement if it's no longer the earliest.
 - Earlier versions saved cuts and services that only fit on hair as long as was once assumed, or as
   a rate of over 1 mm a day predicted. A client whose history has one is still judged by those
   longer lengths, so that it keeps working. Such a service counts as on the last millimeter. No

@@ -153,6 +153,18 @@ fn Salon.check_visit(self, visit: Visit, today: time.Date) {
   for service in visit.services { @check_treatment(service.treatment) }
 }
 
+// A first visit's --grown-to is only a length. With a visit before it, it would say that nobody had
+// cut the hair in between, and so teach a false rate.
+fn refuse_before_first_measurement(saved: History, number: Int, date: time.Date) {
+  first = saved.by_date().first() else return
+  if first.visit.grown_to.is_empty() or first.number == number { return }
+  if date < first.visit.date or (date == first.visit.date and number < first.number) {
+    fail Refused {
+      message: "visit {first.number} is the earliest, and an older one would turn its --grown-to into measured growth; correct it to --cut first, with --instead-of {first.number}",
+    }
+  }
+}
+
 // Those that were already saved are let be, so that they don't keep other visits out.
 fn refuse_new_repeats(changed: History, saved: [Repeat]) {
   if changed.repeats().first_where(each => not saved.has(each)) is some(again) {
@@ -189,6 +201,7 @@ pub fn Salon.record(edit self, name: Str, take visit: Visit, today: time.Date) -
 
   @check_visit(visit, today)
   edit client = @clients[@client_index(name)]
+  refuse_before_first_measurement(client.history, client.history.entries.size + 1, visit.date)
   is_lenient = client.history.needs_leniency()
   repeats = client.history.repeats()
   number = client.history.add(visit)
@@ -218,6 +231,10 @@ pub fn Salon.correct(edit self, name: Str, number: Int, take correction: Visit?,
   if correction is some(visit) { @check_visit(visit, today) }
   edit client = @clients[@client_index(name)]
   _ = client.visit(number)
+  if correction is some(visit) {
+    refuse_before_first_measurement(client.history, number, visit.date)
+  }
+
   is_lenient = client.history.needs_leniency()
   repeats = client.history.repeats()
   client.history.correct(number, correction)
