@@ -563,6 +563,69 @@ test "a rate that no hair grows at gives no all-clear" with scenarios {
     _ = hair("visit Ann --cut {cut} --instead-of 2")
     _ = hair("visit Ann --cut 320 --instead-of 3")
     expect hair("tomorrow").contains("CHECK") == (cut == 329)
+    expect hair("tomorrow").contains(
+      if cut == 329 {
+        "30 days at most, though 31.1 was"
+      } else {
+        "Grows 30 mm in 30 days, learned"
+      }
+    )
+  })
+}
+
+// Bea's second cut teaches 60 mm in 28 days.
+fn with_impossible_rate(scene: fn()) {
+  in_salon(() => {
+    _ = hair("rule perm --over bleach --minutes 20")
+    _ = hair("client Bea")
+    _ = hair("visit Bea bleach --on 2026-06-01 --cut 300")
+    _ = hair("visit Bea --on 2026-06-29 --cut 360")
+    scene()
+  })
+}
+
+test "a rate that no hair grows at doesn't take bleach off at a cut" with scenarios {
+  with_impossible_rate(() => {
+    _ = hair("book Bea 2027-01-10 10:00 perm")
+    expect hair("visit Bea --on 2026-12-26 --cut 360")
+      == "Bea, visit 3: 2026-12-26  cut to 360 mm (whole head)\n"
+    expect hair("day 2027-01-10") == """
+      Sunday 10 January 2027: 1 appointment, 1 warning, 20 min extra to book, 1 to check by hand
+      Scalp on the left. Strand: · untreated, ░ ▒ ▓ █ 1 to 4+ layers. Plan: = clear, ! warning.
+
+      10:00  Bea: perm:all
+        Last visit 2026-12-26. Grows 30 mm in 30 days at most, though 64.3 was measured.
+
+        whole head
+          mm         0         80        160       240       320
+          strand     ·······························░░░░░░░░░░░░░░░░  375 mm long
+          bleach                                    ━━━━━━━━━━━━━━━━  255-375 mm
+          plan perm  ===============================!!!!!!!!!!!!!!!!  0-375 mm
+
+        WARNING  perm over bleach (+20 min)
+                 whole head: 255-375 mm (latest bleach: 2026-06-01)
+        CHECK    No hair grows that fast, so a length is off, and older treatments may still be there.
+        Book 20 min extra.
+
+      """
+  })
+}
+
+// By the rate that was measured, her hair is 420 mm long on 27 July. At 1 mm a day, it's 388.
+test "a visit is judged by the measured rate, but lands on hair that grew 1 mm a day"
+    with scenarios {
+  with_impossible_rate(() => {
+    expect refusal("visit Bea dye:420-430 --on 2026-07-27").contains("there's no hair where")
+    _ = hair("visit Bea dye:419-430 --on 2026-07-27")
+    page = hair("show Bea --on 2026-07-27")
+    expect page.contains("88-387 mm  bleach (2026-06-01)")
+    expect page.contains("387-388 mm  dye (2026-07-27) over bleach")
+    expect page.ends_with("\nGrows 30 mm in 30 days at most, though 64.3 was measured.\n")
+
+    // A cut that's no longer than the measured rate gives teaches nothing, but its length stands.
+    _ = hair("visit Bea --cut 410 --instead-of 3")
+    expect hair("show Bea --on 2026-07-28").contains("111-411 mm  bleach (2026-06-01)")
+    expect hair("show Bea").ends_with("though 64.3 was measured.\n")
   })
 }
 
