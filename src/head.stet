@@ -2,7 +2,7 @@
 part proofs/head
 
 import time
-import ./growth { Growth, Spurt }
+import ./growth { Growth, Pace, Spurt }
 import ./hindsight {
   days_since_length, follows, is_first, is_stop_of, last_length, records, was_treated,
 }

@@ -212,7 +212,7 @@ type Measurements = List<Measurement> where it.size <= 3
 
 // No more growth than 1 mm a day plus 50 mm is ever accepted. So a cut that leaves 1 mm more than
 // that has surely left some of the bleach that began at the scalp.
-test "there's no all-clear while even the fastest growth would have left bleach" (
+test "there's a warning while even the fastest growth would have left bleach" (
   measurements: Measurements,
   days_to_cut: Days,
 ) {
@@ -235,5 +235,6 @@ test "there's no all-clear while even the fastest growth would have left bleach"
   dye = Service.read("dye") else panic("it's valid")
   noon = time.TimeOfDay { hour: 12, minute: 0, second: 0, ms: 0 }
   booked = Appointment { date, time: noon, services: [dye] }
-  expect not entry(kept.client("Ann"), booked, kept.rules).text.contains("No warnings")
+  text = entry(kept.client("Ann"), booked, kept.rules).text
+  expect text.contains("WARNING  dye over bleach") and not text.contains("No warnings")
 }
