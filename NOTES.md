@@ -6,9 +6,6 @@
   12 to 7.5 and then to 10, that cut is worked out at 10. It never takes off more than it first did.
   But a warning can vanish at a visit that only measures. The alternative is to keep the slowest
   rate.
-- **Should the learned rate stop at 1 mm a day?** Here it doesn't, so one badly measured month can
-  teach 64 mm in 30 days, and the next cut then removes bleach that must still be there. The sheet
-  says CHECK, but has no warning or extra time for that bleach. A limit would bring those back.
 - **Should a treatment that turns out to miss keep more than the last millimeter?** Here a 1 mm trim
   removes it. On a shaved head that turns out to have been bare that day, it's lost with no cut at
   all, despite rule 2. The alternative is to keep its full width, counted back from the tip.
@@ -28,6 +25,7 @@
 8. A cut from a measured length takes off just the difference, and every treatment on the rest stays.
 9. Recording a visit that gives no length never moves or removes another visit's treatment.
 10. Adding an older visit never turns a first visit's `--grown-to` into measured growth.
+11. Unless a length that was given shows it, hair is never taken to grow more than 1 mm a day.
 
 ## Other rules
 - A visit that was entered by mistake can be struck out or corrected, and rule 2 doesn't keep its
@@ -42,8 +40,10 @@
 - A cut that leaves more hair than was expected shows that the section grew that far. It teaches the
   rate only if at least four sections show it.
 - The rate is learned, and a visit is refused, by what's known at that visit. There, a section's
-  expected length is its last recorded length plus growth at the rate then known.
+  expected length is its last recorded length plus growth at the rate then known, even if that's
+  over 1 mm a day.
 - The bands are worked out from one recorded length to the next, using the visits up to the day shown.
+  Here a rate of over 1 mm a day counts as 1 mm a day.
   - Up to a `--grown-to`, the section grew to exactly that, evenly over the days between. If both
     lengths are on one day, the growth comes at the later visit.
   - Up to a `--cut` alone, it grew at the slower of the learned rate and the rate known at that

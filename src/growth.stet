@@ -112,3 +112,11 @@ pub fn most_possible(days: Size) -> Int { days + 50 }
 
 // That room can add up to a rate that no hair has, by which a cut takes off too much.
 pub fn Growth.is_too_fast(self) -> Bool { @pace().mm > @pace().days }
+
+// The pace that the bands move at. Visits are still judged, and teach, by the uncapped one.
+pub fn Growth.capped_pace(self) -> Pace {
+  claim result.mm <= result.days
+  claim if @pace().mm <= @pace().days { result == @pace() } else { result.mm == result.days }
+
+  if @is_too_fast() { Pace { mm: 1, days: 1 } } else { @pace() }
+}

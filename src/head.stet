@@ -57,7 +57,7 @@ spec fn is_up_to_date(tress: Tress, rate: Growth, last_visit: time.Date) -> Bool
 
 // A section's hair as the last visit left it, by all that's known now.
 pub fn Head.strand(self, section: Section) -> Strand {
-  @tresses[Int(section)].strand(section, @rate.pace())
+  @tresses[Int(section)].strand(section, @rate.capped_pace())
 }
 
 pub fn Head.at_first_visit(visit: Visit, is_lenient: Bool = false) -> Head {
@@ -107,7 +107,7 @@ spec fn Head.is_possible(self, section: Section, visit: Visit) -> Bool {
 
   cut = visit.cut.get(section) else return true
   cut <= most
-    or (@is_lenient and cut <= @length_on(section, visit.date))
+    or (@is_lenient and cut <= @expected_on(section, visit.date))
     or (@is_lenient and tress.stops.last() is some(last) and cut <= last.assumed_length)
 }
 
@@ -115,12 +115,18 @@ spec fn Head.days_since_recorded(self, section: Section, date: time.Date) -> Int
   time.epoch_day(date) - time.epoch_day(@tresses[Int(section)].recorded_on)
 }
 
+// The length that a visit is judged by: the last that was recorded, and growth at the learned rate,
+// however fast that is.
+spec fn Head.expected_on(self, section: Section, date: time.Date) -> Int {
+  @tresses[Int(section)].recorded + @rate.pace().growth_in(@days_since_recorded(section, date))
+}
+
 // Whether a section's cut shows more growth than was expected, and no more than is possible.
 spec fn Head.is_long_cut(self, section: Section, visit: Visit) -> Bool {
   most = @tresses[Int(section)].recorded + 50 + @days_since_recorded(section, visit.date)
   not visit.grown_to.has(section)
     and visit.cut.get(section) is some(cut)
-    and @length_on(section, visit.date) < cut <= most
+    and @expected_on(section, visit.date) < cut <= most
 }
 
 // Whether there's a spurt for each of these sections, from its last recorded length to this visit.
@@ -371,7 +377,8 @@ pub fn Head.after(take self, visit: Visit) -> Head {
 
 // A section's length on a day after its visits: the last that was recorded, and growth since then.
 pub spec fn Head.length_on(self, section: Section, date: time.Date) -> Int {
-  @tresses[Int(section)].recorded + @rate.pace().growth_in(@days_since_recorded(section, date))
+  @tresses[Int(section)].recorded
+    + @rate.capped_pace().growth_in(@days_since_recorded(section, date))
 }
 
 // Whether the visits left a layer on the hair that's `mm` from the scalp on that day.
@@ -385,7 +392,7 @@ pub spec fn Head.carries_on(
   opaque
 
   from_tip = @length_on(section, date) - mm
-  was_treated(@tresses[Int(section)].stops, section, @rate.pace(), layer, from_tip)
+  was_treated(@tresses[Int(section)].stops, section, @rate.capped_pace(), layer, from_tip)
 }
 
 // A section's hair as it's expected to be on a later day.
@@ -401,17 +408,18 @@ pub fn Head.forecast(self, section: Section, date: time.Date) -> Strand {
   claim keeps_history(@strand(section), result, result.length - @strand(section).length, none)
 
   hair = @strand(section)
-  later = hair.grown(@tresses[Int(section)].expected_length(@rate.pace(), date) - hair.length)
+  pace = @rate.capped_pace()
+  later = hair.grown(@tresses[Int(section)].expected_length(pace, date) - hair.length)
 
   // Growth leaves each treatment as far from the tip as it was.
   prove every layer: Layer, mm: Int {
     later.carries(layer, mm)
-      == was_treated(@tresses[Int(section)].stops, section, @rate.pace(), layer, later.length - mm)
+      == was_treated(@tresses[Int(section)].stops, section, pace, layer, later.length - mm)
   } by {
     was = mm - (later.length - hair.length)
     prove later.carries(layer, mm) == hair.carries(layer, was)
     prove hair.carries(layer, was)
-      == was_treated(@tresses[Int(section)].stops, section, @rate.pace(), layer, hair.length - was)
+      == was_treated(@tresses[Int(section)].stops, section, pace, layer, hair.length - was)
   }
 
   later

@@ -195,6 +195,8 @@ fn grown_in(days: Int, rate: (Int, Int)) -> Int {
   if 2 * (rate.0 * days % rate.1) >= rate.1 { whole + 1 } else { whole }
 }
 
+fn at_most_a_mm_a_day(rate: (Int, Int)) -> (Int, Int) { (min(rate.0, rate.1), rate.1) }
+
 // The growth that a visit teaches, given the rate that was known before it.
 fn model_measurement(earlier: [Visit], visit: Visit, rate: (Int, Int)) -> (Int, Int)? {
   var measured = List<(Int, Int)>(), long_cuts = List<(Int, Int)>()
@@ -240,7 +242,7 @@ fn model_lengths(visits: [Visit], at: Int, section: Section, rates: [(Int, Int)]
   from = last_length(visits[..at], section)
   days = time.days_between(earlier.date, visits[at].date)
   thought = length_given(visits[at], section) else (from + grown_in(days, rates[at + 1]))
-  learned = rates[visits.size]
+  learned = at_most_a_mm_a_day(rates[visits.size])
   ahead = visits[at..].find_where(visit => length_given(visit, section) is not none)
     else return (from + grown_in(days, learned), thought)
 
@@ -248,7 +250,7 @@ fn model_lengths(visits: [Visit], at: Int, section: Section, rates: [(Int, Int)]
   all_days = time.days_between(earlier.date, later.date)
   to = later.grown_to.get(section) else last_length([later], section)
   if not later.grown_to.has(section) {
-    known = rates[at + ahead + 1]
+    known = at_most_a_mm_a_day(rates[at + ahead + 1])
     slower = if learned.0 * known.1 < known.0 * learned.1 { learned } else { known }
     if to - from <= min(grown_in(all_days, slower), grown_in(all_days, rates[at + ahead])) {
       return (from + grown_in(days, slower), thought)

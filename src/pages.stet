@@ -77,13 +77,18 @@ fn list_visits(visits: History) -> Text {
 }
 
 pub fn describe_growth(hair: Head) -> Text {
+  monthly = F64(hair.rate.over(300)) / 10.0
+  if hair.rate.is_too_fast() {
+    return "Grows 30 mm in 30 days at most, though {monthly} was measured.\n"
+  }
+
   source = if hair.rate.is_learned() {
     "learned from {hair.rate.measurements.with_noun("measurement", "measurements")}"
   } else {
     "assumed until four weeks of growth have been measured"
   }
 
-  "Grows {F64(hair.rate.over(300)) / 10.0} mm in 30 days, {source}.\n"
+  "Grows {monthly} mm in 30 days, {source}.\n"
 }
 
 // Names each treatment once, the outermost first.

@@ -6,7 +6,7 @@ spec fn Visit.length_given(self, section: Section) -> Length? {
   @cut.get(section) else @grown_to.get(section)
 }
 
-// The hair has the last length that was given, plus growth at the learned rate since that day.
+// The hair has the last length that was given, plus growth at the capped rate since that day.
 pub proof fn grows_from_last_length(
   hair: Head,
   section: Section,
@@ -20,7 +20,7 @@ pub proof fn grows_from_last_length(
   }
 
   claim hair.length_on(section, date)
-    == length + hair.rate.pace().growth_in(time.days_between(hair.visits[at].date, date))
+    == length + hair.rate.capped_pace().growth_in(time.days_between(hair.visits[at].date, date))
   claim if date == hair.visits[at].date { hair.length_on(section, date) == length }
 
   stops = hair.tresses[Int(section)].stops
@@ -70,7 +70,7 @@ pub proof fn uncut_hair_loses_nothing(
   )
 
   stops = hair.tresses[Int(section)].stops
-  learned = hair.rate.pace()
+  learned = hair.rate.capped_pace()
   prove every i in 0..stops.size - at { hindsight.cut_since(stops, stops.size - i, learned) == 0 }
   prove hindsight.cut_since(stops, at + 1, learned) == 0
 
@@ -113,9 +113,9 @@ pub proof fn grows_a_millimeter_a_day_at_most(hair: Head, section: Section, date
   claim hair.length_on(section, date) <= tress.recorded + hair.days_since_recorded(section, date)
   claim every at, stop in tress.stops {
     is_shown_faster(tress.stops, at)
-      or hindsight.length_before(tress.stops, at, hair.rate.pace()) <= stop.from + stop.days
+      or hindsight.length_before(tress.stops, at, hair.rate.capped_pace()) <= stop.from + stop.days
   } by {
-    grown_by_is_possible(tress.stops, at + 1, stop.days, hair.rate.pace())
+    grown_by_is_possible(tress.stops, at + 1, stop.days, hair.rate.capped_pace())
   }
 }
 
@@ -172,7 +172,7 @@ pub proof fn no_rate_removes_what_must_remain(
   }
 
   spec layer = Layer { treatment: service.treatment, date: hair.visits[at].date }
-  spec learned = hair.rate.pace()
+  spec learned = hair.rate.capped_pace()
   spec from_tip = length - mm - hindsight.cut_since(stops, at + 1, learned)
   claim hair.carries_on(section, date, layer, hair.length_on(section, date) - from_tip)
 
