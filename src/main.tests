@@ -107,6 +107,59 @@ test "a client is added once, however the name is typed" with scenarios {
   })
 }
 
+test "a pasted name reaches the same client, and can't be added again" with scenarios {
+  in_salon(() => {
+    _ = hair("client 'Ann Lee'")
+    _ = hair("visit 'Ann Lee' bleach --on 2026-06-01 --cut 300")
+    expect refusal("client 'Ann\u{a0}Lee'") == "there's already a client named Ann Lee"
+    expect hair("show 'ann\u{a0}Lee\u{200b}' --on 2027-01-10") == """
+      Ann Lee
+        1  2026-06-01  cut to 300 mm (whole head); bleach:all
+
+      On 2027-01-10, from the scalp outward:
+
+        whole head
+          mm      0         80        160       240       320
+          strand  ··········░░░░░░░░░░░░░░░░░░░░░░░░░░░░░░░░░░░░░░  389 mm long
+          bleach            ━━━━━━━━━━━━━━━━━━━━━━━━━━━━━━━━━━━━━━  89-389 mm
+
+            0-89 mm  untreated
+          89-389 mm  bleach (2026-06-01)
+
+      Grows 12 mm in 30 days, assumed until four weeks of growth have been measured.
+
+      """
+  })
+}
+
+test "a new name with nothing to see is blank" with scenarios {
+  in_salon(() => {
+    expect refusal("client '{each("\u{200b}", "\u{feff}\u{a0}\u{ad} \u{2060}")}'")
+      == "a client's name can't be blank or have control characters"
+  })
+}
+
+test "a name is kept as it's typed, and listed as it's compared" with scenarios {
+  in_salon(() => {
+    _ = hair("client 'Ann Moe'")
+    _ = hair("client '\u{feff}Abe'")
+    expect hair("client 'Ann\u{a0}Lee'") == "Added Ann\u{a0}Lee.\n"
+    expect hair("clients") == "\u{feff}Abe\nAnn\nAnn\u{a0}Lee\nAnn Moe\n"
+  })
+}
+
+test "twins that are already saved are each reached by their own spelling" with scenarios {
+  in_salon(() => {
+    _ = hair("client 'Bo\u{a0}Lee'")
+    _ = hair("client Twin")
+    edit_saved("Twin", "Bo Lee")
+    expect hair("visit ' bo  LEE' --cut 300").starts_with("Bo Lee, visit 1:")
+    expect hair("visit 'BO\u{a0}lee ' --cut 200").starts_with("Bo\u{a0}Lee, visit 1:")
+    expect hair("visit 'Bo\u{2003}Lee' dye").starts_with("Bo\u{a0}Lee, visit 2:")
+    expect hair("clients") == "Ann\nBo Lee\nBo\u{a0}Lee\n"
+  })
+}
+
 test "part of a name doesn't match a client or a treatment" with scenarios {
   in_salon(() => {
     _ = hair("client 'Bo Lee'")
