@@ -137,3 +137,73 @@ test "a visit is refused just when it would come before another's first --grown-
     }
   }
 }
+
+// All of Unicode's white space, and the characters that a name is compared without.
+const spaces = "\t\n\u{b}\u{c}\r \u{85}\u{a0}\u{1680}\u{2000}\u{2001}\u{2002}\u{2003}\u{2004}\u{2005}\u{2006}\u{2007}\u{2008}\u{2009}\u{200a}\u{2028}\u{2029}\u{202f}\u{205f}\u{3000}"
+const unseen = "\u{ad}\u{200b}\u{200c}\u{200d}\u{2060}\u{feff}"
+
+test "each space parts a name's words, and each unseen character is passed over" {
+  var kept = Salon.empty()
+  _ = kept.add_client("Zoé Lee")
+  _ = kept.add_client("ZoéLee")
+  for c in spaces.chars { expect kept.client("{c}Zoé{c}{c}Lee{c}").name == "Zoé Lee" }
+  for c in unseen.chars {
+    expect kept.client("{c} Zoé {c} Lee {c}").name == "Zoé Lee"
+    expect kept.client("Zoe{c}\u{301}{c}Lee").name == "ZoéLee"
+  }
+}
+
+table Piece      | typed: Str | seen: Str {
+  small          | "a"        | "a"
+  capital        | "A"        | "a"
+  hyphen         | "-"        | "-"
+  space          | " "        | " "
+  no_break_space | "\u{a0}"   | " "
+  wide_space     | "\u{3000}" | " "
+  soft_hyphen    | "\u{ad}"   | ""
+  zero_width     | "\u{200b}" | ""
+}
+
+type Spelling = List<Piece> where it.size <= 4
+
+fn typed(name: [Piece]) -> Text { name.map(piece => piece.typed).join("") }
+
+fn seen(name: [Piece]) -> Text {
+  name.map(piece => piece.seen).join("").words().list().join(" ")
+}
+
+test "two names are one client just when they look the same" (names: List<Spelling>) {
+  var kept = Salon.empty(), model = Map<Text, Text>()
+  for name in names {
+    if model.get(seen(name)) is some(added) {
+      expect kept.client(typed(name)).name == added
+      expect kept.add_client(typed(name)) fails Refused { .. }
+    } else if seen(name).is_empty() {
+      expect kept.add_client(typed(name)) fails Refused { .. }
+    } else {
+      expect kept.client(typed(name)) fails Refused { .. }
+      model[seen(name)] = kept.add_client(typed(name))
+    }
+  }
+}
+
+// Earlier versions only overlooked case, white space at the ends, and repeats of an ASCII space.
+fn earlier_key(name: Str) -> Text { unicode.trim(name).words().list().join(" ").lower_ascii() }
+
+test "a spelling that reached a client before still reaches her" (names: List<Spelling>) {
+  var saved = List<Client>()
+  for name in names {
+    key = earlier_key(typed(name))
+    if not key.is_empty() and saved.all(client => earlier_key(client.name) != key) {
+      saved.push(Client { name: typed(name) })
+    }
+  }
+
+  kept = Salon { clients: saved }
+  for name in names {
+    if saved.first_where(client => earlier_key(client.name) == earlier_key(typed(name)))
+        is some(her) {
+      expect kept.client(typed(name)).name == her.name
+    }
+  }
+}
