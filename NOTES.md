@@ -33,6 +33,12 @@
 - A service touches a band that it only meets edge to edge.
 - A rule is one-way: toner over bleach and bleach over toner are separate rules.
 - Names of clients and treatments match whatever their case, and have to be added before they're used.
+- When clients' names are compared or sorted, any run of Unicode white space counts as one space,
+  and U+00AD, U+200B to U+200D, U+2060 and U+FEFF are ignored. A new name with nothing else is
+  blank. A name is saved with those characters, as it was typed.
+- A file may already have two clients whose names differ only in that way. Each is reached by her
+  own spelling, whatever its case, its ASCII spacing or the white space at its ends. Any other
+  spelling reaches the one who was added first.
 - A length is at most 10,000 mm, and a rule's extra time at most 24 hours.
 - A section's own length wins over a whole-head one. Of two for the same section, the last wins.
 - The rate is all the measured growth over all the measured days, once those come to 28. Each visit

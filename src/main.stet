@@ -105,7 +105,8 @@ fn drop_rule(edit kept: Salon, treatment: Str, over: Str) -> Text {
 }
 
 fn list_clients(kept: Salon) -> Text {
-  as_lines(kept.clients.map(client => client.name).sorted_by(name => unicode.name_key(name)))
+  names = kept.clients.map(client => client.name)
+  as_lines(names.sorted_by(name => (salon.client_key(name), unicode.name_key(name))))
 }
 
 fn record_visit(

@@ -120,8 +120,8 @@ test "a pasted name reaches the same client, and can't be added again" with scen
 
         whole head
           mm      0         80        160       240       320
-          strand  ··········░░░░░░░░░░░░░░░░░░░░░░░░░░░░░░░░░░░░░░  389 mm long
-          bleach            ━━━━━━━━━━━━━━━━━━━━━━━━━━━━━━━━━━━━━━  89-389 mm
+          strand  ···········░░░░░░░░░░░░░░░░░░░░░░░░░░░░░░░░░░░░░░  389 mm long
+          bleach             ━━━━━━━━━━━━━━━━━━━━━━━━━━━━━━━━━━━━━━  89-389 mm
 
             0-89 mm  untreated
           89-389 mm  bleach (2026-06-01)

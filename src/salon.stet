@@ -105,10 +105,16 @@ fn Salon.find_rule(self, planned: Str, over: Str) -> Int? {
 
 fn Salon.find_client(self, name: Str) -> Int? {
   // One client's visits and warnings never go to another who has a similar name.
-  claim if result is some(at) { client_key(@clients[at].name) == client_key(name) }
+  claim if result is some(at) {
+    client_key(@clients[at].name) == client_key(name)
+      or spelling_key(@clients[at].name) == spelling_key(name)
+  }
 
+  // Earlier versions could save two clients with one key, so the closer spelling goes first.
+  spelling = spelling_key(name)
   key = client_key(name)
-  @clients.find_where(client => client_key(client.name) == key)
+  @clients.find_where(client => spelling_key(client.name) == spelling)
+    else @clients.find_where(client => client_key(client.name) == key)
 }
 
 fn Salon.client_index(self, name: Str) -> Int {
@@ -120,14 +126,25 @@ pub fn Salon.client(self, name: Str) -> read Client { @clients[@client_index(nam
 
 fn single_spaced(name: Str) -> Text { unicode.trim(name).words().list().join(" ") }
 
-fn client_key(name: Str) -> Text { unicode.name_key(single_spaced(name)) }
+fn spelling_key(name: Str) -> Text { unicode.name_key(single_spaced(name)) }
+
+// The soft hyphen and the zero-width characters that come along when a name is pasted.
+fn is_unseen(c: Char) -> Bool {
+  c is '\u{ad}' | '\u{200b}'..='\u{200d}' | '\u{2060}' | '\u{feff}'
+}
+
+// Names with the same key are one client's.
+pub fn client_key(name: Str) -> Text {
+  seen = unicode.split_where(name, is_unseen).join("")
+  unicode.name_key(unicode.words(seen).join(" "))
+}
 
 pub fn is_printable(text: Str) -> Bool { text.char_list().all(c => not c.is_unsafe_to_print()) }
 
 // Returns the name as it's kept.
 pub fn Salon.add_client(edit self, typed: Str) -> Text {
   name = single_spaced(typed)
-  if name.is_empty() or not is_printable(name) {
+  if client_key(name).is_empty() or not is_printable(name) {
     fail Refused { message: "a client's name can't be blank or have control characters" }
   }
 
