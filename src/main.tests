@@ -21,6 +21,16 @@ fn refusal(arguments: Str) -> Text {
   outcome.stderr.trim_prefix("hair: ").trim()
 }
 
+// Runs a command that has to find the file damaged and leave it alone, and returns what's wrong.
+fn damage(arguments: Str) -> Text {
+  before = read_file("salon.json")
+  outcome = run_command(arguments)
+  expect (outcome.exit_code, outcome.stdout) == (3, "")
+  expect read_file("salon.json") == before
+  reason = outcome.stderr.strip_prefix("hair: the salon's file is damaged, and was left as it is: ")
+  (reason else panic("it says that the file is damaged")).trim()
+}
+
 // The scene begins at noon UTC on 9 January 2027.
 fn in_salon(scene: fn()) {
   scenarios.run(main, autostart: false, () => {
@@ -91,10 +101,7 @@ test "a file with two rules for one pair is reported, and isn't counted twice" w
     _ = hair("rule perm --over bleach")
     _ = hair("rule perm --over henna")
     edit_saved(`"over":"henna"`, `"over":"bleach"`)
-    expect run_command("tomorrow") == CommandResult {
-      exit_code: 3,
-      stderr: "hair: the salon's file is damaged, and was left as it is: breaks a rule on \"rules\"\n",
-    }
+    expect damage("tomorrow") == "there are two rules about perm over bleach"
   })
 }
 
@@ -988,6 +995,34 @@ test "a missing or damaged file is reported and left alone" with scenarios {
     write_file("salon.json", `{"clients":[`)
     expect run_command("client Bo").exit_code == 3
     expect read_file("salon.json") == `{"clients":[`
+  })
+}
+
+test "a file that names a treatment which isn't listed is damaged" with scenarios {
+  with_old_bleach(() => {
+    _ = hair("book Ann 2027-01-10 10:00 perm")
+    (from, to, named) = each(
+      (`"planned":"perm"`, `"planned":"Perm"`, `a rule names "Perm"`),
+      (`"over":"bleach"`, `"over":"bleach "`, `a rule names "bleach "`),
+      ("bleach:all", "blech:all", `Ann's visit 1 names "blech"`),
+      ("perm:all", "prem:all", `Ann's booking for 2027-01-10 10:00 names "prem"`),
+    )
+
+    edit_saved(from, to)
+    expect damage(each("day 2027-01-10", "clients", "treatments blech prem"))
+      == "{named}, which isn't in the list of treatments"
+  })
+}
+
+test "a service's case doesn't matter in the file, and nor does what's struck out" with scenarios {
+  with_old_bleach(() => {
+    _ = hair("book Ann 2027-01-10 10:00 perm")
+    _ = hair("visit Ann henna")
+    _ = hair("strike Ann 3")
+    edit_saved("henna:all", "hena:all")
+    edit_saved("bleach:all", "Bleach:all")
+    edit_saved("perm:all", "PERM:all")
+    expect hair("tomorrow").contains("WARNING  perm over bleach")
   })
 }
 
