@@ -1,0 +1,65 @@
+// A file as it might be left by hand. A service is read in lower case, but a rule is not.
+table Name | typed: Str | meant: Str {
+  bleach   | "bleach"   | "bleach"
+  perm     | "perm"     | "perm"
+  capital  | "Perm"     | "perm"
+  misspelt | "blech"    | "blech"
+}
+
+type Few<T> = List<T> where it.size <= 2
+
+data Edited {
+  unlisted: Few<Name>,
+  rules: Few<(Name, Name)>,
+  visits: Few<Few<Name>>,
+  struck_out: Few<Name>,
+  bookings: Few<Few<Name>>,
+}
+
+fn Edited.listed(self) -> List<Name> {
+  Name.all.filter(name => name != :capital and not @unlisted.has(name))
+}
+
+fn quoted(names: [Name]) -> List<Text> { names.map(name => name.typed) }
+
+fn work_on(date: Str, names: [Name]) -> Text {
+  "\"date\":\"{date}\",\"services\":{json.encode(quoted(names))}"
+}
+
+fn Edited.file(self) -> Text {
+  rules = @rules.map(((planned, over)) => {
+    "\{\"planned\":\"{planned.typed}\",\"over\":\"{over.typed}\"}"
+  })
+
+  entries = ["\{\"visit\":null,\"mistakes\":[\{{work_on("2026-01-01", @struck_out)}}]}"]
+    + @visits.map(names => "\{\"visit\":\{{work_on("2026-01-01", names)}}}")
+  bookings = @bookings.map(names => "\{{work_on("2026-06-01", names)},\"time\":\"10:00:00\"}")
+  ann = "\{\"name\":\"Ann\",\"history\":\{\"entries\":[{entries.join(",")}]},\"appointments\":[{bookings.join(",")}]}"
+  "\{\"treatments\":{json.encode(quoted(@listed()))},\"rules\":[{rules.join(",")}],\"clients\":[\{\"name\":\"Bo\"},{ann}]}"
+}
+
+// The words that a message could name the file's faults by.
+fn Edited.faults(self) -> List<Text> {
+  in_rules = @rules.flat_map(((planned, over)) => quoted([planned, over]))
+  in_services = (@visits + @bookings).flat_map(names => names.map(name => Text(name.meant)))
+  var faults = (in_rules + in_services)
+    .filter(name => not quoted(@listed()).has(name))
+    .map(name => "\"{name}\"")
+  if @rules is [first, second] and first == second {
+    faults.push("{first.0.typed} over {first.1.typed}")
+  }
+
+  faults
+}
+
+test "an edited file opens just when it has no fault, and else the message names one" (
+  edited: Edited,
+) {
+  faults = edited.faults()
+  _ = decode(edited.file()) catch e {
+    expect faults.any(fault => e.message.contains(fault))
+    return
+  }
+
+  expect faults.is_empty()
+}
