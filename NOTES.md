@@ -78,7 +78,10 @@
   but keeps its number, and its date unless `--on` is given.
 - A range in millimeters stops at the tip. A booked cut that's longer than the hair changes nothing.
 - A second rule about the same two treatments replaces the first. A file that was edited to have
-  both is reported as damaged.
+  both is reported as damaged, and the message names the pair.
+- A file is damaged too if a rule, a standing visit or any booking names a treatment that isn't in
+  its list, and the message names it. A rule has to spell it exactly as the list does. A service is
+  read in lower case, and what's struck out isn't checked.
 - A planned service is also checked against those listed before it in the same appointment.
 - A sheet uses today's rules, and all visits up to and including its own day.
 - A sheet says CHECK, and never "No warnings", if the client has no visit, the salon has no rules, a

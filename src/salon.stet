@@ -6,7 +6,7 @@ import ./appointments { Appointment, StartTime }
 import ./head { Visit }
 import ./history { History, Repeat }
 import ./rules { Rule }
-import ./services
+import ./services { Service }
 
 // A command that can't be done, and what to tell the stylist.
 pub data Refused { message: Text }
@@ -26,6 +26,18 @@ pub type Salon {
     every other in @rules[..at] { other.planned != rule.planned or other.over != rule.over }
   }
 
+  // Only listed treatments are named, since any other would silently match nothing. Reading a file
+  // tests these claims too, and storage.stet says what broke one.
+  // allow(slow-guard): The treatments are typed in too, so there are few to look through.
+  claim every rule in @rules { @treatments.has(rule.planned) and @treatments.has(rule.over) }
+
+  // allow(slow-guard): The same.
+  claim every client in @clients {
+    (every entry in client.history.entries {
+      if entry.visit is some(visit) { are_listed(visit.services, @treatments) }
+    }) and every booked in client.appointments { are_listed(booked.services, @treatments) }
+  }
+
   claim every method except [set_rule, drop_rule] { @rules == old @rules }
 
   // Nobody loses a visit, unless it's to a correction.
@@ -43,6 +55,10 @@ pub type Salon {
   }
 
 pub Salon is Json { is_saved = true }
+
+fn are_listed(named: [Service], treatments: [Text]) -> Bool {
+  named.all(service => treatments.has(service.treatment))
+}
 
 pub fn Salon.empty() -> Salon { Salon {} }
 
@@ -162,6 +178,8 @@ pub fn Client.visit(self, number: Int) -> Visit {
 }
 
 fn Salon.check_visit(self, visit: Visit, today: time.Date) {
+  claim if succeeds { are_listed(visit.services, @treatments) }
+
   if visit.date > today { fail Refused { message: "{visit.date} hasn't come yet" } }
   if visit.grown_to.is_empty() and visit.cut.is_empty() and visit.services.is_empty() {
     fail Refused { message: "a visit needs a service, --cut or --grown-to" }
@@ -255,6 +273,10 @@ pub fn Salon.correct(edit self, name: Str, number: Int, take correction: Visit?,
   is_lenient = client.history.needs_leniency()
   repeats = client.history.repeats()
   client.history.correct(number, correction)
+  prove every entry in client.history.entries {
+    if entry.visit is some(visit) { are_listed(visit.services, (old self).treatments) }
+  }
+
   client.history.check(is_lenient)
   refuse_new_repeats(client.history, repeats)
 }

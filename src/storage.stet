@@ -1,13 +1,49 @@
 // The salon's file. Nothing else reads or writes it.
 import io
-import json
-import ./salon { Salon }
+import json { Json }
+import ./rules { Rule }
+import ./salon { Client, Salon }
 
 pub data Unusable { message: Text }
 
+// A Salon's fields without its claims. It's only read to say why a file was rejected.
+data Rejected { treatments: List<Text> = [], rules: List<Rule> = [], clients: List<Client> = [] }
+
+Rejected is Json
+
+fn Rejected.unlisted(self, place: Str, names: [Text]) -> Text? {
+  name = try names.first_where(name => not @treatments.has(name))
+  "{place} names \"{name}\", which isn't in the list of treatments"
+}
+
+fn Rejected.fault(self) -> Text? {
+  for at, rule in @rules {
+    if @unlisted("a rule", [rule.planned, rule.over]) is some(fault) { return fault }
+    if @rules[..at].any(other => other.planned == rule.planned and other.over == rule.over) {
+      return "there are two rules about {rule.planned} over {rule.over}"
+    }
+  }
+
+  for client in @clients {
+    for each in client.history.by_date() {
+      names = each.visit.services.map(service => service.treatment)
+      if @unlisted("{client.name}'s visit {each.number}", names) is some(fault) { return fault }
+    }
+
+    for booked in client.appointments {
+      names = booked.services.map(service => service.treatment)
+      place = "{client.name}'s booking for {booked.date} {booked.clock_time()}"
+      if @unlisted(place, names) is some(fault) { return fault }
+    }
+  }
+
+  none
+}
+
 fn decode(saved: [u8]) -> Salon {
   json.decode_saved<Salon>(saved) catch e {
-    fail Unusable { message: "the salon's file is damaged, and was left as it is: {e}" }
+    fault = (json.decode<Rejected>(saved).fault() catch _ { none }) else "{e}"
+    fail Unusable { message: "the salon's file is damaged, and was left as it is: {fault}" }
   }
 }
 
