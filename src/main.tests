@@ -1014,6 +1014,17 @@ test "a file that names a treatment which isn't listed is damaged" with scenario
   })
 }
 
+test "a rule isn't lost to a second spelling in the list" with scenarios {
+  with_old_bleach(() => {
+    edit_saved(`"perm"`, `"Perm"`)
+    expect hair("rules").starts_with("Perm over bleach")
+    reason = `a rule names "Perm", so it can't match a service, which is spelled "perm"`
+    expect refusal("treatments perm") == reason
+    edit_saved(`"henna"`, `"perm"`)
+    expect damage("book Ann 2027-01-10 10:00 perm") == reason
+  })
+}
+
 test "a service's case doesn't matter in the file, and nor does what's struck out" with scenarios {
   with_old_bleach(() => {
     _ = hair("book Ann 2027-01-10 10:00 perm")
