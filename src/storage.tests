@@ -1,3 +1,9 @@
+import time
+import ./appointments { Appointment }
+import ./head { Visit }
+import ./services { Length, Section, Service }
+import ./sheet
+
 // A file as it might be left by hand. A service is read in lower case, but a rule is not.
 table Name | typed: Str | meant: Str {
   bleach   | "bleach"   | "bleach"
@@ -26,11 +32,12 @@ fn work_on(date: Str, names: [Name]) -> Text {
   "\"date\":\"{date}\",\"services\":{json.encode(quoted(names))}"
 }
 
-fn Edited.file(self) -> Text {
-  rules = @rules.map(((planned, over)) => {
-    "\{\"planned\":\"{planned.typed}\",\"over\":\"{over.typed}\"}"
-  })
+fn rule_json(planned: Name, over: Name) -> Text {
+  "\{\"planned\":\"{planned.typed}\",\"over\":\"{over.typed}\"}"
+}
 
+fn Edited.file(self) -> Text {
+  rules = @rules.map(((planned, over)) => rule_json(planned, over))
   entries = ["\{\"visit\":null,\"mistakes\":[\{{work_on("2026-01-01", @struck_out)}}]}"]
     + @visits.map(names => "\{\"visit\":\{{work_on("2026-01-01", names)}}}")
   bookings = @bookings.map(names => "\{{work_on("2026-06-01", names)},\"time\":\"10:00:00\"}")
@@ -62,4 +69,27 @@ test "an edited file opens just when it has no fault, and else the message names
   }
 
   expect faults.is_empty()
+}
+
+fn all_over(name: Name) -> List<Service> { [Service.read(name.typed) else panic("it's valid")] }
+
+test "however a rule and the list are spelled, work against the rule is refused or warned of" {
+  (planned, over) = (each(Name.all), each(Name.all))
+  listed = Name.all.filter(_ => each(true, false))
+  saved = "\{\"treatments\":{json.encode(quoted(listed))},\"rules\":[{rule_json(planned, over)}]}"
+  var kept = decode(saved) catch _ { return }
+
+  date = time.Date { year: 2027, month: 1, day: 9 }
+  cut = Map.of(Section.all, section => (section, Length(300)))
+  noon = time.TimeOfDay { hour: 12, minute: 0, second: 0, ms: 0 }
+  _ = kept.add_client("Ann")
+  {
+    if each(true, false) { kept.add_treatment("perm") }
+    _ = kept.record("Ann", Visit { date, cut, services: all_over(over) }, date)
+    kept.book("Ann", Appointment { date, time: noon, services: all_over(planned) }, date)
+  } catch salon.Refused(_) {
+    return
+  }
+
+  expect sheet.for_day(kept, date).contains("WARNING")
 }
