@@ -82,6 +82,8 @@
 - A file is damaged too if a rule, a standing visit or any booking names a treatment that isn't in
   its list, and the message names it. A rule has to spell it exactly as the list does. A service is
   read in lower case, and what's struck out isn't checked.
+- If the list was edited so that a rule can say "Perm", that rule would never match a service. So
+  `treatments` refuses to add "perm", and a file that lists both is damaged, until the rule is mended.
 - A planned service is also checked against those listed before it in the same appointment.
 - A sheet uses today's rules, and all visits up to and including its own day.
 - A sheet says CHECK, and never "No warnings", if the client has no visit, the salon has no rules, a

@@ -68,6 +68,19 @@ pub fn Salon.add_treatment(edit self, typed: Str) {
   }
 
   @treatments.push_unique(name)
+  @check_spellings()
+}
+
+// An edited list may spell a treatment as no service does. A rule with that spelling is harmless
+// until the usual one is listed too, since only then can the treatment be used.
+pub fn Salon.check_spellings(self) {
+  for name in @rules.flat_map(rule => [rule.planned, rule.over]) {
+    if services.treatment_name(name) is some(usual) and usual != name and @treatments.has(usual) {
+      fail Refused {
+        message: "a rule names \"{name}\", so it can't match a service, which is spelled \"{usual}\"",
+      }
+    }
+  }
 }
 
 fn Salon.check_treatment(self, name: Str) {

@@ -40,11 +40,18 @@ fn Rejected.fault(self) -> Text? {
   none
 }
 
+fn damaged(fault: Str) -> Unusable {
+  Unusable { message: "the salon's file is damaged, and was left as it is: {fault}" }
+}
+
 fn decode(saved: [u8]) -> Salon {
-  json.decode_saved<Salon>(saved) catch e {
-    fault = (json.decode<Rejected>(saved).fault() catch _ { none }) else "{e}"
-    fail Unusable { message: "the salon's file is damaged, and was left as it is: {fault}" }
+  kept = json.decode_saved<Salon>(saved) catch e {
+    fault = json.decode<Rejected>(saved).fault() catch _ { none }
+    fail damaged(fault else "{e}")
   }
+
+  kept.check_spellings() catch refused { fail damaged(refused.message) }
+  kept
 }
 
 // A missing file isn't an empty salon, or a run in the wrong folder would find nothing to warn of.
