@@ -761,6 +761,56 @@ test "the sheet never gives an all-clear for what it couldn't check" with scenar
   })
 }
 
+test "a booking that was never recorded is still in doubt weeks later" with scenarios {
+  in_salon(() => {
+    _ = hair("rule perm --over bleach --minutes 20")
+    _ = hair("client Cy")
+    _ = hair("visit Cy --on 2026-10-02 --cut 300")
+    _ = hair("book Cy 2027-01-09 10:00 bleach:ends")
+    edit_saved("2027-01-09", "2026-11-20")
+    _ = hair("book Cy 2027-01-10 10:00 perm")
+    expect hair("day 2027-01-10") == """
+      Sunday 10 January 2027: 1 appointment, 0 warnings, 0 min extra to book, 1 to check by hand
+      Scalp on the left. Strand: · untreated, ░ ▒ ▓ █ 1 to 4+ layers. Plan: = clear, ! warning.
+
+      10:00  Cy: perm:all
+        Last visit 2026-10-02. Grows 12 mm in 30 days, assumed until four weeks of growth have been measured.
+
+        whole head
+          mm         0         70        140       210       280
+          strand     ·················································  340 mm long
+          plan perm  =================================================  0-340 mm
+
+        CHECK    Booked for 2026-11-20 10:00 but not recorded or canceled: bleach:ends.
+
+      """
+  })
+}
+
+test "a service that lands on no hair is in doubt after one that lands" with scenarios {
+  in_salon(() => {
+    _ = hair("rule perm --over bleach --minutes 20")
+    _ = hair("client Di")
+    _ = hair("visit Di --on 2026-12-01 --cut 300")
+    _ = hair("book Di 2027-01-10 10:00 dye:roots perm:340-400")
+    expect hair("day 2027-01-10") == """
+      Sunday 10 January 2027: 1 appointment, 0 warnings, 0 min extra to book, 1 to check by hand
+      Scalp on the left. Strand: · untreated, ░ ▒ ▓ █ 1 to 4+ layers. Plan: = clear, ! warning.
+
+      10:00  Di: dye:roots perm:340-400
+        Last visit 2026-12-01. Grows 12 mm in 30 days, assumed until four weeks of growth have been measured.
+
+        whole head
+          mm        0         70        140       210       280
+          strand    ··············································  316 mm long
+          plan dye  =====                                           0-30 mm
+
+        CHECK    No hair is expected where perm:340-400 would go.
+
+      """
+  })
+}
+
 test "an earlier booking is in doubt until its treatments are recorded" with scenarios {
   with_old_bleach(() => {
     _ = hair("book Ann 2027-01-09 16:00 bleach:roots")

@@ -238,3 +238,76 @@ test "there's a warning while even the fastest growth would have left bleach" (
   text = entry(kept.client("Ann"), booked, kept.rules).text
   expect text.contains("WARNING  dye over bleach") and not text.contains("No warnings")
 }
+
+// Ann's other bookings, from years before the one that's checked to just after it.
+type DaysAgo = Int where -2 <= it <= 4000
+type Fate = unrecorded | recorded | canceled
+data Booking { days_ago: DaysAgo, fate: Fate, is_just_a_cut: Bool }
+type Bookings = List<Booking> where it.size <= 5
+
+fn days_ago(days: Int) -> time.Date { today.plus_days(-days) else panic("it's in range") }
+
+// Her hair is cut to 8 mm today, or to 4 on the nape, so some patches are past its tip.
+fn length_today(section: Section) -> Length {
+  if section == :nape { 4 } else { 8 }
+}
+
+test "the sheet says CHECK for each doubt and no other, and No warnings only with none" (
+  others: Bookings,
+  wants: Patches,
+  cut: Place?,
+  has_rules: Bool,
+  is_too_fast: Bool,
+) {
+  var kept = Salon.empty(), expected = List<Text>()
+  for treatment in Treatment.all { kept.add_treatment(treatment.name) }
+  kept.add_treatment("perm")
+  if has_rules { kept.set_rule(Rule { planned: "perm", over: "bleach" }) }
+  _ = kept.add_client("Ann")
+  _ = kept.record("Ann", Visit { date: days_ago(4100), cut: everywhere(100) }, today)
+  grown_to = everywhere(if is_too_fast { 131 } else { 130 })
+  _ = kept.record("Ann", Visit { date: days_ago(4070), grown_to }, today)
+
+  // She has at most one of them on a day.
+  var oldest_first = others.filter(other => other.days_ago != 0).sorted_by(other => -other.days_ago)
+  oldest_first.dedup_by(other => other.days_ago)
+  for other in oldest_first {
+    roots = Patch { treatment: :henna, one_end: 0, other_end: 0, section: none }
+    slot = Slot { wants: if other.is_just_a_cut { [] } else { [roots] }, has_cut: false }
+    earlier = Appointment { ..slot.booked_for(10), date: days_ago(other.days_ago) }
+    kept.book("Ann", earlier, earlier.date)
+    if other.days_ago < 0 { continue }
+    match other.fate {
+      :unrecorded => expected.push("Booked for {earlier.date} 10:00")
+      :canceled => _ = kept.cancel("Ann", earlier.date, earlier.time)
+      :recorded => {
+        visit = Visit { date: earlier.date, cut: earlier.cut, services: earlier.services }
+        _ = kept.record("Ann", visit, today)
+      }
+    }
+  }
+
+  lengths = Map.of(Section.all, section => (section, length_today(section)))
+  _ = kept.record("Ann", Visit { date: today, cut: lengths }, today)
+  booked = Appointment {
+    ..Slot { wants, has_cut: false }.booked_for(12),
+    cut: everywhere(cut else 11),
+  }
+
+  kept.book("Ann", booked, today)
+  for patch in wants {
+    if patch.first() >= min(length_today(patch.section else :crown), cut else 11) {
+      expected.push("No hair is expected where {patch.service()} would go")
+    }
+  }
+
+  if not has_rules { expected.push("The salon has no rules") }
+  if is_too_fast { expected.push("No hair grows that fast") }
+
+  text = for_day(kept, today)
+  checks = text.lines().filter_map(line => line.strip_prefix("  CHECK    "))
+  expect checks.size == expected.size
+  for at, check in checks { expect check.starts_with(expected[at]) }
+  expect text.contains("No warnings") == expected.is_empty()
+  expect text.lines()[0].ends_with(", 1 to check by hand") != expected.is_empty()
+}
