@@ -26,6 +26,7 @@
 9. Recording a visit that gives no length never moves or removes another visit's treatment.
 10. Adding an older visit never turns a first visit's `--grown-to` into measured growth.
 11. Unless a length that was given shows it, hair is never taken to grow more than 1 mm a day.
+12. The sheet never says "No warnings" where a CHECK is due.
 
 ## Other rules
 - A visit that was entered by mistake can be struck out or corrected, and rule 2 doesn't keep its
@@ -88,7 +89,7 @@
 - A sheet uses today's rules, and all visits up to and including its own day.
 - A sheet says CHECK, and never "No warnings", if the client has no visit, the salon has no rules, a
   service lands on no hair, the learned rate is over 1 mm a day, or an earlier booking is neither
-  canceled nor recorded.
+  canceled nor recorded, however old it is. If the hair can't be worked out, that's the only CHECK.
 - A booking counts as recorded once its day's visits have each of its treatments, on any part of the
   head, more times than that day's earlier bookings do. One for just a cut needs a cut in the same
   way. Visits have no time, so a walk-in's treatment counts too.

@@ -38,6 +38,29 @@ pub spec fn Appointment.length_left(self, hair: Head, section: Section) -> Int {
   min(grown, @cut.get(section) else grown)
 }
 
+pub spec fn Appointment.services_on_no_hair(self, hair: Head) -> [Service] {
+  opaque
+
+  @services.filter(service => every section: Section {
+    not service.lands(section, @length_left(hair, section))
+  })
+}
+
+pub fn Appointment.misplaced(self, hair: Head) -> List<Service> {
+  require @date >= hair.last_visit
+  claim result == @services_on_no_hair(hair)
+
+  lengths = Section.all.map(section => {
+    grown = hair.forecast_length(section, @date)
+    Size(min(grown, @cut.get(section) else grown))
+  })
+
+  prove every section: Section { lengths[Int(section)] == @length_left(hair, section) }
+  @services.filter(service => {
+    Section.all.all(section => service.span(section, lengths[Int(section)]) is none)
+  })
+}
+
 // Whether a service goes on or next to a millimeter that it's ruled incompatible with, because of
 // a visit or of an earlier service in this appointment.
 pub spec fn Appointment.breaks_in(self, rule: Rule, hair: Head, section: Section) -> Bool {

@@ -395,6 +395,13 @@ pub spec fn Head.carries_on(
   was_treated(@tresses[Int(section)].stops, section, @rate.capped_pace(), layer, from_tip)
 }
 
+pub fn Head.forecast_length(self, section: Section, date: time.Date) -> Size {
+  require date >= @last_visit
+  claim result == @length_on(section, date)
+
+  @tresses[Int(section)].expected_length(@rate.capped_pace(), date)
+}
+
 // A section's hair as it's expected to be on a later day.
 pub fn Head.forecast(self, section: Section, date: time.Date) -> Strand {
   require date >= @last_visit
@@ -408,10 +415,10 @@ pub fn Head.forecast(self, section: Section, date: time.Date) -> Strand {
   claim keeps_history(@strand(section), result, result.length - @strand(section).length, none)
 
   hair = @strand(section)
-  pace = @rate.capped_pace()
-  later = hair.grown(@tresses[Int(section)].expected_length(pace, date) - hair.length)
+  later = hair.grown(@forecast_length(section, date) - hair.length)
 
   // Growth leaves each treatment as far from the tip as it was.
+  spec pace = @rate.capped_pace()
   prove every layer: Layer, mm: Int {
     later.carries(layer, mm)
       == was_treated(@tresses[Int(section)].stops, section, pace, layer, later.length - mm)

@@ -93,8 +93,16 @@ fn is_recorded(booked: Appointment, client: Client) -> Bool {
   })
 }
 
+spec fn unrecorded_before(client: Client, booked: Appointment) -> Int {
+  client.appointments.count(
+    other => other.starts() < booked.starts() and not is_recorded(other, client)
+  )
+}
+
 // An earlier appointment that isn't recorded may put something on the hair that isn't known.
 fn unrecorded_work(client: Client, booked: Appointment) -> List<Text> {
+  claim result.size == unrecorded_before(client, booked)
+
   client.appointments
     .filter(other => other.starts() < booked.starts() and not is_recorded(other, client))
     .map(other => {
@@ -102,12 +110,44 @@ fn unrecorded_work(client: Client, booked: Appointment) -> List<Text> {
     })
 }
 
-fn misplaced_services(booked: Appointment, review: Review) -> List<Text> {
-  booked.services
-    .filter(
-      service => review.plans.all(plan => service.span(plan.section, plan.hair.length) is none)
+fn misplaced_services(booked: Appointment, hair: Head) -> List<Text> {
+  booked.misplaced(hair).map(service => "No hair is expected where {service} would go.")
+}
+
+// One for each earlier booking that isn't recorded, each service that lands on no hair, a salon
+// with no rules, and a rate of over 1 mm a day.
+pub spec fn checks_due(
+  client: Client,
+  booked: Appointment,
+  hair: Head,
+  salon_rules: [Rule],
+) -> Int {
+  opaque
+
+  pace = hair.rate.pace()
+  unrecorded_before(client, booked)
+    + booked.services_on_no_hair(hair).size
+    + (if salon_rules.is_empty() { 1 } else { 0 })
+    + if pace.mm > pace.days { 1 } else { 0 }
+}
+
+fn doubts_about(
+  client: Client,
+  booked: Appointment,
+  hair: Head,
+  salon_rules: [Rule],
+) -> List<Text> {
+  claim result.size == checks_due(client, booked, hair, salon_rules)
+
+  var doubts = unrecorded_work(client, booked) + misplaced_services(booked, hair)
+  if salon_rules.is_empty() { doubts.push("The salon has no rules to check this against.") }
+  if hair.rate.is_too_fast() {
+    doubts.push(
+      "No hair grows that fast, so a length is off, and older treatments may still be there."
     )
-    .map(service => "No hair is expected where {service} would go.")
+  }
+
+  doubts
 }
 
 fn list_doubts(doubts: [Text]) -> Text { doubts.map(doubt => "CHECK    {doubt}\n").join("") }
@@ -121,16 +161,10 @@ fn draw_sections(review: Review) -> Text {
 
 fn describe_review(client: Client, booked: Appointment, hair: Head, salon_rules: [Rule]) -> Entry {
   claim result.is_true_to(booked.broken_rules(hair, salon_rules))
+  claim result.is_fully_checked == (checks_due(client, booked, hair, salon_rules) == 0)
 
   review = booked.review(hair, salon_rules)
-  var doubts = unrecorded_work(client, booked) + misplaced_services(booked, review)
-  if salon_rules.is_empty() { doubts.push("The salon has no rules to check this against.") }
-  if hair.rate.is_too_fast() {
-    doubts.push(
-      "No hair grows that fast, so a length is off, and older treatments may still be there."
-    )
-  }
-
+  doubts = doubts_about(client, booked, hair, salon_rules)
   warned = review.warnings.map(warning => describe_warning(warning))
   parts: List<Text> = [
     "Last visit {hair.last_visit}. {pages.describe_growth(hair)}\n",
@@ -175,6 +209,7 @@ fn entry_body(client: Client, booked: Appointment, salon_rules: [Rule]) -> Entry
 pub fn entry(client: Client, booked: Appointment, salon_rules: [Rule]) -> Entry {
   claim if client.history.head_by(booked.date) returns some(hair) {
     result.is_true_to(booked.broken_rules(hair, salon_rules))
+      and result.is_fully_checked == (checks_due(client, booked, hair, salon_rules) == 0)
   } else {
     not result.is_fully_checked
   }
