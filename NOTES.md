@@ -1,22 +1,16 @@
 # Notes
 
 ## Open questions
-- **May a slow rate that speeds up again take off what it brought back?** Here it may. An unmeasured
-  cut uses the slower of its own rate and the one learned by the day shown. So if the rate goes from
-  12 to 7.5 and then to 10, that cut is worked out at 10. It never takes off more than it first did.
-  But a warning can vanish at a visit that only measures. The alternative is to keep the slowest
-  rate.
-- **Should a treatment that turns out to miss keep more than the last millimeter?** Here a 1 mm trim
-  removes it. On a shaved head that turns out to have been bare that day, it's lost with no cut at
-  all, despite rule 2. The alternative is to keep its full width, counted back from the tip.
-- **Should every history that the first version saved open as it is?** A rare one doesn't: that
-  version could learn a faster rate, and accept a range in millimeters that's now past the tip even
-  with the allowance. Here that visit has to be corrected first. The alternative is to keep the old
-  rate too.
+- **Should the sheet say CHECK for twins that are already saved?** Here it doesn't. Two clients whose
+  names look the same keep separate histories, so one's bleach gives no warning for the other's
+  perm. `clients` lists them together, but nothing merges them.
+- **Should a treatment's name ignore invisible characters too?** Here only a client's does. A pasted
+  "bleach" with a zero-width space is refused, and if it's then added, no rule is about it.
 
 ## Rules that must always hold
 1. Every millimeter of a section, from the scalp to the tip, is in exactly one band.
-2. A treatment stays on the hair until that hair is cut off. Dyeing over it never removes it.
+2. A treatment stays on the hair until that hair is cut off. Dyeing over it never removes it. The
+   exception is a service that turns out to have gone on a bare head (README.md, Limits).
 3. Growth moves every band outward by the same distance, and the new hair is untreated.
 4. A planned service that touches a band that the salon has ruled incompatible always gets a warning.
 5. The extra time to book is that of the rules that were warned about, each counted once.
@@ -92,7 +86,7 @@
   canceled nor recorded, however old it is. If the hair can't be worked out, that's the only CHECK.
 - A booking counts as recorded once its day's visits have each of its treatments, on any part of the
   head, more times than that day's earlier bookings do. One for just a cut needs a cut in the same
-  way. Visits have no time, so a walk-in's treatment counts too.
+  way.
 - A booking is refused for a past day, or if the client already has one at that time.
 - Only `--cut` and `--grown-to` can be repeated. Any other option that's given twice is an error.
 - Today and tomorrow are in the machine's time zone.
