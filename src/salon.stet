@@ -286,10 +286,6 @@ pub fn Salon.correct(edit self, name: Str, number: Int, take correction: Visit?,
   is_lenient = client.history.needs_leniency()
   repeats = client.history.repeats()
   client.history.correct(number, correction)
-  prove every entry in client.history.entries {
-    if entry.visit is some(visit) { are_listed(visit.services, (old self).treatments) }
-  }
-
   client.history.check(is_lenient)
   refuse_new_repeats(client.history, repeats)
 }

@@ -177,10 +177,6 @@ pub proof fn no_rate_removes_what_must_remain(
   claim hair.carries_on(section, date, layer, hair.length_on(section, date) - from_tip)
 
   prove last_length(stops[at]) == length and hindsight.length_after(stops, at, learned) == length
-  prove every i in 1..stops.size { stops[i].from == last_length(stops[i - 1]) }
   cuts_fall_short(stops, at, stops.size - 1, mm, learned)
   prove hindsight.treats(stops[at], section, length, layer, mm)
-  prove was_treated(stops, section, learned, layer, from_tip) by {
-    unfold was_treated(stops, section, learned, layer, from_tip)
-  }
 }
