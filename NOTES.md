@@ -1,11 +1,7 @@
 # Notes
 
 ## Open questions
-- **Should the sheet say CHECK for twins that are already saved?** Here it doesn't. Two clients whose
-  names look the same keep separate histories, so one's bleach gives no warning for the other's
-  perm. `clients` lists them together, but nothing merges them.
-- **Should a treatment's name ignore invisible characters too?** Here only a client's does. A pasted
-  "bleach" with a zero-width space is refused, and if it's then added, no rule is about it.
+None.
 
 ## Rules that must always hold
 1. Every millimeter of a section, from the scalp to the tip, is in exactly one band.
@@ -19,8 +15,12 @@
 8. A cut from a measured length takes off just the difference, and every treatment on the rest stays.
 9. Recording a visit that gives no length never moves or removes another visit's treatment.
 10. Adding an older visit never turns a first visit's `--grown-to` into measured growth.
-11. Unless a length that was given shows it, hair is never taken to grow more than 1 mm a day.
-12. The sheet never says "No warnings" where a CHECK is due.
+11. Unless a length that was given shows it, hair is never taken to grow more than 1 mm a day. That
+    doesn't limit a reach's slack.
+12. The sheet never says "No warnings" where a CHECK or a MAYBE is due.
+13. A planned service that touches a reach that it's ruled against always gets a WARNING or a MAYBE.
+14. Every band lies within its reach, and a larger margin never shrinks a reach.
+15. The margin never changes a length, band, WARNING, CHECK, refusal or extra time to book.
 
 ## Other rules
 - A visit that was entered by mistake can be struck out or corrected, and rule 2 doesn't keep its
@@ -34,6 +34,8 @@
 - A file may already have two clients whose names differ only in that way. Each is reached by her
   own spelling, whatever its case, its ASCII spacing or the white space at its ends. Any other
   spelling reaches the one who was added first.
+- `treatments` refuses a new name that has one of those ignored characters. One that's already
+  listed can still be named there, and in rules, visits and bookings.
 - A length is at most 10,000 mm, and a rule's extra time at most 24 hours.
 - A section's own length wins over a whole-head one. Of two for the same section, the last wins.
 - The rate is all the measured growth over all the measured days, once those come to 28. Each visit
@@ -80,7 +82,26 @@
 - If the list was edited so that a rule can say "Perm", that rule would never match a service. So
   `treatments` refuses to add "perm", and a file that lists both is damaged, until the rule is mended.
 - A planned service is also checked against those listed before it in the same appointment.
-- A sheet uses today's rules, and all visits up to and including its own day.
+- Each application of a treatment to a section has a reach: where it went on, moved outward by all
+  growth since, and widened by the slack at both ends, as far as the tip.
+  - A section's growth is measured from a recorded length to the next, if that next one gives its
+    `--grown-to`. All other growth is unmeasured, even up to a cut that shows how far it grew.
+  - The slack is the margin's share of all the unmeasured growth since the application, rounded up
+    once to a whole millimeter.
+  - A later cut removes a reach for good if the length left is at most where the reach then began.
+    As with bands, a booked cut counts only in its own appointment.
+- A treatment's row has `┄` in columns that have only its reach, and ends with its joined reaches if
+  they differ from its bands. Rows are in order of each treatment's oldest remaining reach.
+- A plan row has `?` wherever it touches a reach that it's ruled against, unless `!` is there.
+- A rule gets one MAYBE, for the sections where its service touches such a reach, even edge to edge,
+  and where it has no WARNING. Each section gives the places touched, and the latest application
+  among those reaches. MAYBEs are in the rules' order, after the WARNINGs and before the CHECKs.
+- An appointment with a MAYBE counts once in "to check by hand". Its last line gives the minutes to
+  keep in hand, unless that's 0: those of the rules with a MAYBE and no WARNING in any section.
+- When a visit, correction or strike takes a treatment's last band off a section, it says "Probably
+  no … is left" if a reach of it remains. Those lines come last. Nothing is said when a reach goes
+  after its band.
+- A sheet uses today's rules and margin, and all visits up to and including its own day.
 - A sheet says CHECK, and never "No warnings", if the client has no visit, the salon has no rules, a
   service lands on no hair, the learned rate is over 1 mm a day, or an earlier booking is neither
   canceled nor recorded, however old it is. If the hair can't be worked out, that's the only CHECK.
