@@ -52,6 +52,26 @@ test "treatments are listed once each" with scenarios {
   })
 }
 
+test "a new treatment can't have a character that's ignored in clients' names" with scenarios {
+  in_salon(() => {
+    unseen = each("\u{ad}", "\u{200b}", "\u{200c}", "\u{200d}", "\u{2060}", "\u{feff}")
+    for names in ["ble{unseen}ach", "toner {unseen}gloss", "toner{unseen}", "{unseen}"] {
+      expect refusal("treatments {names}")
+        == "a treatment's name can't have invisible characters, so type it again"
+    }
+  })
+}
+
+test "a treatment that's already listed with such a character keeps working" with scenarios {
+  in_salon(() => {
+    edit_saved("henna", "hen\u{200b}na")
+    expect hair("treatments HEN\u{200b}NA toner") == "bleach\ndye\nhen\u{200b}na\nperm\ntoner\n"
+    _ = hair("rule perm --over hen\u{200b}na")
+    _ = hair("visit Ann hen\u{200b}na --cut 300")
+    expect hair("book Ann 2027-01-10 10:00 perm").contains("WARNING  perm over hen\u{200b}na")
+  })
+}
+
 test "the salon sets, replaces and drops its rules" with scenarios {
   in_salon(() => {
     expect hair("rule Bleach --over HENNA") == "Will warn of bleach over henna\n"

@@ -67,6 +67,11 @@ pub fn Salon.add_treatment(edit self, typed: Str) {
     message: "a treatment's name is one word with no : , or @, unlike \"{typed}\"",
   }
 
+  // It would look like another treatment, whose rules it wouldn't share.
+  if not @treatments.has(name) and name.char_list().any(is_unseen) {
+    fail Refused { message: "a treatment's name can't have invisible characters, so type it again" }
+  }
+
   @treatments.push_unique(name)
   @check_spellings()
 }
