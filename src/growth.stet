@@ -120,3 +120,6 @@ pub fn Growth.capped_pace(self) -> Pace {
 
   if @is_too_fast() { Pace { mm: 1, days: 1 } } else { @pace() }
 }
+
+// How far off growth that wasn't measured may be, as a percentage of it.
+pub type Margin = Int where 0 <= it <= 50

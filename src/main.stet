@@ -6,6 +6,7 @@ import time
 import unicode
 import zone
 import ./appointments { Appointment, StartTime }
+import ./growth { Margin }
 import ./head { Visit }
 import ./history
 import ./lengths { TypedLength }
@@ -29,6 +30,8 @@ type Command =
   | rule(treatment: Text, RuleOptions)  // warn whenever one treatment is planned over another
   | drop_rule(treatment: Text, DropRuleOptions)  // stop warning of that
   | rules  // list the rules
+  // print how far off unmeasured growth may be, after setting it if given
+  | margin(percent: Margin?)
   | client(name: Text)  // add a client
   | clients  // list the clients
   | visit(client: Text, services: List<Service>, VisitOptions)  // record what was done at a visit
@@ -102,6 +105,13 @@ fn set_rule(edit kept: Salon, treatment: Str, options: RuleOptions) -> Text {
 fn drop_rule(edit kept: Salon, treatment: Str, over: Str) -> Text {
   rule = kept.drop_rule(unicode.name_key(treatment), unicode.name_key(over))
   "Won't warn of {rule.summary()}\n"
+}
+
+fn describe_margin(kept: Salon) -> Text { "Margin: {kept.margin}% of unmeasured growth.\n" }
+
+fn set_margin(edit kept: Salon, margin: Margin) -> Text {
+  kept.set_margin(margin)
+  describe_margin(kept)
 }
 
 fn list_clients(kept: Salon) -> Text {
@@ -180,6 +190,8 @@ fn run(file: Path, command: Command, today: time.Date) -> Text {
     :drop_rule(name, options) =>
       storage.change(file, (edit kept) => drop_rule(edit kept, name, options.over))
     :rules => as_lines(storage.load(file).rules.map(rule => rule.summary()))
+    :margin(none) => describe_margin(storage.load(file))
+    :margin(some(percent)) => storage.change(file, (edit kept) => set_margin(edit kept, percent))
     :client(name) => storage.change(file, (edit kept) => "Added {kept.add_client(name)}.\n")
     :clients => list_clients(storage.load(file))
     :visit(name, done, options) =>

@@ -99,6 +99,39 @@ test "rules that share just one treatment are separate" with scenarios {
   })
 }
 
+test "the margin is 0 until it's set, and is then kept" with scenarios {
+  in_salon(() => {
+    expect hair("margin") == "Margin: 0% of unmeasured growth.\n"
+    for percent in [20, 50, 0, 1] {
+      expect hair("margin {percent}") == "Margin: {percent}% of unmeasured growth.\n"
+      _ = hair("treatments toner")
+      expect hair("margin") == "Margin: {percent}% of unmeasured growth.\n"
+    }
+  })
+}
+
+test "a margin is a whole number from 0 to 50" with scenarios {
+  in_salon(() => {
+    _ = hair("margin 20")
+    outcome = run_command("margin {each("51", "-1", "2.5", "20%", "some", "''", "1 2")}")
+    expect (outcome.exit_code, outcome.stdout) == (2, "")
+    expect hair("margin") == "Margin: 20% of unmeasured growth.\n"
+    edit_saved(`"margin":20`, `"margin":51`)
+    expect damage("margin").contains("margin")
+  })
+}
+
+test "reading the margin writes nothing, and an older file's is 0" with scenarios {
+  in_salon(() => {
+    older = `{"treatments":["dye"],"rules":[],"clients":[]}`
+    write_file("salon.json", older)
+    expect hair("margin") == "Margin: 0% of unmeasured growth.\n"
+    expect read_file("salon.json") == older
+    expect run_command("--file other.json margin").exit_code == 3
+    expect read_file("other.json") is none
+  })
+}
+
 test "an option that takes one value can't be given twice" with scenarios {
   in_salon(() => {
     before = read_file("salon.json")
@@ -1118,6 +1151,7 @@ test "a reader that goes away ends the tool with 141" with scenarios {
 table Concurrent | arguments: Str {
   add_treatment  | "treatments toner"
   add_client     | "client Bo"
+  set_margin     | "margin 20"
   bleach         | "visit Ann bleach --on 2024-01-01 --cut 300"
   dye            | "visit Ann dye --on 2024-02-01 --cut 290"
   book           | "book Ann 2027-01-10 10:00 perm"

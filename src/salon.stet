@@ -3,6 +3,7 @@ import json { Json }
 import time
 import unicode
 import ./appointments { Appointment, StartTime }
+import ./growth { Margin }
 import ./head { Visit }
 import ./history { History, Repeat }
 import ./rules { Rule }
@@ -19,6 +20,7 @@ pub type Salon {
   pub readonly treatments: List<Text> = [],
   pub readonly rules: List<Rule> = [],
   pub readonly clients: List<Client> = [],
+  pub readonly margin: Margin = 0,
 }
   // There's just one rule for a pair of treatments, so its time can't be counted twice.
   // allow(slow-guard): The rules are typed in one at a time, so there are few.
@@ -39,6 +41,7 @@ pub type Salon {
   }
 
   claim every method except [set_rule, drop_rule] { @rules == old @rules }
+  claim every method except [set_margin] { @margin == old @margin }
 
   // Nobody loses a visit, unless it's to a correction.
   claim every method except [correct] {
@@ -135,6 +138,13 @@ pub fn Salon.drop_rule(edit self, planned: Str, over: Str) -> Rule {
 
 fn Salon.find_rule(self, planned: Str, over: Str) -> Int? {
   @rules.find_where(rule => rule.planned == planned and rule.over == over)
+}
+
+pub fn Salon.set_margin(edit self, margin: Margin) {
+  claim @margin == margin
+  claim @treatments == old @treatments and identical(@clients, old @clients)
+
+  @margin = margin
 }
 
 fn Salon.find_client(self, name: Str) -> Int? {

@@ -1,13 +1,19 @@
 // The salon's file. Nothing else reads or writes it.
 import io
 import json { Json }
+import ./growth { Margin }
 import ./rules { Rule }
 import ./salon { Client, Salon }
 
 pub data Unusable { message: Text }
 
 // A Salon's fields without its claims. It's only read to say why a file was rejected.
-data Rejected { treatments: List<Text> = [], rules: List<Rule> = [], clients: List<Client> = [] }
+data Rejected {
+  treatments: List<Text> = [],
+  rules: List<Rule> = [],
+  clients: List<Client> = [],
+  margin: Margin = 0,
+}
 
 Rejected is Json
 
