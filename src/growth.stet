@@ -123,3 +123,6 @@ pub fn Growth.capped_pace(self) -> Pace {
 
 // How far off growth that wasn't measured may be, as a percentage of it.
 pub type Margin = Int where 0 <= it <= 50
+
+// The margin's share of that much growth, rounded up to a whole millimeter.
+pub fn slack(margin: Margin, unmeasured: Size) -> Size { (margin * unmeasured).ceil_div(100) }

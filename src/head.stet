@@ -2,7 +2,7 @@
 part proofs/head
 
 import time
-import ./growth { Growth, Pace, Spurt }
+import ./growth { Growth, Margin, Pace, Spurt }
 import ./hindsight {
   days_since_length, follows, is_first, is_stop_of, last_length, records, was_treated,
 }
@@ -294,6 +294,7 @@ fn Head.stop(self, section: Section, visit: Visit, rate: Growth) -> Stop {
     from: was.recorded,
     days: was.days_until(visit.date),
     measured,
+    has_grown_to: visit.grown_to.has(section),
     cut,
     services: visit.services,
     pace: rate.pace(),
@@ -430,4 +431,12 @@ pub fn Head.forecast(self, section: Section, date: time.Date) -> Strand {
   }
 
   later
+}
+
+// The same hair, with each application of a treatment wherever it may be: over its whole reach.
+pub fn Head.reaches(self, section: Section, date: time.Date, margin: Margin) -> Strand {
+  require date >= @last_visit
+
+  length = @forecast_length(section, date)
+  @tresses[Int(section)].reaches(section, @rate.capped_pace(), length, margin)
 }

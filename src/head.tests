@@ -211,3 +211,54 @@ test "bleach only ever moves outward, and only a cut shortens it" (trips: List<T
     left = mark.span.to - start
   }
 }
+
+fn reaches(head: Head, section: Section, number: Int, margin: Margin = 20) -> Text {
+  head.reaches(section, day(number), margin).marks.map(mark => "{mark.span}").join(", ")
+}
+
+fn hennaed() -> Head {
+  Head.at_first_visit(Visit { date: day(0), cut: everywhere(200), services: did("henna:roots") })
+}
+
+test "a reach is widened at both ends, and stops at the tip" {
+  expect reaches(hennaed(), :crown, 0) == "0-30"
+  expect reaches(hennaed(), :crown, 365) == "116-206"
+  expect reaches(hennaed(), :crown, 365, margin: 50) == "73-249"
+  expect reaches(bleached(), :crown, 365) == "116-446"
+}
+
+test "the slack is rounded up once, however many visits there were" {
+  var head = hennaed()
+  for number in 1..=50 {
+    head = head.after(Visit { date: day(number), services: did("dye@nape") })
+  }
+
+  expect reaches(head, :crown, 50) == "16-54"
+  expect reaches(head, :crown, 53) == "16-56"
+}
+
+test "only a section's own --grown-to measures its growth, back to its last length" {
+  head = hennaed()
+    .after(Visit { date: day(100), cut: everywhere(200) })
+    .after(Visit { date: day(150), services: did("dye@nape") })
+    .after(Visit { date: day(200), grown_to: Map.of_pairs([(:crown, 240)]) })
+  expect reaches(head, :crown, 200) == "72-118"
+  expect reaches(head, :front, 200) == "64-126"
+}
+
+test "growth up to a long cut is unmeasured, though the rate is learned from it" {
+  head = hennaed().after(Visit { date: day(100), cut: everywhere(300) })
+  expect head.rate.is_learned()
+
+  // That's 1 mm a day, which doesn't limit the reach.
+  expect reaches(head, :crown, 100) == "80-150"
+}
+
+test "a cut removes a reach for good if it leaves no more than where that began" {
+  cut = Map.of_pairs([(Section.front, Length(116)), (:crown, 117)])
+  head = bleached().after(Visit { date: day(365), cut })
+  expect outline(head, :crown, 365) == "0-117 []"
+  expect reaches(head, :crown, 365) == "116-117"
+  expect reaches(head, :crown, 730) == "233-263"
+  expect reaches(head, :front, each(365, 730)) == ""
+}

@@ -1,7 +1,8 @@
 import time
+import ./growth { Margin }
 import ./head { Lengths }
 import ./services { Length, Reach, Section, Service, Zone }
-import ./strand { Mark }
+import ./strand { Mark, Span }
 
 fn day(number: Int) -> time.Date {
   time.Date { year: 2025, month: 1, day: 1 }.plus_days(number) else panic("it's in range")
@@ -300,4 +301,130 @@ test "the rate is the one that a plain model learns" (trips: Trips) {
   past = drawn(trips)
   pace = (past.latest_head() else panic("it has a visit")).rate.pace()
   expect rates_known(past.visits()).last() == (Int(pace.mm), Int(pace.days))
+}
+
+// What happens to a section up to a visit and at it, by the same model.
+data Leg { grown: Int, is_measured: Bool, cut: Length?, length: Int, applied: List<(Text, Span)> }
+
+// The last one is for the day that's shown.
+fn model_legs(visits: [Visit], section: Section, date: time.Date) -> List<Leg> {
+  and_shown = visits + [Visit { date }]
+  rates = rates_known(and_shown)
+  var legs = List<Leg>()
+  for at, visit in and_shown {
+    (on_arrival, thought) = model_lengths(and_shown, at, section, rates)
+    cut = visit.cut.get(section)
+    length: Int = cut else on_arrival
+    applied = visit.services.filter_map(service => {
+      if service.span(section, length) is some(span) { return (service.treatment, span) }
+      if length == 0 or service.span(section, thought) is none { return none }
+      (service.treatment, Span { from: length - 1, to: length })
+    })
+
+    next = and_shown[at..].first_where(later => length_given(later, section) is not none)
+    is_measured = next is some(later) and later.grown_to.has(section)
+    grown = on_arrival - (legs.last()?.length else 0)
+    legs.push(Leg { grown, is_measured, cut, length, applied })
+  }
+
+  legs
+}
+
+fn model_widened(span: Span, since: [Leg], margin: Int) -> (Int, Int) {
+  hundredths = margin * since.filter(leg => not leg.is_measured).sum(leg => leg.grown)
+  slack = hundredths / 100 + if hundredths % 100 > 0 { 1 } else { 0 }
+  moved = since.sum(leg => leg.grown)
+  (span.from + moved - slack, span.to + moved + slack)
+}
+
+fn model_reaches(legs: [Leg], margin: Int) -> List<(Text, Int, Int)> {
+  var found = List<(Text, Int, Int)>()
+  for at, leg in legs {
+    for (treatment, span) in leg.applied {
+      var is_removed = false
+      for later in at + 1..legs.size {
+        (began, _) = model_widened(span, legs[at + 1..later + 1], margin)
+        if legs[later].cut is some(left) and left <= began { is_removed = true }
+      }
+
+      (from, to) = model_widened(span, legs[at + 1..], margin)
+      if not is_removed {
+        found.push((treatment, from, min(to, legs[legs.size - 1].length)))
+      }
+    }
+  }
+
+  found
+}
+
+fn History.reaches_on(self, section: Section, date: time.Date, margin: Margin) -> strand.Strand {
+  (@head_by(date) else panic("there's a visit by then")).reaches(section, date, margin)
+}
+
+test "the reaches are where a plain model puts them" (trips: Trips, shown: Day, margin: Margin) {
+  past = drawn(trips)
+  for date in [day(shown), day(2200)] {
+    so_far = past.visits().filter(visit => visit.date <= date)
+    for section in [Section.front, :crown, :nape] {
+      marks = past.reaches_on(section, date, margin).marks
+      expect marks.map(mark => (mark.layer.treatment, Int(mark.span.from), Int(mark.span.to)))
+        == model_reaches(model_legs(so_far, section, date), margin)
+    }
+  }
+}
+
+test "with no margin the reaches are the bands, and a larger one never shrinks them" (
+  trips: Trips,
+  shown: Day,
+  one: Margin,
+  other: Margin,
+) {
+  past = drawn(trips)
+  for section in Section.all {
+    expect past.reaches_on(section, day(shown), 0) == past.hair_on(section, day(shown))
+    wider = past.reaches_on(section, day(shown), max(one, other)).marks
+    for mark in past.reaches_on(section, day(shown), min(one, other)).marks {
+      expect wider.any(wide => {
+        wide.layer == mark.layer
+          and wide.span.from <= mark.span.from
+          and mark.span.to <= wide.span.to
+      })
+    }
+  }
+}
+
+// This follows real hair, in hundredths of a millimeter, whose unmeasured growth was up to the
+// margin slower or faster than was worked out, and differently between each two visits.
+test "a treatment that's really still there is within its reach" (
+  trips: Trips,
+  margin: Margin,
+  errors: [i8; 14],
+) {
+  past = drawn(trips)
+  for section in [Section.front, :crown] {
+    legs = model_legs(past.visits(), section, day(2200))
+    hair = past.reaches_on(section, day(2200), margin)
+    for at, leg in legs {
+      for (treatment, span) in leg.applied {
+        for mm in span.from..span.to {
+          var place = 100 * mm, is_cut_off = false
+          for later in at + 1..legs.size {
+            error = if legs[later].is_measured {
+              0
+            } else {
+              Int(errors[later]).clamp(-margin, margin)
+            }
+
+            place += legs[later].grown * (100 + error)
+            if legs[later].cut is some(left) and place >= 100 * left { is_cut_off = true }
+          }
+
+          // Hair that's longer than was thought has its treatment at the tip.
+          there = min(place / 100, hair.length - 1)
+          expect is_cut_off
+            or hair.marks.any(mark => mark.layer.treatment == treatment and mark.span.covers(there))
+        }
+      }
+    }
+  }
 }

@@ -1,7 +1,7 @@
 // One section's visits, and the hair that they add up to. A later length says how the hair grew
 // before it, so the visits are kept, and the strand is worked out again from all of them.
 import time
-import ./growth { Pace }
+import ./growth { Margin, Pace }
 import ./hindsight { cut_since, grown_by, length_after, length_before, treats, was_treated }
 import ./services { Length, Section, Service }
 import ./strand { Layer, Mark, Span, Strand }
@@ -9,9 +9,10 @@ import ./strand { Layer, Mark, Span, Strand }
 // A visit to one section, and what was known at that visit.
 pub data Stop {
   date: time.Date,
-  from: Length,       // the last recorded length before it
-  days: Size,         // since that length was recorded
-  measured: Length?,  // the length on arrival, if the visit showed it
+  from: Length,        // the last recorded length before it
+  days: Size,          // since that length was recorded
+  measured: Length?,   // the length on arrival, if the visit showed it
+  has_grown_to: Bool,  // whether it showed that by --grown-to, and not just by a long cut
   cut: Length?,
   services: List<Service>,
   pace: Pace,            // counting what the visit taught
@@ -19,7 +20,12 @@ pub data Stop {
 }
 
 // A visit in hindsight: the hair grew to one length, was left at another, and was then treated.
-data Step { on_arrival: Size, length: Size, marks: List<Mark> } where length <= on_arrival
+data Step {
+  on_arrival: Size,
+  is_growth_measured: Bool,  // since the visit before
+  length: Size,
+  marks: List<Mark>,
+} where length <= on_arrival
 
 // Whether some growth is at most half a millimeter more than a pace gives in that many days.
 spec fn is_within(mm: Int, days: Int, pace: Pace) -> Bool {
@@ -101,7 +107,7 @@ spec fn Step.has_just_services_of(self, stop: Stop, section: Section) -> Bool {
   }
 }
 
-fn Stop.step(self, section: Section, pace: Pace) -> Step {
+fn Stop.step(self, section: Section, pace: Pace, is_growth_measured: Bool) -> Step {
   claim result.is_true_to(self, section)
   claim result.has_just_services_of(self, section)
 
@@ -112,7 +118,7 @@ fn Stop.step(self, section: Section, pace: Pace) -> Step {
     span: try @span(service, section, length),
   })
 
-  Step { on_arrival, length, marks }
+  Step { on_arrival, is_growth_measured, length, marks }
 }
 
 // Unless a length shows it, hair is never taken to have outgrown the learned rate or the one that
@@ -124,7 +130,8 @@ spec fn Step.is_cautious(self, stop: Stop, learned: Pace) -> Bool {
   }
 }
 
-// Each visit takes its pace from the next recorded length, or else from the learned rate.
+// Each visit takes its pace from the next recorded length, or else from the learned rate. That
+// length also says whether the growth is measured.
 fn steps_of(stops: [Stop], section: Section, learned: Pace) -> List<Step> {
   claim result.size == stops.size
   claim every at, step in result { step.is_true_to(stops[at], section) }
@@ -135,7 +142,7 @@ fn steps_of(stops: [Stop], section: Section, learned: Pace) -> List<Step> {
       and step.length == length_after(stops, at, learned)
   }
 
-  var steps = List<Step>(), pace = learned
+  var steps = List<Step>(), pace = learned, is_growth_measured = false
   for at, stop in reverse stops {
     invariant steps.size == stops.size - at
     invariant every i, step in steps { step.is_cautious(stops[stops.size - 1 - i], learned) }
@@ -145,8 +152,12 @@ fn steps_of(stops: [Stop], section: Section, learned: Pace) -> List<Step> {
         and step.length == length_after(stops, stops.size - 1 - i, learned)
     }
 
-    pace = stop.pace_before(learned) else pace
-    steps.push(stop.step(section, pace))
+    if stop.pace_before(learned) is some(recorded) {
+      pace = recorded
+      is_growth_measured = stop.has_grown_to
+    }
+
+    steps.push(stop.step(section, pace, is_growth_measured))
   }
 
   steps.reverse()
@@ -198,6 +209,24 @@ fn replay(steps: [Step]) -> Strand {
   hair
 }
 
+// Where the hair that was treated at one step may be, once it has been through the later ones and
+// has grown on, unmeasured, to `length`. Returns none if a cut has surely taken it off.
+fn reach(steps: [Step], at: Size, treated: Span, length: Size, margin: Margin) -> Span? {
+  var grown: Size = 0, unmeasured: Size = 0
+  for later in at + 1..steps.size {
+    step = steps[later]
+    mm: Size = step.on_arrival - steps[later - 1].length
+    grown += mm
+    if not step.is_growth_measured { unmeasured += mm }
+    if step.length <= treated.from + grown - growth.slack(margin, unmeasured) { return none }
+  }
+
+  since_last: Size = length - steps[steps.size - 1].length
+  moved = grown + since_last
+  slack = growth.slack(margin, unmeasured + since_last)
+  Span { from: treated.from + moved - slack, to: min(treated.to + moved + slack, length) }
+}
+
 // Growth is always counted from the last recorded length, so that rounding doesn't build up over
 // visits where nobody measured.
 pub data Tress { recorded: Length, recorded_on: time.Date, stops: List<Stop> = [] }
@@ -234,4 +263,25 @@ pub fn Tress.strand(self, section: Section, learned: Pace) -> Strand {
   steps = steps_of(@stops, section, learned)
   prove every at in 0..=steps.size { cut_off(steps[at..]) == cut_since(@stops, at, learned) }
   replay(steps)
+}
+
+// The hair once it has grown on to `length`, with each mark as wide as its reach, oldest first.
+pub fn Tress.reaches(
+  self,
+  section: Section,
+  learned: Pace,
+  length: Size,
+  margin: Margin,
+) -> Strand {
+  steps = steps_of(@stops, section, learned)
+  var hair = Strand.untreated(length)
+  for at, step in steps {
+    for mark in step.marks {
+      if reach(steps, at, mark.span, length, margin) is some(span) {
+        hair.treat(Mark { layer: mark.layer, span })
+      }
+    }
+  }
+
+  hair
 }
