@@ -2,6 +2,7 @@
 part proofs/appointments
 
 import time
+import ./growth { Margin }
 import ./head { Head, Lengths }
 import ./rules { Rule, SectionPlan, Warning }
 import ./services { Section, Service }
@@ -86,7 +87,7 @@ pub spec fn Appointment.broken_rules(self, hair: Head, salon_rules: [Rule]) -> [
   salon_rules.filter(rule => any section: Section { @breaks_in(rule, hair, section) })
 }
 
-fn Appointment.plan(self, hair: Head, section: Section) -> SectionPlan {
+fn Appointment.plan(self, hair: Head, section: Section, margin: Margin) -> SectionPlan {
   require @date >= hair.last_visit
   claim if hair.forecast(section, @date) returns forecast {
     is_cut_from(forecast, result.hair, @cut.get(section))
@@ -100,10 +101,14 @@ fn Appointment.plan(self, hair: Head, section: Section) -> SectionPlan {
 
   claim every rule: Rule { rule.is_broken_in(result) == @breaks_in(rule, hair, section) }
 
-  var found = hair.forecast(section, @date)
-  if @cut.get(section) is some(length) { found = found.cut(length) }
+  var found = hair.forecast(section, @date), reaches = hair.reaches(section, @date, margin)
+  if @cut.get(section) is some(length) {
+    found = found.cut(length)
+    reaches = reaches.cut(length)
+  }
+
   planned = head.marks_of(@services, section, found.length, @date)
-  plan = SectionPlan { section, hair: found, planned }
+  plan = SectionPlan { section, hair: found, reaches, planned }
   prove every rule: Rule { rule.is_broken_in(plan) == @breaks_in(rule, hair, section) } by {
     if rule.is_broken_in(plan) { contact_breaks_rule(self, hair, plan, rule) }
     if @breaks_in(rule, hair, section) { broken_rule_has_contact(self, hair, plan, rule) }
@@ -112,7 +117,7 @@ fn Appointment.plan(self, hair: Head, section: Section) -> SectionPlan {
   plan
 }
 
-pub fn Appointment.review(self, hair: Head, salon_rules: [Rule]) -> Review {
+pub fn Appointment.review(self, hair: Head, salon_rules: [Rule], margin: Margin) -> Review {
   require @date >= hair.last_visit
 
   claim every section: Section {
@@ -147,7 +152,7 @@ pub fn Appointment.review(self, hair: Head, salon_rules: [Rule]) -> Review {
   claim result.extra_minutes == @broken_rules(hair, salon_rules).sum(rule => rule.extra_minutes)
 
   var plans = List<SectionPlan>()
-  for section in Section.all { plans.push(@plan(hair, section)) }
+  for section in Section.all { plans.push(@plan(hair, section, margin)) }
   prove every rule: Rule, section: Section {
     rule.is_broken_in(plans[Int(section)]) == @breaks_in(rule, hair, section)
   }

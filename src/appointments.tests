@@ -24,7 +24,11 @@ const salon_rules: List<Rule> = [
 fn review(planned: Str, cut: Lengths = Map()) -> Review {
   done = did("henna:30-100@crown bleach:100-200 dye")
   hair = Head.at_first_visit(Visit { date: day(0), cut: everywhere(300), services: done })
-  Appointment { date: day(100), time: ten, cut, services: did(planned) }.review(hair, salon_rules)
+  Appointment { date: day(100), time: ten, cut, services: did(planned) }.review(
+    hair,
+    salon_rules,
+    margin: 0,
+  )
 }
 
 fn warned(planned: Str, cut: Lengths = Map()) -> Text {
@@ -108,7 +112,7 @@ test "the warnings agree with a plain model" (done: List<Dab>, planned: List<Dab
   for product in Product.all {
     for under in Product.all {
       rule = Rule { planned: product.name, over: under.name, extra_minutes: 5 }
-      outcome = appointment.review(Head.at_first_visit(visit), [rule])
+      outcome = appointment.review(Head.at_first_visit(visit), [rule], margin: 0)
       expected = if broken.has((product, under)) { (1, 5) } else { (0, 0) }
       expect (outcome.warnings.size, outcome.extra_minutes) == expected
     }

@@ -1,5 +1,6 @@
 // Draws a section's hair from the scalp, on the left, to the tip.
 import unicode
+import ./growth { Margin }
 import ./rules { SectionPlan, Warning }
 import ./strand { Band, Mark, Span, Strand }
 
@@ -9,8 +10,10 @@ const columns_per_tick = 10
 // The strand gets darker with each layer on it.
 const shades: [Str; 5] = ["·", "░", "▒", "▓", "█"]
 
-pub const legend =
+pub fn legend(margin: Margin) -> Text {
   "Scalp on the left. Strand: · untreated, ░ ▒ ▓ █ 1 to 4+ layers. Plan: = clear, ! warning.\n"
+    + if margin > 0 { "Margin {margin}%: ┄ may be there, ? may touch it.\n" } else { "" }
+}
 
 pub data Scale { mm_per_column: Size } where mm_per_column > 0
 
@@ -82,6 +85,20 @@ fn Scale.cells(self, marks: [Mark], width: Size, ink: Str) -> List<Text> {
   cells
 }
 
+fn Scale.treatment_row(
+  self,
+  treatment: Str,
+  marks: [Mark],
+  reaches: [Mark],
+  width: Size,
+) -> List<Text> {
+  var cells = @cells(reaches, width, "┄")
+  for mark in marks { @paint(edit cells, mark.span, "━") }
+  (expected, possible) = (extent(marks), extent(reaches))
+  places = if possible == expected { expected } else { "{expected} (maybe {possible})" }
+  [treatment, cells.join(""), places.trim()]
+}
+
 fn Scale.plan_row(
   self,
   plan: SectionPlan,
@@ -103,7 +120,8 @@ fn Scale.plan_row(
   ["plan {treatment}", cells.join(""), extent(marks)]
 }
 
-// Has a row for the whole strand, one for each treatment on it, and one for each that's planned.
+// Has a row for the whole strand, one for each treatment that may be on it, and one for each that's
+// planned.
 pub fn draw(plan: SectionPlan, warnings: [Warning], scale: Scale) -> Text {
   hair = plan.hair
   if hair.length == 0 { return "no hair\n" }
@@ -111,8 +129,11 @@ pub fn draw(plan: SectionPlan, warnings: [Warning], scale: Scale) -> Text {
   var rows = List<List<Text>>()
   rows.push(["mm", scale.ruler(width)])
   rows.push(scale.strand_row(hair.bands(), width) + ["{hair.length} mm long"])
-  for treatment, marks in by_treatment(hair.marks) {
-    rows.push([treatment, scale.cells(marks, width, "━").join(""), extent(marks)])
+
+  // Every mark lies within its reach, so this leaves none out.
+  for treatment, reaches in by_treatment(plan.reaches.marks) {
+    marks = hair.marks.filter(mark => mark.layer.treatment == treatment)
+    rows.push(scale.treatment_row(treatment, marks, reaches, width))
   }
 
   for treatment, marks in by_treatment(plan.planned) {

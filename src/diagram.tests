@@ -8,10 +8,17 @@ fn mark(treatment: Str, from: Size, to: Size) -> Mark {
   Mark { layer: Layer { treatment, date }, span: Span { from, to } }
 }
 
-fn drawn(length: Size, marks: [Mark], planned: [Mark]) -> Text {
+fn treated(length: Size, marks: [Mark]) -> Strand {
   var hair = Strand.untreated(length)
   for each in marks { hair.treat(each) }
-  plan = SectionPlan { section: :crown, hair, planned }
+  hair
+}
+
+// The reaches are the marks themselves, unless they're given.
+fn drawn(length: Size, marks: [Mark], planned: [Mark], reaches: List<Mark>? = none) -> Text {
+  hair = treated(length, marks)
+  widened = if reaches is some(wider) { treated(length, wider) } else { hair }
+  plan = SectionPlan { section: :crown, hair, reaches: widened, planned }
   warnings = rules.warnings([Rule { planned: "perm", over: "henna" }], [plan])
   draw(plan, warnings, Scale { mm_per_column: 10 })
 }
@@ -29,6 +36,32 @@ test "a band of one millimeter shows, and so does an edge" {
     henna           ━              ━    50-60 mm, 200-201 mm
     dye                  ━━━━━━━━━━━    100-201 mm
     plan perm  ====!!            ==!    0-50 mm, 180-201 mm
+
+    """
+}
+
+test "rows go by their oldest reach, and list the joined reaches where those differ" {
+  marks = [
+    mark("dye", 100, 200),
+    mark("bleach", 20, 30),
+    mark("bleach", 60, 70),
+    mark("dye", 0, 100),
+  ]
+  reaches: List<Mark> = [
+    mark("bleach", 190, 200),
+    mark("henna", 175, 200),
+    mark("dye", 80, 200),
+    mark("bleach", 5, 45),
+    mark("bleach", 45, 85),
+    mark("dye", 0, 100),
+  ]
+
+  expect drawn(200, marks, [], reaches) == """
+    mm      0         100
+    strand  ░░▒░░░▒░░░░░░░░░░░░░  200 mm long
+    bleach  ┄┄━┄┄┄━┄┄          ┄  20-30 mm, 60-70 mm (maybe 5-85 mm, 190-200 mm)
+    henna                    ┄┄┄  (maybe 175-200 mm)
+    dye     ━━━━━━━━━━━━━━━━━━━━  0-200 mm
 
     """
 }

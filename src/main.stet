@@ -159,7 +159,7 @@ fn book(edit kept: Salon, name: Str, booked: Appointment, today: time.Date) -> T
   }
 
   kept.book(name, booked, today)
-  entry = sheet.entry(kept.client(name), booked, kept.rules)
+  entry = sheet.entry(kept.client(name), booked, kept.rules, kept.margin)
   "Booked for {sheet.long_date(booked.date)}\n\n{entry.text}"
 }
 
@@ -198,8 +198,10 @@ fn run(file: Path, command: Command, today: time.Date) -> Text {
       storage.change(file, (edit kept) => record_visit(edit kept, name, done, options, today))
     :strike(name, number) =>
       storage.change(file, (edit kept) => strike_visit(edit kept, name, number, today))
-    :show(name, options) =>
-      pages.client_page(storage.load(file).client(name), options.on else today)
+    :show(name, options) => {
+      kept = storage.load(file)
+      pages.client_page(kept.client(name), options.on else today, kept.margin)
+    }
     :book(name, date, start, planned, options) => {
       booked = Appointment {
         date,

@@ -1088,6 +1088,52 @@ test "a booking that can't be right is refused" with scenarios {
   })
 }
 
+// Ann's bleach is taken to have been cut off with 6 mm to spare, on growth that nobody measured.
+fn with_margin(scene: fn()) {
+  in_salon(() => {
+    _ = hair("rule perm --over bleach --minutes 20 --note 'Strand test first'")
+    _ = hair("rule bleach --over henna --minutes 15")
+    _ = hair("visit Ann bleach --on 2025-01-10 --cut 270")
+    _ = hair("visit Ann --on 2026-12-01 --cut 270")
+    _ = hair("book Ann 2027-01-10 10:00 perm")
+    _ = hair("margin 20")
+    scene()
+  })
+}
+
+test "a client's diagram shows a reach that has outlasted its band" with scenarios {
+  with_margin(() => {
+    expect hair("show Ann --on 2027-01-10") == """
+      Ann
+        1  2025-01-10  cut to 270 mm (whole head); bleach:all
+        2  2026-12-01  cut to 270 mm (whole head)
+        Booked 2027-01-10 10:00  perm:all
+
+      On 2027-01-10, from the scalp outward:
+
+        whole head
+          mm      0         60        120       180       240
+          strand  ················································  286 mm long
+          bleach                                        ┄┄┄┄┄┄┄┄┄┄  (maybe 233-286 mm)
+
+          0-286 mm  untreated
+
+      Grows 12 mm in 30 days, assumed until four weeks of growth have been measured.
+
+      """
+  })
+}
+
+test "the sheet's legend gives the margin, if there is one" with scenarios {
+  with_margin(() => {
+    expect hair("tomorrow").lines()[2] == "Margin 20%: ┄ may be there, ? may touch it."
+    expect hair("day") == "Saturday 9 January 2027: no appointments\n"
+    _ = hair("margin 0")
+    expect hair("tomorrow").lines()[2] == ""
+    expect not hair("tomorrow").contains("┄")
+  })
+}
+
 test "a missing or damaged file is reported and left alone" with scenarios {
   in_salon(() => {
     expect run_command("--file other.json clients") == CommandResult {

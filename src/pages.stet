@@ -3,6 +3,7 @@ import time
 import unicode
 import ./appointments { Appointment }
 import ./diagram { Scale }
+import ./growth { Margin }
 import ./head { Head, Lengths, Visit }
 import ./history { History }
 import ./rules { SectionPlan }
@@ -111,7 +112,7 @@ fn list_bands(hair: Strand) -> Text {
 }
 
 // A client's visits, and their hair as it's expected to be on a date.
-pub fn client_page(client: Client, date: time.Date) -> Text {
+pub fn client_page(client: Client, date: time.Date, margin: Margin) -> Text {
   var page = "{client.name}\n{indented(list_visits(client.history))}"
   for booked in client.appointments {
     if booked.date >= date {
@@ -128,6 +129,7 @@ pub fn client_page(client: Client, date: time.Date) -> Text {
   plans = Section.all.map(section => SectionPlan {
     section,
     hair: hair.forecast(section, date),
+    reaches: hair.reaches(section, date, margin),
     planned: [],
   })
 

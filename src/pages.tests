@@ -63,7 +63,7 @@ test "whatever was saved, a client's page lists each visit by its number" (trips
     })
   }
 
-  page = client_page(client, time.Date { year: 2027, month: 1, day: 9 })
+  page = client_page(client, time.Date { year: 2027, month: 1, day: 9 }, margin: 0)
   for at, trip in trips {
     expect page.contains(" {at + 1}  2026-{trip.month.zero_pad(2)}-01")
   }

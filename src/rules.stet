@@ -14,8 +14,9 @@ pub fn Rule.summary(self) -> Text {
   line
 }
 
-// A section's hair as the services will find it, and the marks that they'll leave, in order.
-pub data SectionPlan { section: Section, hair: Strand, planned: List<Mark> }
+// A section's hair as the services will find it, the same with each mark as wide as its reach, and
+// the marks that the services will leave, in order.
+pub data SectionPlan { section: Section, hair: Strand, reaches: Strand, planned: List<Mark> }
 
 // Where planned work touches a layer. `from` equals `to` where they only meet edge to edge.
 pub data Contact { section: Section, from: Size, to: Size, layer: Layer, is_planned_too: Bool }

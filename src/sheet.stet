@@ -3,6 +3,7 @@ import time
 import zone
 import ./appointments { Appointment, Review }
 import ./diagram { Scale }
+import ./growth { Margin }
 import ./head { Head }
 import ./pages { describe_plan, group_sections, indented }
 import ./rules { Contact, Rule, Warning }
@@ -159,11 +160,17 @@ fn draw_sections(review: Review) -> Text {
   )
 }
 
-fn describe_review(client: Client, booked: Appointment, hair: Head, salon_rules: [Rule]) -> Entry {
+fn describe_review(
+  client: Client,
+  booked: Appointment,
+  hair: Head,
+  salon_rules: [Rule],
+  margin: Margin,
+) -> Entry {
   claim result.is_true_to(booked.broken_rules(hair, salon_rules))
   claim result.is_fully_checked == (checks_due(client, booked, hair, salon_rules) == 0)
 
-  review = booked.review(hair, salon_rules)
+  review = booked.review(hair, salon_rules, margin)
   doubts = doubts_about(client, booked, hair, salon_rules)
   warned = review.warnings.map(warning => describe_warning(warning))
   parts: List<Text> = [
@@ -200,13 +207,13 @@ fn unchecked(reason: Str) -> Entry {
 }
 
 // One client's broken history doesn't keep the other appointments off the sheet.
-fn entry_body(client: Client, booked: Appointment, salon_rules: [Rule]) -> Entry {
+fn entry_body(client: Client, booked: Appointment, salon_rules: [Rule], margin: Margin) -> Entry {
   known = client.history.head_by(booked.date) catch e { return unchecked("{e}") }
   hair = known else return unchecked("no visit is recorded, so ask what's on the hair")
-  describe_review(client, booked, hair, salon_rules)
+  describe_review(client, booked, hair, salon_rules, margin)
 }
 
-pub fn entry(client: Client, booked: Appointment, salon_rules: [Rule]) -> Entry {
+pub fn entry(client: Client, booked: Appointment, salon_rules: [Rule], margin: Margin) -> Entry {
   claim if client.history.head_by(booked.date) returns some(hair) {
     result.is_true_to(booked.broken_rules(hair, salon_rules))
       and result.is_fully_checked == (checks_due(client, booked, hair, salon_rules) == 0)
@@ -214,7 +221,7 @@ pub fn entry(client: Client, booked: Appointment, salon_rules: [Rule]) -> Entry 
     not result.is_fully_checked
   }
 
-  body = entry_body(client, booked, salon_rules)
+  body = entry_body(client, booked, salon_rules, margin)
   heading = "{booked.clock_time()}  {client.name}: {describe_plan(booked)}"
   text = "{heading}\n{indented(body.text)}"
   proof still_reports(text, body.text)
@@ -277,7 +284,7 @@ fn entries_for(kept: Salon, date: time.Date) -> List<Entry> {
       invariant has_entries(timed, client, client.appointments[..seen], date, kept.rules)
 
       if booked.date == date {
-        timed.push((booked.starts().1, entry(client, booked, kept.rules)))
+        timed.push((booked.starts().1, entry(client, booked, kept.rules, kept.margin)))
       }
     }
   }
@@ -302,7 +309,7 @@ pub fn for_day(kept: Salon, date: time.Date) -> Text {
 
   entries = entries_for(kept, date)
   if entries.is_empty() { return "{long_date(date)}: no appointments\n" }
-  heading = "{long_date(date)}: {describe_totals(entries)}\n{diagram.legend}\n"
+  heading = "{long_date(date)}: {describe_totals(entries)}\n{diagram.legend(kept.margin)}\n"
   texts = entries.map(each => each.text)
   page = "{heading}{texts.join("\n")}"
   prove every at, each in entries {

@@ -54,8 +54,8 @@ test "every warning reaches the sheet, in words and in the diagram" (
   }
 
   hair = kept.client("Ann").history.latest_head() else panic("the first visit is accepted")
-  is_warned = not booked.review(hair, kept.rules).warnings.is_empty()
-  text = entry(kept.client("Ann"), booked, kept.rules).text
+  is_warned = not booked.review(hair, kept.rules, kept.margin).warnings.is_empty()
+  text = entry(kept.client("Ann"), booked, kept.rules, kept.margin).text
   expect text.contains("WARNING  bleach over dye") == is_warned
   expect text.contains("!") == is_warned
   expect text.contains("Book 15 min extra.") == is_warned
@@ -200,7 +200,7 @@ test "as a day's bookings are done and recorded, just those still to come are in
   }
 
   evening = Slot { wants: [], has_cut: true }.booked_for(20)
-  text = entry(kept.client("Ann"), evening, kept.rules).text
+  text = entry(kept.client("Ann"), evening, kept.rules, kept.margin).text
   doubts = text.lines().filter(line => line.contains("CHECK"))
   expect doubts.filter_map(line => line.words().get(4).map(word => Text(word))) == to_come
   expect text.contains("No warnings") == to_come.is_empty()
@@ -235,7 +235,7 @@ test "there's a warning while even the fastest growth would have left bleach" (
   dye = Service.read("dye") else panic("it's valid")
   noon = time.TimeOfDay { hour: 12, minute: 0, second: 0, ms: 0 }
   booked = Appointment { date, time: noon, services: [dye] }
-  text = entry(kept.client("Ann"), booked, kept.rules).text
+  text = entry(kept.client("Ann"), booked, kept.rules, kept.margin).text
   expect text.contains("WARNING  dye over bleach") and not text.contains("No warnings")
 }
 
