@@ -1,7 +1,7 @@
 // Draws a section's hair from the scalp, on the left, to the tip.
 import unicode
 import ./growth { Margin }
-import ./rules { SectionPlan, Warning }
+import ./rules { Contact, Rule, SectionPlan }
 import ./strand { Band, Mark, Span, Strand }
 
 const max_columns = 50
@@ -99,30 +99,33 @@ fn Scale.treatment_row(
   [treatment, cells.join(""), places.trim()]
 }
 
+fn Scale.paint_contacts(self, edit cells: [Text], contacts: [Contact], ink: Str) {
+  for contact in contacts {
+    // An edge has no width, so the millimeters on both sides of it are marked. Both exist, since
+    // the two marks that meet there have them.
+    beside = if contact.from == contact.to { 1 } else { 0 }
+    @paint(edit cells, Span { from: contact.from - beside, to: contact.to + beside }, ink)
+  }
+}
+
 fn Scale.plan_row(
   self,
   plan: SectionPlan,
   treatment: Str,
   marks: [Mark],
-  warnings: [Warning],
+  salon_rules: [Rule],
   width: Size,
 ) -> List<Text> {
   var cells = @cells(marks, width, "=")
-  for warning in warnings.filter(warning => warning.rule.planned == treatment) {
-    for contact in warning.contacts.filter(contact => contact.section == plan.section) {
-      // An edge has no width, so the millimeters on both sides of it are marked. Both exist, since
-      // the two marks that meet there have them.
-      reach = if contact.from == contact.to { 1 } else { 0 }
-      @paint(edit cells, Span { from: contact.from - reach, to: contact.to + reach }, "!")
-    }
-  }
-
+  about = salon_rules.filter(rule => rule.planned == treatment)
+  @paint_contacts(edit cells, about.flat_map(rule => rule.possible_contacts_in(plan)), "?")
+  @paint_contacts(edit cells, about.flat_map(rule => rule.contacts_in(plan)), "!")
   ["plan {treatment}", cells.join(""), extent(marks)]
 }
 
 // Has a row for the whole strand, one for each treatment that may be on it, and one for each that's
 // planned.
-pub fn draw(plan: SectionPlan, warnings: [Warning], scale: Scale) -> Text {
+pub fn draw(plan: SectionPlan, salon_rules: [Rule], scale: Scale) -> Text {
   hair = plan.hair
   if hair.length == 0 { return "no hair\n" }
   width = hair.length.ceil_div(scale.mm_per_column)
@@ -137,7 +140,7 @@ pub fn draw(plan: SectionPlan, warnings: [Warning], scale: Scale) -> Text {
   }
 
   for treatment, marks in by_treatment(plan.planned) {
-    rows.push(scale.plan_row(plan, treatment, marks, warnings, width))
+    rows.push(scale.plan_row(plan, treatment, marks, salon_rules, width))
   }
 
   unicode.format_table(rows, [])

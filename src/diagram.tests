@@ -1,5 +1,4 @@
 import time
-import ./rules { Rule }
 import ./strand { Layer }
 import ./services
 
@@ -19,8 +18,7 @@ fn drawn(length: Size, marks: [Mark], planned: [Mark], reaches: List<Mark>? = no
   hair = treated(length, marks)
   widened = if reaches is some(wider) { treated(length, wider) } else { hair }
   plan = SectionPlan { section: :crown, hair, reaches: widened, planned }
-  warnings = rules.warnings([Rule { planned: "perm", over: "henna" }], [plan])
-  draw(plan, warnings, Scale { mm_per_column: 10 })
+  draw(plan, [Rule { planned: "perm", over: "henna" }], Scale { mm_per_column: 10 })
 }
 
 test "a band of one millimeter shows, and so does an edge" {
@@ -64,6 +62,16 @@ test "rows go by their oldest reach, and list the joined reaches where those dif
     dye     ━━━━━━━━━━━━━━━━━━━━  0-200 mm
 
     """
+}
+
+test "a plan has ? just where it touches a reach that it's ruled against, and ! wins" {
+  marks = [mark("henna", 150, 160), mark("dye", 10, 20)]
+  reaches: List<Mark> = [mark("henna", 120, 190), mark("dye", 0, 30), mark("henna", 50, 70)]
+  planned = [mark("perm", 0, 50), mark("perm", 130, 200), mark("dye", 0, 200)]
+  expect drawn(200, marks, planned, reaches).lines()[4..] == [
+    "plan perm  ====??       ??!???=  0-50 mm, 130-200 mm",
+    "plan dye   ====================  0-200 mm",
+  ]
 }
 
 expect drawn(0, [], []) == "no hair\n"

@@ -62,7 +62,7 @@ fn Rule.contacts(
   })
 }
 
-fn Rule.contacts_in(self, plan: SectionPlan) -> List<Contact> {
+pub fn Rule.contacts_in(self, plan: SectionPlan) -> List<Contact> {
   claim result.is_empty() == not @is_broken_in(plan)
 
   var found = List<Contact>()
@@ -72,6 +72,11 @@ fn Rule.contacts_in(self, plan: SectionPlan) -> List<Contact> {
   }
 
   found
+}
+
+// Where planned work touches a reach that it's ruled against.
+pub fn Rule.possible_contacts_in(self, plan: SectionPlan) -> List<Contact> {
+  plan.planned.flat_map(work => @contacts(plan.section, work, plan.reaches.marks, false))
 }
 
 fn Rule.warning(self, plans: [SectionPlan]) -> Warning? {

@@ -153,11 +153,9 @@ fn doubts_about(
 
 fn list_doubts(doubts: [Text]) -> Text { doubts.map(doubt => "CHECK    {doubt}\n").join("") }
 
-fn draw_sections(review: Review) -> Text {
+fn draw_sections(review: Review, salon_rules: [Rule]) -> Text {
   scale = Scale.fitting(review.plans.map(plan => plan.hair.length))
-  pages.under_section_names(
-    section => diagram.draw(review.plans[Int(section)], review.warnings, scale)
-  )
+  pages.under_section_names(section => diagram.draw(review.plans[Int(section)], salon_rules, scale))
 }
 
 fn describe_review(
@@ -175,7 +173,7 @@ fn describe_review(
   warned = review.warnings.map(warning => describe_warning(warning))
   parts: List<Text> = [
     "Last visit {hair.last_visit}. {pages.describe_growth(hair)}\n",
-    draw_sections(review),
+    draw_sections(review, salon_rules),
     warned.join(""),
     list_doubts(doubts),
     if review.warnings.is_empty() and doubts.is_empty() { "No warnings.\n" } else { "" },
