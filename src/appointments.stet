@@ -25,7 +25,13 @@ pub fn Appointment.clock_time(self) -> Text {
 }
 
 // The plans are in the order of Section.all.
-pub data Review { plans: List<SectionPlan>, warnings: List<Warning>, extra_minutes: Int }
+pub data Review {
+  plans: List<SectionPlan>,
+  warnings: List<Warning>,
+  extra_minutes: Int,
+  maybes: List<Warning>,
+  minutes_in_hand: Int,
+}
 
 // Whether `found` is the hair that's forecast, with all of its history but for what's to be cut.
 spec fn is_cut_from(forecast: Strand, found: Strand, cut: services.Length?) -> Bool {
@@ -167,5 +173,14 @@ pub fn Appointment.review(self, hair: Head, salon_rules: [Rule], margin: Margin)
   }
 
   warnings = rules.warnings(salon_rules, plans)
-  Review { plans, warnings, extra_minutes: warnings.sum(warning => warning.rule.extra_minutes) }
+  extra_minutes = warnings.sum(warning => warning.rule.extra_minutes)
+  maybes = rules.maybes(salon_rules, plans)
+
+  // A rule with a warning anywhere has its time booked already.
+  warned = warnings.map(warning => warning.rule)
+  minutes_in_hand = maybes
+    .map(maybe => maybe.rule)
+    .filter(rule => not warned.has(rule))
+    .sum(rule => rule.extra_minutes)
+  Review { plans, warnings, extra_minutes, maybes, minutes_in_hand }
 }

@@ -1134,6 +1134,174 @@ test "the sheet's legend gives the margin, if there is one" with scenarios {
   })
 }
 
+test "a reach gets a MAYBE where there's no warning, unless the growth was measured"
+    with scenarios {
+  with_margin(() => {
+    _ = hair("client Bea")
+    _ = hair("visit Bea bleach --on 2025-01-10 --cut 270")
+    _ = hair("visit Bea --on 2026-12-01 --grown-to 546 --cut 270")
+    _ = hair("book Bea 2027-01-10 11:00 perm")
+    _ = hair("client Cy")
+    _ = hair("visit Cy bleach --on 2025-01-10 --cut 300")
+    _ = hair("visit Cy --on 2026-12-01 --cut 300 --cut front=221 --cut nape=220")
+    _ = hair("book Cy 2027-01-10 12:00 perm")
+    expect hair("day 2027-01-10") == """
+      Sunday 10 January 2027: 3 appointments, 1 warning, 20 min extra to book, 2 to check by hand
+      Scalp on the left. Strand: · untreated, ░ ▒ ▓ █ 1 to 4+ layers. Plan: = clear, ! warning.
+      Margin 20%: ┄ may be there, ? may touch it.
+
+      10:00  Ann: perm:all
+        Last visit 2026-12-01. Grows 12 mm in 30 days, assumed until four weeks of growth have been measured.
+
+        whole head
+          mm         0         60        120       180       240
+          strand     ················································  286 mm long
+          bleach                                           ┄┄┄┄┄┄┄┄┄┄  (maybe 233-286 mm)
+          plan perm  ======================================??????????  0-286 mm
+
+        MAYBE    perm over bleach: Strand test first
+                 whole head: 233-286 mm (latest bleach: 2025-01-10)
+        Keep 20 min in hand.
+
+      11:00  Bea: perm:all
+        Last visit 2026-12-01. Grows 12 mm in 30 days, learned from 1 measurement.
+
+        whole head
+          mm         0         60        120       180       240
+          strand     ················································  286 mm long
+          plan perm  ================================================  0-286 mm
+
+        No warnings.
+
+      12:00  Cy: perm:all
+        Last visit 2026-12-01. Grows 12 mm in 30 days, assumed until four weeks of growth have been measured.
+
+        front
+          mm         0         70        140       210
+          strand     ··································  237 mm long
+          bleach                                      ┄  (maybe 233-237 mm)
+          plan perm  =================================?  0-237 mm
+
+        crown, left, right, back
+          mm         0         70        140       210       280
+          strand     ·········································░░░░░  316 mm long
+          bleach                                      ┄┄┄┄┄┄┄┄━━━━━  292-316 mm (maybe 233-316 mm)
+          plan perm  =================================????????!!!!!  0-316 mm
+
+        nape
+          mm         0         70        140       210
+          strand     ··································  236 mm long
+          plan perm  ==================================  0-236 mm
+
+        WARNING  perm over bleach (+20 min): Strand test first
+                 crown, left, right, back: 292-316 mm (latest bleach: 2025-01-10)
+        MAYBE    perm over bleach: Strand test first
+                 front: 233-237 mm (latest bleach: 2025-01-10)
+        Book 20 min extra.
+
+      """
+  })
+}
+
+test "a reach counts edge to edge, and a booked cut can remove it" with scenarios {
+  with_margin(() => {
+    for (name, done) in [("Di", "henna:roots"), ("Eve", "henna:roots"), ("Fay", "bleach")] {
+      _ = hair("client {name}")
+      _ = hair("visit {name} {done} --on 2026-01-11 --cut 200")
+    }
+
+    _ = hair("book Di 2027-01-11 09:00 bleach:206-300")
+    _ = hair("book Eve 2027-01-11 10:00 bleach:207-300")
+    _ = hair("book Fay 2027-01-11 11:00 perm --cut 116 --cut crown=117")
+    expect hair("day 2027-01-11") == """
+      Monday 11 January 2027: 3 appointments, 0 warnings, 0 min extra to book, 2 to check by hand
+      Scalp on the left. Strand: · untreated, ░ ▒ ▓ █ 1 to 4+ layers. Plan: = clear, ! warning.
+      Margin 20%: ┄ may be there, ? may touch it.
+
+      09:00  Di: bleach:206-300
+        Last visit 2026-01-11. Grows 12 mm in 30 days, assumed until four weeks of growth have been measured.
+
+        whole head
+          mm           0         70        140       210       280
+          strand       ····················░░░░░░························  346 mm long
+          henna                        ┄┄┄┄━━━━━━┄┄┄┄                      146-176 mm (maybe 116-206 mm)
+          plan bleach                               ?=============         206-300 mm
+
+        MAYBE    bleach over henna
+                 whole head: edge to edge at 206 mm (latest henna: 2026-01-11)
+        Keep 15 min in hand.
+
+      10:00  Eve: bleach:207-300
+        Last visit 2026-01-11. Grows 12 mm in 30 days, assumed until four weeks of growth have been measured.
+
+        whole head
+          mm           0         70        140       210       280
+          strand       ····················░░░░░░························  346 mm long
+          henna                        ┄┄┄┄━━━━━━┄┄┄┄                      146-176 mm (maybe 116-206 mm)
+          plan bleach                               ==============         207-300 mm
+
+        No warnings.
+
+      11:00  Fay: cut to 116 mm (front, left, right, back, nape), 117 mm (crown); perm:all
+        Last visit 2026-01-11. Grows 12 mm in 30 days, assumed until four weeks of growth have been measured.
+
+        front, left, right, back, nape
+          mm         0         30        60        90
+          strand     ·······································  116 mm long
+          plan perm  =======================================  0-116 mm
+
+        crown
+          mm         0         30        60        90
+          strand     ·······································  117 mm long
+          bleach                                           ┄  (maybe 116-117 mm)
+          plan perm  ======================================?  0-117 mm
+
+        MAYBE    perm over bleach: Strand test first
+                 crown: 116-117 mm (latest bleach: 2026-01-11)
+        Keep 20 min in hand.
+
+      """
+  })
+}
+
+test "MAYBEs come between the warnings and the CHECKs, and the time in hand comes last"
+    with scenarios {
+  with_margin(() => {
+    _ = hair("rule perm --over dye --minutes 5")
+    _ = hair("rule dye --over bleach")
+    _ = hair("rule henna --over bleach --minutes 7")
+    _ = hair("visit Ann bleach@crown --on 2025-01-20")
+    reply = hair("book Ann 2027-01-10 11:00 dye@nape henna@nape perm@crown,nape")
+    expect "  WARNING{reply.cut_text("  WARNING").1 else ""}" == """
+        WARNING  perm over dye (+5 min)
+                 nape: 0-286 mm (latest dye: earlier in this appointment)
+        MAYBE    perm over bleach: Strand test first
+                 crown: 230-286 mm (latest bleach: 2025-01-20)
+                 nape: 233-286 mm (latest bleach: 2025-01-10)
+        MAYBE    dye over bleach
+                 nape: 233-286 mm (latest bleach: 2025-01-10)
+        MAYBE    henna over bleach
+                 nape: 233-286 mm (latest bleach: 2025-01-10)
+        CHECK    Booked for 2027-01-10 10:00 but not recorded or canceled: perm:all.
+        Book 5 min extra.
+        Keep 27 min in hand.
+
+      """
+    expect hair("tomorrow")
+      .lines()[0]
+      .ends_with("2 appointments, 1 warning, 5 min extra to book, 2 to check by hand")
+  })
+}
+
+test "a MAYBE with no time to keep in hand is still no all-clear" with scenarios {
+  with_margin(() => {
+    _ = hair("rule perm --over bleach")
+    expect hair("tomorrow").ends_with("whole head: 233-286 mm (latest bleach: 2025-01-10)\n")
+    _ = hair("margin 0")
+    expect hair("tomorrow").ends_with("\n  No warnings.\n")
+  })
+}
+
 test "a missing or damaged file is reported and left alone" with scenarios {
   in_salon(() => {
     expect run_command("--file other.json clients") == CommandResult {

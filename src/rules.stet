@@ -100,3 +100,17 @@ pub fn warnings(rules: [Rule], plans: [SectionPlan]) -> List<Warning> {
 
   found
 }
+
+// It leaves out the sections where the rule has a warning.
+fn Rule.maybe(self, plans: [SectionPlan]) -> Warning? {
+  var contacts = List<Contact>()
+  for plan in plans {
+    if @contacts_in(plan).is_empty() { contacts.append(@possible_contacts_in(plan)) }
+  }
+
+  if contacts.is_empty() { none } else { Warning { rule: self, contacts } }
+}
+
+pub fn maybes(rules: [Rule], plans: [SectionPlan]) -> List<Warning> {
+  rules.filter_map(rule => rule.maybe(plans))
+}

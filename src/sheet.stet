@@ -61,16 +61,23 @@ fn describe_contacts(contacts: [Contact]) -> Text {
   "{places} (latest {newest.layer.treatment}: {applied})"
 }
 
+fn list_places(contacts: [Contact]) -> Text {
+  groups = group_sections(section => {
+    describe_contacts(contacts.filter(contact => contact.section == section))
+  })
+
+  groups.map(((names, places)) => "         {names}: {places}\n").join("")
+}
+
 fn describe_warning(warning: Warning) -> Text {
   claim says(result, warning_line(warning.rule))
 
-  var text = "WARNING  {warning.rule.summary()}\n"
-  groups = group_sections(section => {
-    describe_contacts(warning.contacts.filter(contact => contact.section == section))
-  })
+  "WARNING  {warning.rule.summary()}\n{list_places(warning.contacts)}"
+}
 
-  for (names, places) in groups { text += "         {names}: {places}\n" }
-  text
+fn describe_maybe(maybe: Warning) -> Text {
+  untimed = Rule { ..maybe.rule, extra_minutes: 0 }
+  "MAYBE    {untimed.summary()}\n{list_places(maybe.contacts)}"
 }
 
 // Whether that day's visits have each treatment that was booked, or the cut if that's all it was.
@@ -171,32 +178,36 @@ fn describe_review(
   review = booked.review(hair, salon_rules, margin)
   doubts = doubts_about(client, booked, hair, salon_rules)
   warned = review.warnings.map(warning => describe_warning(warning))
+  maybes = review.maybes.map(maybe => describe_maybe(maybe))
+  is_fully_checked = maybes.is_empty() and doubts.is_empty()
   parts: List<Text> = [
     "Last visit {hair.last_visit}. {pages.describe_growth(hair)}\n",
     draw_sections(review, salon_rules),
     warned.join(""),
+    maybes.join(""),
     list_doubts(doubts),
-    if review.warnings.is_empty() and doubts.is_empty() { "No warnings.\n" } else { "" },
+    if review.warnings.is_empty() and is_fully_checked { "No warnings.\n" } else { "" },
     if review.extra_minutes > 0 { "Book {review.extra_minutes} min extra.\n" } else { "" },
+    if review.minutes_in_hand > 0 { "Keep {review.minutes_in_hand} min in hand.\n" } else { "" },
   ]
 
   text = parts.join("")
   proof wording.join_says_all(warned, "")
-  prove says_all(text, parts[2]) and says_all(text, parts[5])
+  prove says_all(text, parts[2]) and says_all(text, parts[6])
   prove every at, warning in review.warnings {
     says(warned[at], warning_line(warning.rule)) and says_all(parts[2], warned[at])
   }
 
   prove is_one_line(time_line(review.extra_minutes))
   prove if review.extra_minutes > 0 {
-    appears_at(parts[5], time_line(review.extra_minutes) + ['\n'], 0)
+    appears_at(parts[6], time_line(review.extra_minutes) + ['\n'], 0)
   }
 
   Entry {
     text,
     warnings: review.warnings.size,
     extra_minutes: review.extra_minutes,
-    is_fully_checked: doubts.is_empty(),
+    is_fully_checked,
   }
 }
 

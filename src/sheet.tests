@@ -311,3 +311,77 @@ test "the sheet says CHECK for each doubt and no other, and No warnings only wit
   expect text.contains("No warnings") == expected.is_empty()
   expect text.lines()[0].ends_with(", 1 to check by hand") != expected.is_empty()
 }
+
+// Whether a patch of today's hair meets one that was put on `grown` mm of growth ago, give or take
+// the slack. The hair is then cut to 12 mm.
+fn Patch.meets(self, earlier: Patch, section: Section, grown: Int, slack: Int) -> Bool {
+  from = earlier.first() + grown - slack
+  (@section else section) == section
+    and (earlier.section else section) == section
+    and from < 12
+    and from <= @last() + 1
+    and @first() <= earlier.last() + grown + slack + 1
+}
+
+fn Guest.meets(self, rule: Rule, section: Section, grown: Int, slack: Int) -> Bool {
+  for at, work in @wants {
+    is_ruled_out = @had.any(
+      under => under.treatment.name == rule.over and work.meets(under, section, grown, slack)
+    )
+      or @wants[..at].any(
+        under => under.treatment.name == rule.over and work.meets(under, section, 0, 0)
+      )
+    if work.treatment.name == rule.planned and is_ruled_out { return true }
+  }
+
+  false
+}
+
+type Grown = Int where 1 <= it <= 8
+
+test "the sheet has just the MAYBEs that a plain model gives, and the margin changes no warning" (
+  guest: Guest,
+  half_grown: Grown,
+  margin: Margin,
+) {
+  var kept = Salon.empty()
+  for treatment in Treatment.all { kept.add_treatment(treatment.name) }
+  for rule in rules_but([]) { kept.set_rule(rule) }
+  _ = kept.add_client("Ann")
+  done = guest.had.map(patch => patch.service())
+  _ = kept.record(
+    "Ann",
+    Visit { date: days_ago(5 * half_grown), cut: everywhere(12), services: done },
+    today,
+  )
+  kept.book("Ann", Slot { wants: guest.wants, has_cut: true }.booked_for(10), today)
+  without = for_day(kept, today)
+  kept.set_margin(margin)
+  text = for_day(kept, today)
+
+  grown = 2 * half_grown
+  slack = (grown * margin + 99) / 100
+  var expected = List<Text>(), in_hand = 0
+  for rule in kept.rules {
+    warned = Section.all.filter(section => guest.meets(rule, section, grown, 0))
+    if Section.all.any(
+      section => guest.meets(rule, section, grown, slack) and not warned.has(section)
+    ) {
+      expected.push("  MAYBE    {rule.planned} over {rule.over}")
+      if warned.is_empty() { in_hand += rule.extra_minutes }
+    }
+  }
+
+  expect lines_with(text, ["MAYBE"]) == expected
+  expect text.contains("No warnings") == (expected.is_empty() and without.contains("No warnings"))
+  expect text.lines()[0]
+    == without.lines()[0] + if expected.is_empty() { "" } else { ", 1 to check by hand" }
+  expect text.contains("in hand") == (in_hand > 0)
+  expect text.ends_with("  Keep {in_hand} min in hand.\n") == (in_hand > 0)
+  unchanged: List<Str> = ["WARNING", "CHECK", "Book "]
+  expect lines_with(text, unchanged) == lines_with(without, unchanged)
+}
+
+fn lines_with(text: Str, words: [Str]) -> List<Text> {
+  text.lines().filter(line => words.any(word => line.contains(word))).map(line => Text(line))
+}
