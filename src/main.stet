@@ -143,14 +143,14 @@ fn record_visit(
   }
 
   "{before.name}, visit {number}: {pages.describe_visit(visit)}\n"
-    + pages.treatments_gone(before.history, kept.client(name).history)
+    + pages.treatments_gone(before.history, kept.client(name).history, kept.margin)
 }
 
 fn strike_visit(edit kept: Salon, name: Str, number: Int, today: time.Date) -> Text {
   before = copy kept.client(name)
   kept.correct(name, number, none, today)
   "Struck out {before.name}'s visit {number}: {pages.describe_visit(before.visit(number))}\n"
-    + pages.treatments_gone(before.history, kept.client(name).history)
+    + pages.treatments_gone(before.history, kept.client(name).history, kept.margin)
 }
 
 fn book(edit kept: Salon, name: Str, booked: Appointment, today: time.Date) -> Text {

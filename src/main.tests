@@ -1302,6 +1302,39 @@ test "a MAYBE with no time to keep in hand is still no all-clear" with scenarios
   })
 }
 
+test "a cut that leaves a reach has only probably taken the treatment off" with scenarios {
+  with_margin(() => {
+    _ = hair("client Gil")
+    _ = hair("visit Gil bleach --on 2025-01-10 --cut 300")
+    expect hair("visit Gil --on 2026-12-01 --cut 250 --cut front=200 --cut back=300") == """
+      Gil, visit 2: 2026-12-01  cut to 200 mm (front), 250 mm (crown, left, right, nape), 300 mm (back)
+      No bleach is left: front.
+      Probably no bleach is left: crown, left, right, nape.
+
+      """
+  })
+}
+
+test "a correction or a strike says what's probably gone, after what surely is" with scenarios {
+  with_margin(() => {
+    _ = hair("client Gil")
+    _ = hair("visit Gil henna:ends bleach dye --on 2025-01-10 --cut 300")
+    _ = hair("visit Gil --on 2026-12-01 --cut 500")
+    expect hair("visit Gil --instead-of 2 --cut 500 --cut front,crown=250 --cut nape=200")
+        .lines()[1..]
+      == [
+        "No henna is left: front, crown.",
+        "No henna or bleach or dye is left: nape.",
+        "Probably no bleach or dye is left: front, crown.",
+      ]
+
+    // Ann's older bleach may still be there.
+    _ = hair("visit Ann bleach perm --cut nape=200")
+    expect hair("strike Ann 3").lines()[1..]
+      == ["No perm is left: whole head.", "Probably no bleach is left: whole head."]
+  })
+}
+
 test "a missing or damaged file is reported and left alone" with scenarios {
   in_salon(() => {
     expect run_command("--file other.json clients") == CommandResult {

@@ -147,14 +147,24 @@ fn treatments_on(hair: Head?, section: Section) -> Set<Text> {
   Set.of(known.strand(section).marks.map(mark => mark.layer.treatment))
 }
 
+fn treatments_maybe_on(hair: Head?, section: Section, margin: Margin) -> Set<Text> {
+  known = hair else return Set()
+  Set.of(known.reaches(section, known.last_visit, margin).marks.map(mark => mark.layer.treatment))
+}
+
+fn list_gone(opening: Str, gone_from: fn(Section) -> Set<Text>) -> Text {
+  groups = group_sections(section => gone_from(section).keys().join(" or "))
+  groups.map(((names, gone)) => "{opening} {gone} is left: {names}.\n").join("")
+}
+
 // Says which treatments a section no longer has, so that a mistyped cut is noticed at once.
-pub fn treatments_gone(before: History, after: History) -> Text {
+pub fn treatments_gone(before: History, after: History, margin: Margin) -> Text {
   // A history that didn't add up has no hair to compare with, and has to stay open to correction.
   was = before.latest_head() catch _ { return "" }
   now = after.latest_head()
-  groups = group_sections(section => {
-    treatments_on(was, section).difference(treatments_on(now, section)).keys().join(" or ")
-  })
-
-  groups.map(((names, gone)) => "No {gone} is left: {names}.\n").join("")
+  gone =
+    Section.all.map(section => treatments_on(was, section).difference(treatments_on(now, section)))
+  possible = Section.all.map(section => treatments_maybe_on(now, section, margin))
+  list_gone("No", section => gone[Int(section)].difference(possible[Int(section)]))
+    + list_gone("Probably no", section => gone[Int(section)].intersection(possible[Int(section)]))
 }
