@@ -29,3 +29,12 @@ grep -q '101 appointments, 101 warnings, 1010 min extra to book' sheet
 "$PROGRAM" show Rapunzel --on 2027-01-10 > page
 grep -q 'dye (1000 times' page
 echo "a sheet, a visit and a client's page took $(( $(date +%s) - start )) s"
+
+start=$(date +%s)
+"$PROGRAM" margin 50 | grep -q 'Margin: 50%'
+"$PROGRAM" day 2027-01-10 > sheet
+grep -q '101 appointments, 101 warnings, 1010 min extra to book' sheet
+"$PROGRAM" show Rapunzel --on 2027-01-10 > page
+grep -q '(maybe ' page
+"$PROGRAM" visit Rapunzel --on 2026-04-01 --cut 0 | grep -q 'No bleach or dye is left'
+echo "with the widest margin, those and setting it took $(( $(date +%s) - start )) s"
