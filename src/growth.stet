@@ -124,5 +124,16 @@ pub fn Growth.capped_pace(self) -> Pace {
 // How far off growth that wasn't measured may be, as a percentage of it.
 pub type Margin = Int where 0 <= it <= 50
 
+// The fewest whole millimeters that are at least that percentage of `mm`.
+pub spec fn percent_of(percent: Int, mm: Int) -> Int {
+  claim 100 * (result - 1) < percent * mm <= 100 * result
+
+  (percent * mm + 99).floor_div(100)
+}
+
 // The margin's share of that much growth, rounded up to a whole millimeter.
-pub fn slack(margin: Margin, unmeasured: Size) -> Size { (margin * unmeasured).ceil_div(100) }
+pub fn slack(margin: Margin, unmeasured: Size) -> Size {
+  claim result == percent_of(margin, unmeasured)
+
+  (margin * unmeasured).ceil_div(100)
+}

@@ -433,9 +433,37 @@ pub fn Head.forecast(self, section: Section, date: time.Date) -> Strand {
   later
 }
 
+// Whether the hair that's `mm` from the scalp on that day is within a layer's reach.
+pub spec fn Head.may_carry_on(
+  self,
+  section: Section,
+  date: time.Date,
+  margin: Int,
+  layer: Layer,
+  mm: Int,
+) -> Bool {
+  opaque
+
+  stops = @tresses[Int(section)].stops
+  hindsight.is_in_reach(
+    stops,
+    section,
+    @rate.capped_pace(),
+    margin,
+    @length_on(section, date),
+    layer,
+    mm,
+  )
+}
+
 // The same hair, with each application of a treatment wherever it may be: over its whole reach.
 pub fn Head.reaches(self, section: Section, date: time.Date, margin: Margin) -> Strand {
   require date >= @last_visit
+
+  claim result.length == @length_on(section, date)
+  claim every layer: Layer, mm: Int {
+    result.carries(layer, mm) == @may_carry_on(section, date, margin, layer, mm)
+  }
 
   length = @forecast_length(section, date)
   @tresses[Int(section)].reaches(section, @rate.capped_pace(), length, margin)

@@ -1,7 +1,7 @@
 // What a section's visits add up to, as NOTES.md words it. Only claims use this, so it shares no
 // code with what it checks.
 import time
-import ./growth { Pace, share }
+import ./growth { Pace, percent_of, share }
 import ./head { Visit }
 import ./services { Section }
 import ./strand { Layer }
@@ -30,6 +30,7 @@ pub spec fn is_stop_of(stop: Stop, visit: Visit, section: Section) -> Bool {
   stop.date == visit.date
     and stop.services == visit.services
     and stop.cut == visit.cut.get(section)
+    and stop.has_grown_to == visit.grown_to.has(section)
     and if visit.grown_to.get(section) is some(length) { stop.measured == length }
 }
 
@@ -144,5 +145,95 @@ pub spec fn was_treated(
         layer,
         length - from_tip - cut_since(stops, at + 1, learned),
       )
+  }
+}
+
+// Whether the growth up to a visit is measured: the first length from there on is a --grown-to.
+pub spec fn is_measured(stops: [Stop], next: Int) -> Bool {
+  decreases stops.size - next
+
+  if not (0 <= next < stops.size) { return false }
+  stop = stops[next]
+  if stop.measured is none and stop.cut is none {
+    is_measured(stops, next + 1)
+  } else {
+    stop.has_grown_to
+  }
+}
+
+// How far the hair grew between the visit before this one and this one.
+pub spec fn growth_before(stops: [Stop], at: Int, learned: Pace) -> Int {
+  length_before(stops, at, learned) - length_after(stops, at - 1, learned)
+}
+
+// All the growth from one visit to a later one.
+pub spec fn growth_between(stops: [Stop], at: Int, later: Int, learned: Pace) -> Int {
+  decreases later - at
+
+  if later <= at { return 0 }
+  growth_between(stops, at, later - 1, learned) + growth_before(stops, later, learned)
+}
+
+// The part of that which is unmeasured.
+pub spec fn unmeasured_between(stops: [Stop], at: Int, later: Int, learned: Pace) -> Int {
+  decreases later - at
+
+  if later <= at { return 0 }
+  unmeasured_between(stops, at, later - 1, learned)
+    + if is_measured(stops, later) { 0 } else { growth_before(stops, later, learned) }
+}
+
+// Whether a later visit left any hair as far out as the nearest that a millimeter could then be,
+// which was at `was` after an earlier visit.
+pub spec fn outlasts(
+  stops: [Stop],
+  learned: Pace,
+  margin: Int,
+  at: Int,
+  was: Int,
+  later: Int,
+) -> Bool {
+  slack = percent_of(margin, unmeasured_between(stops, at, later, learned))
+  was + growth_between(stops, at, later, learned) - slack < length_after(stops, later, learned)
+}
+
+// Whether that millimeter may be at `mm`, once the hair has grown on to `length`.
+pub spec fn may_reach(
+  stops: [Stop],
+  learned: Pace,
+  margin: Int,
+  at: Int,
+  was: Int,
+  length: Int,
+  mm: Int,
+) -> Bool {
+  opaque
+
+  last = stops.size - 1
+  since_last = length - length_after(stops, last, learned)
+  expected = was + growth_between(stops, at, last, learned) + since_last
+  slack = percent_of(margin, unmeasured_between(stops, at, last, learned) + since_last)
+  expected - slack <= mm <= expected + slack
+    and mm < length
+    and every later in at + 1..stops.size { outlasts(stops, learned, margin, at, was, later) }
+}
+
+// Whether this millimeter is within the reach of a layer that some visit applied.
+pub spec fn is_in_reach(
+  stops: [Stop],
+  section: Section,
+  learned: Pace,
+  margin: Int,
+  length: Int,
+  layer: Layer,
+  mm: Int,
+) -> Bool {
+  opaque
+
+  any at, stop in stops {
+    any was: Int {
+      treats(stop, section, length_after(stops, at, learned), layer, was)
+        and may_reach(stops, learned, margin, at, was, length, mm)
+    }
   }
 }

@@ -2,7 +2,10 @@
 // before it, so the visits are kept, and the strand is worked out again from all of them.
 import time
 import ./growth { Margin, Pace }
-import ./hindsight { cut_since, grown_by, length_after, length_before, treats, was_treated }
+import ./hindsight {
+  cut_since, grown_by, growth_between, length_after, length_before, may_reach, outlasts, treats,
+  unmeasured_between, was_treated,
+}
 import ./services { Length, Section, Service }
 import ./strand { Layer, Mark, Span, Strand }
 
@@ -110,6 +113,7 @@ spec fn Step.has_just_services_of(self, stop: Stop, section: Section) -> Bool {
 fn Stop.step(self, section: Section, pace: Pace, is_growth_measured: Bool) -> Step {
   claim result.is_true_to(self, section)
   claim result.has_just_services_of(self, section)
+  claim result.is_growth_measured == is_growth_measured
 
   on_arrival: Size = @measured else max(@from + pace.over(@days), @cut else 0)
   length: Size = @cut else on_arrival
@@ -142,6 +146,8 @@ fn steps_of(stops: [Stop], section: Section, learned: Pace) -> List<Step> {
       and step.length == length_after(stops, at, learned)
   }
 
+  claim every at, step in result { step.is_growth_measured == hindsight.is_measured(stops, at) }
+
   var steps = List<Step>(), pace = learned, is_growth_measured = false
   for at, stop in reverse stops {
     invariant steps.size == stops.size - at
@@ -150,6 +156,11 @@ fn steps_of(stops: [Stop], section: Section, learned: Pace) -> List<Step> {
     invariant every i, step in steps {
       step.on_arrival == length_before(stops, stops.size - 1 - i, learned)
         and step.length == length_after(stops, stops.size - 1 - i, learned)
+    }
+
+    invariant is_growth_measured == hindsight.is_measured(stops, at)
+    invariant every i, step in steps {
+      step.is_growth_measured == hindsight.is_measured(stops, stops.size - 1 - i)
     }
 
     if stop.pace_before(learned) is some(recorded) {
@@ -209,11 +220,49 @@ fn replay(steps: [Step]) -> Strand {
   hair
 }
 
+spec fn are_steps_of(steps: [Step], stops: [Stop], learned: Pace) -> Bool {
+  steps.size == stops.size and every at, step in steps {
+    step.on_arrival == length_before(stops, at, learned)
+      and step.length == length_after(stops, at, learned)
+      and step.is_growth_measured == hindsight.is_measured(stops, at)
+  }
+}
+
 // Where the hair that was treated at one step may be, once it has been through the later ones and
 // has grown on, unmeasured, to `length`. Returns none if a cut has surely taken it off.
-fn reach(steps: [Step], at: Size, treated: Span, length: Size, margin: Margin) -> Span? {
+fn reach(
+  steps: [Step],
+  at: Size,
+  treated: Span,
+  length: Size,
+  margin: Margin,
+  stops: ProofOnly<List<Stop>>,
+  learned: ProofOnly<Pace>,
+) -> Span? {
+  proved require at < steps.size and are_steps_of(steps, stops, learned)
+  claim if result is some(span) { span.to <= length }
+  claim every mm: Int {
+    (result is some(span) and span.from <= mm < span.to) == any was in treated.from..treated.to {
+      may_reach(stops, learned, margin, at, was, length, mm)
+    }
+  }
+
   var grown: Size = 0, unmeasured: Size = 0
   for later in at + 1..steps.size {
+    invariant grown == growth_between(stops, at, later - 1, learned)
+    invariant unmeasured == unmeasured_between(stops, at, later - 1, learned)
+    invariant every done in at + 1..later {
+      outlasts(stops, learned, margin, at, treated.from, done)
+    }
+
+    invariant every done in at + 1..later { unmeasured_between(stops, at, done, learned) >= 0 }
+
+    // The tip has moved out no farther than the hair grew.
+    invariant every done in at + 1..later {
+      steps[later - 1].length - grown
+        <= steps[done].length - growth_between(stops, at, done, learned)
+    }
+
     step = steps[later]
     mm: Size = step.on_arrival - steps[later - 1].length
     grown += mm
@@ -224,7 +273,29 @@ fn reach(steps: [Step], at: Size, treated: Span, length: Size, margin: Margin) -
   since_last: Size = length - steps[steps.size - 1].length
   moved = grown + since_last
   slack = growth.slack(margin, unmeasured + since_last)
+  prove every mm in treated.from + moved - slack..min(treated.to + moved + slack, length) {
+    may_reach(stops, learned, margin, at, max(treated.from, mm - moved - slack), length, mm)
+  }
+
   Span { from: treated.from + moved - slack, to: min(treated.to + moved + slack, length) }
+}
+
+// Whether this millimeter is within the reach of a layer among one visit's marks.
+spec fn reaches_from(
+  marks: [Mark],
+  stops: [Stop],
+  learned: Pace,
+  margin: Int,
+  at: Int,
+  length: Int,
+  layer: Layer,
+  mm: Int,
+) -> Bool {
+  any mark in marks {
+    mark.layer == layer and any was in mark.span.from..mark.span.to {
+      may_reach(stops, learned, margin, at, was, length, mm)
+    }
+  }
 }
 
 // Growth is always counted from the last recorded length, so that rounding doesn't build up over
@@ -273,11 +344,33 @@ pub fn Tress.reaches(
   length: Size,
   margin: Margin,
 ) -> Strand {
+  claim result.length == length
+  claim every layer: Layer, mm: Int {
+    result.carries(layer, mm)
+      == hindsight.is_in_reach(@stops, section, learned, margin, length, layer, mm)
+  }
+
   steps = steps_of(@stops, section, learned)
   var hair = Strand.untreated(length)
   for at, step in steps {
-    for mark in step.marks {
-      if reach(steps, at, mark.span, length, margin) is some(span) {
+    invariant hair.length == length
+    invariant every layer: Layer, mm: Int {
+      hair.carries(layer, mm) == any done in 0..at {
+        reaches_from(steps[done].marks, @stops, learned, margin, done, length, layer, mm)
+      }
+    }
+
+    spec earlier = hair
+    for seen, mark in step.marks {
+      invariant hair.length == length
+      invariant every layer: Layer, mm: Int {
+        hair.carries(layer, mm)
+          == (earlier.carries(layer, mm)
+            or reaches_from(step.marks[..seen], @stops, learned, margin, at, length, layer, mm))
+      }
+
+      if reach(steps, at, mark.span, length, margin, proof_only(@stops), proof_only(learned))
+          is some(span) {
         hair.treat(Mark { layer: mark.layer, span })
       }
     }
