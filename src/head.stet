@@ -1,10 +1,11 @@
 // A client's whole head, worked out by going through their visits in order.
-part proofs/head
+part proofs/head, proofs/reaches
 
 import time
 import ./growth { Growth, Margin, Pace, Spurt }
 import ./hindsight {
-  days_since_length, follows, is_first, is_stop_of, last_length, records, was_treated,
+  adds_up, cut_since, days_since_length, follows, growth_between, is_first, is_in_reach, is_stop_of,
+  last_length, length_after, may_reach, outlasts, records, unmeasured_between, was_treated,
 }
 import ./services { Length, Section, Service }
 import ./strand { Layer, Mark, Strand }
@@ -403,6 +404,15 @@ pub fn Head.forecast_length(self, section: Section, date: time.Date) -> Size {
   @tresses[Int(section)].expected_length(@rate.capped_pace(), date)
 }
 
+// Whether a section only ever gets shorter by a cut, up to that day.
+pub spec fn Head.adds_up_to(self, section: Section, date: time.Date) -> Bool {
+  opaque
+
+  stops = @tresses[Int(section)].stops
+  adds_up(stops, @rate.capped_pace())
+    and length_after(stops, stops.size - 1, @rate.capped_pace()) <= @length_on(section, date)
+}
+
 // A section's hair as it's expected to be on a later day.
 pub fn Head.forecast(self, section: Section, date: time.Date) -> Strand {
   require date >= @last_visit
@@ -411,6 +421,8 @@ pub fn Head.forecast(self, section: Section, date: time.Date) -> Strand {
   claim every layer: Layer, mm: Int {
     result.carries(layer, mm) == @carries_on(section, date, layer, mm)
   }
+
+  claim @adds_up_to(section, date)
 
   // Time alone removes nothing.
   claim keeps_history(@strand(section), result, result.length - @strand(section).length, none)
@@ -445,15 +457,7 @@ pub spec fn Head.may_carry_on(
   opaque
 
   stops = @tresses[Int(section)].stops
-  hindsight.is_in_reach(
-    stops,
-    section,
-    @rate.capped_pace(),
-    margin,
-    @length_on(section, date),
-    layer,
-    mm,
-  )
+  is_in_reach(stops, section, @rate.capped_pace(), margin, @length_on(section, date), layer, mm)
 }
 
 // The same hair, with each application of a treatment wherever it may be: over its whole reach.

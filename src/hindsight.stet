@@ -166,6 +166,14 @@ pub spec fn growth_before(stops: [Stop], at: Int, learned: Pace) -> Int {
   length_before(stops, at, learned) - length_after(stops, at - 1, learned)
 }
 
+// Whether the hair never shrinks between visits, and no cut makes it longer.
+pub spec fn adds_up(stops: [Stop], learned: Pace) -> Bool {
+  every at in 1..stops.size {
+    growth_before(stops, at, learned) >= 0
+      and length_after(stops, at, learned) <= length_before(stops, at, learned)
+  }
+}
+
 // All the growth from one visit to a later one.
 pub spec fn growth_between(stops: [Stop], at: Int, later: Int, learned: Pace) -> Int {
   decreases later - at
@@ -231,7 +239,7 @@ pub spec fn is_in_reach(
   opaque
 
   any at, stop in stops {
-    any was: Int {
+    any was in 0..length_after(stops, at, learned) {
       treats(stop, section, length_after(stops, at, learned), layer, was)
         and may_reach(stops, learned, margin, at, was, length, mm)
     }

@@ -205,6 +205,7 @@ fn replay(steps: [Step]) -> Strand {
   claim result.length == (steps.last()?.length else 0)
   claim remembers(result, steps)
   claim invents_nothing(result, steps)
+  claim every at in 1..steps.size { steps[at - 1].length <= steps[at].on_arrival }
 
   var hair = Strand.untreated(0)
   for done, step in steps {
@@ -325,6 +326,7 @@ pub fn Tress.strand(self, section: Section, learned: Pace) -> Strand {
   }
 
   claim result.length == length_after(@stops, @stops.size - 1, learned)
+  claim hindsight.adds_up(@stops, learned)
 
   // The hair has every treatment that was put on it and not cut off since, and no other.
   claim every layer: Layer, mm: Int {
@@ -372,6 +374,25 @@ pub fn Tress.reaches(
       if reach(steps, at, mark.span, length, margin, proof_only(@stops), proof_only(learned))
           is some(span) {
         hair.treat(Mark { layer: mark.layer, span })
+      }
+    }
+  }
+
+  // A step's marks cover just the millimeters that its visit treated.
+  prove every at, step in steps {
+    every layer: Layer, mm: Int {
+      reaches_from(step.marks, @stops, learned, margin, at, length, layer, mm)
+        == any was in 0..length_after(@stops, at, learned) {
+          treats(@stops[at], section, length_after(@stops, at, learned), layer, was)
+            and may_reach(@stops, learned, margin, at, was, length, mm)
+        }
+    }
+  } by {
+    prove every mark in step.marks {
+      every was in mark.span.from..mark.span.to {
+        step.puts(mark.layer, was)
+          and treats(@stops[at], section, step.length, mark.layer, was)
+          and was < step.length
       }
     }
   }
