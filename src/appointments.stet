@@ -93,6 +93,40 @@ pub spec fn Appointment.broken_rules(self, hair: Head, salon_rules: [Rule]) -> [
   salon_rules.filter(rule => any section: Section { @breaks_in(rule, hair, section) })
 }
 
+// Whether a service goes on or next to a millimeter that's within a reach that it's ruled against.
+pub spec fn Appointment.touches_reach_in(
+  self,
+  rule: Rule,
+  hair: Head,
+  section: Section,
+  margin: Int,
+) -> Bool {
+  opaque
+
+  length = @length_left(hair, section)
+  any service in @services {
+    service.treatment == rule.planned and any mm in 0..length {
+      service.lands_near(section, length, mm) and any layer: Layer {
+        layer.treatment == rule.over and hair.may_carry_on(section, @date, margin, layer, mm)
+      }
+    }
+  }
+}
+
+// The rules that are due a MAYBE, since that happens in a section where they aren't broken.
+pub spec fn Appointment.maybe_rules(self, hair: Head, salon_rules: [Rule], margin: Int) -> [Rule] {
+  opaque
+
+  salon_rules.filter(rule => any section: Section {
+    @touches_reach_in(rule, hair, section, margin) and not @breaks_in(rule, hair, section)
+  })
+}
+
+// The time for the rules that have a MAYBE and no warning.
+pub spec fn time_in_hand(broken: [Rule], possible: [Rule]) -> Int {
+  possible.filter(rule => not broken.has(rule)).sum(rule => rule.extra_minutes)
+}
+
 fn Appointment.plan(self, hair: Head, section: Section, margin: Margin) -> SectionPlan {
   require @date >= hair.last_visit
   claim if hair.forecast(section, @date) returns forecast {
@@ -106,6 +140,9 @@ fn Appointment.plan(self, hair: Head, section: Section, margin: Margin) -> Secti
   }
 
   claim every rule: Rule { rule.is_broken_in(result) == @breaks_in(rule, hair, section) }
+  claim every rule: Rule {
+    rule.may_be_broken_in(result) == @touches_reach_in(rule, hair, section, margin)
+  }
 
   var found = hair.forecast(section, @date), reaches = hair.reaches(section, @date, margin)
   if @cut.get(section) is some(length) {
@@ -118,6 +155,12 @@ fn Appointment.plan(self, hair: Head, section: Section, margin: Margin) -> Secti
   prove every rule: Rule { rule.is_broken_in(plan) == @breaks_in(rule, hair, section) } by {
     if rule.is_broken_in(plan) { contact_breaks_rule(self, hair, plan, rule) }
     if @breaks_in(rule, hair, section) { broken_rule_has_contact(self, hair, plan, rule) }
+  }
+
+  prove every rule: Rule {
+    rule.may_be_broken_in(plan) == @touches_reach_in(rule, hair, section, margin)
+  } by {
+    reaches_meet_as_marks_do(self, hair, margin, plan, rule)
   }
 
   plan
@@ -157,6 +200,10 @@ pub fn Appointment.review(self, hair: Head, salon_rules: [Rule], margin: Margin)
   claim result.warnings.map(warning => warning.rule) == @broken_rules(hair, salon_rules)
   claim result.extra_minutes == @broken_rules(hair, salon_rules).sum(rule => rule.extra_minutes)
 
+  claim result.maybes.map(maybe => maybe.rule) == @maybe_rules(hair, salon_rules, margin)
+  claim result.minutes_in_hand
+    == time_in_hand(@broken_rules(hair, salon_rules), @maybe_rules(hair, salon_rules, margin))
+
   var plans = List<SectionPlan>()
   for section in Section.all { plans.push(@plan(hair, section, margin)) }
   prove every rule: Rule, section: Section {
@@ -172,6 +219,31 @@ pub fn Appointment.review(self, hair: Head, salon_rules: [Rule], margin: Margin)
     }
   }
 
+  prove salon_rules.filter(rule => plans.any(plan => rule.is_broken_in(plan)))
+      == @broken_rules(hair, salon_rules) by {
+    unfold @broken_rules(hair, salon_rules)
+  }
+
+  prove every rule: Rule, section: Section {
+    rule.may_be_broken_in(plans[Int(section)]) == @touches_reach_in(rule, hair, section, margin)
+  }
+
+  prove every rule in salon_rules {
+    plans.any(plan => rule.is_maybe_in(plan)) == any section: Section {
+      @touches_reach_in(rule, hair, section, margin) and not @breaks_in(rule, hair, section)
+    }
+  } by {
+    if plans.find_where(plan => rule.is_maybe_in(plan)) is some(at) {
+      prove @touches_reach_in(rule, hair, Section.all[at], margin)
+        and not @breaks_in(rule, hair, Section.all[at])
+    }
+  }
+
+  prove salon_rules.filter(rule => plans.any(plan => rule.is_maybe_in(plan)))
+      == @maybe_rules(hair, salon_rules, margin) by {
+    unfold @maybe_rules(hair, salon_rules, margin)
+  }
+
   warnings = rules.warnings(salon_rules, plans)
   extra_minutes = warnings.sum(warning => warning.rule.extra_minutes)
   maybes = rules.maybes(salon_rules, plans)
@@ -183,4 +255,30 @@ pub fn Appointment.review(self, hair: Head, salon_rules: [Rule], margin: Margin)
     .filter(rule => not warned.has(rule))
     .sum(rule => rule.extra_minutes)
   Review { plans, warnings, extra_minutes, maybes, minutes_in_hand }
+}
+
+// A service never goes on or next to hair that may have a treatment that it's ruled against, unless
+// that rule gets a warning or a MAYBE.
+pub proof fn no_reach_goes_unmentioned(
+  booked: Appointment,
+  hair: Head,
+  salon_rules: [Rule],
+  margin: Margin,
+  rule: Rule,
+  service: Service,
+  section: Section,
+  layer: Layer,
+  mm: Size,
+) {
+  spec length = booked.length_left(hair, section)
+
+  require salon_rules.has(rule), booked.services.has(service)
+  require rule.planned == service.treatment, rule.over == layer.treatment
+  require mm < length, service.lands_near(section, length, mm)
+  require hair.may_carry_on(section, booked.date, margin, layer, mm)
+
+  claim booked.broken_rules(hair, salon_rules).has(rule)
+    or booked.maybe_rules(hair, salon_rules, margin).has(rule)
+
+  prove booked.touches_reach_in(rule, hair, section, margin)
 }

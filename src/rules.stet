@@ -46,6 +46,19 @@ pub spec fn Rule.is_broken_in(self, plan: SectionPlan) -> Bool {
   }
 }
 
+// Whether some planned work touches a reach that the rule is against.
+pub spec fn Rule.may_be_broken_in(self, plan: SectionPlan) -> Bool {
+  any work in plan.planned {
+    work.layer.treatment == @planned and any mark in plan.reaches.marks {
+      mark.layer.treatment == @over and touch(work.span, mark.span)
+    }
+  }
+}
+
+pub spec fn Rule.is_maybe_in(self, plan: SectionPlan) -> Bool {
+  @may_be_broken_in(plan) and not @is_broken_in(plan)
+}
+
 fn Rule.contacts(
   self,
   section: Section,
@@ -76,6 +89,8 @@ pub fn Rule.contacts_in(self, plan: SectionPlan) -> List<Contact> {
 
 // Where planned work touches a reach that it's ruled against.
 pub fn Rule.possible_contacts_in(self, plan: SectionPlan) -> List<Contact> {
+  claim result.is_empty() == not @may_be_broken_in(plan)
+
   plan.planned.flat_map(work => @contacts(plan.section, work, plan.reaches.marks, false))
 }
 
@@ -103,6 +118,9 @@ pub fn warnings(rules: [Rule], plans: [SectionPlan]) -> List<Warning> {
 
 // It leaves out the sections where the rule has a warning.
 fn Rule.maybe(self, plans: [SectionPlan]) -> Warning? {
+  claim (result is not none) == any plan in plans { @is_maybe_in(plan) }
+  claim if result is some(maybe) { maybe.rule == self }
+
   var contacts = List<Contact>()
   for plan in plans {
     if @contacts_in(plan).is_empty() { contacts.append(@possible_contacts_in(plan)) }
@@ -112,5 +130,8 @@ fn Rule.maybe(self, plans: [SectionPlan]) -> Warning? {
 }
 
 pub fn maybes(rules: [Rule], plans: [SectionPlan]) -> List<Warning> {
+  claim result.map(maybe => maybe.rule)
+    == rules.filter(rule => plans.any(plan => rule.is_maybe_in(plan)))
+
   rules.filter_map(rule => rule.maybe(plans))
 }

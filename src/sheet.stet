@@ -173,7 +173,9 @@ fn describe_review(
   margin: Margin,
 ) -> Entry {
   claim result.is_true_to(booked.broken_rules(hair, salon_rules))
-  claim result.is_fully_checked == (checks_due(client, booked, hair, salon_rules) == 0)
+  claim result.is_fully_checked
+    == (checks_due(client, booked, hair, salon_rules) == 0
+      and booked.maybe_rules(hair, salon_rules, margin).is_empty())
 
   review = booked.review(hair, salon_rules, margin)
   doubts = doubts_about(client, booked, hair, salon_rules)
@@ -225,7 +227,9 @@ fn entry_body(client: Client, booked: Appointment, salon_rules: [Rule], margin: 
 pub fn entry(client: Client, booked: Appointment, salon_rules: [Rule], margin: Margin) -> Entry {
   claim if client.history.head_by(booked.date) returns some(hair) {
     result.is_true_to(booked.broken_rules(hair, salon_rules))
-      and result.is_fully_checked == (checks_due(client, booked, hair, salon_rules) == 0)
+      and result.is_fully_checked
+        == (checks_due(client, booked, hair, salon_rules) == 0
+          and booked.maybe_rules(hair, salon_rules, margin).is_empty())
   } else {
     not result.is_fully_checked
   }

@@ -71,3 +71,48 @@ proof fn broken_rule_has_contact(booked: Appointment, hair: Head, plan: SectionP
     }
   }
 }
+
+proof fn reaches_meet_as_marks_do(
+  booked: Appointment,
+  hair: Head,
+  margin: Margin,
+  plan: SectionPlan,
+  rule: Rule,
+) {
+  spec section = plan.section
+  spec length = booked.length_left(hair, section)
+
+  require is_plan_of(plan, booked, hair), plan.reaches.length == length
+  require every layer: Layer, mm: Int {
+    plan.reaches.carries(layer, mm)
+      == (hair.may_carry_on(section, booked.date, margin, layer, mm) and mm < length)
+  }
+
+  claim rule.may_be_broken_in(plan) == booked.touches_reach_in(rule, hair, section, margin)
+
+  prove every work in plan.planned {
+    every under in plan.reaches.marks {
+      if work.layer.treatment == rule.planned
+          and under.layer.treatment == rule.over
+          and rules.touch(work.span, under.span) {
+        booked.touches_reach_in(rule, hair, section, margin)
+      }
+    }
+  } by {
+    mm = max(under.span.from, work.span.from - 1)
+    prove plan.reaches.carries(under.layer, mm)
+  }
+
+  prove every service in booked.services {
+    every mm in 0..length {
+      every layer: Layer {
+        if service.treatment == rule.planned
+            and service.lands_near(section, length, mm)
+            and layer.treatment == rule.over
+            and hair.may_carry_on(section, booked.date, margin, layer, mm) {
+          rule.may_be_broken_in(plan)
+        }
+      }
+    }
+  }
+}
