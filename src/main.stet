@@ -155,7 +155,8 @@ fn strike_visit(edit kept: Salon, name: Str, number: Int, today: time.Date) -> T
 
 fn book(edit kept: Salon, name: Str, booked: Appointment, today: time.Date) -> Text {
   claim if succeeds {
-    kept.client(name) returns client and sheet.covers(result, client, booked, kept.rules)
+    kept.client(name) returns client
+      and sheet.covers(result, client, booked, kept.rules, kept.margin)
   }
 
   kept.book(name, booked, today)

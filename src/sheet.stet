@@ -23,6 +23,15 @@ spec fn time_line(minutes: Int) -> [u8] {
   "Book ".bytes + signed_decimal(minutes) + " min extra.".bytes
 }
 
+spec fn maybe_line(rule: Rule) -> [u8] {
+  "MAYBE    {rule.planned} over {rule.over}".bytes
+    + if rule.note.is_empty() { [] } else { ": {rule.note}".bytes }
+}
+
+spec fn in_hand_line(minutes: Int) -> [u8] {
+  "Keep ".bytes + signed_decimal(minutes) + " min in hand.".bytes
+}
+
 // Whether a text warns of each of these rules, and says how much time they take. A rule only has a
 // line break if the file was edited by hand.
 pub spec fn reports(text: [u8], broken: [Rule]) -> Bool {
@@ -32,8 +41,19 @@ pub spec fn reports(text: [u8], broken: [Rule]) -> Bool {
   }) and if minutes > 0 { says(text, time_line(minutes)) }
 }
 
-pub spec fn Entry.is_true_to(self, broken: [Rule]) -> Bool {
+// Whether it has a MAYBE for each of the possible rules, and says how much time to keep in hand.
+pub spec fn reports_maybes(text: [u8], broken: [Rule], possible: [Rule]) -> Bool {
+  opaque
+
+  minutes = appointments.time_in_hand(broken, possible)
+  (every rule in possible {
+    if is_one_line(maybe_line(rule)) { says(text, maybe_line(rule)) }
+  }) and if minutes > 0 { says(text, in_hand_line(minutes)) }
+}
+
+pub spec fn Entry.is_true_to(self, broken: [Rule], possible: [Rule]) -> Bool {
   reports(@text, broken)
+    and reports_maybes(@text, broken, possible)
     and @warnings == broken.size
     and @extra_minutes == broken.sum(rule => rule.extra_minutes)
 }
@@ -44,8 +64,16 @@ proof fn still_reports(text: [u8], part: [u8]) {
     if reports(part, broken) { reports(text, broken) }
   }
 
+  claim every broken: [Rule], possible: [Rule] {
+    if reports_maybes(part, broken, possible) { reports_maybes(text, broken, possible) }
+  }
+
   prove every broken: [Rule] {
     is_one_line(time_line(broken.sum(rule => rule.extra_minutes)))
+  }
+
+  prove every broken: [Rule], possible: [Rule] {
+    is_one_line(in_hand_line(appointments.time_in_hand(broken, possible)))
   }
 }
 
@@ -76,6 +104,8 @@ fn describe_warning(warning: Warning) -> Text {
 }
 
 fn describe_maybe(maybe: Warning) -> Text {
+  claim says(result, maybe_line(maybe.rule))
+
   untimed = Rule { ..maybe.rule, extra_minutes: 0 }
   "MAYBE    {untimed.summary()}\n{list_places(maybe.contacts)}"
 }
@@ -172,7 +202,10 @@ fn describe_review(
   salon_rules: [Rule],
   margin: Margin,
 ) -> Entry {
-  claim result.is_true_to(booked.broken_rules(hair, salon_rules))
+  claim result.is_true_to(
+    booked.broken_rules(hair, salon_rules),
+    booked.maybe_rules(hair, salon_rules, margin),
+  )
   claim result.is_fully_checked
     == (checks_due(client, booked, hair, salon_rules) == 0
       and booked.maybe_rules(hair, salon_rules, margin).is_empty())
@@ -205,6 +238,17 @@ fn describe_review(
     appears_at(parts[6], time_line(review.extra_minutes) + ['\n'], 0)
   }
 
+  proof wording.join_says_all(maybes, "")
+  prove says_all(text, parts[3]) and says_all(text, parts[7])
+  prove every at, maybe in review.maybes {
+    says(maybes[at], maybe_line(maybe.rule)) and says_all(parts[3], maybes[at])
+  }
+
+  prove is_one_line(in_hand_line(review.minutes_in_hand))
+  prove if review.minutes_in_hand > 0 {
+    appears_at(parts[7], in_hand_line(review.minutes_in_hand) + ['\n'], 0)
+  }
+
   Entry {
     text,
     warnings: review.warnings.size,
@@ -226,7 +270,10 @@ fn entry_body(client: Client, booked: Appointment, salon_rules: [Rule], margin: 
 
 pub fn entry(client: Client, booked: Appointment, salon_rules: [Rule], margin: Margin) -> Entry {
   claim if client.history.head_by(booked.date) returns some(hair) {
-    result.is_true_to(booked.broken_rules(hair, salon_rules))
+    result.is_true_to(
+      booked.broken_rules(hair, salon_rules),
+      booked.maybe_rules(hair, salon_rules, margin),
+    )
       and result.is_fully_checked
         == (checks_due(client, booked, hair, salon_rules) == 0
           and booked.maybe_rules(hair, salon_rules, margin).is_empty())
@@ -243,19 +290,28 @@ pub fn entry(client: Client, booked: Appointment, salon_rules: [Rule], margin: M
 
 pub fn long_date(date: time.Date) -> Text { zone.format("%A %-d %B %Y", date.start_of_day()) }
 
-// Whether a text reports every rule that an appointment breaks, by the client's saved visits.
-pub spec fn covers(text: [u8], client: Client, booked: Appointment, salon_rules: [Rule]) -> Bool {
+// Whether a text reports every rule that an appointment breaks or may, by the client's saved
+// visits.
+pub spec fn covers(
+  text: [u8],
+  client: Client,
+  booked: Appointment,
+  salon_rules: [Rule],
+  margin: Margin,
+) -> Bool {
   opaque
 
   if client.history.head_by(booked.date) returns some(hair) {
-    reports(text, booked.broken_rules(hair, salon_rules))
+    broken = booked.broken_rules(hair, salon_rules)
+    reports(text, broken)
+      and reports_maybes(text, broken, booked.maybe_rules(hair, salon_rules, margin))
   }
 }
 
 pub spec fn covers_day(text: [u8], kept: Salon, date: time.Date) -> Bool {
   every client in kept.clients {
     every booked in client.appointments {
-      if booked.date == date { covers(text, client, booked, kept.rules) }
+      if booked.date == date { covers(text, client, booked, kept.rules, kept.margin) }
     }
   }
 }
@@ -267,10 +323,11 @@ spec fn has_entries(
   bookings: [Appointment],
   date: time.Date,
   salon_rules: [Rule],
+  margin: Margin,
 ) -> Bool {
   every booked in bookings {
     if booked.date == date {
-      any pair in timed { covers(pair.1.text, client, booked, salon_rules) }
+      any pair in timed { covers(pair.1.text, client, booked, salon_rules, margin) }
     }
   }
 }
@@ -280,7 +337,7 @@ fn entries_for(kept: Salon, date: time.Date) -> List<Entry> {
   claim every client in kept.clients {
     every booked in client.appointments {
       if booked.date == date {
-        any each in result { covers(each.text, client, booked, kept.rules) }
+        any each in result { covers(each.text, client, booked, kept.rules, kept.margin) }
       }
     }
   }
@@ -288,13 +345,20 @@ fn entries_for(kept: Salon, date: time.Date) -> List<Entry> {
   var timed = List<(Int, Entry)>()
   for done, client in kept.clients {
     invariant every each in kept.clients[..done] {
-      has_entries(timed, each, each.appointments, date, kept.rules)
+      has_entries(timed, each, each.appointments, date, kept.rules, kept.margin)
     }
 
     spec earlier = timed
     for seen, booked in client.appointments {
       invariant earlier.is_prefix_of(timed)
-      invariant has_entries(timed, client, client.appointments[..seen], date, kept.rules)
+      invariant has_entries(
+        timed,
+        client,
+        client.appointments[..seen],
+        date,
+        kept.rules,
+        kept.margin,
+      )
 
       if booked.date == date {
         timed.push((booked.starts().1, entry(client, booked, kept.rules, kept.margin)))
@@ -326,9 +390,12 @@ pub fn for_day(kept: Salon, date: time.Date) -> Text {
   texts = entries.map(each => each.text)
   page = "{heading}{texts.join("\n")}"
   prove every at, each in entries {
-    every broken: [Rule] {
+    (every broken: [Rule] {
       if reports(each.text, broken) { reports(page, broken) }
-    }
+    })
+      and every broken: [Rule], possible: [Rule] {
+        if reports_maybes(each.text, broken, possible) { reports_maybes(page, broken, possible) }
+      }
   } by {
     still_reports(page, texts[at])
   }
