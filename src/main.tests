@@ -1,5 +1,6 @@
 // These tests run the real main on a simulated machine.
 import time
+import ./growth { Margin }
 import server/scenarios {
   CommandResult, check_all_or_nothing, check_concurrent, read_file, run_command, start_command,
   write_file,
@@ -1332,6 +1333,47 @@ test "a correction or a strike says what's probably gone, after what surely is" 
     _ = hair("visit Ann bleach perm --cut nape=200")
     expect hair("strike Ann 3").lines()[1..]
       == ["No perm is left: whole head.", "Probably no bleach is left: whole head."]
+  })
+}
+
+table Deed | arguments: Str {
+  bleach   | "visit Ann bleach:ends dye --on 2025-06-01"
+  measure  | "visit Ann --on 2026-03-01 --grown-to crown=450"
+  cut      | "visit Ann --on 2026-06-01 --cut 200"
+  too_far  | "visit Ann henna:210-220 --on 2026-06-01"
+  strike   | "strike Ann 2"
+  book     | "book Ann 2027-01-10 10:00 perm --cut front=250"
+  again    | "book Ann 2027-01-10 11:00 perm:290-300"
+  show     | "show Ann"
+  sheet    | "tomorrow"
+}
+
+type Deeds = List<Deed> where it.size <= 6
+
+// Returns the exit code and any refusal, and the lines with a length, band, warning, CHECK or time.
+fn certainties(file: Str, arguments: Str) -> (Int, Text, Set<Text>) {
+  outcome = run_command("--file {file} {arguments}")
+  lines = outcome.stdout.lines().filter(line => {
+    [" mm long", " mm  ", "WARNING", "CHECK", "min extra."].any(words => line.contains(words))
+      and not line.trim().starts_with("mm ")
+  })
+
+  // Sections may be grouped in another way, and a row's name padded to another width.
+  (outcome.exit_code, outcome.stderr, Set.of(lines.map(line => line.words().list().join(" "))))
+}
+
+test "the margin changes no length, band, warning, CHECK, refusal or time to book" (
+  deeds: Deeds,
+  margin: Margin,
+) with scenarios {
+  in_salon(() => {
+    _ = hair("rule perm --over bleach --minutes 20")
+    _ = hair("visit Ann bleach --on 2025-01-10 --cut 300")
+    write_file("other.json", read_file("salon.json") else panic("it was saved"))
+    _ = hair("margin {margin}")
+    for deed in deeds + [:book, :show] {
+      expect certainties("salon.json", deed.arguments) == certainties("other.json", deed.arguments)
+    }
   })
 }
 
