@@ -68,10 +68,6 @@ proof fn still_reports(text: [u8], part: [u8]) {
     if reports_maybes(part, broken, possible) { reports_maybes(text, broken, possible) }
   }
 
-  prove every broken: [Rule] {
-    is_one_line(time_line(broken.sum(rule => rule.extra_minutes)))
-  }
-
   prove every broken: [Rule], possible: [Rule] {
     is_one_line(in_hand_line(appointments.time_in_hand(broken, possible)))
   }

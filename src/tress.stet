@@ -60,6 +60,7 @@ fn Stop.pace_before(self, learned: Pace) -> Pace? {
     slower.growth_in(days) == hindsight.slower_growth(self, days, learned)
   } by {
     if learned.mm * @pace.days < @pace.mm * learned.days {
+      // The lemma applies in both cases, with the slower pace first.
       growth.slower_grows_less(learned, @pace, days)
     } else {
       growth.slower_grows_less(@pace, learned, days)
@@ -355,7 +356,6 @@ pub fn Tress.reaches(
   steps = steps_of(@stops, section, learned)
   var hair = Strand.untreated(length)
   for at, step in steps {
-    invariant hair.length == length
     invariant every layer: Layer, mm: Int {
       hair.carries(layer, mm) == any done in 0..at {
         reaches_from(steps[done].marks, @stops, learned, margin, done, length, layer, mm)
@@ -364,7 +364,6 @@ pub fn Tress.reaches(
 
     spec earlier = hair
     for seen, mark in step.marks {
-      invariant hair.length == length
       invariant every layer: Layer, mm: Int {
         hair.carries(layer, mm)
           == (earlier.carries(layer, mm)

@@ -15,14 +15,6 @@ proof fn lengths_balance(stops: [Stop], at: Int, later: Int, learned: Pace) {
   if at < later { lengths_balance(stops, at, later - 1, learned) }
 }
 
-proof fn cuts_only_take(stops: [Stop], at: Int, learned: Pace) {
-  require at >= 1, adds_up(stops, learned)
-  decreases stops.size - at
-  claim cut_since(stops, at, learned) >= 0
-
-  if at < stops.size { cuts_only_take(stops, at + 1, learned) }
-}
-
 // With no margin, a millimeter can only be where growth has taken it, and only if it's still there.
 proof fn reach_is_exact(stops: [Stop], learned: Pace, at: Int, was: Int, length: Int, mm: Int) {
   require 0 <= at < stops.size, adds_up(stops, learned)
@@ -35,7 +27,6 @@ proof fn reach_is_exact(stops: [Stop], learned: Pace, at: Int, was: Int, length:
     if from_tip > 0 { outlasts(stops, learned, 0, at, was, later) }
   } by {
     lengths_balance(stops, at, later, learned)
-    cuts_only_take(stops, later + 1, learned)
   }
 }
 
@@ -64,22 +55,8 @@ proof fn no_margin_adds_nothing(
     reach_is_exact(stops, learned, at, was, length, mm)
   }
 
-  prove every at, stop in stops {
-    was = length_after(stops, at, learned) - (length - mm) - cut_since(stops, at + 1, learned)
-    if mm < length
-        and hindsight.treats(stop, section, length_after(stops, at, learned), layer, was) {
-      may_reach(stops, learned, 0, at, was, length, mm)
-        and is_in_reach(stops, section, learned, 0, length, layer, mm)
-    }
-  }
-
   prove is_in_reach(stops, section, learned, 0, length, layer, mm)
     == was_treated(stops, section, learned, layer, length - mm)
-}
-
-proof fn more_percent_is_more(small: Int, large: Int, mm: Int) {
-  require small <= large, mm >= 0
-  claim growth.percent_of(small, mm) <= growth.percent_of(large, mm)
 }
 
 proof fn reach_widens(
@@ -100,19 +77,6 @@ proof fn reach_widens(
 
   last = stops.size - 1
   lengths_balance(stops, at, last, learned)
-  more_percent_is_more(
-    small,
-    large,
-    unmeasured_between(stops, at, last, learned) + (length - length_after(stops, last, learned)),
-  )
-  prove every later in at + 1..stops.size {
-    if outlasts(stops, learned, small, at, was, later) {
-      outlasts(stops, learned, large, at, was, later)
-    }
-  } by {
-    lengths_balance(stops, at, later, learned)
-    more_percent_is_more(small, large, unmeasured_between(stops, at, later, learned))
-  }
 }
 
 proof fn reaches_widen(
