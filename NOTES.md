@@ -1,7 +1,9 @@
 # Notes
 
 ## Open questions
-None.
+- Should a rule over a dropped treatment stay while a client has had that treatment? For now it
+  does, though the ticket's example only shows such a rule going. Her hair may still have the
+  treatment, so the rule is still of use, and without it she'd lose a warning (rules 4 and 13).
 
 ## Rules that must always hold
 1. Every millimeter of a section, from the scalp to the tip, is in exactly one band.
@@ -21,6 +23,10 @@ None.
 13. A planned service that touches a reach that it's ruled against always gets a WARNING or a MAYBE.
 14. Every band lies within its reach, and a larger margin never shrinks a reach.
 15. The margin never changes a length, band, WARNING, CHECK, refusal or extra time to book.
+16. A dropped treatment can't be booked until it's added again.
+17. Dropping a treatment never changes a rule that doesn't name it.
+18. Dropping a treatment changes no visit or booking, and takes no WARNING or MAYBE from an
+    appointment for today or later.
 
 ## Other rules
 - A visit that was entered by mistake can be struck out or corrected, and rule 2 doesn't keep its
@@ -36,6 +42,13 @@ None.
   spelling reaches the one who was added first.
 - `treatments` refuses a new name that has one of those ignored characters. One that's already
   listed can still be named there, and in rules, visits and bookings.
+- `drop-treatment` is refused if a booking for today or later has the treatment, even one that's
+  already recorded. If an edited list spells the treatment in several ways, they all go.
+- A dropped treatment's rules go with it, but for a rule about another treatment over it while any
+  standing visit has it. That holds even if it seems to be cut off, since a measurement, a
+  correction or a wider margin can bring it back. A struck-out visit or a past booking keeps no rule.
+- A rule that stays can be dropped, but can't be set again until its treatment is listed.
+- A correction can keep a dropped treatment that its visit already has, but can't add one.
 - A length is at most 10,000 mm, and a rule's extra time at most 24 hours.
 - A section's own length wins over a whole-head one. Of two for the same section, the last wins.
 - The rate is all the measured growth over all the measured days, once those come to 28. Each visit
@@ -78,9 +91,12 @@ None.
   both is reported as damaged, and the message names the pair.
 - A file is damaged too if a rule, a standing visit or any booking names a treatment that isn't in
   its list, and the message names it. A rule has to spell it exactly as the list does. A service is
-  read in lower case, and what's struck out isn't checked.
+  read in lower case, and what's struck out isn't checked. The file also remembers, as `dropped`,
+  each treatment that a visit or a booking had when it was dropped. Those can be named too, except
+  as a rule's planned treatment.
 - If the list was edited so that a rule can say "Perm", that rule would never match a service. So
   `treatments` refuses to add "perm", and a file that lists both is damaged, until the rule is mended.
+  So is one that has "perm" as dropped.
 - A planned service is also checked against those listed before it in the same appointment.
 - Each application of a treatment to a section has a reach: where it went on, moved outward by all
   growth since, and widened by the slack at both ends, as far as the tip.
