@@ -21,6 +21,9 @@ pub type Salon {
   pub readonly rules: List<Rule> = [],
   pub readonly clients: List<Client> = [],
   pub readonly margin: Margin = 0,
+
+  // Treatments that are off the list, but that visits or bookings had when they were dropped.
+  dropped: List<Text> = [],
 }
   // There's just one rule for a pair of treatments, so its time can't be counted twice.
   // allow(slow-guard): The rules are typed in one at a time, so there are few.
@@ -28,16 +31,18 @@ pub type Salon {
     every other in @rules[..at] { other.planned != rule.planned or other.over != rule.over }
   }
 
-  // Only listed treatments are named, since any other would silently match nothing. Reading a file
-  // tests these claims too, and storage.stet says what broke one.
+  // Only listed or dropped treatments are named, since any other would silently match nothing.
+  // Reading a file tests these claims too, and storage.stet says what broke one.
   // allow(slow-guard): The treatments are typed in too, so there are few to look through.
-  claim every rule in @rules { @treatments.has(rule.planned) and @treatments.has(rule.over) }
+  claim every rule in @rules {
+    @treatments.has(rule.planned) and (@treatments.has(rule.over) or @dropped.has(rule.over))
+  }
 
   // allow(slow-guard): The same.
   claim every client in @clients {
     (every entry in client.history.entries {
-      if entry.visit is some(visit) { are_listed(visit.services, @treatments) }
-    }) and every booked in client.appointments { are_listed(booked.services, @treatments) }
+      if entry.visit is some(visit) { are_known(visit.services, @treatments, @dropped) }
+    }) and every booked in client.appointments { are_known(booked.services, @treatments, @dropped) }
   }
 
   claim every method except [set_rule, drop_rule] { @rules == old @rules }
@@ -59,8 +64,12 @@ pub type Salon {
 
 pub Salon is Json { is_saved = true }
 
-fn are_listed(named: [Service], treatments: [Text]) -> Bool {
+spec fn are_listed(named: [Service], treatments: [Text]) -> Bool {
   named.all(service => treatments.has(service.treatment))
+}
+
+fn are_known(named: [Service], treatments: [Text], dropped: [Text]) -> Bool {
+  named.all(service => treatments.has(service.treatment) or dropped.has(service.treatment))
 }
 
 pub fn Salon.empty() -> Salon { Salon {} }
@@ -76,14 +85,16 @@ pub fn Salon.add_treatment(edit self, typed: Str) {
   }
 
   @treatments.push_unique(name)
+  @dropped.retain(other => other != name)
   @check_spellings()
 }
 
 // An edited list may spell a treatment as no service does. A rule with that spelling is harmless
-// until the usual one is listed too, since only then can the treatment be used.
+// until the usual one is listed or dropped too, since only then can a service have the treatment.
 pub fn Salon.check_spellings(self) {
   for name in @rules.flat_map(rule => [rule.planned, rule.over]) {
-    if services.treatment_name(name) is some(usual) and usual != name and @treatments.has(usual) {
+    usual = services.treatment_name(name) else continue
+    if usual != name and (@treatments.has(usual) or @dropped.has(usual)) {
       fail Refused {
         message: "a rule names \"{name}\", so it can't match a service, which is spelled \"{usual}\"",
       }

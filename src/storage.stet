@@ -13,18 +13,21 @@ data Rejected {
   rules: List<Rule> = [],
   clients: List<Client> = [],
   margin: Margin = 0,
+  dropped: List<Text> = [],
 }
 
 Rejected is Json
 
-fn Rejected.unlisted(self, place: Str, names: [Text]) -> Text? {
-  name = try names.first_where(name => not @treatments.has(name))
+fn unlisted(place: Str, names: [Text], allowed: [Text]) -> Text? {
+  name = try names.first_where(name => not allowed.has(name))
   "{place} names \"{name}\", which isn't in the list of treatments"
 }
 
 fn Rejected.fault(self) -> Text? {
+  known = @treatments + @dropped
   for at, rule in @rules {
-    if @unlisted("a rule", [rule.planned, rule.over]) is some(fault) { return fault }
+    if unlisted("a rule", [rule.planned], @treatments) is some(fault) { return fault }
+    if unlisted("a rule", [rule.over], known) is some(fault) { return fault }
     if @rules[..at].any(other => other.planned == rule.planned and other.over == rule.over) {
       return "there are two rules about {rule.planned} over {rule.over}"
     }
@@ -33,13 +36,14 @@ fn Rejected.fault(self) -> Text? {
   for client in @clients {
     for each in client.history.by_date() {
       names = each.visit.services.map(service => service.treatment)
-      if @unlisted("{client.name}'s visit {each.number}", names) is some(fault) { return fault }
+      place = "{client.name}'s visit {each.number}"
+      if unlisted(place, names, known) is some(fault) { return fault }
     }
 
     for booked in client.appointments {
       names = booked.services.map(service => service.treatment)
       place = "{client.name}'s booking for {booked.date} {booked.clock_time()}"
-      if @unlisted(place, names) is some(fault) { return fault }
+      if unlisted(place, names, known) is some(fault) { return fault }
     }
   }
 

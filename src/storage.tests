@@ -16,6 +16,7 @@ type Few<T> = List<T> where it.size <= 2
 
 data Edited {
   unlisted: Few<Name>,
+  dropped: Few<Name>,
   rules: Few<(Name, Name)>,
   visits: Few<Few<Name>>,
   struck_out: Few<Name>,
@@ -25,6 +26,8 @@ data Edited {
 fn Edited.listed(self) -> List<Name> {
   Name.all.filter(name => name != :capital and not @unlisted.has(name))
 }
+
+fn Edited.remembered(self) -> List<Name> { @dropped.filter(name => name != :capital) }
 
 fn quoted(names: [Name]) -> List<Text> { names.map(name => name.typed) }
 
@@ -42,14 +45,15 @@ fn Edited.file(self) -> Text {
     + @visits.map(names => "\{\"visit\":\{{work_on("2026-01-01", names)}}}")
   bookings = @bookings.map(names => "\{{work_on("2026-06-01", names)},\"time\":\"10:00:00\"}")
   ann = "\{\"name\":\"Ann\",\"history\":\{\"entries\":[{entries.join(",")}]},\"appointments\":[{bookings.join(",")}]}"
-  "\{\"treatments\":{json.encode(quoted(@listed()))},\"rules\":[{rules.join(",")}],\"clients\":[\{\"name\":\"Bo\"},{ann}]}"
+  "\{\"treatments\":{json.encode(quoted(@listed()))},\"dropped\":{json.encode(quoted(@remembered()))},\"rules\":[{rules.join(",")}],\"clients\":[\{\"name\":\"Bo\"},{ann}]}"
 }
 
 // The words that a message could name the file's faults by.
 fn Edited.faults(self) -> List<Text> {
-  in_rules = @rules.flat_map(((planned, over)) => quoted([planned, over]))
+  planned = quoted(@rules.map(rule => rule.0))
+  over = quoted(@rules.map(rule => rule.1))
   in_services = (@visits + @bookings).flat_map(names => names.map(name => Text(name.meant)))
-  var faults = (in_rules + in_services)
+  var faults = (planned + (over + in_services).filter(name => not quoted(@remembered()).has(name)))
     .filter(name => not quoted(@listed()).has(name))
     .map(name => "\"{name}\"")
   if @rules is [first, second] and first == second {
@@ -92,4 +96,11 @@ test "however a rule and the list are spelled, work against the rule is refused 
   }
 
   expect sheet.for_day(kept, date).contains("WARNING")
+}
+
+test "a rule isn't lost to a second spelling of a dropped treatment" {
+  saved =
+    `{"treatments":["dye","Perm"],"dropped":["perm"],"rules":[{"planned":"dye","over":"Perm"}]}`
+  expect decode(saved) fails Unusable { .. }
+  expect decode(saved.replace(`"over":"Perm"`, `"over":"perm"`)).rules.size == 1
 }
