@@ -27,6 +27,8 @@ Options is cli.Cli { command as "COMMAND" }
 
 type Command =
   | treatments(names: List<Text>)  // list the treatments, after adding any that are named
+  // take a treatment off the list, with the rules that are then of no use
+  | drop_treatment(name: Text)
   | rule(treatment: Text, RuleOptions)  // warn whenever one treatment is planned over another
   | drop_rule(treatment: Text, DropRuleOptions)  // stop warning of that
   | rules  // list the rules
@@ -90,6 +92,11 @@ fn add_treatments(edit kept: Salon, names: [Text]) -> Text {
   as_lines(kept.treatments)
 }
 
+fn drop_treatment(edit kept: Salon, name: Str, today: time.Date) -> Text {
+  dropped = kept.drop_treatment(name, today)
+  "Dropped {dropped.name}.\n" + dropped.rules.map(rule => describe_dropped_rule(rule)).join("")
+}
+
 fn set_rule(edit kept: Salon, treatment: Str, options: RuleOptions) -> Text {
   rule = Rule {
     planned: unicode.name_key(treatment),
@@ -102,9 +109,10 @@ fn set_rule(edit kept: Salon, treatment: Str, options: RuleOptions) -> Text {
   "Will warn of {rule.summary()}\n"
 }
 
+fn describe_dropped_rule(rule: Rule) -> Text { "Won't warn of {rule.summary()}\n" }
+
 fn drop_rule(edit kept: Salon, treatment: Str, over: Str) -> Text {
-  rule = kept.drop_rule(unicode.name_key(treatment), unicode.name_key(over))
-  "Won't warn of {rule.summary()}\n"
+  describe_dropped_rule(kept.drop_rule(unicode.name_key(treatment), unicode.name_key(over)))
 }
 
 fn describe_margin(kept: Salon) -> Text { "Margin: {kept.margin}% of unmeasured growth.\n" }
@@ -187,6 +195,8 @@ fn run(file: Path, command: Command, today: time.Date) -> Text {
   match command {
     :treatments([]) => as_lines(storage.load(file).treatments)
     :treatments(names) => storage.change(file, (edit kept) => add_treatments(edit kept, names))
+    :drop_treatment(name) =>
+      storage.change(file, (edit kept) => drop_treatment(edit kept, name, today))
     :rule(name, options) => storage.change(file, (edit kept) => set_rule(edit kept, name, options))
     :drop_rule(name, options) =>
       storage.change(file, (edit kept) => drop_rule(edit kept, name, options.over))

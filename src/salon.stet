@@ -45,7 +45,7 @@ pub type Salon {
     }) and every booked in client.appointments { are_known(booked.services, @treatments, @dropped) }
   }
 
-  claim every method except [set_rule, drop_rule] { @rules == old @rules }
+  claim every method except [set_rule, drop_rule, drop_treatment] { @rules == old @rules }
   claim every method except [set_margin] { @margin == old @margin }
 
   // Nobody loses a visit, unless it's to a correction.
@@ -89,6 +89,58 @@ pub fn Salon.add_treatment(edit self, typed: Str) {
   @check_spellings()
 }
 
+// A treatment's name as it was listed, and the rules that went with it.
+pub data Dropped { name: Text, rules: List<Rule> }
+
+pub fn Salon.drop_treatment(edit self, typed: Str, today: time.Date) -> Dropped {
+  // An edited list may have several, and any that stayed could still be booked.
+  key = unicode.name_key(typed)
+  spellings = @treatments.filter(listed => unicode.name_key(listed) == key)
+  name = spellings.first() else fail not_listed(key)
+  for spelling in spellings { @check_not_booked(spelling, today) }
+
+  applied = spellings.filter(spelling => @was_applied(spelling))
+  on_record = spellings.filter(spelling => applied.has(spelling) or @was_booked(spelling))
+  gone = @rules.filter(rule => is_of_no_use(rule, spellings, applied))
+  @rules.retain(rule => not is_of_no_use(rule, spellings, applied))
+  @dropped.append(on_record)
+  @treatments.retain(listed => not spellings.has(listed))
+  Dropped { name, rules: gone }
+}
+
+// A rule over a treatment that a client has had is still of use, since it may be on her hair.
+fn is_of_no_use(rule: Rule, dropping: [Text], applied: [Text]) -> Bool {
+  dropping.has(rule.planned) or (dropping.has(rule.over) and not applied.has(rule.over))
+}
+
+fn has_treatment(named: [Service], name: Str) -> Bool {
+  named.any(service => service.treatment == name)
+}
+
+fn Salon.was_applied(self, name: Str) -> Bool {
+  @clients.any(client => {
+    client.history.entries.any(
+      entry => entry.visit is some(visit) and has_treatment(visit.services, name)
+    )
+  })
+}
+
+fn Salon.was_booked(self, name: Str) -> Bool {
+  @clients.any(client => client.appointments.any(booked => has_treatment(booked.services, name)))
+}
+
+fn Salon.check_not_booked(self, name: Str, today: time.Date) {
+  for client in @clients {
+    for booked in client.appointments {
+      if booked.date >= today and has_treatment(booked.services, name) {
+        fail Refused {
+          message: "{client.name} is booked for {name} on {booked.date} {booked.clock_time()}; cancel that first",
+        }
+      }
+    }
+  }
+}
+
 // An edited list may spell a treatment as no service does. A rule with that spelling is harmless
 // until the usual one is listed or dropped too, since only then can a service have the treatment.
 pub fn Salon.check_spellings(self) {
@@ -102,12 +154,14 @@ pub fn Salon.check_spellings(self) {
   }
 }
 
-fn Salon.check_treatment(self, name: Str) {
-  if not @treatments.any(known => known == name) {
-    fail Refused {
-      message: "{name} isn't one of the salon's treatments; `hair treatments` lists and adds them",
-    }
+fn not_listed(name: Str) -> Refused {
+  Refused {
+    message: "{name} isn't one of the salon's treatments; `hair treatments` lists and adds them",
   }
+}
+
+fn Salon.check_treatment(self, name: Str) {
+  if not @treatments.any(known => known == name) { fail not_listed(name) }
 }
 
 // Replaces any rule about the same two treatments, so that their time isn't counted twice.
