@@ -1469,6 +1469,17 @@ test "a dropped treatment stays on the hair, and is still warned of" with scenar
   })
 }
 
+test "a correction can keep its visit's dropped treatment, but can't add one" with scenarios {
+  with_long_list(() => {
+    _ = hair("drop-treatment bleach")
+    expect hair("visit Ann bleach:ends --instead-of 1 --cut 240")
+      == "Ann, visit 1: 2026-03-02  cut to 240 mm (whole head); bleach:ends\n"
+    expect refusal("visit Ann bleach dye --instead-of 2").starts_with("bleach isn't one of")
+    _ = hair("visit Ann --instead-of 1 --cut 240")
+    expect refusal("visit Ann bleach --instead-of 1 --cut 240").starts_with("bleach isn't one of")
+  })
+}
+
 test "a rule stays for a treatment that only seems to be cut off" with scenarios {
   with_margin(() => {
     _ = hair("margin 0")

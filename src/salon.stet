@@ -270,15 +270,23 @@ pub fn Client.visit(self, number: Int) -> Visit {
     else fail Refused { message: "{@name} has no visit {number}; `hair show` lists them" }
 }
 
-fn Salon.check_visit(self, visit: Visit, today: time.Date) {
-  claim if succeeds { are_listed(visit.services, @treatments) }
+// A correction may keep what its visit `had`, or mending a length would take a dropped treatment
+// off the hair.
+fn Salon.check_visit(self, visit: Visit, today: time.Date, had: [Service]) {
+  claim if succeeds {
+    every service in visit.services {
+      @treatments.has(service.treatment) or has_treatment(had, service.treatment)
+    }
+  }
 
   if visit.date > today { fail Refused { message: "{visit.date} hasn't come yet" } }
   if visit.grown_to.is_empty() and visit.cut.is_empty() and visit.services.is_empty() {
     fail Refused { message: "a visit needs a service, --cut or --grown-to" }
   }
 
-  for service in visit.services { @check_treatment(service.treatment) }
+  for service in visit.services {
+    if not has_treatment(had, service.treatment) { @check_treatment(service.treatment) }
+  }
 }
 
 // A first visit's --grown-to is only a length. With a visit before it, it would say that nobody had
@@ -327,7 +335,7 @@ pub fn Salon.record(edit self, name: Str, take visit: Visit, today: time.Date) -
     @clients[at].history.keeps_first_measurement((old @clients)[at].history, result)
   }
 
-  @check_visit(visit, today)
+  @check_visit(visit, today, had: [])
   edit client = @clients[@client_index(name)]
   refuse_before_first_measurement(client.history, client.history.entries.size + 1, visit.date)
   is_lenient = client.history.needs_leniency()
@@ -356,9 +364,10 @@ pub fn Salon.correct(edit self, name: Str, number: Int, take correction: Visit?,
     @clients[at].history.keeps_first_measurement((old @clients)[at].history, number)
   }
 
-  if correction is some(visit) { @check_visit(visit, today) }
-  edit client = @clients[@client_index(name)]
-  _ = client.visit(number)
+  index = @client_index(name)
+  mistaken = @clients[index].visit(number)
+  if correction is some(visit) { @check_visit(visit, today, had: mistaken.services) }
+  edit client = @clients[index]
   if correction is some(visit) {
     refuse_before_first_measurement(client.history, number, visit.date)
   }
