@@ -1611,6 +1611,21 @@ test "two commands at once act as if one ran after the other" (
   in_salon(() => check_concurrent(first.arguments, second.arguments))
 }
 
+test "a drop and a use of its treatment at once act as if one ran after the other" with scenarios {
+  in_salon(() => {
+    _ = hair("rule perm --over bleach")
+    check_concurrent(
+      "drop-treatment bleach",
+      each(
+        "book Ann 2027-01-10 10:00 bleach",
+        "visit Ann bleach --cut 300",
+        "rule dye --over bleach",
+        "drop-treatment bleach",
+      ),
+    )
+  })
+}
+
 test "whatever fails, a change is saved whole or not at all" with scenarios {
   in_salon(() => check_all_or_nothing("visit Ann bleach --on 2024-01-01 --cut 300"))
 }

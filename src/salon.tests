@@ -1,4 +1,5 @@
 import ./services { Length, Section, Service }
+import ./sheet
 import ./strand { Mark }
 
 type Product = bleach | henna | perm
@@ -135,6 +136,103 @@ test "a visit is refused just when it would come before another's first --grown-
       kept = changed
       model = wanted
     }
+  }
+}
+
+type Step =
+  | add(Product)
+  | drop(Product)
+  | rule(Product, over: Product)
+  | visit(Product)
+  | book(Product, days_ahead: Days)
+  | next_day
+
+data ListModel {
+  listed: List<Product>,
+  rules: List<(Product, Product)> = [],
+  applied: List<Product> = [],
+  booked: List<(Product, time.Date)> = [],
+}
+
+// Returns whether the step is allowed.
+fn ListModel.follow(edit self, step: Step, today: time.Date) -> Bool {
+  match step {
+    :add(product) => @listed.push_unique(product)
+    :drop(product) => {
+      if not @listed.has(product) { return false }
+      if @booked.any(((what, date)) => what == product and date >= today) { return false }
+      @listed.retain(other => other != product)
+      @rules.retain(((planned, _)) => planned != product)
+      if not @applied.has(product) { @rules.retain(((_, over)) => over != product) }
+    }
+    :rule(planned, over) => {
+      if not @listed.has(planned) or not @listed.has(over) { return false }
+      @rules.push_unique((planned, over))
+    }
+    :visit(product) => {
+      if not @listed.has(product) { return false }
+      @applied.push(product)
+    }
+    :book(product, days_ahead) => {
+      if not @listed.has(product) { return false }
+      @booked.push((product, later(today, days_ahead)))
+    }
+    :next_day => {}
+  }
+
+  true
+}
+
+fn later(date: time.Date, days: Int) -> time.Date {
+  date.plus_days(days) else panic("it's in range")
+}
+
+fn Salon.follow(edit self, step: Step, today: time.Date) {
+  cut = Map.of(Section.all, section => (section, Length(300)))
+  match step {
+    :add(product) => @add_treatment(product.name)
+    :drop(product) => _ = @drop_treatment(product.name, today)
+    :rule(planned, over) => @set_rule(Rule { planned: planned.name, over: over.name })
+    :visit(product) =>
+      _ = @record("Ann", Visit { date: today, cut, services: all_over(product.name) }, today)
+    :book(product, days_ahead) => {
+      minutes = @client("Ann").appointments.size
+      start = time.TimeOfDay { hour: minutes / 60, minute: minutes % 60, second: 0, ms: 0 }
+      date = later(today, days_ahead)
+      @book("Ann", Appointment { date, time: start, services: all_over(product.name) }, today)
+    }
+    :next_day => {}
+  }
+}
+
+fn Salon.alerts_from(self, today: time.Date) -> List<Text> {
+  sheets = [0, 1, 2].map(days => sheet.for_day(self, later(today, days))).join("")
+  sheets.lines().filter(line => line.contains(" over ")).map(line => Text(line))
+}
+
+type Steps = List<Step> where it.size <= 30
+
+test "the list agrees with a plain model, and a drop loses no warning that's still to come" (
+  steps: Steps,
+) {
+  var kept = stocked(), model = ListModel { listed: copy Product.all }, today = opening_day
+  kept.set_margin(50)
+  _ = kept.add_client("Bo")
+  _ = kept.add_client("Ann")
+  for step in steps {
+    before = copy kept
+    if model.follow(step, today) {
+      kept.follow(step, today)
+    } else {
+      expect kept.follow(step, today) fails Refused { .. }
+    }
+
+    kept = json.decode_saved<Salon>(json.encode(kept))
+    expect kept.treatments == model.listed.map(product => Text(product.name))
+    expect kept.rules
+      == model.rules.map(((planned, over)) => Rule { planned: planned.name, over: over.name })
+    if step is :drop(_) { expect kept.alerts_from(today) == before.alerts_from(today) }
+    if step is :next_day { today = later(today, 1) }
   }
 }
 

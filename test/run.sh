@@ -23,6 +23,7 @@ expect_text() {
 expect_exit 3 hair tomorrow
 expect_exit 0 hair --help
 expect_text out usage
+expect_text out 'drop-treatment NAME'
 
 expect_exit 0 hair treatments bleach dye perm
 expect_exit 0 hair rule perm --over bleach --minutes 20

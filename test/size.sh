@@ -38,3 +38,11 @@ grep -q '101 appointments, 101 warnings, 1010 min extra to book' sheet
 grep -q '(maybe ' page
 "$PROGRAM" visit Rapunzel --on 2026-04-01 --cut 0 | grep -q 'No bleach or dye is left'
 echo "with the widest margin, those and setting it took $(( $(date +%s) - start )) s"
+
+start=$(date +%s)
+"$PROGRAM" treatments blech > /dev/null
+"$PROGRAM" drop-treatment blech | grep -q 'Dropped blech.'
+"$PROGRAM" drop-treatment dye | grep -q 'Dropped dye.'
+"$PROGRAM" day 2027-01-10 > sheet
+grep -q '101 appointments, 100 warnings, 1000 min extra to book' sheet
+echo "adding a treatment, dropping two and a sheet took $(( $(date +%s) - start )) s"
