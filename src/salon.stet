@@ -45,6 +45,7 @@ pub type Salon {
     }) and every booked in client.appointments { are_known(booked.services, @treatments, @dropped) }
   }
 
+  claim every method except [add_treatment, drop_treatment] { @treatments == old @treatments }
   claim every method except [set_rule, drop_rule, drop_treatment] { @rules == old @rules }
   claim every method except [set_margin] { @margin == old @margin }
 
@@ -75,6 +76,11 @@ fn are_known(named: [Service], treatments: [Text], dropped: [Text]) -> Bool {
 pub fn Salon.empty() -> Salon { Salon {} }
 
 pub fn Salon.add_treatment(edit self, typed: Str) {
+  // No other treatment comes back with it.
+  claim every listed in @treatments {
+    (old @treatments).has(listed) or listed == unicode.name_key(typed)
+  }
+
   name = services.treatment_name(typed) else fail Refused {
     message: "a treatment's name is one word with no : , or @, unlike \"{typed}\"",
   }
@@ -92,7 +98,60 @@ pub fn Salon.add_treatment(edit self, typed: Str) {
 // A treatment's name as it was listed, and the rules that went with it.
 pub data Dropped { name: Text, rules: List<Rule> }
 
+spec fn Salon.is_listed_as(self, listed: Str, typed: Str) -> Bool {
+  @treatments.has(listed) and unicode.name_key(listed) == unicode.name_key(typed)
+}
+
+spec fn Salon.has_visit_with(self, name: Str) -> Bool {
+  any client in @clients {
+    any entry in client.history.entries {
+      entry.visit is some(visit) and any service in visit.services { service.treatment == name }
+    }
+  }
+}
+
+spec fn Salon.has_booking_from(self, name: Str, date: time.Date) -> Bool {
+  any client in @clients {
+    any booked in client.appointments {
+      booked.date >= date and any service in booked.services { service.treatment == name }
+    }
+  }
+}
+
+// Whether a rule goes when this treatment is dropped.
+spec fn Salon.goes_with(self, rule: Rule, typed: Str) -> Bool {
+  @is_listed_as(rule.planned, typed)
+    or (@is_listed_as(rule.over, typed) and not @has_visit_with(rule.over))
+}
+
 pub fn Salon.drop_treatment(edit self, typed: Str, today: time.Date) -> Dropped {
+  spec was = old self
+
+  claim succeeds
+    == ((any listed in was.treatments { was.is_listed_as(listed, typed) })
+      and every listed in was.treatments {
+        if was.is_listed_as(listed, typed) { not was.has_booking_from(listed, today) }
+      })
+
+  claim if fails { identical(self, was) }
+  claim identical(@clients, was.clients)
+  claim if succeeds {
+    was.is_listed_as(result.name, typed)
+      and @treatments == was.treatments.filter(listed => not was.is_listed_as(listed, typed))
+      and @rules == was.rules.filter(rule => not was.goes_with(rule, typed))
+      and result.rules == was.rules.filter(rule => was.goes_with(rule, typed))
+  }
+
+  // A rule that doesn't name the treatment is left alone.
+  claim every rule in was.rules {
+    @rules.has(rule) or was.is_listed_as(rule.planned, typed) or was.is_listed_as(rule.over, typed)
+  }
+
+  // Work that can still be booked loses no rule against what any client has had.
+  claim every rule in was.rules {
+    if @treatments.has(rule.planned) and was.has_visit_with(rule.over) { @rules.has(rule) }
+  }
+
   // An edited list may have several, and any that stayed could still be booked.
   key = unicode.name_key(typed)
   spellings = @treatments.filter(listed => unicode.name_key(listed) == key)
@@ -101,9 +160,15 @@ pub fn Salon.drop_treatment(edit self, typed: Str, today: time.Date) -> Dropped 
 
   applied = spellings.filter(spelling => @was_applied(spelling))
   on_record = spellings.filter(spelling => applied.has(spelling) or @was_booked(spelling))
+  prove every rule in @rules {
+    is_of_no_use(rule, spellings, applied) == was.goes_with(rule, typed)
+  }
+
   gone = @rules.filter(rule => is_of_no_use(rule, spellings, applied))
   @rules.retain(rule => not is_of_no_use(rule, spellings, applied))
   @dropped.append(on_record)
+  prove every spelling in applied { @dropped.has(spelling) }
+  prove every other in was.dropped { @dropped.has(other) }
   @treatments.retain(listed => not spellings.has(listed))
   Dropped { name, rules: gone }
 }
@@ -118,6 +183,8 @@ fn has_treatment(named: [Service], name: Str) -> Bool {
 }
 
 fn Salon.was_applied(self, name: Str) -> Bool {
+  claim result == @has_visit_with(name)
+
   @clients.any(client => {
     client.history.entries.any(
       entry => entry.visit is some(visit) and has_treatment(visit.services, name)
@@ -130,6 +197,8 @@ fn Salon.was_booked(self, name: Str) -> Bool {
 }
 
 fn Salon.check_not_booked(self, name: Str, today: time.Date) {
+  claim fails == @has_booking_from(name, today)
+
   for client in @clients {
     for booked in client.appointments {
       if booked.date >= today and has_treatment(booked.services, name) {
@@ -318,6 +387,7 @@ spec fn changes_one_history(was: [Client], now: [Client], at: Int) -> Bool {
 
 // Returns the visit's number.
 pub fn Salon.record(edit self, name: Str, take visit: Visit, today: time.Date) -> Int {
+  claim if succeeds { are_listed((old visit).services, @treatments) }
   claim if succeeds {
     (old self).find_client(name) is some(at)
       and changes_one_history(old @clients, @clients, at)
@@ -348,6 +418,16 @@ pub fn Salon.record(edit self, name: Str, take visit: Visit, today: time.Date) -
 
 // With no correction, the visit is struck out.
 pub fn Salon.correct(edit self, name: Str, number: Int, take correction: Visit?, today: time.Date) {
+  // It can keep a dropped treatment, but can't add one.
+  claim if succeeds and old correction is some(visit) {
+    (old self).find_client(name) is some(at)
+      and (old @clients)[at].history.visit(number) is some(mistaken)
+      and every service in visit.services {
+        @treatments.has(service.treatment)
+          or any kept in mistaken.services { kept.treatment == service.treatment }
+      }
+  }
+
   claim if succeeds {
     (old self).find_client(name) is some(at)
       and changes_one_history(old @clients, @clients, at)
@@ -380,6 +460,7 @@ pub fn Salon.correct(edit self, name: Str, number: Int, take correction: Visit?,
 }
 
 pub fn Salon.book(edit self, name: Str, take booked: Appointment, today: time.Date) {
+  claim if succeeds { are_listed((old booked).services, @treatments) }
   claim if succeeds {
     (old self).find_client(name) is some(at)
       and is_permutation(@clients[at].appointments, (old @clients)[at].appointments + [old booked])
