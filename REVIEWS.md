@@ -56,3 +56,65 @@ The limits in README.md that you've settled behave as it says. Those that can al
 warnings." are a rate that speeds up again, the last millimeter, a bare head, a walk-in
 (`bleach:roots@front` clears the CHECK for a whole-head booking), growth up to a `--grown-to` that
 counts as even and exact, and saved twins.
+
+## 2027-01-09, at 83f06a8: one small bug
+
+**What I tried,** on the built program, where the review above didn't look:
+- I built the six earlier versions, and saved 67,000 random histories with them, some passing
+  through each version in turn. All of them opened and added up, also on each visit's day, and took
+  a booking and a new cut. None hit README.md's rare first-version history, so that's still untried.
+- 4,000 random sheets and their clients' pages, with hair of 0 to 10,000 mm. The rulers, shades,
+  treatment rows and `!` marks agreed with the printed millimeters, and the totals with the entries.
+  The entries were in order of time, and "No warnings" came just when there was nothing else to say.
+- Closed standard streams, a save that can't be written, too few file descriptors, a file's
+  permissions, a link to a missing file, and odd command lines. Nothing that was saved was lost.
+- A name with each of 2,927 cased letters, looked up in Unicode's default upper, lower and title
+  case. Only the Turkish `ı` failed.
+- 50,000 clients (176 MB), and 5,000 clients with 2,000 treatments and 1,600 rules. No command took
+  over 2 s.
+
+### Bug: a Turkish name in capitals is a second client, whose perm gets no warning
+
+```sh
+hair treatments bleach dye perm
+hair rule perm --over bleach --minutes 20
+hair client 'Ayşe Yılmaz'
+hair visit 'Ayşe Yılmaz' bleach --on 2026-11-01 --cut 300
+hair visit 'AYŞE YILMAZ' dye --cut 300
+```
+
+**The right answer** is to record her second visit. NOTES.md says that "names of clients and
+treatments match whatever their case", and YILMAZ is Yılmaz in capitals.
+
+**The program** exits with 1: "there's no client named AYŞE YILMAZ; `hair client` adds one". If the
+desk does that, it's accepted. After the same visit, `book 'AYŞE YILMAZ' 2027-01-10 10:00 perm` says
+"No warnings.", though she was bleached ten weeks ago.
+
+Likewise `ipek` doesn't find `İpek`, and can be added beside her. With `kına` listed,
+`drop-treatment KINA` is refused as not listed, and `treatments KINA` adds `kina`, with no rules.
+
+### For the owner to decide
+
+Each of these follows README.md and NOTES.md, so I don't count it as a bug. They were run on
+2027-01-09, in a salon with `perm --over bleach`. The worst are first.
+
+1. **A rate of 0 gets no CHECK, and turns the margin off.** Enter `bleach:roots --on 2025-06-01
+   --cut 300`, and then `--on 2025-07-01 --grown-to front=300`, as for a fringe that was trimmed at
+   home. Her whole head now "grows 0 mm in 30 days", and the bleach is still at 0-30 mm after 19
+   months. `perm:200-300` gets "No warnings.", even with a margin of 50. Without the second visit
+   it gets a WARNING. Should a rate that's too slow get a CHECK, as one that's too fast does?
+2. **A visit with a slip in its year can be cut off without a word.** Enter `--on 2025-06-01 --cut
+   300` and `--on 2026-12-01 --cut 200`. Then enter this week's `bleach:ends` with `--on 2026-01-05`
+   for 2027-01-05. The reply doesn't say "No bleach is left", as it would after a mistyped cut, and
+   her perm gets "No warnings." Should a visit say when its own treatment is already gone?
+3. **A cut that nobody recorded puts "ends" on hair that isn't there.** Enter `--on 2026-01-09 --cut
+   300`. She's cut to about 200 mm elsewhere, and has `bleach:ends --on 2027-01-02` with no length.
+   Today's `--cut 200` then says "No bleach is left", and her perm gets "No warnings.", even with a
+   margin of 50. Should a service ask for a length when the last one is that old?
+4. **One change in the wrong folder hides the missing file.** There, `tomorrow` exits with 3. But
+   `margin 20` creates a new salon and prints its usual line, and from then on `tomorrow` says "no
+   appointments". The real salon's margin isn't set. Should a command say that it made a new file?
+5. **Booking ahead of a later booking doesn't mention it.** Book a perm at 14:00 on untreated hair,
+   and then bleach at 10:00 that day. Both replies say "No warnings." The sheet gives the perm a
+   CHECK, but no extra time until the bleach is recorded. Should `book` name the later appointments
+   that its services are ruled against?
