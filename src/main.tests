@@ -647,6 +647,98 @@ test "a cut that an earlier version saved far past the measured tip still counts
   })
 }
 
+test "a generous cut length teaches no rate, and isn't a measurement" with scenarios {
+  in_salon(() => {
+    _ = hair("rule perm --over bleach --minutes 20 --note 'Strand test first'")
+    _ = hair("margin 20")
+    _ = hair("visit Ann bleach --on 2025-09-01 --cut 300")
+    _ = hair("visit Ann --on 2025-10-01 --cut 325")
+    _ = hair("visit Ann --on 2027-01-05 --cut 300")
+    _ = hair("book Ann 2027-01-10 10:00 perm")
+    _ = hair("client Flo")
+    _ = hair("visit Flo bleach:ends --on 2026-09-01 --cut 200")
+    _ = hair("visit Flo --on 2026-10-31 --grown-to crown=220 --cut front,left,right,back,nape=240")
+    _ = hair("book Flo 2027-01-10 11:00 perm")
+    expect hair("day 2027-01-10") == """
+      Sunday 10 January 2027: 2 appointments, 2 warnings, 40 min extra to book
+      Scalp on the left. Strand: · untreated, ░ ▒ ▓ █ 1 to 4+ layers. Plan: = clear, ! warning.
+      Margin 20%: ┄ may be there, ? may touch it.
+
+      10:00  Ann: perm:all
+        Last visit 2027-01-05. Grows 12 mm in 30 days, assumed until four weeks of growth have been measured.
+
+        whole head
+          mm         0         70        140       210       280
+          strand     ······························░░░░░░░░░░░░░░  302 mm long
+          bleach                             ┄┄┄┄┄┄━━━━━━━━━━━━━━  211-302 mm (maybe 168-302 mm)
+          plan perm  ========================??????!!!!!!!!!!!!!!  0-302 mm
+
+        WARNING  perm over bleach (+20 min): Strand test first
+                 whole head: 211-302 mm (latest bleach: 2025-09-01)
+        Book 20 min extra.
+
+      11:00  Flo: perm:all
+        Last visit 2026-10-31. Grows 10 mm in 30 days, learned from 1 measurement.
+
+        front, left, right, back, nape
+          mm         0         60        120       180       240
+          strand     ································░░░░░░░░░░░░  264 mm long
+          bleach                                   ┄┄━━━━━━━━━━━━  197-264 mm (maybe 184-264 mm)
+          plan perm  ==============================??!!!!!!!!!!!!  0-264 mm
+
+        crown
+          mm         0         60        120       180       240
+          strand     ·····························░░░░░░░░░░░░    244 mm long
+          bleach                                 ┄━━━━━━━━━━━━    177-244 mm (maybe 172-244 mm)
+          plan perm  ============================?!!!!!!!!!!!!    0-244 mm
+
+        WARNING  perm over bleach (+20 min): Strand test first
+                 front, left, right, back, nape: 197-264 mm (latest bleach: 2026-09-01)
+                 crown: 177-244 mm (latest bleach: 2026-09-01)
+        Book 20 min extra.
+
+      """
+  })
+}
+
+// Gia's bleach was saved when her second cut made her hair seem 475 mm long by then.
+fn with_service_past_the_tip(scene: fn()) {
+  in_salon(() => {
+    _ = hair("client Gia")
+    _ = hair("visit Gia --on 2026-01-01 --cut 300")
+    _ = hair("visit Gia --on 2026-01-31 --cut 325")
+    _ = hair("visit Gia bleach:1-2 --on 2026-07-30")
+    edit_saved("bleach:1-2", "bleach:440-470")
+    scene()
+  })
+}
+
+test "a saved service that only a cut's rate made room for is on the last millimeter"
+    with scenarios {
+  with_service_past_the_tip(() => {
+    expect hair("show Gia --on 2026-07-30") == """
+      Gia
+        1  2026-01-01  cut to 300 mm (whole head)
+        2  2026-01-31  cut to 325 mm (whole head)
+        3  2026-07-30  bleach:440-470
+
+      On 2026-07-30, from the scalp outward:
+
+        whole head
+          mm      0         80        160       240       320
+          strand  ·················································░  397 mm long
+          bleach                                                   ━  396-397 mm
+
+            0-396 mm  untreated
+          396-397 mm  bleach (2026-07-30)
+
+      Grows 12 mm in 30 days, assumed until four weeks of growth have been measured.
+
+      """
+    expect hair("visit Gia dye --grown-to 470").starts_with("Gia, visit 4:")
+  })
+}
+
 // Her curls were measured badly, so the learned rate is over 1 mm a day.
 test "a cut can't show impossible growth, however fast the learned rate is" with scenarios {
   in_salon(() => {
