@@ -144,9 +144,7 @@ spec fn Head.are_spurts_of(self, spurts: [Spurt], sections: [Section], visit: Vi
 fn Head.spurts(self, visit: Visit) -> List<Spurt> {
   claim succeeds == every section: Section { @is_possible(section, visit) }
   claim if succeeds {
-    grown = Section.all.filter(section => visit.grown_to.has(section))
-    long = Section.all.filter(section => @is_long_cut(section, visit))
-    @are_spurts_of(result, if long.size >= 4 { grown + long } else { grown }, visit)
+    @are_spurts_of(result, Section.all.filter(section => visit.grown_to.has(section)), visit)
   }
 
   var measured = List<Spurt>(), implied = List<Spurt>()
@@ -316,6 +314,9 @@ pub fn Head.after(take self, visit: Visit) -> Head {
   claim if succeeds {
     (old self).spurts(visit) returns spurts and result.rate.has_learned((old self).rate, spurts)
   }
+
+  // However long its cuts are, a visit that measures nothing teaches nothing.
+  claim if succeeds and visit.grown_to.is_empty() { result.rate == (old self).rate }
 
   // A visit with possible lengths is refused just when one of its services lands on no hair.
   claim if (old self).spurts(visit) returns spurts {

@@ -198,8 +198,9 @@ fn grown_in(days: Int, rate: (Int, Int)) -> Int {
 
 fn at_most_a_mm_a_day(rate: (Int, Int)) -> (Int, Int) { (min(rate.0, rate.1), rate.1) }
 
-// The growth that a visit teaches, given the rate that was known before it.
-fn model_measurement(earlier: [Visit], visit: Visit, rate: (Int, Int)) -> (Int, Int)? {
+// The growth that a visit teaches. Earlier versions also learned from cuts that were longer than
+// `former_rate` gave.
+fn model_measurement(earlier: [Visit], visit: Visit, former_rate: (Int, Int)?) -> (Int, Int)? {
   var measured = List<(Int, Int)>(), long_cuts = List<(Int, Int)>()
   for section in Section.all {
     last = try earlier.last_where(other => length_given(other, section) is not none)
@@ -207,7 +208,9 @@ fn model_measurement(earlier: [Visit], visit: Visit, rate: (Int, Int)) -> (Int, 
     days = time.days_between(last.date, visit.date)
     if visit.grown_to.get(section) is some(length) {
       measured.push((length - from, days))
-    } else if visit.cut.get(section) is some(length) and length > from + grown_in(days, rate) {
+    } else if former_rate is some(rate)
+        and visit.cut.get(section) is some(length)
+        and length > from + grown_in(days, rate) {
       long_cuts.push((length - from, days))
     }
   }
@@ -218,10 +221,11 @@ fn model_measurement(earlier: [Visit], visit: Visit, rate: (Int, Int)) -> (Int, 
 }
 
 // The rate that's known before each visit, and after the last.
-fn rates_known(visits: [Visit]) -> List<(Int, Int)> {
+fn rates_known(visits: [Visit], is_former: Bool = false) -> List<(Int, Int)> {
   var rates: List<(Int, Int)> = [(12, 30)], all_mm = 0, all_days = 0
   for at, visit in visits {
-    if model_measurement(visits[..at], visit, rates[at]) is some((mm, days)) {
+    if model_measurement(visits[..at], visit, if is_former { rates[at] } else { none })
+        is some((mm, days)) {
       all_mm += mm
       all_days += days
     }
@@ -232,7 +236,8 @@ fn rates_known(visits: [Visit]) -> List<(Int, Int)> {
   rates
 }
 
-// A visit's length on arrival, and the length that its services were thought to go on.
+// A visit's length on arrival, and the length that its services were thought to go on by these
+// rates.
 fn model_lengths(visits: [Visit], at: Int, section: Section, rates: [(Int, Int)]) -> (Int, Int) {
   if at == 0 {
     return (last_length(visits[..1], section), last_length(visits[..1], section))
@@ -262,18 +267,28 @@ fn model_lengths(visits: [Visit], at: Int, section: Section, rates: [(Int, Int)]
   (if all_days == 0 { from } else { from + grown_in(days, (to - from, all_days)) }, thought)
 }
 
+// Whether a service landed on a section as it was known at its visit, or as an earlier version
+// knew it.
+fn was_thought_to_land(service: Service, visits: [Visit], at: Int, section: Section) -> Bool {
+  [false, true].any(is_former => {
+    (_, thought) = model_lengths(visits, at, section, rates_known(visits, is_former))
+    service.span(section, thought) is not none
+  })
+}
+
 fn model_hair(visits: [Visit], section: Section, date: time.Date) -> List<List<Text>> {
   and_shown = visits + [Visit { date }]
   rates = rates_known(and_shown)
   var hair = List<List<Text>>()
   for at, visit in and_shown {
-    (on_arrival, thought) = model_lengths(and_shown, at, section, rates)
+    (on_arrival, _) = model_lengths(and_shown, at, section, rates)
     hair = List.filled(on_arrival - hair.size, List<Text>()) + hair
     if visit.cut.get(section) is some(length) { hair.truncate(length) }
     for service in visit.services {
       if service.span(section, hair.size) is some(span) {
         for mm in span.from..span.to { hair[mm].push(service.treatment) }
-      } else if service.span(section, thought) is not none and edit hair.last() is some(tip) {
+      } else if was_thought_to_land(service, and_shown, at, section)
+          and edit hair.last() is some(tip) {
         tip.push(service.treatment)
       }
     }
@@ -303,6 +318,35 @@ test "the rate is the one that a plain model learns" (trips: Trips) {
   expect rates_known(past.visits()).last() == (Int(pace.mm), Int(pace.days))
 }
 
+// These teach an earlier version a fast rate, and then make the crown the longest section.
+const generous_start: List<Trip> = [
+  Trip { gap: :month, tape: :cut(40), place: :whole_head, aim: none },
+  Trip { gap: :same_day, tape: :cut(30), place: :crown, aim: none },
+]
+
+test "a service that an earlier version could save still fits, and stays on each section" (
+  trips: Trips,
+) {
+  var past = drawn(generous_start)
+  for trip in trips {
+    visit = trip.visit_after(past.visits())
+    if past.recording(Visit { ..visit, services: [] }) is none { continue }
+    visits = past.visits() + [visit]
+    saved = past.recording(visit)
+    for service in visit.services {
+      for section in Section.all {
+        if was_thought_to_land(service, visits, visits.size - 1, section) {
+          hair = (saved else panic("it still fits")).hair_on(section, visit.date)
+          expect hair.length == 0
+            or hair.marks.any(mark => mark.layer.treatment == service.treatment)
+        }
+      }
+    }
+
+    past = saved else continue
+  }
+}
+
 // What happens to a section up to a visit and at it, by the same model.
 data Leg { grown: Int, is_measured: Bool, cut: Length?, length: Int, applied: List<(Text, Span)> }
 
@@ -312,12 +356,12 @@ fn model_legs(visits: [Visit], section: Section, date: time.Date) -> List<Leg> {
   rates = rates_known(and_shown)
   var legs = List<Leg>()
   for at, visit in and_shown {
-    (on_arrival, thought) = model_lengths(and_shown, at, section, rates)
+    (on_arrival, _) = model_lengths(and_shown, at, section, rates)
     cut = visit.cut.get(section)
     length: Int = cut else on_arrival
     applied = visit.services.filter_map(service => {
       if service.span(section, length) is some(span) { return (service.treatment, span) }
-      if length == 0 or service.span(section, thought) is none { return none }
+      if length == 0 or not was_thought_to_land(service, and_shown, at, section) { return none }
       (service.treatment, Span { from: length - 1, to: length })
     })
 
