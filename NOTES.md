@@ -27,6 +27,7 @@
 17. Dropping a treatment never changes a rule that doesn't name it.
 18. Dropping a treatment changes no visit or booking, and takes no WARNING or MAYBE from an
     appointment for today or later.
+19. A cut's length never teaches the growth rate.
 
 ## Other rules
 - A visit that was entered by mistake can be struck out or corrected, and rule 2 doesn't keep its
@@ -53,8 +54,8 @@
 - A section's own length wins over a whole-head one. Of two for the same section, the last wins.
 - The rate is all the measured growth over all the measured days, once those come to 28. Each visit
   gives one measurement: that of its median section, or the slower of the middle two.
-- A cut that leaves more hair than was expected shows that the section grew that far. It teaches the
-  rate only if at least four sections show it.
+- A cut that leaves more hair than was expected shows that the section grew that far. Only `--grown-to`
+  teaches the rate or counts as a measurement, whichever version saved the visit.
 - The rate is learned, and a visit is refused, by what's known at that visit. There, a section's
   expected length is its last recorded length plus growth at the rate then known, even if that's
   over 1 mm a day.
@@ -82,6 +83,10 @@
   a rate of over 1 mm a day predicted. A client whose history has one is still judged by those
   longer lengths, so that it keeps working. Such a service counts as on the last millimeter. No
   visit or correction can bring that allowance to a history that didn't need it.
+- Earlier versions also learned from a visit's long cuts, if four or more sections had one. That
+  rate says what they could have saved, and moves no band. A service that it lands on a section, but
+  that misses that section's hair, counts as on the last millimeter. The file doesn't say which
+  version saved a visit, so that goes for a new one too.
 - If a saved history doesn't add up even so, the sheet and `show` say CHECK in place of the hair,
   and `show` still lists the visits. A change is refused unless the history then adds up.
 - Visits on the same day count in the order they were entered. A correction replaces the whole visit,

@@ -33,6 +33,10 @@ pub type Impossible =
 pub type Head {
   tresses: List<Tress>,
   pub readonly rate: Growth,
+
+  // What earlier versions learned, which counted long cuts. It says what they could have saved, and
+  // never moves a band.
+  former_rate: Growth,
   pub readonly last_visit: time.Date,
   pub readonly is_lenient: Bool,
   pub readonly visits: ProofOnly<List<Visit>>,
@@ -76,6 +80,7 @@ pub fn Head.at_first_visit(visit: Visit, is_lenient: Bool = false) -> Head {
   Head {
     tresses,
     rate: Growth.unknown(),
+    former_rate: Growth.unknown(),
     last_visit: visit.date,
     is_lenient,
     visits: proof_only([]),
@@ -86,7 +91,7 @@ pub fn Head.at_first_visit(visit: Visit, is_lenient: Bool = false) -> Head {
 // on that longer hair. A lenient head lets a cut or a service reach that far.
 fn Head.allowance(self, section: Section) -> Size {
   if not @is_lenient { return 0 }
-  @tresses[Int(section)].stops.last()?.assumed_length else 0
+  @tresses[Int(section)].stops.last()?.former_length else 0
 }
 
 // The length that a visit shows a section to have grown to, if it does. A cut that leaves more hair
@@ -108,26 +113,27 @@ spec fn Head.is_possible(self, section: Section, visit: Visit) -> Bool {
 
   cut = visit.cut.get(section) else return true
   cut <= most
-    or (@is_lenient and cut <= @expected_on(section, visit.date))
-    or (@is_lenient and tress.stops.last() is some(last) and cut <= last.assumed_length)
+    or (@is_lenient and cut <= @formerly_expected_on(section, visit.date))
+    or (@is_lenient and tress.stops.last() is some(last) and cut <= last.former_length)
 }
 
 spec fn Head.days_since_recorded(self, section: Section, date: time.Date) -> Int {
   time.epoch_day(date) - time.epoch_day(@tresses[Int(section)].recorded_on)
 }
 
-// The length that a visit is judged by: the last that was recorded, and growth at the learned rate,
-// however fast that is.
-spec fn Head.expected_on(self, section: Section, date: time.Date) -> Int {
-  @tresses[Int(section)].recorded + @rate.pace().growth_in(@days_since_recorded(section, date))
+// The length that earlier versions judged a visit by: the last that was recorded, and growth at the
+// rate that they learned, however fast that is.
+spec fn Head.formerly_expected_on(self, section: Section, date: time.Date) -> Int {
+  @tresses[Int(section)].recorded
+    + @former_rate.pace().growth_in(@days_since_recorded(section, date))
 }
 
-// Whether a section's cut shows more growth than was expected, and no more than is possible.
+// Whether a section's cut shows more growth than they expected, and no more than is possible.
 spec fn Head.is_long_cut(self, section: Section, visit: Visit) -> Bool {
   most = @tresses[Int(section)].recorded + 50 + @days_since_recorded(section, visit.date)
   not visit.grown_to.has(section)
     and visit.cut.get(section) is some(cut)
-    and @expected_on(section, visit.date) < cut <= most
+    and @formerly_expected_on(section, visit.date) < cut <= most
 }
 
 // Whether there's a spurt for each of these sections, from its last recorded length to this visit.
@@ -147,7 +153,7 @@ fn Head.spurts(self, visit: Visit) -> List<Spurt> {
     @are_spurts_of(result, Section.all.filter(section => visit.grown_to.has(section)), visit)
   }
 
-  var measured = List<Spurt>(), implied = List<Spurt>()
+  var measured = List<Spurt>()
   for done, section in Section.all {
     invariant every each: Section {
       if Int(each) < done { @is_possible(each, visit) }
@@ -158,41 +164,56 @@ fn Head.spurts(self, visit: Visit) -> List<Spurt> {
       Section.all[..done].filter(each => visit.grown_to.has(each)),
       visit,
     )
+
+    was = @tresses[Int(section)]
+    days = was.days_until(visit.date)
+    longest = was.recorded + growth.most_possible(days)
+    cut = visit.cut.get(section) else 0
+    if visit.grown_to.get(section) is some(length) {
+      mm = Length.of(length - was.recorded) else fail Impossible.shrank(section, was.recorded)
+      if length > longest { fail Impossible.grew_too_fast(section, was.recorded) }
+      if cut > length { fail Impossible.cut_adds_length(section) }
+      measured.push(Spurt { mm, days })
+    } else if cut > longest and not @excuses_cut(section, visit.date, cut) {
+      fail Impossible.grew_too_fast(section, was.recorded)
+    }
+  }
+
+  measured
+}
+
+// Earlier versions also saved any cut that their rate predicted, even if that's more growth than is
+// possible.
+fn Head.excuses_cut(self, section: Section, date: time.Date, cut: Length) -> Bool {
+  expected = @tresses[Int(section)].expected_length(@former_rate.pace(), date)
+  @is_lenient and cut <= max(expected, @allowance(section))
+}
+
+// The growth that earlier versions learned from cuts, if most of the head had a long one.
+fn Head.former_spurts(self, visit: Visit) -> List<Spurt> {
+  spec long = Section.all.filter(section => @is_long_cut(section, visit))
+  claim @are_spurts_of(result, if long.size >= 4 { long } else { [] }, visit)
+
+  var implied = List<Spurt>()
+  for done, section in Section.all {
     invariant @are_spurts_of(
       implied,
       Section.all[..done].filter(each => @is_long_cut(each, visit)),
       visit,
     )
 
+    if visit.grown_to.has(section) { continue }
+    cut = visit.cut.get(section) else continue
     was = @tresses[Int(section)]
     days = was.days_until(visit.date)
-
-    // A rate that was learned from a slip can predict more growth than is possible.
-    longest = was.recorded + growth.most_possible(days)
-    if not @is_lenient
-        and not visit.grown_to.has(section)
-        and (visit.cut.get(section) else 0) > longest {
-      fail Impossible.grew_too_fast(section, was.recorded)
+    if was.expected_length(@former_rate.pace(), visit.date)
+        < cut
+        <= was.recorded + growth.most_possible(days) {
+      implied.push(Spurt { mm: cut - was.recorded, days })
     }
-
-    length = @measured_length(section, visit) else continue
-    mm = Length.of(length - was.recorded) else fail Impossible.shrank(section, was.recorded)
-    if mm > growth.most_possible(days) {
-      if not visit.grown_to.has(section) and length <= @allowance(section) { continue }
-      fail Impossible.grew_too_fast(section, was.recorded)
-    }
-
-    if visit.cut.get(section) is some(cut) and cut > length {
-      fail Impossible.cut_adds_length(section)
-    }
-
-    spurt = Spurt { mm, days }
-    if visit.grown_to.has(section) { measured.push(spurt) } else { implied.push(spurt) }
   }
 
-  // Long cuts only count if most of the head has one. Otherwise a whole-head length that forgot a
-  // short fringe would speed up every section, and push old treatments off the ends.
-  if implied.size > Section.all.size / 2 { measured + implied } else { measured }
+  if implied.size > Section.all.size / 2 { implied } else { [] }
 }
 
 // Whether `now` has all that `was` had, moved outward by `moved`, except what lay past a cut.
@@ -274,10 +295,11 @@ pub spec fn Head.can_start_from(self, visit: Visit) -> Bool {
   }
 }
 
-// What's known of a section at a visit. The rate counts what that visit taught.
-fn Head.stop(self, section: Section, visit: Visit, rate: Growth) -> Stop {
+// What's known of a section at a visit. The rates count what that visit taught.
+fn Head.stop(self, section: Section, visit: Visit, rate: Growth, former_rate: Growth) -> Stop {
   proved require visit.date >= @last_visit and @can_start_from(visit)
-  claim is_stop_of(result, visit, section) and result.pace == rate.pace()
+  claim is_stop_of(result, visit, section)
+  claim result.pace == rate.pace() and result.former_pace == former_rate.pace()
   claim if @tresses[Int(section)].stops.last() is some(before) {
     follows(result, before, visit, section, @is_lenient)
   } else {
@@ -288,6 +310,7 @@ fn Head.stop(self, section: Section, visit: Visit, rate: Growth) -> Stop {
   measured = @measured_length(section, visit)
   cut = visit.cut.get(section)
   uncut: Size = measured else was.expected_length(rate.pace(), visit.date)
+  formerly_uncut: Size = measured else was.expected_length(former_rate.pace(), visit.date)
   Stop {
     date: visit.date,
     from: was.recorded,
@@ -297,7 +320,9 @@ fn Head.stop(self, section: Section, visit: Visit, rate: Growth) -> Stop {
     cut,
     services: visit.services,
     pace: rate.pace(),
-    assumed_length: cut else max(uncut, @allowance(section)),
+    assumed_length: cut else uncut,
+    former_pace: former_rate.pace(),
+    former_length: cut else max(formerly_uncut, @allowance(section)),
   }
 }
 
@@ -318,12 +343,15 @@ pub fn Head.after(take self, visit: Visit) -> Head {
   // However long its cuts are, a visit that measures nothing teaches nothing.
   claim if succeeds and visit.grown_to.is_empty() { result.rate == (old self).rate }
 
-  // A visit with possible lengths is refused just when one of its services lands on no hair.
-  claim if (old self).spurts(visit) returns spurts {
+  // A visit with possible lengths is refused just when one of its services lands on no hair, even
+  // as earlier versions knew it.
+  claim if (old self).spurts(visit) returns spurts
+      and (old self).former_spurts(visit) returns implied {
     rate = (old self).rate.learning(spurts)
+    former_rate = (old self).former_rate.learning(spurts + implied)
     succeeds == every service in visit.services {
       any section: Section {
-        service.lands(section, (old self).stop(section, visit, rate).assumed_length)
+        (old self).stop(section, visit, rate, former_rate).seemed_to_land(service, section)
       }
     }
   }
@@ -348,12 +376,12 @@ pub fn Head.after(take self, visit: Visit) -> Head {
     }
   }
 
-  rate = @rate.learning(@spurts(visit))
-  stops = Section.all.map(section => @stop(section, visit, rate))
+  measured = @spurts(visit)
+  rate = @rate.learning(measured)
+  former_rate = @former_rate.learning(measured + @former_spurts(visit))
+  stops = Section.all.map(section => @stop(section, visit, rate, former_rate))
   for service in visit.services {
-    if Section.all.all(
-      section => service.span(section, stops[Int(section)].assumed_length) is none
-    ) {
+    if not Section.all.any(section => stops[Int(section)].has_room_for(service, section)) {
       fail Impossible.no_hair_there(service)
     }
   }
@@ -372,6 +400,7 @@ pub fn Head.after(take self, visit: Visit) -> Head {
   Head {
     tresses,
     rate,
+    former_rate,
     last_visit: visit.date,
     is_lenient: @is_lenient,
     visits: proof_only(visits),

@@ -44,9 +44,9 @@ test "one measured section sets the rate for all of them" {
   expect outline(head, each(Section.all), 90) == "0-54 [], 54-354 [bleach]"
 }
 
-test "a cut that's longer than expected shows faster growth" {
+test "a cut that's longer than expected shows growth just that far" {
   head = bleached().after(Visit { date: day(60), cut: everywhere(330) })
-  expect outline(head, :crown, 90) == "0-45 [], 45-345 [bleach]"
+  expect outline(head, :crown, 90) == "0-42 [], 42-342 [bleach]"
 }
 
 test "a forgotten fringe doesn't push the bleach off the other sections" {
@@ -57,10 +57,10 @@ test "a forgotten fringe doesn't push the bleach off the other sections" {
   expect outline(head, :crown, 200) == "0-80 [], 80-300 [bleach]"
 }
 
-test "long cuts teach the rate only if at least four sections have one" {
-  count = each(3, 4)
+test "long cuts teach nothing, however many sections have one" {
+  count = each(1..=6)
   long_cuts = Map.of(Section.all[..count], section => (section, Length(330)))
-  expect bleached().after(Visit { date: day(60), cut: long_cuts }).rate.is_learned() == (count == 4)
+  expect bleached().after(Visit { date: day(60), cut: long_cuts }).rate == Growth.unknown()
 }
 
 test "a cut that's shorter than expected teaches nothing" {
@@ -114,7 +114,7 @@ test "a visit is judged by the last recorded length, and not by one that was onc
   date = day(300)
   expect head.after(Visit { date, services: did("dye:360-420") }) fails :no_hair_there(_)
   expect head.after(Visit { date, cut: everywhere(411) }) fails :grew_too_fast(:front, 360)
-  expect head.after(Visit { date: day(400), cut: everywhere(400) }).rate.over(400) == 100
+  expect head.after(Visit { date: day(400), grown_to: everywhere(400) }).rate.over(400) == 100
 }
 
 test "a first visit's services go on the length that its cut leaves" {
@@ -246,9 +246,9 @@ test "only a section's own --grown-to measures its growth, back to its last leng
   expect reaches(head, :front, 200) == "64-126"
 }
 
-test "growth up to a long cut is unmeasured, though the rate is learned from it" {
+test "growth up to a long cut is unmeasured" {
   head = hennaed().after(Visit { date: day(100), cut: everywhere(300) })
-  expect head.rate.is_learned()
+  expect not head.rate.is_learned()
 
   // That's 1 mm a day, which doesn't limit the reach.
   expect reaches(head, :crown, 100) == "80-150"

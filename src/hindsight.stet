@@ -39,7 +39,7 @@ pub spec fn is_first(stop: Stop, visit: Visit, section: Section) -> Bool {
   stop.measured == visit.grown_to.get(section)
     and (stop.measured else stop.cut) == stop.from
     and stop.days == 0
-    and stop.assumed_length == last_length(stop)
+    and stop.assumed_length == stop.former_length == last_length(stop)
 }
 
 // A later one counts from the last recorded length. With no --grown-to, it's measured only by a cut
@@ -53,14 +53,16 @@ pub spec fn follows(
 ) -> Bool {
   expected = stop.from + before.pace.growth_in(stop.days)
   uncut = stop.measured else (stop.from + stop.pace.growth_in(stop.days))
-  allowance = if is_lenient { before.assumed_length } else { 0 }
+  formerly_uncut = stop.measured else (stop.from + stop.former_pace.growth_in(stop.days))
+  allowance = if is_lenient { before.former_length } else { 0 }
   before.date <= stop.date
     and stop.from == last_length(before)
     and stop.days == days_since_length(before, stop.date)
     and (if not visit.grown_to.has(section) {
       stop.measured == if stop.cut is some(cut) and cut > expected { stop.cut } else { none }
     })
-    and stop.assumed_length == (stop.cut else max(uncut, allowance))
+    and stop.assumed_length == (stop.cut else uncut)
+    and stop.former_length == (stop.cut else max(formerly_uncut, allowance))
 }
 
 // How far the hair had grown, that many days after its last recorded length. That's settled by the
@@ -119,7 +121,7 @@ pub spec fn treats(stop: Stop, section: Section, length: Int, layer: Layer, mm: 
       and if service.lands(section, length) {
         service.lands_on(section, length, mm)
       } else {
-        0 <= mm == length - 1 and service.lands(section, stop.assumed_length)
+        0 <= mm == length - 1 and stop.seemed_to_land(service, section)
       }
   }
 }

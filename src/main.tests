@@ -759,18 +759,18 @@ test "a rate that no hair grows at gives no all-clear" with scenarios {
   in_salon(() => {
     _ = hair("rule perm --over bleach")
     _ = hair("visit Ann bleach --on 2026-06-01 --cut 300")
-    _ = hair("visit Ann --on 2026-06-29 --cut 360")
+    _ = hair("visit Ann --on 2026-06-29 --grown-to 360")
     _ = hair("visit Ann --on 2026-12-29 --cut 360")
     expect not hair("book Ann 2027-01-10 10:00 perm").contains("No warnings")
     expect hair("tomorrow").contains("CHECK    No hair grows that fast, so a length is off")
 
     // The doubt ends at 1 mm a day.
-    cut = each(328, 329)
-    _ = hair("visit Ann --cut {cut} --instead-of 2")
+    length = each(328, 329)
+    _ = hair("visit Ann --grown-to {length} --instead-of 2")
     _ = hair("visit Ann --cut 320 --instead-of 3")
-    expect hair("tomorrow").contains("CHECK") == (cut == 329)
+    expect hair("tomorrow").contains("CHECK") == (length == 329)
     expect hair("tomorrow").contains(
-      if cut == 329 {
+      if length == 329 {
         "30 days at most, though 31.1 was"
       } else {
         "Grows 30 mm in 30 days, learned"
@@ -779,13 +779,13 @@ test "a rate that no hair grows at gives no all-clear" with scenarios {
   })
 }
 
-// Bea's second cut teaches 60 mm in 28 days.
+// Bea's second visit teaches 60 mm in 28 days.
 fn with_impossible_rate(scene: fn()) {
   in_salon(() => {
     _ = hair("rule perm --over bleach --minutes 20")
     _ = hair("client Bea")
     _ = hair("visit Bea bleach --on 2026-06-01 --cut 300")
-    _ = hair("visit Bea --on 2026-06-29 --cut 360")
+    _ = hair("visit Bea --on 2026-06-29 --grown-to 360")
     scene()
   })
 }
@@ -814,6 +814,41 @@ test "a rate that no hair grows at doesn't take bleach off at a cut" with scenar
         Book 20 min extra.
 
       """
+  })
+}
+
+test "a cut as long as that gives no rate, and no CHECK" with scenarios {
+  with_impossible_rate(() => {
+    _ = hair("visit Bea --instead-of 2 --cut 360")
+    _ = hair("visit Bea --on 2026-12-26 --cut 360")
+    _ = hair("book Bea 2027-01-10 10:00 perm")
+    expect hair("day 2027-01-10") == """
+      Sunday 10 January 2027: 1 appointment, 1 warning, 20 min extra to book
+      Scalp on the left. Strand: · untreated, ░ ▒ ▓ █ 1 to 4+ layers. Plan: = clear, ! warning.
+
+      10:00  Bea: perm:all
+        Last visit 2026-12-26. Grows 12 mm in 30 days, assumed until four weeks of growth have been measured.
+
+        whole head
+          mm         0         80        160       240       320
+          strand     ·················░░░░░░░░░░░░░░░░░░░░░░░░░░░░░  366 mm long
+          bleach                      ━━━━━━━━━━━━━━━━━━━━━━━━━━━━━  138-366 mm
+          plan perm  =================!!!!!!!!!!!!!!!!!!!!!!!!!!!!!  0-366 mm
+
+        WARNING  perm over bleach (+20 min)
+                 whole head: 138-366 mm (latest bleach: 2026-06-01)
+        Book 20 min extra.
+
+      """
+
+    // Earlier versions saved any cut that the rate which they learned from it predicted.
+    expect refusal("visit Bea --instead-of 3 --cut 591").ends_with("can't have grown that much")
+    _ = hair("visit Bea --instead-of 3 --cut 333")
+    edit_saved(":333", ":746")
+    expect hair("show Bea --on 2026-12-26").contains("446-746 mm  bleach (2026-06-01)")
+    expect hair("visit Bea dye").starts_with("Bea, visit 4:")
+    edit_saved(":746", ":747")
+    expect hair("show Bea").contains("CHECK    The hair can't be worked out")
   })
 }
 
@@ -1127,7 +1162,7 @@ test "a history that doesn't add up spoils only its own entry, and can be mended
   })
 }
 
-// The first version accepted these visits. It learned a faster rate from them than is learned now.
+// By her last visit, her hair is 720 mm long.
 test "a client whose visits don't add up is shown with the numbers to mend them by" with scenarios {
   in_salon(() => {
     _ = hair("visit Ann --cut 300 --on 2023-01-01")
@@ -1137,10 +1172,12 @@ test "a client whose visits don't add up is shown with the numbers to mend them 
     _ = hair("visit Ann --grown-to 600 --on 2025-06-19")
     _ = hair("visit Ann bleach:1-2 --on 2026-04-15")
     edit_saved("bleach:1-2", "bleach:715-720")
+    expect hair("show Ann --on 2026-04-15").contains("715-720 mm  bleach (2026-04-15)")
+    edit_saved("bleach:715-720", "bleach:720-725")
     expect hair("show Ann").ends_with("""
-      6  2026-04-15  bleach:715-720
+      6  2026-04-15  bleach:720-725
 
-      CHECK    The hair can't be worked out: the visit on 2026-04-15 doesn't add up: there's no hair where bleach:715-720 would go.
+      CHECK    The hair can't be worked out: the visit on 2026-04-15 doesn't add up: there's no hair where bleach:720-725 would go.
 
       """)
     _ = hair("visit Ann bleach:ends --instead-of 6")

@@ -20,6 +20,22 @@ pub data Stop {
   services: List<Service>,
   pace: Pace,            // counting what the visit taught
   assumed_length: Size,  // that the services were thought to go on
+
+  // The same two, as earlier versions worked them out. They're only for keeping what those saved.
+  former_pace: Pace,
+  former_length: Size,
+}
+
+// Whether a service landed as the hair was known at this visit, or as an earlier version knew it.
+pub spec fn Stop.seemed_to_land(self, service: Service, section: Section) -> Bool {
+  service.lands(section, @assumed_length) or service.lands(section, @former_length)
+}
+
+pub fn Stop.has_room_for(self, service: Service, section: Section) -> Bool {
+  claim result == @seemed_to_land(service, section)
+
+  service.span(section, @assumed_length) is not none
+    or service.span(section, @former_length) is not none
 }
 
 // A visit in hindsight: the hair grew to one length, was left at another, and was then treated.
@@ -77,12 +93,12 @@ fn Stop.span(self, service: Service, section: Section, length: Size) -> Span? {
       == if service.lands(section, length) {
         service.lands_on(section, length, mm)
       } else {
-        0 <= mm == length - 1 and service.lands(section, @assumed_length)
+        0 <= mm == length - 1 and @seemed_to_land(service, section)
       }
   }
 
   if service.span(section, length) is some(span) { return span }
-  if length == 0 or service.span(section, @assumed_length) is none { return none }
+  if length == 0 or not @has_room_for(service, section) { return none }
   Span { from: length - 1, to: length }
 }
 
@@ -94,7 +110,7 @@ spec fn Step.is_true_to(self, stop: Stop, section: Section) -> Bool {
       layer = Layer { treatment: service.treatment, date: stop.date }
       if service.span(section, @length) is some(span) {
         @marks.has(Mark { layer, span })
-      } else if @length > 0 and service.span(section, stop.assumed_length) is not none {
+      } else if @length > 0 and stop.seemed_to_land(service, section) {
         @marks.has(Mark { layer, span: Span { from: @length - 1, to: @length } })
       }
     }
