@@ -86,7 +86,8 @@
 - Earlier versions also learned from a visit's long cuts, if four or more sections had one. That
   rate says what they could have saved, and moves no band. A service that it lands on a section, but
   that misses that section's hair, counts as on the last millimeter. The file doesn't say which
-  version saved a visit, so that goes for a new one too.
+  version saved a visit, so that goes for a new one too. But a service that only that rate lands on
+  any hair is refused, unless it's already saved in that visit or the client has the allowance above.
 - If a saved history doesn't add up even so, the sheet and `show` say CHECK in place of the hair,
   and `show` still lists the visits. A change is refused unless the history then adds up.
 - Visits on the same day count in the order they were entered. A correction replaces the whole visit,

@@ -407,6 +407,14 @@ pub fn Head.after(take self, visit: Visit) -> Head {
   }
 }
 
+// Whether a service lands on any of the hair as it was known at a visit, whatever earlier versions
+// took its length to be.
+pub fn Head.had_hair_for(self, service: Service, at: Size) -> Bool {
+  Section.all.any(section => {
+    service.span(section, @tresses[Int(section)].stops[at].assumed_length) is not none
+  })
+}
+
 // A section's length on a day after its visits: the last that was recorded, and growth since then.
 pub spec fn Head.length_on(self, section: Section, date: time.Date) -> Int {
   @tresses[Int(section)].recorded

@@ -1,7 +1,7 @@
 // A client's visits. Only these are saved, and the bands are worked out from them when needed.
 import time
 import ./head { Head, Impossible, Visit }
-import ./services { Length, Section }
+import ./services { Length, Section, Service }
 
 // A visit as it now stands, or none if it was struck out, and the mistakes that were entered for
 // it.
@@ -211,6 +211,31 @@ pub fn History.needs_leniency(self) -> Bool {
 
   @check() catch _ { return true }
   false
+}
+
+// A service that lands on no hair, and only fits by the rate that earlier versions learned from
+// cuts.
+pub data Miss { number: Int, date: time.Date, service: Service }
+
+// Fails if the history needs leniency.
+pub fn History.misses(self) -> List<Miss> {
+  hair = @replay(none, is_lenient: false) else return []
+  var found = List<Miss>()
+  for at, each in @by_date() {
+    for service in each.visit.services {
+      if not hair.had_hair_for(service, at) {
+        found.push(Miss { number: each.number, date: each.visit.date, service })
+      }
+    }
+  }
+
+  found
+}
+
+pub spec fn History.has_no_new_miss(self, was: History) -> Bool {
+  if was.misses() returns known {
+    @misses() returns found and every miss in found { known.has(miss) }
+  }
 }
 
 pub Inconsistent is Shown {

@@ -347,6 +347,24 @@ test "a service that an earlier version could save still fits, and stays on each
   }
 }
 
+test "the misses are the services that a plain model lands on no hair" (trips: Trips) {
+  past = drawn(generous_start + trips)
+  visits = past.visits()
+  rates = rates_known(visits)
+  var expected = List<Miss>()
+  for at, visit in visits {
+    for service in visit.services {
+      if Section.all.all(
+        section => service.span(section, model_lengths(visits, at, section, rates).1) is none
+      ) {
+        expected.push(Miss { number: at + 1, date: visit.date, service })
+      }
+    }
+  }
+
+  expect past.misses() == expected
+}
+
 // What happens to a section up to a visit and at it, by the same model.
 data Leg { grown: Int, is_measured: Bool, cut: Length?, length: Int, applied: List<(Text, Span)> }
 

@@ -739,6 +739,35 @@ test "a saved service that only a cut's rate made room for is on the last millim
   })
 }
 
+test "a cut's rate makes no room for a new service" with scenarios {
+  with_service_past_the_tip(() => {
+    for entry in [
+      "dye:397-470 --on 2026-07-30",
+      "bleach:440-470 --on 2026-07-30",
+      "bleach:430-470 --instead-of 3",
+    ] {
+      expect refusal("visit Gia {entry}")
+        .contains("2026-07-30 doesn't add up: there's no hair where")
+    }
+
+    expect refusal("visit Gia --cut 556 --on 2026-07-30").ends_with("can't have grown that much")
+
+    // The saved one can be kept, but a correction can't make a later one miss.
+    _ = hair("visit Gia bleach:440-470 dye:396-470 --instead-of 3")
+    expect refusal("visit Gia --cut 324 --instead-of 2")
+      .ends_with("no hair where dye:396-470 would go")
+  })
+}
+
+test "a saved service stays on a section that it now misses, if it lands on another"
+    with scenarios {
+  with_service_past_the_tip(() => {
+    _ = hair("rule perm --over bleach")
+    _ = hair("visit Gia --instead-of 2 --cut 325 --cut crown=370")
+    expect hair("book Gia 2027-01-10 10:00 perm@nape").contains("nape: 462-463 mm (latest bleach")
+  })
+}
+
 // Her curls were measured badly, so the learned rate is over 1 mm a day.
 test "a cut can't show impossible growth, however fast the learned rate is" with scenarios {
   in_salon(() => {

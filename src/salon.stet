@@ -5,7 +5,7 @@ import unicode
 import ./appointments { Appointment, StartTime }
 import ./growth { Margin }
 import ./head { Visit }
-import ./history { History, Repeat }
+import ./history { History, Inconsistent, Repeat }
 import ./rules { Rule }
 import ./services { Service }
 
@@ -379,6 +379,15 @@ fn refuse_new_repeats(changed: History, saved: [Repeat]) {
   }
 }
 
+// Fails if a change makes a visit impossible. What earlier versions saved is let be.
+fn check_fit(changed: History, saved: History) {
+  if saved.needs_leniency() { return changed.check(is_lenient: true) }
+  known = saved.misses()
+  if changed.misses().first_where(miss => not known.has(miss)) is some(miss) {
+    fail Inconsistent { date: miss.date, reason: :no_hair_there(miss.service) }
+  }
+}
+
 // Whether all is as it was, but for the history of the client at this index.
 spec fn changes_one_history(was: [Client], now: [Client], at: Int) -> Bool {
   0 <= at < was.size == now.size
@@ -400,6 +409,11 @@ pub fn Salon.record(edit self, name: Str, take visit: Visit, today: time.Date) -
     (old @clients)[at].history.needs_leniency() or not @clients[at].history.needs_leniency()
   }
 
+  // Nor can a cut's rate make room for a service, unless that was saved already.
+  claim if succeeds and (old self).find_client(name) is some(at) {
+    @clients[at].history.has_no_new_miss((old @clients)[at].history)
+  }
+
   // An older visit never turns a first visit's --grown-to into measured growth.
   claim if succeeds and (old self).find_client(name) is some(at) {
     @clients[at].history.keeps_first_measurement((old @clients)[at].history, result)
@@ -408,11 +422,10 @@ pub fn Salon.record(edit self, name: Str, take visit: Visit, today: time.Date) -
   @check_visit(visit, today, had: [])
   edit client = @clients[@client_index(name)]
   refuse_before_first_measurement(client.history, client.history.entries.size + 1, visit.date)
-  is_lenient = client.history.needs_leniency()
-  repeats = client.history.repeats()
+  saved = copy client.history
   number = client.history.add(visit)
-  client.history.check(is_lenient)
-  refuse_new_repeats(client.history, repeats)
+  check_fit(client.history, saved)
+  refuse_new_repeats(client.history, saved.repeats())
   number
 }
 
@@ -439,6 +452,11 @@ pub fn Salon.correct(edit self, name: Str, number: Int, take correction: Visit?,
     (old @clients)[at].history.needs_leniency() or not @clients[at].history.needs_leniency()
   }
 
+  // Nor can a cut's rate make room for a service, unless that was saved already.
+  claim if succeeds and (old self).find_client(name) is some(at) {
+    @clients[at].history.has_no_new_miss((old @clients)[at].history)
+  }
+
   // An older visit never turns a first visit's --grown-to into measured growth.
   claim if succeeds and (old self).find_client(name) is some(at) {
     @clients[at].history.keeps_first_measurement((old @clients)[at].history, number)
@@ -452,11 +470,10 @@ pub fn Salon.correct(edit self, name: Str, number: Int, take correction: Visit?,
     refuse_before_first_measurement(client.history, number, visit.date)
   }
 
-  is_lenient = client.history.needs_leniency()
-  repeats = client.history.repeats()
+  saved = copy client.history
   client.history.correct(number, correction)
-  client.history.check(is_lenient)
-  refuse_new_repeats(client.history, repeats)
+  check_fit(client.history, saved)
+  refuse_new_repeats(client.history, saved.repeats())
 }
 
 pub fn Salon.book(edit self, name: Str, take booked: Appointment, today: time.Date) {
