@@ -1129,6 +1129,24 @@ test "a measured trim that's entered twice doesn't come off twice" with scenario
   })
 }
 
+test "a trim that's retyped with another length doesn't come off twice" with scenarios {
+  in_salon(() => {
+    _ = hair("visit Ann bleach:240-300 --on 2026-09-27 --cut 300")
+    _ = hair("visit Ann --on 2027-01-05 --grown-to 340 --cut 300")
+    (lengths, section) = each(
+      ("--grown-to 341 --cut 300", "front"),
+      ("--cut 300 --cut nape=301", "nape"),
+      ("--grown-to back=400", "back"),
+      ("--grown-to 300 --cut left=301", "left"),
+    )
+
+    reason = refusal("visit Ann --on 2027-01-05 {lengths}")
+    expect reason.starts_with(section) and reason.contains("--instead-of")
+    _ = hair("visit Ann --on 2027-01-05 --grown-to 300 --cut 300")
+    expect hair("show Ann --on 2027-01-05").contains("280-300 mm  bleach (2026-09-27)")
+  })
+}
+
 test "a trim can't be repeated in two steps, or by a correction" with scenarios {
   with_bleached_tips(() => {
     _ = hair("visit Ann dye")
