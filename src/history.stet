@@ -50,6 +50,35 @@ pub spec fn History.keeps_first_measurement(self, was: History, typed: Int) -> B
   }
 }
 
+// A section's last recorded length before the entry at this index, if it had by then been cut on
+// that day.
+spec fn History.length_since_cut(self, at: Int, date: time.Date, section: Section) -> Length? {
+  decreases at
+
+  if not (0 < at <= @entries.size) { return none }
+  before = @length_since_cut(at - 1, date, section)
+  visit = @entries[at - 1].visit else return before
+  if visit.date != date or (before is none and not visit.cut.has(section)) { return before }
+  visit.length_given(section) else before
+}
+
+// The longest length that the entry at this index gives a section on that day, if it's longer than
+// that.
+spec fn History.grows_back_to(self, at: Int, date: time.Date, section: Section) -> Int? {
+  visit = try @entries.get(at)?.visit
+  left = try @length_since_cut(at, date, section)
+  longest = max(visit.grown_to.get(section) else 0, visit.cut.get(section) else 0)
+  if visit.date == date and longest > left { longest } else { none }
+}
+
+// Whether hair grows back on the day of a cut only at visits where it did before, and to the same
+// length.
+pub spec fn History.has_no_new_regrowth(self, was: History) -> Bool {
+  every at: Int, date: time.Date, section: Section {
+    if @grows_back_to(at, date, section) is some(mm) { was.grows_back_to(at, date, section) == mm }
+  }
+}
+
 // Returns the visit's number.
 pub fn History.add(edit self, take visit: Visit) -> Int {
   @entries.push(Entry { visit })

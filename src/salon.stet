@@ -419,6 +419,11 @@ pub fn Salon.record(edit self, name: Str, take visit: Visit, today: time.Date) -
     @clients[at].history.keeps_first_measurement((old @clients)[at].history, result)
   }
 
+  // It doesn't make hair grow back on the day that it was cut.
+  claim if succeeds and (old self).find_client(name) is some(at) {
+    @clients[at].history.has_no_new_regrowth((old @clients)[at].history)
+  }
+
   @check_visit(visit, today, had: [])
   edit client = @clients[@client_index(name)]
   refuse_before_first_measurement(client.history, client.history.entries.size + 1, visit.date)
@@ -460,6 +465,11 @@ pub fn Salon.correct(edit self, name: Str, number: Int, take correction: Visit?,
   // An older visit never turns a first visit's --grown-to into measured growth.
   claim if succeeds and (old self).find_client(name) is some(at) {
     @clients[at].history.keeps_first_measurement((old @clients)[at].history, number)
+  }
+
+  // A correction doesn't make hair grow back on the day that it was cut.
+  claim if succeeds and old correction is not none and (old self).find_client(name) is some(at) {
+    @clients[at].history.has_no_new_regrowth((old @clients)[at].history)
   }
 
   index = @client_index(name)

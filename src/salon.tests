@@ -139,6 +139,85 @@ test "a visit is refused just when it would come before another's first --grown-
   }
 }
 
+// Visits and corrections on two days, with lengths that are close enough to be possible.
+type Near = Int where 300 <= it <= 303
+
+data Typed {
+  is_next_day: Bool,
+  is_crown_only: Bool,
+  grown_to: Near?,
+  cut: Near?,
+  instead_of: Number?,
+}
+
+fn Typed.visit(self) -> Visit {
+  sections = Section.all.filter(section => section == :crown or not @is_crown_only)
+  Visit {
+    date: later(opening_day, if @is_next_day { 31 } else { 30 }),
+    grown_to: @grown_to.map(mm => Map.of(sections, section => (section, Length(mm)))) else Map(),
+    cut: @cut.map(mm => Map.of(sections, section => (section, Length(mm)))) else Map(),
+    services: all_over("henna"),
+  }
+}
+
+// Whether any length that's given for a section on a day is longer than an earlier cut, or than a
+// length that came after one.
+fn grows_back(visits: [Visit]) -> Bool {
+  for section in Section.all {
+    var shortest = Map<time.Date, Length>()
+    for visit in visits {
+      for length in [visit.grown_to.get(section), visit.cut.get(section)].filter_map(mm => mm) {
+        if shortest.get(visit.date) is some(left) {
+          if length > left { return true }
+          shortest[visit.date] = length
+        }
+      }
+
+      if visit.cut.get(section) is some(length) { shortest[visit.date] = length }
+    }
+  }
+
+  false
+}
+
+test "an entry that adds up is refused just when hair would grow back on the day of a cut" (
+  entries: List<Typed>,
+) {
+  today = later(opening_day, 31)
+  var kept = stocked()
+  _ = kept.add_client("Ann")
+  first_cut = Map.of(Section.all, section => (section, Length(300)))
+  _ = kept.record("Ann", Visit { date: opening_day, cut: first_cut }, today)
+  for each in entries {
+    var changed = copy kept, wanted = copy kept.client("Ann").history, refusal: Text? = none
+    number = each.instead_of.map(later_visit => later_visit + 1)
+    if number is some(mistaken) {
+      if mistaken > wanted.entries.size { continue }
+      wanted.correct(mistaken, each.visit())
+    } else {
+      _ = wanted.add(each.visit())
+    }
+
+    wanted.check() catch _ { continue }
+    {
+      if number is some(mistaken) {
+        changed.correct("Ann", mistaken, each.visit(), today)
+      } else {
+        _ = changed.record("Ann", each.visit(), today)
+      }
+    } catch Refused(refused) {
+      refusal = refused.message
+    }
+
+    if grows_back(wanted.by_date().map(numbered => numbered.visit)) {
+      expect refusal is some(message) and message.contains("--instead-of")
+    } else {
+      expect refusal is none
+      kept = changed
+    }
+  }
+}
+
 type Step =
   | add(Product)
   | drop(Product)

@@ -2,7 +2,7 @@
 // shared with hindsight.stet.
 part of head
 
-spec fn Visit.length_given(self, section: Section) -> Length? {
+pub spec fn Visit.length_given(self, section: Section) -> Length? {
   @cut.get(section) else @grown_to.get(section)
 }
 
