@@ -28,6 +28,7 @@
 18. Dropping a treatment changes no visit or booking, and takes no WARNING or MAYBE from an
     appointment for today or later.
 19. A cut's length never teaches the growth rate.
+20. No new visit or correction makes hair grow back on the day that it was cut.
 
 ## Other rules
 - A visit that was entered by mistake can be struck out or corrected, and rule 2 doesn't keep its
@@ -74,8 +75,10 @@
 - A visit is refused if it's in the future, if hair shrank without `--cut` or is longer after the cut
   than on arrival, if hair grew by more than 1 mm a day plus 50 mm, or if a service lands on no hair.
   So is an old visit or a correction that would make a later visit impossible.
-- A visit or a correction is also refused if it would give a section the same `--grown-to` twice on
-  one day, with a shorter cut between. A repeat that's already saved counts until it's struck out.
+- Once a section has been cut on a day, no later visit that day can give it a `--grown-to` or a
+  `--cut` that's longer than its last recorded length. A visit or a correction that would bring that
+  about is refused. Such a visit that's already saved still counts, and blocks nothing else. A
+  correction of it can keep that day and longest length, and a strike is never refused for this.
 - While the earliest standing visit gives `--grown-to` for any section, a correction can't move
   another visit before it, even by having a lower number on the same day. That visit can itself be
   moved to any date, and its `--grown-to` is then a measurement if it's no longer the earliest.

@@ -62,20 +62,20 @@ spec fn History.length_since_cut(self, at: Int, date: time.Date, section: Sectio
   visit.length_given(section) else before
 }
 
-// The longest length that the entry at this index gives a section on that day, if it's longer than
-// that.
-spec fn History.grows_back_to(self, at: Int, date: time.Date, section: Section) -> Int? {
-  visit = try @entries.get(at)?.visit
-  left = try @length_since_cut(at, date, section)
-  longest = max(visit.grown_to.get(section) else 0, visit.cut.get(section) else 0)
-  if visit.date == date and longest > left { longest } else { none }
+// Whether the entry stands on that day, and the longest length that it gives a section is that one,
+// which is longer than the last since a cut.
+spec fn History.has_regrowth(self, grown: Regrowth, section: Section) -> Bool {
+  visit = @entries.get(grown.at)?.visit else return false
+  left = @length_since_cut(grown.at, grown.date, section) else return false
+  visit.date == grown.date
+    and left < grown.mm == max(visit.grown_to.get(section) else 0, visit.cut.get(section) else 0)
 }
 
 // Whether hair grows back on the day of a cut only at visits where it did before, and to the same
 // length.
 pub spec fn History.has_no_new_regrowth(self, was: History) -> Bool {
-  every at: Int, date: time.Date, section: Section {
-    if @grows_back_to(at, date, section) is some(mm) { was.grows_back_to(at, date, section) == mm }
+  every section: Section, each: Regrowth {
+    if @has_regrowth(each, section) { was.has_regrowth(each, section) }
   }
 }
 
@@ -135,29 +135,26 @@ pub fn History.by_date(self) -> List<NumberedVisit> {
   numbered
 }
 
-// A visit that gives a section's length on arrival again, on a day when it has since been cut.
-// That would be taken for new growth, and its cut would then take the hair off a second time.
-pub data Repeat { number: Int, date: time.Date, section: Section, mm: Length }
+// A visit that makes a section longer, on a day when it has already been cut. That would be taken
+// for new growth, and a cut would then take the hair off a second time.
+pub data Regrowth { at: Int, date: time.Date, mm: Length }
 
-pub fn History.repeats(self) -> List<Repeat> {
-  var found = List<Repeat>()
-  listed = @by_date()
-  for day in listed.chunks_by(each => each.visit.date) {
-    for section in Section.all {
-      var measured = List<Length>(), latest: Length? = none
-      for each in day {
-        visit = each.visit
-        if visit.grown_to.get(section) is some(mm) {
-          if measured.has(mm) and latest is some(length) and length < mm {
-            found.push(Repeat { number: each.number, date: visit.date, section, mm })
-          }
+pub fn History.regrowths(self, section: Section) -> List<Regrowth> {
+  claim every each: Regrowth { result.has(each) == @has_regrowth(each, section) }
 
-          measured.push(mm)
-        }
-
-        latest = visit.cut.get(section) else visit.grown_to.get(section) else latest
-      }
+  var found = List<Regrowth>(), since_cut = Map<time.Date, Length>()
+  for at, entry in @entries {
+    invariant every date: time.Date { since_cut.get(date) == @length_since_cut(at, date, section) }
+    invariant every each: Regrowth {
+      found.has(each) == (each.at < at and @has_regrowth(each, section))
     }
+
+    visit = entry.visit else continue
+    left = visit.cut.get(section) else visit.grown_to.get(section) else continue
+    mm: Length = max(left, visit.grown_to.get(section) else left)
+    was = since_cut.get(visit.date)
+    if was is some(length) and mm > length { found.push(Regrowth { at, date: visit.date, mm }) }
+    if was is not none or visit.cut.has(section) { since_cut[visit.date] = left }
   }
 
   found

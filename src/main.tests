@@ -1124,7 +1124,7 @@ test "a measured trim that's entered twice doesn't come off twice" with scenario
   with_bleached_tips(() => {
     _ = hair("visit Ann dye:roots --grown-to 350 --cut 345")
     expect refusal("visit Ann dye:roots --grown-to 350 --cut 345")
-      == "front was already measured at 350 mm on 2027-01-09, and then cut; `hair show` lists what's recorded"
+      == "front was already cut on 2027-01-09, so it can't grow to 350 mm that day; `hair show` lists the visits, and --instead-of corrects one"
     expect hair("tomorrow").contains("whole head: 340-345 mm (latest bleach: 2026-09-01)")
   })
 }
@@ -1154,7 +1154,7 @@ test "a trim can't be repeated in two steps, or by a correction" with scenarios 
     _ = hair("visit Ann --grown-to nape=350 --cut nape=345")
     expect refusal(
       each("visit Ann --grown-to nape=350", "visit Ann --grown-to 350 --cut 345 --instead-of 2")
-    ).starts_with("nape was already measured at 350 mm")
+    ).starts_with("nape was already cut on 2027-01-09, so it can't grow to 350 mm")
     expect hair("visit Ann henna --grown-to 350 --cut 346 --instead-of 4")
       .starts_with("Ann, visit 4:")
   })
@@ -1169,12 +1169,30 @@ test "the same trim can be made on another day" with scenarios {
 
 test "a trim that an earlier version saved twice blocks nothing, and can be struck" with scenarios {
   with_bleached_tips(() => {
+    _ = hair("visit Ann --grown-to 350 --cut 345 --on 2027-01-08")
     _ = hair("visit Ann --grown-to 350 --cut 345")
-    _ = hair("visit Ann --grown-to 349 --cut 345")
-    edit_saved(":349", ":350")
+    edit_saved("2027-01-08", "2027-01-09")
     _ = hair("visit Ann dye")
     _ = hair("strike Ann 3")
     expect hair("tomorrow").contains("whole head: 340-345 mm (latest bleach: 2026-09-01)")
+  })
+}
+
+test "saved hair that grew back still counts, and lets no more grow back" with scenarios {
+  with_bleached_tips(() => {
+    _ = hair("visit Ann --grown-to 350 --cut 345 --on 2027-01-08")
+    _ = hair("visit Ann --cut 348")
+    edit_saved("2027-01-08", "2027-01-09")
+    expect hair("show Ann").contains("343-348 mm  bleach (2026-09-01)")
+    expect refusal("visit Ann --cut 349").starts_with("front was already cut")
+    expect refusal("visit Ann --cut 347 --instead-of 3").starts_with("front was already cut")
+    _ = hair("visit Ann dye --cut 348 --instead-of 3")
+    _ = hair("visit Ann --grown-to 350 --cut 344 --instead-of 2")
+    _ = hair("visit Ann --cut 348")
+
+    // A correction can't leave that last visit to grow back in its place, but a strike can.
+    expect refusal("visit Ann dye --instead-of 3").starts_with("front was already cut")
+    _ = hair("strike Ann 3")
   })
 }
 

@@ -5,9 +5,9 @@ import unicode
 import ./appointments { Appointment, StartTime }
 import ./growth { Margin }
 import ./head { Visit }
-import ./history { History, Inconsistent, Repeat }
+import ./history { History, Inconsistent }
 import ./rules { Rule }
-import ./services { Service }
+import ./services { Section, Service }
 
 // A command that can't be done, and what to tell the stylist.
 pub data Refused { message: Text }
@@ -371,10 +371,15 @@ fn refuse_before_first_measurement(saved: History, number: Int, date: time.Date)
 }
 
 // Those that were already saved are let be, so that they don't keep other visits out.
-fn refuse_new_repeats(changed: History, saved: [Repeat]) {
-  if changed.repeats().first_where(each => not saved.has(each)) is some(again) {
-    fail Refused {
-      message: "{again.section} was already measured at {again.mm} mm on {again.date}, and then cut; `hair show` lists what's recorded",
+fn refuse_new_regrowth(changed: History, saved: History) {
+  claim succeeds == changed.has_no_new_regrowth(saved)
+
+  for section in Section.all {
+    known = saved.regrowths(section)
+    if changed.regrowths(section).first_where(each => not known.has(each)) is some(grown) {
+      fail Refused {
+        message: "{section} was already cut on {grown.date}, so it can't grow to {grown.mm} mm that day; `hair show` lists the visits, and --instead-of corrects one",
+      }
     }
   }
 }
@@ -429,8 +434,8 @@ pub fn Salon.record(edit self, name: Str, take visit: Visit, today: time.Date) -
   refuse_before_first_measurement(client.history, client.history.entries.size + 1, visit.date)
   saved = copy client.history
   number = client.history.add(visit)
+  refuse_new_regrowth(client.history, saved)
   check_fit(client.history, saved)
-  refuse_new_repeats(client.history, saved.repeats())
   number
 }
 
@@ -482,8 +487,8 @@ pub fn Salon.correct(edit self, name: Str, number: Int, take correction: Visit?,
 
   saved = copy client.history
   client.history.correct(number, correction)
+  if correction is not none { refuse_new_regrowth(client.history, saved) }
   check_fit(client.history, saved)
-  refuse_new_repeats(client.history, saved.repeats())
 }
 
 pub fn Salon.book(edit self, name: Str, take booked: Appointment, today: time.Date) {
