@@ -149,7 +149,7 @@ fn misplaced_services(booked: Appointment, hair: Head) -> List<Text> {
 }
 
 // One for each earlier booking that isn't recorded, each service that lands on no hair, a salon
-// with no rules, and a rate of over 1 mm a day.
+// with no rules, and a rate that's outside 6 to 30 mm in 30 days.
 pub spec fn checks_due(
   client: Client,
   booked: Appointment,
@@ -162,7 +162,7 @@ pub spec fn checks_due(
   unrecorded_before(client, booked)
     + booked.services_on_no_hair(hair).size
     + (if salon_rules.is_empty() { 1 } else { 0 })
-    + if pace.mm > pace.days { 1 } else { 0 }
+    + if 6 * pace.days <= 30 * pace.mm <= 30 * pace.days { 0 } else { 1 }
 }
 
 fn doubts_about(

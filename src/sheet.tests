@@ -252,12 +252,20 @@ fn length_today(section: Section) -> Length {
   if section == :nape { 4 } else { 8 }
 }
 
+table MonthGrowth | mm: Int {
+  fastest         | 30
+  too_fast        | 31
+  slowest         | 6
+  too_slow        | 5
+  nothing         | 0
+}
+
 test "the sheet says CHECK for each doubt and no other, and No warnings only with none" (
   others: Bookings,
   wants: Patches,
   cut: Place?,
   has_rules: Bool,
-  is_too_fast: Bool,
+  month_growth: MonthGrowth,
 ) {
   var kept = Salon.empty(), expected = List<Text>()
   for treatment in Treatment.all { kept.add_treatment(treatment.name) }
@@ -265,7 +273,7 @@ test "the sheet says CHECK for each doubt and no other, and No warnings only wit
   if has_rules { kept.set_rule(Rule { planned: "perm", over: "bleach" }) }
   _ = kept.add_client("Ann")
   _ = kept.record("Ann", Visit { date: days_ago(4100), cut: everywhere(100) }, today)
-  grown_to = everywhere(if is_too_fast { 131 } else { 130 })
+  grown_to = everywhere(100 + month_growth.mm)
   _ = kept.record("Ann", Visit { date: days_ago(4070), grown_to }, today)
 
   // She has at most one of them on a day.
@@ -302,7 +310,8 @@ test "the sheet says CHECK for each doubt and no other, and No warnings only wit
   }
 
   if not has_rules { expected.push("The salon has no rules") }
-  if is_too_fast { expected.push("No hair grows that fast") }
+  if month_growth is :too_fast { expected.push("No hair grows that fast") }
+  if month_growth is :too_slow | :nothing { expected.push("Hair seldom grows that slowly") }
 
   text = for_day(kept, today)
   checks = text.lines().filter_map(line => line.strip_prefix("  CHECK    "))
