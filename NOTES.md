@@ -128,8 +128,9 @@
   after its band.
 - A sheet uses today's rules and margin, and all visits up to and including its own day.
 - A sheet says CHECK, and never "No warnings", if the client has no visit, the salon has no rules, a
-  service lands on no hair, the learned rate is over 1 mm a day, or an earlier booking is neither
-  canceled nor recorded, however old it is. If the hair can't be worked out, that's the only CHECK.
+  service lands on no hair, the learned rate is over 1 mm a day or, before rounding, under 6 mm in
+  30 days, or an earlier booking is neither canceled nor recorded, however old it is. If the hair
+  can't be worked out, that's the only CHECK. A slow rate still moves the bands as it was measured.
 - A booking counts as recorded once its day's visits have each of its treatments, on any part of the
   head, more times than that day's earlier bookings do. One for just a cut needs a cut in the same
   way.

@@ -181,6 +181,12 @@ fn doubts_about(
     )
   }
 
+  if hair.rate.is_too_slow() {
+    doubts.push(
+      "Hair seldom grows that slowly, so a length may be off, and treatments may be further out."
+    )
+  }
+
   doubts
 }
 
