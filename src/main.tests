@@ -221,6 +221,19 @@ test "twins that are already saved are each reached by their own spelling" with 
   })
 }
 
+test "a curly apostrophe reaches the same client, and sorts as a straight one" with scenarios {
+  in_salon(() => {
+    _ = hair(`client "Mo O'Neil"`)
+    _ = hair(`visit "Mo O'Neil" bleach --on 2026-11-01 --cut 300`)
+    mark = each("’", "‘", "ʼ")
+    expect hair("visit 'Mo O{mark}Neil' dye --on 2027-01-05")
+      == "Mo O'Neil, visit 2: 2027-01-05  dye:all\n"
+    expect refusal("client 'Mo O{mark}Neil'") == "there's already a client named Mo O'Neil"
+    _ = hair("client 'Mo O{mark}Day'")
+    expect hair("clients") == "Ann\nMo O{mark}Day\nMo O'Neil\n"
+  })
+}
+
 test "part of a name doesn't match a client or a treatment" with scenarios {
   in_salon(() => {
     _ = hair("client 'Bo Lee'")
