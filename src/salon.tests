@@ -330,15 +330,19 @@ test "each space parts a name's words, and each unseen character is passed over"
   }
 }
 
-table Piece      | typed: Str | seen: Str {
-  small          | "a"        | "a"
-  capital        | "A"        | "a"
-  hyphen         | "-"        | "-"
-  space          | " "        | " "
-  no_break_space | "\u{a0}"   | " "
-  wide_space     | "\u{3000}" | " "
-  soft_hyphen    | "\u{ad}"   | ""
-  zero_width     | "\u{200b}" | ""
+table Piece         | typed: Str | seen: Str {
+  small             | "a"        | "a"
+  capital           | "A"        | "a"
+  hyphen            | "-"        | "-"
+  space             | " "        | " "
+  no_break_space    | "\u{a0}"   | " "
+  wide_space        | "\u{3000}" | " "
+  soft_hyphen       | "\u{ad}"   | ""
+  zero_width        | "\u{200b}" | ""
+  apostrophe        | "'"        | "'"
+  left_quote        | "‘"        | "'"
+  right_quote       | "’"        | "'"
+  letter_apostrophe | "ʼ"        | "'"
 }
 
 type Spelling = List<Piece> where it.size <= 4
@@ -349,9 +353,17 @@ fn seen(name: [Piece]) -> Text {
   name.map(piece => piece.seen).join("").words().list().join(" ")
 }
 
+// The same name, with each piece swapped for the one after it that looks the same.
+fn respelled(name: [Piece]) -> List<Piece> {
+  name.map(piece => {
+    alike = Piece.all.filter(other => other.seen == piece.seen)
+    alike.first_where(other => Int(other) > Int(piece)) else alike[0]
+  })
+}
+
 test "two names are one client just when they look the same" (names: List<Spelling>) {
   var kept = Salon.empty(), model = Map<Text, Text>()
-  for name in names {
+  for name in names + names.map(name => respelled(name)) {
     if model.get(seen(name)) is some(added) {
       expect kept.client(typed(name)).name == added
       expect kept.add_client(typed(name)) fails Refused { .. }
@@ -381,6 +393,31 @@ test "a spelling that reached a client before still reaches her" (names: List<Sp
     if saved.first_where(client => earlier_key(client.name) == earlier_key(typed(name)))
         is some(her) {
       expect kept.client(typed(name)).name == her.name
+    }
+  }
+}
+
+// Later ones overlooked any kind of space, and the unseen characters.
+fn spaced_key(name: [Piece]) -> Text {
+  spaced = name.map(piece => if piece.seen.is_blank() { piece.seen } else { piece.typed }).join("")
+  earlier_key(spaced)
+}
+
+test "a saved twin keeps the spellings that reached her, and any other reaches the first" (
+  name: Spelling,
+  first: Piece,
+) {
+  twins = [name + [first, Piece.small], name + respelled([first]) + [Piece.small]]
+  if spaced_key(twins[0]) == spaced_key(twins[1]) { return }
+  kept = Salon { clients: twins.map(twin => Client { name: typed(twin) }) }
+  for piece in Piece.all {
+    asked = name + [piece, Piece.zero_width, Piece.capital]
+    meant = twins.first_where(twin => spaced_key(twin) == spaced_key(asked))
+      else twins.first_where(twin => seen(twin) == seen(asked))
+    if meant is some(twin) {
+      expect kept.client(typed(asked)).name == typed(twin)
+    } else {
+      expect kept.client(typed(asked)) fails Refused { .. }
     }
   }
 }
