@@ -39,10 +39,12 @@
 - When clients' names are compared or sorted, any run of Unicode white space counts as one space,
   and U+00AD, U+200B to U+200D, U+2060 and U+FEFF are ignored. A new name with nothing else is
   blank. A name is saved with those characters, as it was typed.
-- A file may already have two clients whose names differ only in that way. Each is reached by her
-  own spelling, whatever its case, its ASCII spacing or the white space at its ends. Any other
-  spelling reaches the one who was added first.
-- `treatments` refuses a new name that has one of those ignored characters. One that's already
+- When clients' names are compared or sorted, U+0027, U+2018, U+2019 and U+02BC are one character.
+- A file may already have two clients whose names differ only in those ways. Each is reached by her
+  own spelling, whatever its case, its ASCII spacing or the white space at its ends. Failing that, a
+  name reaches the first who differs from it only in white space and ignored characters, or else the
+  one who was added first.
+- `treatments` refuses a new name that has one of the ignored characters. One that's already
   listed can still be named there, and in rules, visits and bookings.
 - `drop-treatment` is refused if a booking for today or later has the treatment, even one that's
   already recorded. If an edited list spells the treatment in several ways, they all go.

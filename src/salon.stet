@@ -290,8 +290,10 @@ fn Salon.find_client(self, name: Str) -> Int? {
 
   // Earlier versions could save two clients with one key, so the closer spelling goes first.
   spelling = spelling_key(name)
+  visible = visible_key(name)
   key = client_key(name)
   @clients.find_where(client => spelling_key(client.name) == spelling)
+    else @clients.find_where(client => visible_key(client.name) == visible)
     else @clients.find_where(client => client_key(client.name) == key)
 }
 
@@ -311,10 +313,16 @@ fn is_unseen(c: Char) -> Bool {
   c is '\u{ad}' | '\u{200b}'..='\u{200d}' | '\u{2060}' | '\u{feff}'
 }
 
-// Names with the same key are one client's.
-pub fn client_key(name: Str) -> Text {
+fn visible_key(name: Str) -> Text {
   seen = unicode.split_where(name, is_unseen).join("")
   unicode.name_key(unicode.words(seen).join(" "))
+}
+
+fn is_curly_apostrophe(c: Char) -> Bool { c is '\u{2018}' | '\u{2019}' | '\u{2bc}' }
+
+// Names with the same key are one client's.
+pub fn client_key(name: Str) -> Text {
+  unicode.split_where(visible_key(name), is_curly_apostrophe).join("'")
 }
 
 pub fn is_printable(text: Str) -> Bool { text.char_list().all(c => not c.is_unsafe_to_print()) }
