@@ -234,6 +234,30 @@ test "a curly apostrophe reaches the same client, and sorts as a straight one" w
   })
 }
 
+test "a Turkish name reaches the same client in capitals" with scenarios {
+  in_salon(() => {
+    _ = hair("client 'Ayşe Yılmaz'")
+    _ = hair("client İpek")
+    expect hair("visit 'AYŞE YILMAZ' --cut 300").starts_with("Ayşe Yılmaz, visit 1:")
+    expect refusal("client {each("ipek", "IPEK", "ıpek", "i\u{307}pek")}")
+      == "there's already a client named İpek"
+    expect hair("clients") == "Ann\nAyşe Yılmaz\nİpek\n"
+  })
+}
+
+test "a Turkish treatment in capitals is the one that's listed" with scenarios {
+  in_salon(() => {
+    _ = hair("treatments kına")
+    expect hair("treatments KINA") == "bleach\ndye\nhenna\nperm\nkına\n"
+    expect hair("rule perm --over KINA") == "Will warn of perm over kına\n"
+    _ = hair("visit Ann bleach --on 2026-11-01 --cut 300")
+    expect hair("visit Ann KINA:roots --on 2027-01-05") == "Ann, visit 2: 2027-01-05  kına:roots\n"
+    expect hair("book Ann 2027-01-10 10:00 perm").contains("WARNING  perm over kına")
+    expect hair("drop-treatment KINA") == "Dropped kına.\n"
+    expect hair("treatments KINA") == "bleach\ndye\nhenna\nperm\nkına\n"
+  })
+}
+
 test "part of a name doesn't match a client or a treatment" with scenarios {
   in_salon(() => {
     _ = hair("client 'Bo Lee'")
