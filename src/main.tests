@@ -258,6 +258,63 @@ test "a Turkish treatment in capitals is the one that's listed" with scenarios {
   })
 }
 
+table Use        | arguments: Str {
+  add            | "treatments NAME"
+  drop           | "drop-treatment NAME"
+  rule_over      | "rule perm --over NAME"
+  rule_for       | "rule NAME --over dye"
+  drop_rule_over | "drop-rule perm --over NAME"
+  drop_rule_for  | "drop-rule NAME --over dye"
+  visit          | "visit Ann NAME:roots"
+  correct        | "visit Ann NAME:ends --instead-of 1 --cut 300"
+  book           | "book Ann 2027-01-10 10:00 NAME perm"
+}
+
+table Kina        | typed: Str {
+  capitals        | "KINA"
+  dotted          | "kina"
+  dotted_capitals | "KİNA"
+  with_dot        | "ki\u{307}na"
+}
+
+type Uses = List<(Use, Kina)> where it.size <= 6
+
+// Ann has had kına, so it's remembered if it's dropped.
+fn with_kina(scene: fn()) {
+  in_salon(() => {
+    _ = hair("treatments kına")
+    _ = hair("rule perm --over kına")
+    _ = hair("visit Ann kına --on 2026-11-01 --cut 300")
+    scene()
+  })
+}
+
+test "every command does the same, however a treatment's i is typed" (uses: Uses) with scenarios {
+  with_kina(() => {
+    write_file("other.json", read_file("salon.json") else panic("it was saved"))
+    for (use, kina) in uses {
+      expect run_command(use.arguments.replace("NAME", kina.typed))
+        == run_command("--file other.json {use.arguments.replace("NAME", "kına")}")
+      expect read_file("salon.json") == read_file("other.json")
+    }
+  })
+}
+
+test "saved twins of a treatment keep their spellings, and any other reaches the first"
+    with scenarios {
+  with_kina(() => {
+    edit_saved(`"kına"]`, `"kına","kina"]`)
+    expect hair("visit Ann KINA Kına KİNA").ends_with("kina:all kına:all kına:all\n")
+    expect hair("drop-treatment kına") == "Dropped kına.\n"
+
+    // The dropped one is still reached by its own spelling, and by no other.
+    expect refusal("book Ann 2027-01-10 10:00 kına").starts_with("kına isn't one of")
+    expect hair("visit Ann KİNA").ends_with("kina:all\n")
+    expect hair("drop-rule perm --over kına") == "Won't warn of perm over kına\n"
+    expect hair("treatments kına KİNA").ends_with("perm\nkina\nkına\n")
+  })
+}
+
 test "part of a name doesn't match a client or a treatment" with scenarios {
   in_salon(() => {
     _ = hair("client 'Bo Lee'")

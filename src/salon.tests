@@ -343,6 +343,11 @@ table Piece         | typed: Str | seen: Str {
   left_quote        | "‘"        | "'"
   right_quote       | "’"        | "'"
   letter_apostrophe | "ʼ"        | "'"
+  small_i           | "i"        | "i"
+  dotless_i         | "ı"        | "i"
+  capital_i         | "I"        | "i"
+  dotted_capital_i  | "İ"        | "i"
+  i_and_dot         | "i\u{307}" | "i"
 }
 
 type Spelling = List<Piece> where it.size <= 4
@@ -377,7 +382,7 @@ test "two names are one client just when they look the same" (names: List<Spelli
 }
 
 // Earlier versions only overlooked case, white space at the ends, and repeats of an ASCII space.
-fn earlier_key(name: Str) -> Text { unicode.trim(name).words().list().join(" ").lower_ascii() }
+fn earlier_key(name: Str) -> Text { unicode.lower(unicode.trim(name).words().list().join(" ")) }
 
 test "a spelling that reached a client before still reaches her" (names: List<Spelling>) {
   var saved = List<Client>()
@@ -420,4 +425,41 @@ test "a saved twin keeps the spellings that reached her, and any other reaches t
       expect kept.client(typed(asked)) fails Refused { .. }
     }
   }
+}
+
+// Turkish pairs i with İ, and ı with I.
+fn cases_of(name: Str) -> List<Text> {
+  [
+    unicode.upper(name),
+    unicode.lower(name),
+    unicode.upper(name.replace("i", "İ")),
+    unicode.lower(name.replace("İ", "i").replace("I", "ı")),
+  ]
+}
+
+test "any letter finds the same client and treatment in either case" {
+  accent = each("", "\u{301}", "\u{307}", "\u{323}")
+  for code in 0..0x20000 {
+    letter = Char.of(u32(code)) else continue
+    if not unicode.is_upper(letter) and not unicode.is_lower(letter) { continue }
+    name = "{letter}{accent}"
+    var kept = Salon.empty()
+    _ = kept.add_client(name)
+    kept.add_treatment(name)
+    for recased in cases_of(name) {
+      expect kept.client(recased).name == name
+      kept.add_treatment(recased)
+      expect kept.treatments == [unicode.name_key(name)]
+    }
+  }
+}
+
+test "an accent still tells two names apart" {
+  var kept = Salon.empty()
+  for name in ["Ina", "Ína", "Ịna", "Iṅa", "Ìna"] {
+    _ = kept.add_client(name)
+    kept.add_treatment(name)
+  }
+
+  expect kept.treatments.size == 5
 }
