@@ -29,6 +29,8 @@
     appointment for today or later.
 19. A cut's length never teaches the growth rate.
 20. No new visit or correction makes hair grow back on the day that it was cut.
+21. A name finds the same client or treatment in capitals as in small letters, unless it has a saved
+    twin.
 
 ## Other rules
 - A visit that was entered by mistake can be struck out or corrected, and rule 2 doesn't keep its
@@ -40,10 +42,16 @@
   and U+00AD, U+200B to U+200D, U+2060 and U+FEFF are ignored. A new name with nothing else is
   blank. A name is saved with those characters, as it was typed.
 - When clients' names are compared or sorted, U+0027, U+2018, U+2019 and U+02BC are one character.
+- In the names of clients and treatments, i, I, ı, İ and an i with U+0307 are one letter, also under
+  an accent and when clients are sorted. A treatment is recorded and printed as it's listed, and a
+  remembered dropped one comes back with its old spelling.
 - A file may already have two clients whose names differ only in those ways. Each is reached by her
   own spelling, whatever its case, its ASCII spacing or the white space at its ends. Failing that, a
   name reaches the first who differs from it only in white space and ignored characters, or else the
   one who was added first.
+- A file may also have two treatments, listed or remembered, that differ only in an i. Each is
+  reached by the spellings that have its lower case, where I is i. Any other reaches the first in
+  the list, or if neither is listed, the first that was dropped.
 - `treatments` refuses a new name that has one of the ignored characters. One that's already
   listed can still be named there, and in rules, visits and bookings.
 - `drop-treatment` is refused if a booking for today or later has the treatment, even one that's
@@ -102,7 +110,7 @@
   both is reported as damaged, and the message names the pair.
 - A file is damaged too if a rule, a standing visit or any booking names a treatment that isn't in
   its list, and the message names it. A rule has to spell it exactly as the list does. A service is
-  read in lower case, and what's struck out isn't checked. The file also remembers, as `dropped`,
+  read in lower case, where I is i, and what's struck out isn't checked. The file also remembers, as `dropped`,
   each treatment that a visit or a booking had when it was dropped. Those can be named too, except
   as a rule's planned treatment.
 - If the list was edited so that a rule can say "Perm", that rule would never match a service. So

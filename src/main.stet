@@ -93,14 +93,14 @@ fn add_treatments(edit kept: Salon, names: [Text]) -> Text {
 }
 
 fn drop_treatment(edit kept: Salon, name: Str, today: time.Date) -> Text {
-  dropped = kept.drop_treatment(name, today)
+  dropped = kept.drop_treatment(kept.spelling_of(name), today)
   "Dropped {dropped.name}.\n" + dropped.rules.map(rule => describe_dropped_rule(rule)).join("")
 }
 
 fn set_rule(edit kept: Salon, treatment: Str, options: RuleOptions) -> Text {
   rule = Rule {
-    planned: unicode.name_key(treatment),
-    over: unicode.name_key(options.over),
+    planned: kept.spelling_of(treatment),
+    over: kept.spelling_of(options.over),
     extra_minutes: options.minutes,
     note: options.note,
   }
@@ -112,7 +112,7 @@ fn set_rule(edit kept: Salon, treatment: Str, options: RuleOptions) -> Text {
 fn describe_dropped_rule(rule: Rule) -> Text { "Won't warn of {rule.summary()}\n" }
 
 fn drop_rule(edit kept: Salon, treatment: Str, over: Str) -> Text {
-  describe_dropped_rule(kept.drop_rule(unicode.name_key(treatment), unicode.name_key(over)))
+  describe_dropped_rule(kept.drop_rule(kept.spelling_of(treatment), kept.spelling_of(over)))
 }
 
 fn describe_margin(kept: Salon) -> Text { "Margin: {kept.margin}% of unmeasured growth.\n" }
@@ -140,7 +140,7 @@ fn record_visit(
     date: options.on else usual_date,
     grown_to: lengths.by_section(options.grown_to),
     cut: lengths.by_section(options.cut),
-    services: done,
+    services: kept.respelled(done),
   }
 
   number = if options.instead_of is some(mistaken) {
@@ -213,16 +213,16 @@ fn run(file: Path, command: Command, today: time.Date) -> Text {
       kept = storage.load(file)
       pages.client_page(kept.client(name), options.on else today, kept.margin)
     }
-    :book(name, date, start, planned, options) => {
+    :book(name, date, start, planned, options) => storage.change(file, (edit kept) => {
       booked = Appointment {
         date,
         time: start,
         cut: lengths.by_section(options.cut),
-        services: planned,
+        services: kept.respelled(planned),
       }
 
-      storage.change(file, (edit kept) => book(edit kept, name, booked, today))
-    }
+      book(edit kept, name, booked, today)
+    })
     :cancel(name, date, start) =>
       storage.change(file, (edit kept) => cancel(edit kept, name, date, start))
     :tomorrow => sheet.for_day(

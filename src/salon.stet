@@ -75,13 +75,45 @@ fn are_known(named: [Service], treatments: [Text], dropped: [Text]) -> Bool {
 
 pub fn Salon.empty() -> Salon { Salon {} }
 
+// Makes i, ı and an i with a dot above the same letter, in a key from unicode.name_key. That has
+// already made I and İ into the first and the last of those.
+fn with_plain_i(key: Str) -> Text {
+  if key.is_ascii() { return key }
+
+  // Taking the accents apart finds the dot even where another accent has come before it.
+  var plain = "", is_on_i = false
+  for c in unicode.nfd(key).chars {
+    if unicode.category(c) != :nonspacing_mark { is_on_i = c is 'i' | 'ı' }
+    if not (is_on_i and c == '\u{307}') {
+      plain.push_char(if c == 'ı' { 'i' } else { c })
+    }
+  }
+
+  unicode.nfc(plain)
+}
+
+// A typed treatment's name in lower case, with each i as it's listed or remembered, if it is.
+pub fn Salon.spelling_of(self, typed: Str) -> Text {
+  name = unicode.name_key(typed)
+  known = (@treatments + @dropped).map(other => unicode.name_key(other))
+
+  // Earlier versions could save two that differ only in an i, and each keeps its own spelling.
+  if known.has(name) { return name }
+  key = with_plain_i(name)
+  known.first_where(other => with_plain_i(other) == key) else name
+}
+
+pub fn Salon.respelled(self, typed: [Service]) -> List<Service> {
+  typed.map(service => Service { ..service, treatment: @spelling_of(service.treatment) })
+}
+
 pub fn Salon.add_treatment(edit self, typed: Str) {
   // No other treatment comes back with it.
   claim every listed in @treatments {
-    (old @treatments).has(listed) or listed == unicode.name_key(typed)
+    (old @treatments).has(listed) or listed == unicode.name_key((old self).spelling_of(typed))
   }
 
-  name = services.treatment_name(typed) else fail Refused {
+  name = services.treatment_name(@spelling_of(typed)) else fail Refused {
     message: "a treatment's name is one word with no : , or @, unlike \"{typed}\"",
   }
 
@@ -322,7 +354,7 @@ fn is_curly_apostrophe(c: Char) -> Bool { c is '\u{2018}' | '\u{2019}' | '\u{2bc
 
 // Names with the same key are one client's.
 pub fn client_key(name: Str) -> Text {
-  unicode.split_where(visible_key(name), is_curly_apostrophe).join("'")
+  unicode.split_where(with_plain_i(visible_key(name)), is_curly_apostrophe).join("'")
 }
 
 pub fn is_printable(text: Str) -> Bool { text.char_list().all(c => not c.is_unsafe_to_print()) }

@@ -446,7 +446,10 @@ test "any letter finds the same client and treatment in either case" {
     var kept = Salon.empty()
     _ = kept.add_client(name)
     kept.add_treatment(name)
-    for recased in cases_of(name) {
+
+    // A Greek iota subscript has to go last, or in capitals it would take its letter's accent.
+    is_reordered = not accent.is_empty() and unicode.nfd(name).contains("\u{345}")
+    for recased in cases_of(if is_reordered { unicode.nfd(name) } else { name }) {
       expect kept.client(recased).name == name
       kept.add_treatment(recased)
       expect kept.treatments == [unicode.name_key(name)]
