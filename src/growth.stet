@@ -116,7 +116,7 @@ pub fn Growth.is_too_fast(self) -> Bool { @pace().mm > @pace().days }
 // Under 6 mm in 30 days, it's likely that the hair was cut between two of its lengths.
 pub fn Growth.is_too_slow(self) -> Bool { 30 * @pace().mm < 6 * @pace().days }
 
-// The pace that the bands move at. Visits are still judged, and teach, by the uncapped one.
+// The pace that the bands move at. Visits are still judged by the uncapped one.
 pub fn Growth.capped_pace(self) -> Pace {
   claim result.mm <= result.days
   claim if @pace().mm <= @pace().days { result == @pace() } else { result.mm == result.days }

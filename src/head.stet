@@ -340,6 +340,11 @@ pub fn Head.after(take self, visit: Visit) -> Head {
     (old self).spurts(visit) returns spurts and result.rate.has_learned((old self).rate, spurts)
   }
 
+  claim if succeeds and (old self).former_spurts(visit) returns implied {
+    (old self).spurts(visit) returns spurts
+      and result.former_rate.has_learned((old self).former_rate, spurts + implied)
+  }
+
   // However long its cuts are, a visit that measures nothing teaches nothing.
   claim if succeeds and visit.grown_to.is_empty() { result.rate == (old self).rate }
 
