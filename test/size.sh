@@ -46,3 +46,9 @@ start=$(date +%s)
 "$PROGRAM" day 2027-01-10 > sheet
 grep -q '101 appointments, 100 warnings, 1000 min extra to book' sheet
 echo "adding a treatment, dropping two and a sheet took $(( $(date +%s) - start )) s"
+
+start=$(date +%s)
+"$PROGRAM" visit 'CLİENT 4998' --on 2026-12-01 --cut 400 | grep -q 'Client 4998, visit 41'
+"$PROGRAM" visit 'clıent 4998' --on 2026-12-01 --cut 401 2>&1 | grep -q -- --instead-of
+"$PROGRAM" visit Rapunzel --on 2026-04-01 --grown-to 1 2>&1 | grep -q -- --instead-of
+echo "a respelled name and two refused trims took $(( $(date +%s) - start )) s"
