@@ -1,9 +1,9 @@
 # Notes
 
 ## Open questions
-- Should a rule over a dropped treatment stay while a client has had that treatment? For now it
-  does, though the ticket's example only shows such a rule going. Her hair may still have the
-  treatment, so the rule is still of use, and without it she'd lose a warning (rules 4 and 13).
+- Where a saved visit already makes hair grow back, should a correction that shortens that day's
+  earlier cut be refused? For now it isn't, since such a visit blocks nothing else, but it does
+  widen the growth that was saved (rule 20).
 
 ## Rules that must always hold
 1. Every millimeter of a section, from the scalp to the tip, is in exactly one band.
@@ -65,8 +65,8 @@
 - A section's own length wins over a whole-head one. Of two for the same section, the last wins.
 - The rate is all the measured growth over all the measured days, once those come to 28. Each visit
   gives one measurement: that of its median section, or the slower of the middle two.
-- A cut that leaves more hair than was expected shows that the section grew that far. Only `--grown-to`
-  teaches the rate or counts as a measurement, whichever version saved the visit.
+- A cut that leaves more hair than was expected shows that the section grew that far. Only
+  `--grown-to` teaches the rate or counts as a measurement, whichever version saved the visit.
 - The rate is learned, and a visit is refused, by what's known at that visit. There, a section's
   expected length is its last recorded length plus growth at the rate then known, even if that's
   over 1 mm a day.
@@ -99,8 +99,8 @@
 - Earlier versions also learned from a visit's long cuts, if four or more sections had one. That
   rate says what they could have saved, and moves no band. A service that it lands on a section, but
   that misses that section's hair, counts as on the last millimeter. The file doesn't say which
-  version saved a visit, so that goes for a new one too. But a service that only that rate lands on
-  any hair is refused, unless it's already saved in that visit or the client has the allowance above.
+  version saved a visit, so that goes for a new one too. But a service that lands on no hair except
+  by that rate is refused, unless that visit already has it or the client has the allowance above.
 - If a saved history doesn't add up even so, the sheet and `show` say CHECK in place of the hair,
   and `show` still lists the visits. A change is refused unless the history then adds up.
 - Visits on the same day count in the order they were entered. A correction replaces the whole visit,
@@ -110,9 +110,9 @@
   both is reported as damaged, and the message names the pair.
 - A file is damaged too if a rule, a standing visit or any booking names a treatment that isn't in
   its list, and the message names it. A rule has to spell it exactly as the list does. A service is
-  read in lower case, where I is i, and what's struck out isn't checked. The file also remembers, as `dropped`,
-  each treatment that a visit or a booking had when it was dropped. Those can be named too, except
-  as a rule's planned treatment.
+  read in lower case, where I is i, and what's struck out isn't checked. The file also remembers, as
+  `dropped`, each treatment that a visit or a booking had when it was dropped. Those can be named
+  too, except as a rule's planned treatment.
 - If the list was edited so that a rule can say "Perm", that rule would never match a service. So
   `treatments` refuses to add "perm", and a file that lists both is damaged, until the rule is mended.
   So is one that has "perm" as dropped.
