@@ -77,10 +77,7 @@ pub proof fn uncut_hair_loses_nothing(
   // The visit itself is the one that accounts for the treatment.
   layer = Layer { treatment: service.treatment, date: hair.visits[at].date }
   prove hindsight.treats(stops[at], section, length, layer, mm)
-  prove was_treated(stops, section, learned, layer, length - mm) by {
-    prove hindsight.length_after(stops, at, learned) == length
-    unfold was_treated(stops, section, learned, layer, length - mm)
-  }
+  prove was_treated(stops, section, learned, layer, length - mm)
 }
 
 // The least that a visit's lengths show the hair to have grown to.
