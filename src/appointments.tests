@@ -1,18 +1,5 @@
-import time
 import ./head { Visit }
-
-const first_day = time.Date { year: 2025, month: 1, day: 1 }
-const ten = time.TimeOfDay { hour: 10, minute: 0, second: 0, ms: 0 }
-
-fn day(number: Int) -> time.Date { first_day.plus_days(number) else panic("it's in range") }
-
-fn everywhere(length: services.Length) -> Lengths {
-  Map.of(Section.all, section => (section, length))
-}
-
-fn did(typed: Str) -> List<Service> {
-  typed.words().map(word => Service.read(word) else panic("it's valid"))
-}
+import ./helpers { clock, day, did, everywhere }
 
 const salon_rules: List<Rule> = [
   Rule { planned: "perm", over: "bleach", extra_minutes: 20 },
@@ -24,7 +11,7 @@ const salon_rules: List<Rule> = [
 fn review(planned: Str, cut: Lengths = Map()) -> Review {
   done = did("henna:30-100@crown bleach:100-200 dye")
   hair = Head.at_first_visit(Visit { date: day(0), cut: everywhere(300), services: done })
-  Appointment { date: day(100), time: ten, cut, services: did(planned) }.review(
+  Appointment { date: day(100), time: clock(10), cut, services: did(planned) }.review(
     hair,
     salon_rules,
     margin: 0,
@@ -104,8 +91,8 @@ test "the warnings agree with a plain model" (done: List<Dab>, planned: List<Dab
   visit = Visit { date: day(0), cut: everywhere(30), services: done.map(dab => dab.service()) }
   appointment = Appointment {
     date: day(10),
-    time: ten,
-    cut: cut.map(mm => everywhere(mm)) else Map(),
+    time: clock(10),
+    cut: everywhere(cut),
     services: planned.map(dab => dab.service()),
   }
 

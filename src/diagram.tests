@@ -1,11 +1,5 @@
-import time
-import ./strand { Layer }
+import ./helpers { mark }
 import ./services
-
-fn mark(treatment: Str, from: Size, to: Size) -> Mark {
-  date = time.Date { year: 2025, month: 1, day: 1 }
-  Mark { layer: Layer { treatment, date }, span: Span { from, to } }
-}
 
 fn treated(length: Size, marks: [Mark]) -> Strand {
   var hair = Strand.untreated(length)

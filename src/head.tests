@@ -1,20 +1,7 @@
-import time
-
-fn day(number: Int) -> time.Date {
-  time.Date { year: 2025, month: 1, day: 1 }.plus_days(number) else panic("it's in range")
-}
-
-fn everywhere(length: Length) -> Lengths { Map.of(Section.all, section => (section, length)) }
-
-fn did(typed: Str) -> List<Service> {
-  typed.words().map(word => Service.read(word) else panic("it's valid"))
-}
+import ./helpers { day, did, everywhere, lengths_on }
 
 fn outline(head: Head, section: Section, number: Int) -> Text {
-  bands = head.forecast(section, day(number)).bands()
-  bands
-    .map(band => "{band.span} [{band.layers.map(layer => layer.treatment).join(" ")}]")
-    .join(", ")
+  helpers.outline(head.forecast(section, day(number)))
 }
 
 fn bleached() -> Head {
@@ -59,7 +46,7 @@ test "a forgotten fringe doesn't push the bleach off the other sections" {
 
 test "long cuts teach nothing, however many sections have one" {
   count = each(1..=6)
-  long_cuts = Map.of(Section.all[..count], section => (section, Length(330)))
+  long_cuts = lengths_on(Section.all[..count], 330)
   expect bleached().after(Visit { date: day(60), cut: long_cuts }).rate == Growth.unknown()
 }
 
@@ -168,8 +155,8 @@ test "bleach only ever moves outward, and only a cut shortens it" (trips: List<T
     number += trip.days_later
     visit = Visit {
       date: day(number),
-      grown_to: trip.grown_to.map(mm => everywhere(mm)) else Map(),
-      cut: trip.cut.map(mm => everywhere(mm)) else Map(),
+      grown_to: everywhere(trip.grown_to),
+      cut: everywhere(trip.cut),
       services: if trip.dyed is some(reach) {
         [Service { treatment: "dye", reach, sections: [:crown] }]
       } else {

@@ -1,12 +1,9 @@
 import time
 import ./growth { Margin }
 import ./head { Lengths }
+import ./helpers { day, did }
 import ./services { Length, Reach, Section, Service, Zone }
 import ./strand { Mark, Span }
-
-fn day(number: Int) -> time.Date {
-  time.Date { year: 2025, month: 1, day: 1 }.plus_days(number) else panic("it's in range")
-}
 
 // Drawn histories. Each length is relative to the last one, so that most visits are accepted.
 type Mm = Int where 0 <= it <= 60
@@ -59,7 +56,7 @@ fn last_length(visits: [Visit], section: Section) -> Length {
 
 // Each visit's treatment has a name of its own, so that it can be followed.
 fn Trip.visit_after(self, visits: [Visit]) -> Visit {
-  date = visits[visits.size - 1].date.plus_days(@gap.days) else panic("it's in range")
+  date = helpers.later(visits[visits.size - 1].date, @gap.days)
   var visit = Visit { date }
   for section in @place.sections() {
     was = last_length(visits, section)
@@ -86,7 +83,7 @@ fn first_visit() -> Visit {
   Visit {
     date: day(0),
     cut: Map.of(Section.all, section => (section, if section == :front { 20 } else { 80 })),
-    services: [Service.read("bleach") else panic("it's valid")],
+    services: did("bleach"),
   }
 }
 
@@ -177,8 +174,7 @@ test "a visit with no length leaves the other treatments where they were" (
   shown: Day,
 ) {
   past = drawn(trips)
-  toner = Service.read("toner") else panic("it's valid")
-  toned = past.recording(Visit { date: day(on), services: [toner] }) else return
+  toned = past.recording(Visit { date: day(on), services: did("toner") }) else return
   for date in past.visits().map(visit => visit.date) + [day(shown)] {
     for section in Section.all {
       was = past.hair_on(section, date)

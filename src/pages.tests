@@ -1,5 +1,5 @@
+import ./helpers { everywhere, mark, today }
 import ./services { Length }
-import ./strand { Mark, Span }
 
 type Product = bleach | dye | henna | perm | toner
 type Place = Int where 0 <= it <= 19
@@ -12,17 +12,8 @@ fn Patch.covers(self, mm: Int) -> Bool {
 test "the printed bands cover the hair, and name just the treatments on it" (patches: List<Patch>) {
   var hair = Strand.untreated(20)
   for patch in patches {
-    layer = Layer {
-      treatment: patch.product.name,
-      date: time.Date { year: 2025, month: 1, day: 1 },
-    }
-
-    span = Span {
-      from: min(patch.one_end, patch.other_end),
-      to: max(patch.one_end, patch.other_end) + 1,
-    }
-
-    hair.treat(Mark { layer, span })
+    (first, last) = (min(patch.one_end, patch.other_end), max(patch.one_end, patch.other_end))
+    hair.treat(mark(patch.product.name, first, last + 1))
   }
 
   var reached = 0
@@ -48,11 +39,6 @@ test "the printed bands cover the hair, and name just the treatments on it" (pat
 type Month = Int where 1 <= it <= 12
 data Trip { month: Month, grown_to: Length?, cut: Length? }
 
-fn everywhere(length: Length?) -> Lengths {
-  mm = length else return Map()
-  Map.of(Section.all, section => (section, mm))
-}
-
 test "whatever was saved, a client's page lists each visit by its number" (trips: List<Trip>) {
   var client = Client { name: "Ann" }
   for trip in trips {
@@ -63,7 +49,7 @@ test "whatever was saved, a client's page lists each visit by its number" (trips
     })
   }
 
-  page = client_page(client, time.Date { year: 2027, month: 1, day: 9 }, margin: 0)
+  page = client_page(client, today, margin: 0)
   for at, trip in trips {
     expect page.contains(" {at + 1}  2026-{trip.month.zero_pad(2)}-01")
   }

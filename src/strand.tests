@@ -1,18 +1,4 @@
-import time
-
-const day = time.Date { year: 2025, month: 1, day: 10 }
-
-fn mark(treatment: Str, from: Size, to: Size) -> Mark {
-  Mark { layer: Layer { treatment, date: day }, span: Span { from, to } }
-}
-
-fn outline(strand: Strand) -> Text {
-  strand.bands()
-    .map(band => {
-      "{band.span} [{band.layers.map(layer => layer.treatment).join(" ")}]"
-    })
-    .join(", ")
-}
+import ./helpers { mark, outline }
 
 test "old bleach stays under dye until it's cut off" {
   var strand = Strand.untreated(300)
