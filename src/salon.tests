@@ -1,19 +1,16 @@
+import ./helpers { clock, day, did, everywhere, later, lengths_on, stocked }
 import ./services { Length, Section, Service }
 import ./sheet
 import ./strand { Mark }
 
 type Product = bleach | henna | perm
-type RuleChange = set(Product, over: Product, rules.Minutes) | drop(Product, over: Product)
+const products: List<Text> = Product.all.map(product => Text(product.name))
 
-fn stocked() -> Salon {
-  var kept = Salon.empty()
-  for product in Product.all { kept.add_treatment(product.name) }
-  kept
-}
+type RuleChange = set(Product, over: Product, rules.Minutes) | drop(Product, over: Product)
 
 // The model keeps the minutes for each pair.
 test "the rules agree with a plain model" (changes: List<RuleChange>) {
-  var kept = stocked(), model = Map<(Text, Text), Int>()
+  var kept = stocked(products), model = Map<(Text, Text), Int>()
   for change in changes {
     match change {
       :set(planned, over, extra_minutes) => {
@@ -38,15 +35,10 @@ type Days = Int where 0 <= it <= 2
 data Trip { months_later: Days, grew: Mm?, cut_off: Mm?, is_crown_only: Bool, is_hennaed: Bool }
 type Trips = List<Trip> where it.size <= 6
 
-const opening_day = time.Date { year: 2025, month: 1, day: 1 }
-
-fn Trip.lengths(self, mm: Int?) -> head.Lengths {
-  length = mm else return Map()
-  sections = Section.all.filter(section => section == :crown or not @is_crown_only)
-  Map.of(sections, section => (section, Length(length)))
+// Just the crown, or else the whole head.
+fn sections_of(is_crown_only: Bool) -> List<Section> {
+  Section.all.filter(section => section == :crown or not is_crown_only)
 }
-
-fn all_over(treatment: Str) -> List<Service> { [Service.read(treatment) else panic("it's valid")] }
 
 // Each section's length, and where its bleach is.
 fn Salon.bleach_on(self, date: time.Date) -> List<(Int, List<Mark>)> {
@@ -58,19 +50,18 @@ fn Salon.bleach_on(self, date: time.Date) -> List<(Int, List<Mark>)> {
 }
 
 test "entering a visit again is refused, or else moves and removes nothing" (trips: Trips) {
-  var kept = stocked(), date = opening_day, crown = 400
-  _ = kept.add_client("Ann")
-  first_cut = Map.of(Section.all, section => (section, Length(crown)))
-  _ = kept.record("Ann", Visit { date, cut: first_cut, services: all_over("bleach") }, date)
+  var kept = stocked(products), date = day(0), crown = 400
+  _ = kept.record("Ann", Visit { date, cut: everywhere(crown), services: did("bleach") }, date)
 
   for trip in trips {
-    date = date.plus_days(30 * trip.months_later) else panic("it's in range")
+    date = later(date, 30 * trip.months_later)
+    sections = sections_of(trip.is_crown_only)
     on_arrival = crown + (trip.grew else 0)
     visit = Visit {
       date,
-      grown_to: trip.lengths(trip.grew.map(_ => on_arrival)),
-      cut: trip.lengths(trip.cut_off.map(mm => on_arrival - mm)),
-      services: if trip.is_hennaed { all_over("henna") } else { [] },
+      grown_to: lengths_on(sections, trip.grew.map(_ => on_arrival)),
+      cut: lengths_on(sections, trip.cut_off.map(mm => on_arrival - mm)),
+      services: if trip.is_hennaed { did("henna") } else { [] },
     }
 
     var once = copy kept
@@ -95,8 +86,8 @@ type Tape = cut | grown | grown_and_cut | crown_grown_and_cut
 data Entered { months_later: Days, tape: Tape, instead_of: Number? }
 
 fn Entered.visit(self) -> Visit {
-  all = Map.of(Section.all, section => (section, Length(300)))
-  date = opening_day.plus_days(30 * @months_later) else panic("it's in range")
+  all = everywhere(300)
+  date = day(30 * @months_later)
   match @tape {
     :cut => Visit { date, cut: all }
     :grown => Visit { date, grown_to: all }
@@ -108,9 +99,8 @@ fn Entered.visit(self) -> Visit {
 test "a visit is refused just when it would come before another's first --grown-to" (
   entered: List<Entered>,
 ) {
-  today = opening_day.plus_days(60) else panic("it's in range")
-  var kept = stocked(), model = List<Entered>()
-  _ = kept.add_client("Ann")
+  today = day(60)
+  var kept = stocked(products), model = List<Entered>()
   for each in entered {
     number = each.instead_of else (model.size + 1)
     if each.instead_of is not none and number > model.size { continue }
@@ -151,12 +141,12 @@ data Typed {
 }
 
 fn Typed.visit(self) -> Visit {
-  sections = Section.all.filter(section => section == :crown or not @is_crown_only)
+  sections = sections_of(@is_crown_only)
   Visit {
-    date: later(opening_day, if @is_next_day { 31 } else { 30 }),
-    grown_to: @grown_to.map(mm => Map.of(sections, section => (section, Length(mm)))) else Map(),
-    cut: @cut.map(mm => Map.of(sections, section => (section, Length(mm)))) else Map(),
-    services: all_over("henna"),
+    date: day(if @is_next_day { 31 } else { 30 }),
+    grown_to: lengths_on(sections, @grown_to),
+    cut: lengths_on(sections, @cut),
+    services: did("henna"),
   }
 }
 
@@ -183,11 +173,9 @@ fn grows_back(visits: [Visit]) -> Bool {
 test "an entry that adds up is refused just when hair would grow back on the day of a cut" (
   entries: List<Typed>,
 ) {
-  today = later(opening_day, 31)
-  var kept = stocked()
-  _ = kept.add_client("Ann")
-  first_cut = Map.of(Section.all, section => (section, Length(300)))
-  _ = kept.record("Ann", Visit { date: opening_day, cut: first_cut }, today)
+  today = day(31)
+  var kept = stocked(products)
+  _ = kept.record("Ann", Visit { date: day(0), cut: everywhere(300) }, today)
   for each in entries {
     var changed = copy kept, wanted = copy kept.client("Ann").history, refusal: Text? = none
     number = each.instead_of.map(later_visit => later_visit + 1)
@@ -262,23 +250,19 @@ fn ListModel.follow(edit self, step: Step, today: time.Date) -> Bool {
   true
 }
 
-fn later(date: time.Date, days: Int) -> time.Date {
-  date.plus_days(days) else panic("it's in range")
-}
-
 fn Salon.follow(edit self, step: Step, today: time.Date) {
-  cut = Map.of(Section.all, section => (section, Length(300)))
+  cut = everywhere(300)
   match step {
     :add(product) => @add_treatment(product.name)
     :drop(product) => _ = @drop_treatment(product.name, today)
     :rule(planned, over) => @set_rule(Rule { planned: planned.name, over: over.name })
     :visit(product) =>
-      _ = @record("Ann", Visit { date: today, cut, services: all_over(product.name) }, today)
+      _ = @record("Ann", Visit { date: today, cut, services: did(product.name) }, today)
     :book(product, days_ahead) => {
       minutes = @client("Ann").appointments.size
-      start = time.TimeOfDay { hour: minutes / 60, minute: minutes % 60, second: 0, ms: 0 }
+      start = clock(minutes / 60, minutes % 60)
       date = later(today, days_ahead)
-      @book("Ann", Appointment { date, time: start, services: all_over(product.name) }, today)
+      @book("Ann", Appointment { date, time: start, services: did(product.name) }, today)
     }
     :next_day => {}
   }
@@ -294,10 +278,9 @@ type Steps = List<Step> where it.size <= 30
 test "the list agrees with a plain model, and a drop loses no warning that's still to come" (
   steps: Steps,
 ) {
-  var kept = stocked(), model = ListModel { listed: copy Product.all }, today = opening_day
+  var kept = stocked(products, clients: ["Bo", "Ann"])
+  var model = ListModel { listed: copy Product.all }, today = day(0)
   kept.set_margin(50)
-  _ = kept.add_client("Bo")
-  _ = kept.add_client("Ann")
   for step in steps {
     before = copy kept
     if model.follow(step, today) {
@@ -320,9 +303,7 @@ const spaces = "\t\n\u{b}\u{c}\r \u{85}\u{a0}\u{1680}\u{2000}\u{2001}\u{2002}\u{
 const unseen = "\u{ad}\u{200b}\u{200c}\u{200d}\u{2060}\u{feff}"
 
 test "each space parts a name's words, and each unseen character is passed over" {
-  var kept = Salon.empty()
-  _ = kept.add_client("Zoé Lee")
-  _ = kept.add_client("ZoéLee")
+  kept = stocked([], clients: ["Zoé Lee", "ZoéLee"])
   for c in spaces.chars { expect kept.client("{c}Zoé{c}{c}Lee{c}").name == "Zoé Lee" }
   for c in unseen.chars {
     expect kept.client("{c} Zoé {c} Lee {c}").name == "Zoé Lee"

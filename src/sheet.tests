@@ -1,5 +1,6 @@
 import time
-import ./head { Lengths, Visit }
+import ./head { Visit }
+import ./helpers { clock, did, everywhere, later, stocked, today }
 import ./services { Length, Reach, Section, Service }
 
 type Small = Int where 0 <= it <= 120
@@ -7,18 +8,18 @@ type Product = bleach | dye
 data Dab { product: Product, reach: Reach, section: Section? }
 data Trip { days_ago: Small, grown_to: Small?, cut: Small?, dabs: List<Dab> }
 
-const today = time.Date { year: 2027, month: 1, day: 9 }
+fn days_ago(days: Int) -> time.Date { later(today, -days) }
 
-fn everywhere(length: Length?) -> Lengths {
-  mm = length else return Map()
-  Map.of(Section.all, section => (section, mm))
+// One section, or else the whole head.
+fn sections_of(only: Section?) -> List<Section> {
+  Section.all.filter(section => section == (only else section))
 }
 
 fn services_of(dabs: [Dab]) -> List<Service> {
   dabs.map(dab => Service {
     treatment: dab.product.name,
     reach: dab.reach,
-    sections: Section.all.filter(section => section == (dab.section else section)),
+    sections: sections_of(dab.section),
   })
 }
 
@@ -28,13 +29,11 @@ test "every warning reaches the sheet, in words and in the diagram" (
   planned: List<Dab>,
   cut: Small?,
 ) {
-  var kept = Salon.empty()
-  for product in Product.all { kept.add_treatment(product.name) }
-  kept.set_rule(Rule { planned: "bleach", over: "dye", extra_minutes: 15 })
-  _ = kept.add_client("Ann")
+  var kept =
+    stocked(["bleach", "dye"], [Rule { planned: "bleach", over: "dye", extra_minutes: 15 }])
   for trip in [Trip { days_ago: 120, grown_to: none, cut: 60, dabs: [] }] + trips {
     visit = Visit {
-      date: today.plus_days(-trip.days_ago) else panic("it's in range"),
+      date: days_ago(trip.days_ago),
       grown_to: everywhere(trip.grown_to),
       cut: everywhere(trip.cut),
       services: services_of(trip.dabs),
@@ -45,10 +44,9 @@ test "every warning reaches the sheet, in words and in the diagram" (
     kept = changed
   }
 
-  noon = time.TimeOfDay { hour: 12, minute: 0, second: 0, ms: 0 }
   booked = Appointment {
     date: today,
-    time: noon,
+    time: clock(12),
     cut: everywhere(cut),
     services: services_of(planned),
   }
@@ -70,6 +68,8 @@ type Patches = List<Patch> where it.size <= 5
 data Guest { had: Patches, wants: Patches }
 type Guests = List<Guest> where 1 <= it.size <= 3
 
+const treatments: List<Text> = Treatment.all.map(treatment => Text(treatment.name))
+
 fn Patch.first(self) -> Int { min(@one_end, @other_end) }
 fn Patch.last(self) -> Int { max(@one_end, @other_end) }
 
@@ -77,7 +77,7 @@ fn Patch.service(self) -> Service {
   Service {
     treatment: @treatment.name,
     reach: :exactly(@first(), @last() + 1),
-    sections: Section.all.filter(section => section == (@section else section)),
+    sections: sections_of(@section),
   }
 }
 
@@ -115,9 +115,7 @@ test "the day's sheet has just the warnings and times that a plain model gives" 
   left_out: List<(Treatment, Treatment)>,
 ) {
   salon_rules = rules_but(left_out.first_items(4))
-  var kept = Salon.empty()
-  for treatment in Treatment.all { kept.add_treatment(treatment.name) }
-  for rule in salon_rules { kept.set_rule(rule) }
+  var kept = stocked(treatments, salon_rules, clients: [])
 
   var expected = List<Text>(), all_warnings = 0, all_minutes = 0
   for at, guest in guests {
@@ -126,7 +124,7 @@ test "the day's sheet has just the warnings and times that a plain model gives" 
     _ = kept.record(name, Visit { date: today, cut: everywhere(12), services: done }, today)
 
     // The last client to be added comes in first.
-    start = time.TimeOfDay { hour: 15 - at, minute: 0, second: 0, ms: 0 }
+    start = clock(15 - at)
     planned = guest.wants.map(patch => patch.service())
     kept.book(
       name,
@@ -167,7 +165,7 @@ type SlotCount = Int where 0 <= it <= 4
 fn Slot.booked_for(self, hour: Int) -> Appointment {
   Appointment {
     date: today,
-    time: time.TimeOfDay { hour, minute: 0, second: 0, ms: 0 },
+    time: clock(hour),
     cut: if @has_cut or @wants.is_empty() { everywhere(12) } else { Map() },
     services: @wants.map(patch => patch.service()),
   }
@@ -177,12 +175,8 @@ test "as a day's bookings are done and recorded, just those still to come are in
   slots: Slots,
   finished: SlotCount,
 ) {
-  var kept = Salon.empty()
-  for treatment in Treatment.all { kept.add_treatment(treatment.name) }
-  kept.set_rule(Rule { planned: "bleach", over: "dye" })
-  _ = kept.add_client("Ann")
-  yesterday = today.plus_days(-1) else panic("it's in range")
-  _ = kept.record("Ann", Visit { date: yesterday, cut: everywhere(12) }, today)
+  var kept = stocked(treatments, [Rule { planned: "bleach", over: "dye" }])
+  _ = kept.record("Ann", Visit { date: days_ago(1), cut: everywhere(12) }, today)
 
   var to_come = List<Text>()
   for at, slot in slots {
@@ -216,25 +210,19 @@ test "there's a warning while even the fastest growth would have left bleach" (
   measurements: Measurements,
   days_to_cut: Days,
 ) {
-  var kept = Salon.empty(), date = today, grown = 0
-  for treatment in Treatment.all { kept.add_treatment(treatment.name) }
-  kept.set_rule(Rule { planned: "dye", over: "bleach" })
-  _ = kept.add_client("Ann")
-  bleach = Service.read("bleach") else panic("it's valid")
-  _ = kept.record("Ann", Visit { date, cut: everywhere(400), services: [bleach] }, date)
+  var kept = stocked(treatments, [Rule { planned: "dye", over: "bleach" }]), date = today, grown = 0
+  _ = kept.record("Ann", Visit { date, cut: everywhere(400), services: did("bleach") }, date)
 
   for each in measurements {
-    date = date.plus_days(each.days_later) else panic("it's in range")
+    date = later(date, each.days_later)
     grown += max(each.days_later + 50 - each.short_of_most, 0)
     _ = kept.record("Ann", Visit { date, grown_to: everywhere(400 + grown) }, date)
   }
 
-  date = date.plus_days(days_to_cut) else panic("it's in range")
+  date = later(date, days_to_cut)
   _ = kept.record("Ann", Visit { date, cut: everywhere(grown + days_to_cut + 51) }, date)
 
-  dye = Service.read("dye") else panic("it's valid")
-  noon = time.TimeOfDay { hour: 12, minute: 0, second: 0, ms: 0 }
-  booked = Appointment { date, time: noon, services: [dye] }
+  booked = Appointment { date, time: clock(12), services: did("dye") }
   text = entry(kept.client("Ann"), booked, kept.rules, kept.margin).text
   expect text.contains("WARNING  dye over bleach") and not text.contains("No warnings")
 }
@@ -244,8 +232,6 @@ type DaysAgo = Int where -2 <= it <= 4000
 type Fate = unrecorded | recorded | canceled
 data Booking { days_ago: DaysAgo, fate: Fate, is_just_a_cut: Bool }
 type Bookings = List<Booking> where it.size <= 5
-
-fn days_ago(days: Int) -> time.Date { today.plus_days(-days) else panic("it's in range") }
 
 // Her hair is cut to 8 mm today, or to 4 on the nape, so some patches are past its tip.
 fn length_today(section: Section) -> Length {
@@ -267,11 +253,8 @@ test "the sheet says CHECK for each doubt and no other, and No warnings only wit
   has_rules: Bool,
   month_growth: MonthGrowth,
 ) {
-  var kept = Salon.empty(), expected = List<Text>()
-  for treatment in Treatment.all { kept.add_treatment(treatment.name) }
-  kept.add_treatment("perm")
+  var kept = stocked(treatments + ["perm"]), expected = List<Text>()
   if has_rules { kept.set_rule(Rule { planned: "perm", over: "bleach" }) }
-  _ = kept.add_client("Ann")
   _ = kept.record("Ann", Visit { date: days_ago(4100), cut: everywhere(100) }, today)
   grown_to = everywhere(100 + month_growth.mm)
   _ = kept.record("Ann", Visit { date: days_ago(4070), grown_to }, today)
@@ -353,10 +336,7 @@ test "the sheet has just the MAYBEs that a plain model gives, and the margin cha
   half_grown: Grown,
   margin: Margin,
 ) {
-  var kept = Salon.empty()
-  for treatment in Treatment.all { kept.add_treatment(treatment.name) }
-  for rule in rules_but([]) { kept.set_rule(rule) }
-  _ = kept.add_client("Ann")
+  var kept = stocked(treatments, rules_but([]))
   done = guest.had.map(patch => patch.service())
   _ = kept.record(
     "Ann",

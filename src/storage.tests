@@ -1,7 +1,6 @@
-import time
 import ./appointments { Appointment }
 import ./head { Visit }
-import ./services { Length, Section, Service }
+import ./helpers { clock, did, everywhere, today }
 import ./sheet
 
 // A file as it might be left by hand. A service is read in lower case, but a rule is not.
@@ -75,27 +74,30 @@ test "an edited file opens just when it has no fault, and else the message names
   expect faults.is_empty()
 }
 
-fn all_over(name: Name) -> List<Service> { [Service.read(name.typed) else panic("it's valid")] }
-
 test "however a rule and the list are spelled, work against the rule is refused or warned of" {
   (planned, over) = (each(Name.all), each(Name.all))
   listed = Name.all.filter(_ => each(true, false))
   saved = "\{\"treatments\":{json.encode(quoted(listed))},\"rules\":[{rule_json(planned, over)}]}"
   var kept = decode(saved) catch _ { return }
 
-  date = time.Date { year: 2027, month: 1, day: 9 }
-  cut = Map.of(Section.all, section => (section, Length(300)))
-  noon = time.TimeOfDay { hour: 12, minute: 0, second: 0, ms: 0 }
   _ = kept.add_client("Ann")
   {
     if each(true, false) { kept.add_treatment("perm") }
-    _ = kept.record("Ann", Visit { date, cut, services: all_over(over) }, date)
-    kept.book("Ann", Appointment { date, time: noon, services: all_over(planned) }, date)
+    _ = kept.record(
+      "Ann",
+      Visit { date: today, cut: everywhere(300), services: did(over.typed) },
+      today,
+    )
+    kept.book(
+      "Ann",
+      Appointment { date: today, time: clock(12), services: did(planned.typed) },
+      today,
+    )
   } catch salon.Refused(_) {
     return
   }
 
-  expect sheet.for_day(kept, date).contains("WARNING")
+  expect sheet.for_day(kept, today).contains("WARNING")
 }
 
 test "a rule isn't lost to a second spelling of a dropped treatment" {
