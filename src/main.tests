@@ -1,6 +1,9 @@
 // These tests run the real main on a simulated machine.
+import json { Json }
 import time
 import ./growth { Margin }
+import ./helpers { did, everywhere }
+import ./salon { Client }
 import server/scenarios {
   CommandResult, check_all_or_nothing, check_concurrent, read_file, run_command, start_command,
   write_file,
@@ -32,15 +35,78 @@ fn damage(arguments: Str) -> Text {
   (reason else panic("it says that the file is damaged")).trim()
 }
 
+fn move_to_noon(date: Str) {
+  scenarios.move_clock((time.parse("{date}T12:00:00Z") else panic("it's valid")) - Clock.now())
+}
+
 // The scene begins at noon UTC on 9 January 2027.
 fn in_salon(scene: fn()) {
   scenarios.run(main, autostart: false, () => {
-    scenarios.move_clock(
-      (time.parse("2027-01-09T12:00:00Z") else panic("it's valid")) - Clock.now()
-    )
+    move_to_noon("2027-01-09")
     _ = hair("treatments bleach dye henna perm")
     _ = hair("client Ann")
     scene()
+  })
+}
+
+// A past day can't be booked, so this turns the clock back to it for one command.
+fn book_in_the_past(name: Str, date: Str, arguments: Str) {
+  move_to_noon(date)
+  _ = hair("book {name} {date} {arguments}")
+  move_to_noon("2027-01-09")
+}
+
+fn saved_text() -> Text { read_file("salon.json") else panic("it was saved") }
+
+// Replaces text in the salon's file, as someone with an editor might.
+fn edit_by_hand(from: Str, to: Str) {
+  expect saved_text().contains(from)
+  write_file("salon.json", saved_text().replace(from, to))
+}
+
+// The salon's file, open to any change.
+data Saved {
+  treatments: List<Text> = [],
+  rules: List<Rule> = [],
+  clients: List<Client> = [],
+  margin: Int = 0,
+  dropped: List<Text> = [],
+}
+
+Saved is Json
+
+// Earlier versions saved things that today's commands refuse. No command can make such a file, so
+// this writes the change straight into it.
+fn save_unchecked(change: fn(edit Saved)) {
+  var saved = json.decode<Saved>(saved_text())
+  change(edit saved)
+  write_file("salon.json", json.encode(saved))
+}
+
+// Does that for a visit, which is a client's next one or else replaces the one with that number.
+// Its lengths are for the whole head.
+fn save_unchecked_visit(
+  name: Str,
+  number: Int,
+  on: Str,
+  services: Str = "",
+  grown_to: Int? = none,
+  cut: Int? = none,
+) {
+  visit = Visit {
+    date: time.Date.read(on) else panic("it's valid"),
+    grown_to: everywhere(grown_to),
+    cut: everywhere(cut),
+    services: did(services),
+  }
+
+  save_unchecked((edit saved) => {
+    edit client = saved.clients.first_where(client => client.name == name) else panic("she's there")
+    if client.history.visit(number) is none {
+      expect client.history.add(visit) == number
+    } else {
+      client.history.entries[number - 1].visit = visit
+    }
   })
 }
 
@@ -65,7 +131,7 @@ test "a new treatment can't have a character that's ignored in clients' names" w
 
 test "a treatment that's already listed with such a character keeps working" with scenarios {
   in_salon(() => {
-    edit_saved("henna", "hen\u{200b}na")
+    save_unchecked((edit saved) => saved.treatments = ["bleach", "dye", "hen\u{200b}na", "perm"])
     expect hair("treatments HEN\u{200b}NA toner") == "bleach\ndye\nhen\u{200b}na\nperm\ntoner\n"
     _ = hair("rule perm --over hen\u{200b}na")
     _ = hair("visit Ann hen\u{200b}na --cut 300")
@@ -117,7 +183,7 @@ test "a margin is a whole number from 0 to 50" with scenarios {
     outcome = run_command("margin {each("51", "-1", "2.5", "20%", "some", "''", "1 2")}")
     expect (outcome.exit_code, outcome.stdout) == (2, "")
     expect hair("margin") == "Margin: 20% of unmeasured growth.\n"
-    edit_saved(`"margin":20`, `"margin":51`)
+    edit_by_hand(`"margin":20`, `"margin":51`)
     expect damage("margin").contains("margin")
   })
 }
@@ -154,7 +220,7 @@ test "a file with two rules for one pair is reported, and isn't counted twice" w
   in_salon(() => {
     _ = hair("rule perm --over bleach")
     _ = hair("rule perm --over henna")
-    edit_saved(`"over":"henna"`, `"over":"bleach"`)
+    edit_by_hand(`"over":"henna"`, `"over":"bleach"`)
     expect damage("tomorrow") == "there are two rules about perm over bleach"
   })
 }
@@ -212,8 +278,7 @@ test "a name is kept as it's typed, and listed as it's compared" with scenarios 
 test "twins that are already saved are each reached by their own spelling" with scenarios {
   in_salon(() => {
     _ = hair("client 'Bo\u{a0}Lee'")
-    _ = hair("client Twin")
-    edit_saved("Twin", "Bo Lee")
+    save_unchecked((edit saved) => saved.clients.push(Client { name: "Bo Lee" }))
     expect hair("visit ' bo  LEE' --cut 300").starts_with("Bo Lee, visit 1:")
     expect hair("visit 'BO\u{a0}lee ' --cut 200").starts_with("Bo\u{a0}Lee, visit 1:")
     expect hair("visit 'Bo\u{2003}Lee' dye").starts_with("Bo\u{a0}Lee, visit 2:")
@@ -291,7 +356,7 @@ fn with_kina(scene: fn()) {
 
 test "every command does the same, however a treatment's i is typed" (uses: Uses) with scenarios {
   with_kina(() => {
-    write_file("other.json", read_file("salon.json") else panic("it was saved"))
+    write_file("other.json", saved_text())
     for (use, kina) in uses {
       expect run_command(use.arguments.replace("NAME", kina.typed))
         == run_command("--file other.json {use.arguments.replace("NAME", "kına")}")
@@ -303,7 +368,7 @@ test "every command does the same, however a treatment's i is typed" (uses: Uses
 test "saved twins of a treatment keep their spellings, and any other reaches the first"
     with scenarios {
   with_kina(() => {
-    edit_saved(`"kına"]`, `"kına","kina"]`)
+    save_unchecked((edit saved) => saved.treatments.push("kina"))
     expect hair("visit Ann KINA Kına KİNA").ends_with("kina:all kına:all kına:all\n")
     expect hair("drop-treatment kına") == "Dropped kına.\n"
 
@@ -711,17 +776,10 @@ fn with_slow_growth(scene: fn()) {
   })
 }
 
-fn edit_saved(from: Str, to: Str) {
-  saved = read_file("salon.json") else panic("it was saved")
-  expect saved.contains(from)
-  write_file("salon.json", saved.replace(from, to))
-}
-
 test "a service that an earlier version saved past the measured tip still counts" with scenarios {
   with_slow_growth(() => {
     expect refusal("visit Ann henna:390-408 --on 2026-10-06").contains("there's no hair where")
-    _ = hair("visit Ann henna:1-2 --on 2026-10-06")
-    edit_saved("henna:1-2", "henna:390-408")
+    save_unchecked_visit("Ann", 5, "2026-10-06", "henna:390-408")
     expect hair("show Ann --on 2026-10-06").contains("339-340 mm  henna (2026-10-06) over bleach")
     expect hair("tomorrow").contains("WARNING  perm over bleach")
     expect hair("visit Ann dye").starts_with("Ann, visit 6:")
@@ -733,10 +791,9 @@ test "a service that an earlier version saved past the measured tip still counts
 test "a cut that an earlier version saved far past the measured tip still counts" with scenarios {
   with_slow_growth(() => {
     expect refusal("visit Ann --cut 408 --on 2026-10-06").ends_with("can't have grown that much")
-    _ = hair("visit Ann --cut 333 --on 2026-10-06")
-    edit_saved(":333", ":408")
+    save_unchecked_visit("Ann", 5, "2026-10-06", cut: 408)
     expect hair("show Ann --on 2026-10-06").contains("308-408 mm  bleach (2026-01-09)")
-    edit_saved(":408", ":409")
+    save_unchecked_visit("Ann", 5, "2026-10-06", cut: 409)
     expect hair("tomorrow").contains("CHECK    Nothing could be checked: the visit on 2026-10-06")
   })
 }
@@ -801,8 +858,7 @@ fn with_service_past_the_tip(scene: fn()) {
     _ = hair("client Gia")
     _ = hair("visit Gia --on 2026-01-01 --cut 300")
     _ = hair("visit Gia --on 2026-01-31 --cut 325")
-    _ = hair("visit Gia bleach:1-2 --on 2026-07-30")
-    edit_saved("bleach:1-2", "bleach:440-470")
+    save_unchecked_visit("Gia", 3, "2026-07-30", "bleach:440-470")
     scene()
   })
 }
@@ -869,9 +925,15 @@ test "a cut can't show impossible growth, however fast the learned rate is" with
     _ = hair("visit Ann --on 2026-01-31 --grown-to 360")
     expect refusal("visit Ann --on 2026-05-11 --cut 511").ends_with("can't have grown that much")
     _ = hair("visit Ann --on 2026-05-11 --cut 510")
+  })
+}
 
-    // Earlier versions saved one that was no longer than expected.
-    edit_saved(":510", ":560")
+// At 2 mm a day, her hair was expected to be 560 mm long. Today, 510 is the most that's accepted.
+test "a saved cut still counts if an impossible rate predicted it" with scenarios {
+  in_salon(() => {
+    _ = hair("visit Ann bleach --on 2026-01-01 --cut 300")
+    _ = hair("visit Ann --on 2026-01-31 --grown-to 360")
+    save_unchecked_visit("Ann", 3, "2026-05-11", cut: 560)
     expect hair("show Ann --on 2026-05-11").contains("260-560 mm  bleach (2026-01-01)")
     expect hair("visit Ann dye").starts_with("Ann, visit 4:")
   })
@@ -940,7 +1002,8 @@ test "a rate that no hair grows at doesn't take bleach off at a cut" with scenar
   })
 }
 
-test "a cut as long as that gives no rate, and no CHECK" with scenarios {
+test "an impossible rate and its CHECK go when its --grown-to is corrected to --cut"
+    with scenarios {
   with_impossible_rate(() => {
     _ = hair("visit Bea --instead-of 2 --cut 360")
     _ = hair("visit Bea --on 2026-12-26 --cut 360")
@@ -963,14 +1026,21 @@ test "a cut as long as that gives no rate, and no CHECK" with scenarios {
         Book 20 min extra.
 
       """
+  })
+}
 
-    // Earlier versions saved any cut that the rate which they learned from it predicted.
+// Her second cut taught a former rate of 60 mm in 28 days, which predicted 746 mm at her third.
+test "a saved cut still counts if the former rate predicted it" with scenarios {
+  in_salon(() => {
+    _ = hair("client Bea")
+    _ = hair("visit Bea bleach --on 2026-06-01 --cut 300")
+    _ = hair("visit Bea --on 2026-06-29 --cut 360")
+    _ = hair("visit Bea --on 2026-12-26 --cut 360")
     expect refusal("visit Bea --instead-of 3 --cut 591").ends_with("can't have grown that much")
-    _ = hair("visit Bea --instead-of 3 --cut 333")
-    edit_saved(":333", ":746")
+    save_unchecked_visit("Bea", 3, "2026-12-26", cut: 746)
     expect hair("show Bea --on 2026-12-26").contains("446-746 mm  bleach (2026-06-01)")
     expect hair("visit Bea dye").starts_with("Bea, visit 4:")
-    edit_saved(":746", ":747")
+    save_unchecked_visit("Bea", 3, "2026-12-26", cut: 747)
     expect hair("show Bea").contains("CHECK    The hair can't be worked out")
   })
 }
@@ -1076,8 +1146,7 @@ test "a correction can't use the allowance for what earlier versions saved" with
 
 test "the allowance ends when the visit that needed it is corrected" with scenarios {
   with_slow_growth(() => {
-    _ = hair("visit Ann henna:1-2 --on 2026-10-06")
-    edit_saved("henna:1-2", "henna:390-408")
+    save_unchecked_visit("Ann", 5, "2026-10-06", "henna:390-408")
     _ = hair("visit Ann dye:390-408 --on 2026-10-06")
     _ = hair("strike Ann 6")
     _ = hair("visit Ann henna:ends --instead-of 5")
@@ -1139,8 +1208,7 @@ test "a booking that was never recorded is still in doubt weeks later" with scen
     _ = hair("rule perm --over bleach --minutes 20")
     _ = hair("client Cy")
     _ = hair("visit Cy --on 2026-10-02 --cut 300")
-    _ = hair("book Cy 2027-01-09 10:00 bleach:ends")
-    edit_saved("2027-01-09", "2026-11-20")
+    book_in_the_past("Cy", "2026-11-20", "10:00 bleach:ends")
     _ = hair("book Cy 2027-01-10 10:00 perm")
     expect hair("day 2027-01-10") == """
       Sunday 10 January 2027: 1 appointment, 0 warnings, 0 min extra to book, 1 to check by hand
@@ -1332,9 +1400,8 @@ test "the same trim can be made on another day" with scenarios {
 
 test "a trim that an earlier version saved twice blocks nothing, and can be struck" with scenarios {
   with_bleached_tips(() => {
-    _ = hair("visit Ann --grown-to 350 --cut 345 --on 2027-01-08")
     _ = hair("visit Ann --grown-to 350 --cut 345")
-    edit_saved("2027-01-08", "2027-01-09")
+    save_unchecked_visit("Ann", 3, "2027-01-09", grown_to: 350, cut: 345)
     _ = hair("visit Ann dye")
     _ = hair("strike Ann 3")
     expect hair("tomorrow").contains("whole head: 340-345 mm (latest bleach: 2026-09-01)")
@@ -1343,9 +1410,8 @@ test "a trim that an earlier version saved twice blocks nothing, and can be stru
 
 test "saved hair that grew back still counts, and lets no more grow back" with scenarios {
   with_bleached_tips(() => {
-    _ = hair("visit Ann --grown-to 350 --cut 345 --on 2027-01-08")
-    _ = hair("visit Ann --cut 348")
-    edit_saved("2027-01-08", "2027-01-09")
+    _ = hair("visit Ann --grown-to 350 --cut 345")
+    save_unchecked_visit("Ann", 3, "2027-01-09", cut: 348)
     expect hair("show Ann").contains("343-348 mm  bleach (2026-09-01)")
     expect refusal("visit Ann --cut 349").starts_with("front was already cut")
     expect refusal("visit Ann --cut 347 --instead-of 3").starts_with("front was already cut")
@@ -1382,8 +1448,7 @@ test "a correction is refused if later visits wouldn't add up" with scenarios {
 test "a history that doesn't add up spoils only its own entry, and can be mended" with scenarios {
   with_old_bleach(() => {
     _ = hair("book Ann 2027-01-10 10:00 perm")
-    saved = read_file("salon.json") else panic("it was saved")
-    write_file("salon.json", saved.replace(`"nape":100`, `"nape":9000`))
+    edit_by_hand(`"nape":100`, `"nape":9000`)
     expect hair("tomorrow").contains("CHECK    Nothing could be checked: the visit on 2026-12-11")
     _ = hair("visit Ann dye --instead-of 2 --cut 320")
     expect hair("tomorrow").contains("WARNING  perm over bleach")
@@ -1398,10 +1463,9 @@ test "a client whose visits don't add up is shown with the numbers to mend them 
     _ = hair("visit Ann --grown-to 340 --on 2023-10-28")
     _ = hair("visit Ann --cut 400 --on 2024-08-23")
     _ = hair("visit Ann --grown-to 600 --on 2025-06-19")
-    _ = hair("visit Ann bleach:1-2 --on 2026-04-15")
-    edit_saved("bleach:1-2", "bleach:715-720")
+    save_unchecked_visit("Ann", 6, "2026-04-15", "bleach:715-720")
     expect hair("show Ann --on 2026-04-15").contains("715-720 mm  bleach (2026-04-15)")
-    edit_saved("bleach:715-720", "bleach:720-725")
+    save_unchecked_visit("Ann", 6, "2026-04-15", "bleach:720-725")
     expect hair("show Ann").ends_with("""
       6  2026-04-15  bleach:720-725
 
@@ -1726,7 +1790,7 @@ test "the margin changes no length, band, warning, CHECK, refusal or time to boo
   in_salon(() => {
     _ = hair("rule perm --over bleach --minutes 20")
     _ = hair("visit Ann bleach --on 2025-01-10 --cut 300")
-    write_file("other.json", read_file("salon.json") else panic("it was saved"))
+    write_file("other.json", saved_text())
     _ = hair("margin {margin}")
     for deed in deeds + [:book, :show] {
       expect certainties("salon.json", deed.arguments) == certainties("other.json", deed.arguments)
@@ -1746,8 +1810,7 @@ fn with_long_list(scene: fn()) {
     _ = hair("client Ann")
     _ = hair("visit Ann bleach --on 2026-03-02 --cut 250")
     _ = hair("visit Ann dye --on 2026-10-05 --cut 260")
-    _ = hair("book Ann 2027-01-09 10:00 perm")
-    edit_saved("2027-01-09", "2026-12-15")
+    book_in_the_past("Ann", "2026-12-15", "10:00 perm")
     _ = hair("client Bea")
     _ = hair("book Bea 2099-01-05 14:30 gloss")
     scene()
@@ -1882,9 +1945,9 @@ test "a booking keeps its treatments listed until the end of its day" with scena
 test "a treatment is dropped however an edited list spells it" with scenarios {
   in_salon(() => {
     _ = hair("rule perm --over dye")
-    edit_saved(`"perm"`, `"Perm"`)
+    edit_by_hand(`"perm"`, `"Perm"`)
     expect hair("drop-treatment perm") == "Dropped Perm.\nWon't warn of Perm over dye\n"
-    edit_saved(`"henna"`, "\"Dye\",\"hen\u{200b}na\"")
+    edit_by_hand(`"henna"`, "\"Dye\",\"hen\u{200b}na\"")
     expect hair("drop-treatment Dye") == "Dropped dye.\n"
     expect hair("drop-treatment hen\u{200b}na") == "Dropped hen\u{200b}na.\n"
     expect hair("treatments") == "bleach\n"
@@ -1914,7 +1977,7 @@ test "a file that names a treatment which isn't listed is damaged" with scenario
       ("perm:all", "prem:all", `Ann's booking for 2027-01-10 10:00 names "prem"`),
     )
 
-    edit_saved(from, to)
+    edit_by_hand(from, to)
     expect damage(each("day 2027-01-10", "clients", "treatments blech prem"))
       == "{named}, which isn't in the list of treatments"
   })
@@ -1922,11 +1985,11 @@ test "a file that names a treatment which isn't listed is damaged" with scenario
 
 test "a rule isn't lost to a second spelling in the list" with scenarios {
   with_old_bleach(() => {
-    edit_saved(`"perm"`, `"Perm"`)
+    edit_by_hand(`"perm"`, `"Perm"`)
     expect hair("rules").starts_with("Perm over bleach")
     reason = `a rule names "Perm", so it can't match a service, which is spelled "perm"`
     expect refusal("treatments perm") == reason
-    edit_saved(`"henna"`, `"perm"`)
+    edit_by_hand(`"henna"`, `"perm"`)
     expect damage("book Ann 2027-01-10 10:00 perm") == reason
   })
 }
@@ -1936,9 +1999,9 @@ test "a service's case doesn't matter in the file, and nor does what's struck ou
     _ = hair("book Ann 2027-01-10 10:00 perm")
     _ = hair("visit Ann henna")
     _ = hair("strike Ann 3")
-    edit_saved("henna:all", "hena:all")
-    edit_saved("bleach:all", "Bleach:all")
-    edit_saved("perm:all", "PERM:all")
+    edit_by_hand("henna:all", "hena:all")
+    edit_by_hand("bleach:all", "Bleach:all")
+    edit_by_hand("perm:all", "PERM:all")
     expect hair("tomorrow").contains("WARNING  perm over bleach")
   })
 }
