@@ -1,12 +1,12 @@
-// These tests run the real main on a simulated machine.
+// Runs the real main on a simulated machine. The tests of each subject are in commands/, and this
+// file has what they share.
 import json { Json }
 import time
+import server/scenarios { read_file, run_command, start_command, write_file }
 import ./helpers { did, everywhere }
 import ./salon { Client }
-import server/scenarios {
-  CommandResult, check_all_or_nothing, check_concurrent, read_file, run_command, start_command,
-  write_file,
-}
+
+// --- Running a command ---
 
 // Runs a command that has to succeed, and returns what it printed.
 pub fn hair(arguments: Str) -> Text {
@@ -34,6 +34,8 @@ pub fn damage(arguments: Str) -> Text {
   (reason else panic("it says that the file is damaged")).trim()
 }
 
+// --- Scenes ---
+
 fn move_to_noon(date: Str) {
   scenarios.move_clock((time.parse("{date}T12:00:00Z") else panic("it's valid")) - Clock.now())
 }
@@ -47,6 +49,42 @@ pub fn in_salon(scene: fn()) {
     scene()
   })
 }
+
+// Ann's bleach is two years old, and is under dye. Only her nape has none left.
+pub fn with_old_bleach(scene: fn()) {
+  in_salon(() => {
+    _ = hair("rule perm --over bleach --minutes 20 --note 'Strand test first'")
+    _ = hair("visit Ann bleach --on 2025-01-10 --cut 300")
+    _ = hair("visit Ann dye --on 2026-12-11 --cut 320 --cut nape=100")
+    scene()
+  })
+}
+
+// Ann's ends are bleached, and then nobody measures her hair for 300 days.
+pub fn with_unmeasured_bleach(scene: fn()) {
+  in_salon(() => {
+    _ = hair("rule perm --over bleach --minutes 20")
+    _ = hair("visit Ann bleach:ends --on 2026-01-09 --cut 300")
+    _ = hair("visit Ann dye:roots --on 2026-06-08")
+    _ = hair("visit Ann dye:roots --on 2026-10-06")
+    scene()
+  })
+}
+
+// Ann's bleach is taken to have been cut off with 6 mm to spare, on growth that nobody measured.
+pub fn with_margin(scene: fn()) {
+  in_salon(() => {
+    _ = hair("rule perm --over bleach --minutes 20 --note 'Strand test first'")
+    _ = hair("rule bleach --over henna --minutes 15")
+    _ = hair("visit Ann bleach --on 2025-01-10 --cut 270")
+    _ = hair("visit Ann --on 2026-12-01 --cut 270")
+    _ = hair("book Ann 2027-01-10 10:00 perm")
+    _ = hair("margin 20")
+    scene()
+  })
+}
+
+// --- What today's commands can't save ---
 
 // A past day can't be booked, so this turns the clock back to it for one command.
 pub fn book_in_the_past(name: Str, date: Str, arguments: Str) {
@@ -109,6 +147,8 @@ pub fn save_unchecked_visit(
   })
 }
 
+// --- The command line and the output ---
+
 test "an option that takes one value can't be given twice" with scenarios {
   in_salon(() => {
     before = read_file("salon.json")
@@ -123,39 +163,6 @@ test "an option that takes one value can't be given twice" with scenarios {
     expect (outcome.exit_code, outcome.stdout) == (2, "")
     expect outcome.stderr.contains("was given twice")
     expect read_file("salon.json") == before
-  })
-}
-
-pub fn with_old_bleach(scene: fn()) {
-  in_salon(() => {
-    _ = hair("rule perm --over bleach --minutes 20 --note 'Strand test first'")
-    _ = hair("visit Ann bleach --on 2025-01-10 --cut 300")
-    _ = hair("visit Ann dye --on 2026-12-11 --cut 320 --cut nape=100")
-    scene()
-  })
-}
-
-// Ann's ends are bleached, and then nobody measures her hair for 300 days.
-pub fn with_unmeasured_bleach(scene: fn()) {
-  in_salon(() => {
-    _ = hair("rule perm --over bleach --minutes 20")
-    _ = hair("visit Ann bleach:ends --on 2026-01-09 --cut 300")
-    _ = hair("visit Ann dye:roots --on 2026-06-08")
-    _ = hair("visit Ann dye:roots --on 2026-10-06")
-    scene()
-  })
-}
-
-// Ann's bleach is taken to have been cut off with 6 mm to spare, on growth that nobody measured.
-pub fn with_margin(scene: fn()) {
-  in_salon(() => {
-    _ = hair("rule perm --over bleach --minutes 20 --note 'Strand test first'")
-    _ = hair("rule bleach --over henna --minutes 15")
-    _ = hair("visit Ann bleach --on 2025-01-10 --cut 270")
-    _ = hair("visit Ann --on 2026-12-01 --cut 270")
-    _ = hair("book Ann 2027-01-10 10:00 perm")
-    _ = hair("margin 20")
-    scene()
   })
 }
 
