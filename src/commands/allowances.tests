@@ -167,6 +167,77 @@ test "a history that doesn't add up spoils only its own entry, and can be mended
   })
 }
 
+// Kim's last cut needs leniency, and the former rate lands Gia's bleach outside her crown.
+test "one sheet has both allowances, a history that doesn't add up and an empty one"
+    with scenarios {
+  in_salon(() => {
+    _ = hair("rule perm --over bleach --minutes 20 --note 'Strand test first'")
+    for name in ["Mae", "Lou", "Gia", "Kim"] { _ = hair("client {name}") }
+    _ = hair("visit Lou --on 2026-12-01 --cut 100")
+    save_unchecked_visit("Lou", 2, "2026-12-11", cut: 900)
+    _ = hair("visit Gia --on 2026-01-01 --cut 300")
+    _ = hair("visit Gia --on 2026-01-31 --cut 325 --cut crown=370")
+    _ = hair("visit Gia bleach:440-470 --on 2026-07-30")
+    _ = hair("visit Kim bleach:ends --on 2026-01-09 --cut 300")
+    _ = hair("visit Kim dye:roots --on 2026-10-06")
+    _ = hair("visit Kim --on 2026-10-06 --grown-to 340")
+    save_unchecked_visit("Kim", 4, "2026-10-06", cut: 408)
+    _ = hair("book Mae 2027-01-10 12:00 perm")
+    _ = hair("book Lou 2027-01-10 11:00 perm")
+    _ = hair("book Gia 2027-01-10 10:00 perm@nape")
+    _ = hair("book Kim 2027-01-10 09:00 perm")
+    expect hair("day 2027-01-10") == """
+      Sunday 10 January 2027: 4 appointments, 2 warnings, 40 min extra to book, 3 to check by hand
+      Scalp on the left. Strand: · untreated, ░ ▒ ▓ █ 1 to 4+ layers. Plan: = clear, ! warning.
+
+      09:00  Kim: perm:all
+        Last visit 2026-10-06. Grows 4.4 mm in 30 days, learned from 1 measurement.
+
+        whole head
+          mm         0         90        180       270       360
+          strand     ·········░░░░······················░░░░░░░░░░░░  422 mm long
+          bleach                                        ━━━━━━━━━━━━  322-422 mm
+          dye                 ━━━━                                    82-112 mm
+          plan perm  ===================================!!!!!!!!!!!!  0-422 mm
+
+        WARNING  perm over bleach (+20 min): Strand test first
+                 whole head: 322-422 mm (latest bleach: 2026-01-09)
+        CHECK    Hair seldom grows that slowly, so a length may be off, and treatments may be further out.
+        Book 20 min extra.
+
+      10:00  Gia: perm:all@nape
+        Last visit 2026-07-30. Grows 12 mm in 30 days, assumed until four weeks of growth have been measured.
+
+        front, left, right, back
+          mm      0         110       220       330       440
+          strand  ··········································░  463 mm long
+          bleach                                            ━  462-463 mm
+
+        crown
+          mm      0         110       220       330       440
+          strand  ··············································░  508 mm long
+          bleach                                                ━  506-508 mm
+
+        nape
+          mm         0         110       220       330       440
+          strand     ··········································░  463 mm long
+          bleach                                               ━  462-463 mm
+          plan perm  ==========================================!  0-463 mm
+
+        WARNING  perm over bleach (+20 min): Strand test first
+                 nape: 462-463 mm (latest bleach: 2026-07-30)
+        Book 20 min extra.
+
+      11:00  Lou: perm:all
+        CHECK    Nothing could be checked: the visit on 2026-12-11 doesn't add up: front was 100 mm, and can't have grown that much.
+
+      12:00  Mae: perm:all
+        CHECK    Nothing could be checked: no visit is recorded, so ask what's on the hair.
+
+      """
+  })
+}
+
 // By her last visit, her hair is 720 mm long.
 test "a client whose visits don't add up is shown with the numbers to mend them by" with scenarios {
   in_salon(() => {

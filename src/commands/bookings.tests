@@ -113,6 +113,39 @@ test "a warning says where it applies in each section, and marks only its own se
   })
 }
 
+test "a booking's reply warns of an earlier service in it, on the hair that its cut leaves"
+    with scenarios {
+  in_salon(() => {
+    _ = hair("rule perm --over bleach --minutes 20 --note 'Strand test first'")
+    _ = hair("visit Ann bleach:ends --on 2026-03-02 --cut 240")
+    _ = hair("visit Ann dye:roots --on 2026-12-01")
+    expect hair("book Ann 2099-01-05 09:30 bleach:roots@front perm --cut 200") == """
+      Booked for Monday 5 January 2099
+
+      09:30  Ann: cut to 200 mm (whole head); bleach:roots@front perm:all
+        Last visit 2026-12-01. Grows 12 mm in 30 days, assumed until four weeks of growth have been measured.
+
+        front
+          mm           0         40        80        120       160
+          strand       ··················································  200 mm long
+          plan bleach  ========                                            0-30 mm
+          plan perm    !!!!!!!!==========================================  0-200 mm
+
+        crown, left, right, back, nape
+          mm         0         40        80        120       160
+          strand     ··················································  200 mm long
+          plan perm  ==================================================  0-200 mm
+
+        WARNING  perm over bleach (+20 min): Strand test first
+                 front: 0-30 mm (latest bleach: earlier in this appointment)
+        Book 20 min extra.
+
+      """
+    expect hair("cancel Ann 2099-01-05 09:30")
+      == "Canceled 2099-01-05 09:30  cut to 200 mm (whole head); bleach:roots@front perm:all\n"
+  })
+}
+
 // --- CHECKs ---
 
 test "the sheet never gives an all-clear for what it couldn't check" with scenarios {

@@ -193,3 +193,19 @@ test "saved twins of a treatment keep their spellings, and any other reaches the
     expect hair("treatments kına KİNA").ends_with("perm\nkina\nkına\n")
   })
 }
+
+test "a spelling that's neither twin's reaches the first client, treatment and rule"
+    with scenarios {
+  in_salon(() => {
+    save_unchecked((edit saved) => {
+      saved.treatments = ["perm", "kına", "kina"]
+      saved.clients = [Client { name: "Mo O’Neil" }, Client { name: "Mo O'Neil" }]
+    })
+
+    _ = hair("rule perm --over kına --minutes 30")
+    _ = hair("rule perm --over kina --minutes 10")
+    expect hair("visit 'MO O‘NEİL' KINA:roots KİNA:ends --on 2027-01-05 --cut 300")
+      == "Mo O’Neil, visit 1: 2027-01-05  cut to 300 mm (whole head); kina:roots kına:ends\n"
+    expect hair("drop-rule PERM --over KİNA") == "Won't warn of perm over kına (+30 min)\n"
+  })
+}

@@ -105,6 +105,39 @@ test "a visit that's struck out stays on the record" with scenarios {
   })
 }
 
+test "a strike says which sections lost a treatment, and the diagram no longer has it"
+    with scenarios {
+  in_salon(() => {
+    _ = hair("visit Ann bleach:ends --on 2026-03-02 --cut 240")
+    _ = hair("visit Ann dye:roots --on 2026-12-01")
+    _ = hair("visit Ann henna@front,crown --on 2027-01-05")
+    expect hair("strike ann 3")
+      == "Struck out Ann's visit 3: 2027-01-05  henna:all@front,crown\nNo henna is left: front, crown.\n"
+    expect hair("show Ann --on 2027-01-10") == """
+      Ann
+        1  2026-03-02  cut to 240 mm (whole head); bleach:ends
+        2  2026-12-01  dye:roots
+        3  (struck out) 2027-01-05  henna:all@front,crown
+
+      On 2027-01-10, from the scalp outward:
+
+        whole head
+          mm      0         80        160       240       320
+          strand  ··░░░░·····························░░░░░░░░░░░  366 mm long
+          bleach                                     ━━━━━━━━━━━  286-366 mm
+          dye       ━━━━                                          16-46 mm
+
+             0-16 mm  untreated
+            16-46 mm  dye (2026-12-01)
+           46-286 mm  untreated
+          286-366 mm  bleach (2026-03-02)
+
+      Grows 12 mm in 30 days, assumed until four weeks of growth have been measured.
+
+      """
+  })
+}
+
 test "a correction is refused if later visits wouldn't add up" with scenarios {
   in_salon(() => {
     _ = hair("visit Ann --on 2026-01-01 --cut 300")
@@ -243,5 +276,16 @@ test "saved hair that grew back still counts, and lets no more grow back" with s
     // A correction can't leave that last visit to grow back in its place, but a strike can.
     expect refusal("visit Ann dye --instead-of 3").starts_with("front was already cut")
     _ = hair("strike Ann 3")
+  })
+}
+
+test "a correction can shorten the cut that saved hair grew back from" with scenarios {
+  in_salon(() => {
+    _ = hair("client Bea")
+    _ = hair("visit Bea bleach:240-300 --on 2026-09-27 --cut 300")
+    _ = hair("visit Bea --on 2027-01-05 --grown-to 340 --cut 300")
+    save_unchecked_visit("Bea", 3, "2027-01-05", grown_to: 341, cut: 300)
+    expect hair("visit Bea --instead-of 2 --grown-to 340 --cut 295")
+      == "Bea, visit 2: 2027-01-05  grown to 340 mm (whole head); cut to 295 mm (whole head)\n"
   })
 }
