@@ -4,7 +4,7 @@ part proofs/appointments
 import time
 import ./growth { Margin }
 import ./head { Head, Lengths }
-import ./rules { Rule, SectionPlan, Warning }
+import ./rules { Rule, SectionPlan, Alert }
 import ./services { Section, Service }
 import ./strand { Layer, Mark, Strand }
 
@@ -27,9 +27,9 @@ pub fn Appointment.clock_time(self) -> Text {
 // The plans are in the order of Section.all.
 pub data Review {
   plans: List<SectionPlan>,
-  warnings: List<Warning>,
+  warnings: List<Alert>,
   extra_minutes: Int,
-  maybes: List<Warning>,
+  maybes: List<Alert>,
   minutes_in_hand: Int,
 }
 

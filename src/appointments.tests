@@ -60,7 +60,7 @@ data Dab { product: Product, from: Place, size: Place, is_on_crown: Bool }
 fn Dab.service(self) -> Service {
   Service {
     treatment: @product.name,
-    reach: :exactly(@from, @from + @size + 1),
+    placement: :exactly(@from, @from + @size + 1),
     sections: [if @is_on_crown { :crown } else { :nape }],
   }
 }

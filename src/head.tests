@@ -143,7 +143,7 @@ test "an impossible visit is refused" {
 }
 
 type Small = Int where 0 <= it <= 90
-data Trip { days_later: Small, grown_to: Small?, cut: Small?, dyed: services.Reach? }
+data Trip { days_later: Small, grown_to: Small?, cut: Small?, dyed: services.Placement? }
 
 // The bleach is laid down once, so what's left of it is one stretch, which only a cut can shorten.
 // A length may take back growth that was only assumed, but none from before the last length.
@@ -157,8 +157,8 @@ test "bleach only ever moves outward, and only a cut shortens it" (trips: List<T
       date: day(number),
       grown_to: everywhere(trip.grown_to),
       cut: everywhere(trip.cut),
-      services: if trip.dyed is some(reach) {
-        [Service { treatment: "dye", reach, sections: [:crown] }]
+      services: if trip.dyed is some(placement) {
+        [Service { treatment: "dye", placement, sections: [:crown] }]
       } else {
         []
       },

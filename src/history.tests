@@ -2,7 +2,7 @@ import time
 import ./growth { Margin }
 import ./head { Lengths }
 import ./helpers { day, did }
-import ./services { Length, Reach, Section, Service, Zone }
+import ./services { Length, Placement, Section, Service, Zone }
 import ./strand { Mark, Span }
 
 // Drawn histories. Each length is relative to the last one, so that most visits are accepted.
@@ -33,7 +33,7 @@ fn Place.sections(self) -> List<Section> {
   }
 }
 
-fn Aim.reach(self, length: Int) -> Reach {
+fn Aim.placement(self, length: Int) -> Placement {
   match self {
     :zone(zone) => :zones(zone, zone)
     :all => :zones(:roots, :ends)
@@ -72,8 +72,8 @@ fn Trip.visit_after(self, visits: [Visit]) -> Visit {
   }
 
   if @aim is some(aim) {
-    reach = aim.reach(last_length(visits, :crown))
-    visit.services = [Service { treatment: "dye{visits.size}", reach, sections: Section.all }]
+    placement = aim.placement(last_length(visits, :crown))
+    visit.services = [Service { treatment: "dye{visits.size}", placement, sections: Section.all }]
   }
 
   visit

@@ -168,8 +168,8 @@ fn book(edit kept: Salon, name: Str, booked: Appointment, today: time.Date) -> T
   }
 
   kept.book(name, booked, today)
-  entry = sheet.entry(kept.client(name), booked, kept.rules, kept.margin)
-  "Booked for {sheet.long_date(booked.date)}\n\n{entry.text}"
+  briefing = sheet.briefing(kept.client(name), booked, kept.rules, kept.margin)
+  "Booked for {sheet.long_date(booked.date)}\n\n{briefing.text}"
 }
 
 fn cancel(edit kept: Salon, name: Str, date: time.Date, start: StartTime) -> Text {

@@ -21,7 +21,8 @@ pub data SectionPlan { section: Section, hair: Strand, reaches: Strand, planned:
 // Where planned work touches a layer. `from` equals `to` where they only meet edge to edge.
 pub data Contact { section: Section, from: Size, to: Size, layer: Layer, is_planned_too: Bool }
 
-pub data Warning { rule: Rule, contacts: List<Contact> }
+// A WARNING or a MAYBE about a rule, and the places where it applies.
+pub data Alert { rule: Rule, contacts: List<Contact> }
 
 fn Rule.is_about(self, planned: Mark, under: Mark) -> Bool {
   planned.layer.treatment == @planned
@@ -94,21 +95,21 @@ pub fn Rule.possible_contacts_in(self, plan: SectionPlan) -> List<Contact> {
   plan.planned.flat_map(work => @contacts(plan.section, work, plan.reaches.marks, false))
 }
 
-fn Rule.warning(self, plans: [SectionPlan]) -> Warning? {
+fn Rule.warning(self, plans: [SectionPlan]) -> Alert? {
   claim (result is not none) == any plan in plans { @is_broken_in(plan) }
   claim if result is some(warning) { warning.rule == self }
 
   var contacts = List<Contact>()
   for plan in plans { contacts.append(@contacts_in(plan)) }
-  if contacts.is_empty() { none } else { Warning { rule: self, contacts } }
+  if contacts.is_empty() { none } else { Alert { rule: self, contacts } }
 }
 
-pub fn warnings(rules: [Rule], plans: [SectionPlan]) -> List<Warning> {
+pub fn warnings(rules: [Rule], plans: [SectionPlan]) -> List<Alert> {
   // There's one warning for each rule that's broken anywhere, and no other.
   claim result.map(warning => warning.rule)
     == rules.filter(rule => plans.any(plan => rule.is_broken_in(plan)))
 
-  var found = List<Warning>()
+  var found = List<Alert>()
   for rule in rules {
     if rule.warning(plans) is some(warning) { found.push(warning) }
   }
@@ -117,7 +118,7 @@ pub fn warnings(rules: [Rule], plans: [SectionPlan]) -> List<Warning> {
 }
 
 // It leaves out the sections where the rule has a warning.
-fn Rule.maybe(self, plans: [SectionPlan]) -> Warning? {
+fn Rule.maybe(self, plans: [SectionPlan]) -> Alert? {
   claim (result is not none) == any plan in plans { @is_maybe_in(plan) }
   claim if result is some(maybe) { maybe.rule == self }
 
@@ -126,10 +127,10 @@ fn Rule.maybe(self, plans: [SectionPlan]) -> Warning? {
     if @contacts_in(plan).is_empty() { contacts.append(@possible_contacts_in(plan)) }
   }
 
-  if contacts.is_empty() { none } else { Warning { rule: self, contacts } }
+  if contacts.is_empty() { none } else { Alert { rule: self, contacts } }
 }
 
-pub fn maybes(rules: [Rule], plans: [SectionPlan]) -> List<Warning> {
+pub fn maybes(rules: [Rule], plans: [SectionPlan]) -> List<Alert> {
   claim result.map(maybe => maybe.rule)
     == rules.filter(rule => plans.any(plan => rule.is_maybe_in(plan)))
 

@@ -18,10 +18,10 @@ pub Section is FromText {
 
 pub type Zone = roots | middle | ends
 
-// How far along the hair a service reaches.
-pub type Reach = zones(first: Zone, last: Zone) | exactly(from: Length, to: Length)
+// Where along the hair a service goes.
+pub type Placement = zones(first: Zone, last: Zone) | exactly(from: Length, to: Length)
 
-pub data Service { treatment: Text, reach: Reach, sections: List<Section> }
+pub data Service { treatment: Text, placement: Placement, sections: List<Section> }
 
 const max_roots_mm = 30
 
@@ -52,7 +52,7 @@ spec fn zone_at(mm: Int, length: Int) -> Zone {
 
 // Whether a service names this millimeter of a section that has this length.
 pub spec fn Service.lands_on(self, section: Section, length: Int, mm: Int) -> Bool {
-  @sections.has(section) and 0 <= mm < length and match @reach {
+  @sections.has(section) and 0 <= mm < length and match @placement {
     :zones(first, last) => Int(first) <= Int(zone_at(mm, length)) <= Int(last)
     :exactly(from, to) => from <= mm < to
   }
@@ -70,8 +70,8 @@ pub spec fn Service.lands_near(self, section: Section, length: Int, mm: Int) -> 
     or @lands_on(section, length, mm + 1)
 }
 
-// The part of hair of this length that's reached, or none if there's no hair there.
-pub fn Reach.span(self, length: Size) -> Span? {
+// The part of hair of this length that it covers, or none if there's no hair there.
+pub fn Placement.span(self, length: Size) -> Span? {
   claim if result is some(span) { span.to <= length }
 
   (from, to) = match self {
@@ -90,7 +90,7 @@ pub fn Service.span(self, section: Section, length: Size) -> Span? {
   }
 
   if not @sections.has(section) { return none }
-  span = try @reach.span(length)
+  span = try @placement.span(length)
   prove @lands_on(section, length, span.from)
   span
 }
@@ -123,7 +123,7 @@ pub fn parse_sections(text: Str) -> List<Section>? {
   Section.all.filter(section => named.has(section))
 }
 
-fn parse_reach(text: Str) -> Reach? {
+fn parse_placement(text: Str) -> Placement? {
   if text == "all" { return :zones(:roots, :ends) }
   (start, rest) = text.cut('-')
   end = rest else start
@@ -137,8 +137,8 @@ fn parse_reach(text: Str) -> Reach? {
   if from < to { :exactly(from, to) } else { none }
 }
 
-fn reach_text(reach: Reach) -> Text {
-  match reach {
+fn placement_text(placement: Placement) -> Text {
+  match placement {
     :zones(:roots, :ends) => "all"
     :zones(first, last) if first == last => first.name
     :zones(first, last) => "{first.name}-{last.name}"
@@ -148,7 +148,7 @@ fn reach_text(reach: Reach) -> Text {
 
 pub Service is Shown {
   fn text(self) -> Text {
-    whole_head = "{@treatment}:{reach_text(@reach)}"
+    whole_head = "{@treatment}:{placement_text(@placement)}"
     if @sections == Section.all { return whole_head }
     "{whole_head}@{@sections.map(section => section.name).join(",")}"
   }
@@ -159,10 +159,10 @@ pub Service is FromText {
 
   fn read(text: Str) -> Service? {
     (what, sections) = text.cut('@')
-    (treatment, reach) = what.cut(':')
+    (treatment, placement) = what.cut(':')
     Service {
       treatment: try treatment_name(treatment),
-      reach: try parse_reach(reach else "all"),
+      placement: try parse_placement(placement else "all"),
       sections: if sections is some(names) { try parse_sections(names) } else { copy Section.all },
     }
   }

@@ -31,30 +31,35 @@ test "a mistyped service is refused" {
   expect reread(typed) == "refused"
 }
 
-fn reached(reach: Str, length: Size) -> Text {
-  (parse_reach(reach) else panic("it's valid")).span(length).map(span => "{span}") else "nothing"
+fn covered(placement: Str, length: Size) -> Text {
+  (parse_placement(placement) else panic("it's valid")).span(length).map(span => "{span}")
+    else "nothing"
 }
 
 test "zones are measured on the hair's length" {
-  expect ["roots", "middle", "ends"].map(zone => reached(zone, 300))
+  expect ["roots", "middle", "ends"].map(zone => covered(zone, 300))
     == ["0-30", "30-200", "200-300"]
-  expect ["roots", "middle", "ends"].map(zone => reached(zone, 60)) == ["0-20", "20-40", "40-60"]
-  expect ["roots", "middle", "ends"].map(zone => reached(zone, 1)) == ["0-1", "nothing", "nothing"]
-  expect reached("roots-middle", 301) == "0-200"
-  expect reached("all", 301) == "0-301"
-  expect reached("all", 0) == "nothing"
+  expect ["roots", "middle", "ends"].map(zone => covered(zone, 60)) == ["0-20", "20-40", "40-60"]
+  expect ["roots", "middle", "ends"].map(zone => covered(zone, 1)) == ["0-1", "nothing", "nothing"]
+  expect covered("roots-middle", 301) == "0-200"
+  expect covered("all", 301) == "0-301"
+  expect covered("all", 0) == "nothing"
 }
 
 test "a range in millimeters stops at the tip" {
-  expect reached("100-200", 300) == "100-200"
-  expect reached("100-200", 101) == "100-101"
-  expect reached("100-200", 100) == "nothing"
+  expect covered("100-200", 300) == "100-200"
+  expect covered("100-200", 101) == "100-101"
+  expect covered("100-200", 100) == "nothing"
 }
 
-test "a service reads back as it's printed" (reach: Reach, first: Section, others: List<Section>) {
-  if reach.span(10_000) is none { return }  // Its ends are the wrong way around.
+test "a service reads back as it's printed" (
+  placement: Placement,
+  first: Section,
+  others: List<Section>,
+) {
+  if placement.span(10_000) is none { return }  // Its ends are the wrong way around.
   sections = Section.all.filter(section => section == first or others.has(section))
-  service = Service { treatment: "dye", reach, sections }
+  service = Service { treatment: "dye", placement, sections }
   expect Service.read("{service}") == service
 }
 
@@ -79,8 +84,8 @@ test "a typed service names its own sections and millimeters" (
 
 test "a typed run of zones goes from its first to its last" {
   (first, last) = (each(Zone.all), each(Zone.all))
-  expected = if Int(first) <= Int(last) { Reach.zones(first, last) } else { none }
-  expect parse_reach("{first.name}-{last.name}") == expected
+  expected = if Int(first) <= Int(last) { Placement.zones(first, last) } else { none }
+  expect parse_placement("{first.name}-{last.name}") == expected
 }
 
 // A saved service is read as if it were typed, but a saved rule isn't. If reading a name again

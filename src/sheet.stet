@@ -6,12 +6,12 @@ import ./diagram { Scale }
 import ./growth { Margin }
 import ./head { Head }
 import ./pages { describe_plan, group_sections, indented }
-import ./rules { Contact, Rule, Warning }
+import ./rules { Contact, Rule, Alert }
 import ./salon { Client, Salon }
 import ./wording { is_one_line, says, says_all }
 
 // An appointment's part of the sheet.
-pub data Entry { text: Text, warnings: Int = 0, extra_minutes: Int = 0, is_fully_checked: Bool }
+pub data Briefing { text: Text, warnings: Int = 0, extra_minutes: Int = 0, is_fully_checked: Bool }
 
 spec fn warning_line(rule: Rule) -> [u8] {
   "WARNING  {rule.planned} over {rule.over}".bytes
@@ -51,7 +51,7 @@ pub spec fn reports_maybes(text: [u8], broken: [Rule], possible: [Rule]) -> Bool
   }) and if minutes > 0 { says(text, in_hand_line(minutes)) }
 }
 
-pub spec fn Entry.is_true_to(self, broken: [Rule], possible: [Rule]) -> Bool {
+pub spec fn Briefing.is_true_to(self, broken: [Rule], possible: [Rule]) -> Bool {
   reports(@text, broken)
     and reports_maybes(@text, broken, possible)
     and @warnings == broken.size
@@ -93,13 +93,13 @@ fn list_places(contacts: [Contact]) -> Text {
   groups.map(((names, places)) => "         {names}: {places}\n").join("")
 }
 
-fn describe_warning(warning: Warning) -> Text {
+fn describe_warning(warning: Alert) -> Text {
   claim says(result, warning_line(warning.rule))
 
   "WARNING  {warning.rule.summary()}\n{list_places(warning.contacts)}"
 }
 
-fn describe_maybe(maybe: Warning) -> Text {
+fn describe_maybe(maybe: Alert) -> Text {
   claim says(result, maybe_line(maybe.rule))
 
   untimed = Rule { ..maybe.rule, extra_minutes: 0 }
@@ -203,7 +203,7 @@ fn describe_review(
   hair: Head,
   salon_rules: [Rule],
   margin: Margin,
-) -> Entry {
+) -> Briefing {
   claim result.is_true_to(
     booked.broken_rules(hair, salon_rules),
     booked.maybe_rules(hair, salon_rules, margin),
@@ -251,7 +251,7 @@ fn describe_review(
     appears_at(parts[7], in_hand_line(review.minutes_in_hand) + ['\n'], 0)
   }
 
-  Entry {
+  Briefing {
     text,
     warnings: review.warnings.size,
     extra_minutes: review.extra_minutes,
@@ -259,18 +259,28 @@ fn describe_review(
   }
 }
 
-fn unchecked(reason: Str) -> Entry {
-  Entry { text: list_doubts(["Nothing could be checked: {reason}."]), is_fully_checked: false }
+fn unchecked(reason: Str) -> Briefing {
+  Briefing { text: list_doubts(["Nothing could be checked: {reason}."]), is_fully_checked: false }
 }
 
 // One client's broken history doesn't keep the other appointments off the sheet.
-fn entry_body(client: Client, booked: Appointment, salon_rules: [Rule], margin: Margin) -> Entry {
+fn briefing_body(
+  client: Client,
+  booked: Appointment,
+  salon_rules: [Rule],
+  margin: Margin,
+) -> Briefing {
   known = client.history.head_by(booked.date) catch e { return unchecked("{e}") }
   hair = known else return unchecked("no visit is recorded, so ask what's on the hair")
   describe_review(client, booked, hair, salon_rules, margin)
 }
 
-pub fn entry(client: Client, booked: Appointment, salon_rules: [Rule], margin: Margin) -> Entry {
+pub fn briefing(
+  client: Client,
+  booked: Appointment,
+  salon_rules: [Rule],
+  margin: Margin,
+) -> Briefing {
   claim if client.history.head_by(booked.date) returns some(hair) {
     result.is_true_to(
       booked.broken_rules(hair, salon_rules),
@@ -283,11 +293,11 @@ pub fn entry(client: Client, booked: Appointment, salon_rules: [Rule], margin: M
     not result.is_fully_checked
   }
 
-  body = entry_body(client, booked, salon_rules, margin)
+  body = briefing_body(client, booked, salon_rules, margin)
   heading = "{booked.clock_time()}  {client.name}: {describe_plan(booked)}"
   text = "{heading}\n{indented(body.text)}"
   proof still_reports(text, body.text)
-  Entry { ..body, text }
+  Briefing { ..body, text }
 }
 
 pub fn long_date(date: time.Date) -> Text { zone.format("%A %-d %B %Y", date.start_of_day()) }
@@ -318,9 +328,9 @@ pub spec fn covers_day(text: [u8], kept: Salon, date: time.Date) -> Bool {
   }
 }
 
-// Whether each of these bookings that's on the day has an entry that covers it.
-spec fn has_entries(
-  timed: [(Int, Entry)],
+// Whether each of these bookings that's on the day has a briefing that covers it.
+spec fn has_briefings(
+  timed: [(Int, Briefing)],
   client: Client,
   bookings: [Appointment],
   date: time.Date,
@@ -334,8 +344,8 @@ spec fn has_entries(
   }
 }
 
-// A day's entries, in order of time.
-fn entries_for(kept: Salon, date: time.Date) -> List<Entry> {
+// A day's briefings, in order of time.
+fn briefings_for(kept: Salon, date: time.Date) -> List<Briefing> {
   claim every client in kept.clients {
     every booked in client.appointments {
       if booked.date == date {
@@ -344,16 +354,16 @@ fn entries_for(kept: Salon, date: time.Date) -> List<Entry> {
     }
   }
 
-  var timed = List<(Int, Entry)>()
+  var timed = List<(Int, Briefing)>()
   for done, client in kept.clients {
     invariant every each in kept.clients[..done] {
-      has_entries(timed, each, each.appointments, date, kept.rules, kept.margin)
+      has_briefings(timed, each, each.appointments, date, kept.rules, kept.margin)
     }
 
     spec earlier = timed
     for seen, booked in client.appointments {
       invariant earlier.is_prefix_of(timed)
-      invariant has_entries(
+      invariant has_briefings(
         timed,
         client,
         client.appointments[..seen],
@@ -363,7 +373,7 @@ fn entries_for(kept: Salon, date: time.Date) -> List<Entry> {
       )
 
       if booked.date == date {
-        timed.push((booked.starts().1, entry(client, booked, kept.rules, kept.margin)))
+        timed.push((booked.starts().1, briefing(client, booked, kept.rules, kept.margin)))
       }
     }
   }
@@ -371,14 +381,14 @@ fn entries_for(kept: Salon, date: time.Date) -> List<Entry> {
   timed.sorted_by(pair => pair.0).map(pair => pair.1)
 }
 
-fn describe_totals(entries: [Entry]) -> Text {
+fn describe_totals(briefings: [Briefing]) -> Text {
   var totals: List<Text> = [
-    entries.size.with_noun("appointment", "appointments"),
-    entries.sum(each => each.warnings).with_noun("warning", "warnings"),
-    "{entries.sum(each => each.extra_minutes)} min extra to book",
+    briefings.size.with_noun("appointment", "appointments"),
+    briefings.sum(each => each.warnings).with_noun("warning", "warnings"),
+    "{briefings.sum(each => each.extra_minutes)} min extra to book",
   ]
 
-  in_doubt = entries.count(each => not each.is_fully_checked)
+  in_doubt = briefings.count(each => not each.is_fully_checked)
   if in_doubt > 0 { totals.push("{in_doubt} to check by hand") }
   totals.join(", ")
 }
@@ -386,12 +396,12 @@ fn describe_totals(entries: [Entry]) -> Text {
 pub fn for_day(kept: Salon, date: time.Date) -> Text {
   claim covers_day(result, kept, date)
 
-  entries = entries_for(kept, date)
-  if entries.is_empty() { return "{long_date(date)}: no appointments\n" }
-  heading = "{long_date(date)}: {describe_totals(entries)}\n{diagram.legend(kept.margin)}\n"
-  texts = entries.map(each => each.text)
+  briefings = briefings_for(kept, date)
+  if briefings.is_empty() { return "{long_date(date)}: no appointments\n" }
+  heading = "{long_date(date)}: {describe_totals(briefings)}\n{diagram.legend(kept.margin)}\n"
+  texts = briefings.map(each => each.text)
   page = "{heading}{texts.join("\n")}"
-  prove every at, each in entries {
+  prove every at, each in briefings {
     (every broken: [Rule] {
       if reports(each.text, broken) { reports(page, broken) }
     })

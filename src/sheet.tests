@@ -1,11 +1,11 @@
 import time
 import ./head { Visit }
 import ./helpers { clock, did, everywhere, later, stocked, today }
-import ./services { Length, Reach, Section, Service }
+import ./services { Length, Placement, Section, Service }
 
 type Small = Int where 0 <= it <= 120
 type Product = bleach | dye
-data Dab { product: Product, reach: Reach, section: Section? }
+data Dab { product: Product, placement: Placement, section: Section? }
 data Trip { days_ago: Small, grown_to: Small?, cut: Small?, dabs: List<Dab> }
 
 fn days_ago(days: Int) -> time.Date { later(today, -days) }
@@ -18,7 +18,7 @@ fn sections_of(only: Section?) -> List<Section> {
 fn services_of(dabs: [Dab]) -> List<Service> {
   dabs.map(dab => Service {
     treatment: dab.product.name,
-    reach: dab.reach,
+    placement: dab.placement,
     sections: sections_of(dab.section),
   })
 }
@@ -53,7 +53,7 @@ test "every warning reaches the sheet, in words and in the diagram" (
 
   hair = kept.client("Ann").history.latest_head() else panic("the first visit is accepted")
   is_warned = not booked.review(hair, kept.rules, kept.margin).warnings.is_empty()
-  text = entry(kept.client("Ann"), booked, kept.rules, kept.margin).text
+  text = briefing(kept.client("Ann"), booked, kept.rules, kept.margin).text
   expect text.contains("WARNING  bleach over dye") == is_warned
   expect text.contains("!") == is_warned
   expect text.contains("Book 15 min extra.") == is_warned
@@ -76,7 +76,7 @@ fn Patch.last(self) -> Int { max(@one_end, @other_end) }
 fn Patch.service(self) -> Service {
   Service {
     treatment: @treatment.name,
-    reach: :exactly(@first(), @last() + 1),
+    placement: :exactly(@first(), @last() + 1),
     sections: sections_of(@section),
   }
 }
@@ -194,7 +194,7 @@ test "as a day's bookings are done and recorded, just those still to come are in
   }
 
   evening = Slot { wants: [], has_cut: true }.booked_for(20)
-  text = entry(kept.client("Ann"), evening, kept.rules, kept.margin).text
+  text = briefing(kept.client("Ann"), evening, kept.rules, kept.margin).text
   doubts = text.lines().filter(line => line.contains("CHECK"))
   expect doubts.filter_map(line => line.words().get(4).map(word => Text(word))) == to_come
   expect text.contains("No warnings") == to_come.is_empty()
@@ -223,7 +223,7 @@ test "there's a warning while even the fastest growth would have left bleach" (
   _ = kept.record("Ann", Visit { date, cut: everywhere(grown + days_to_cut + 51) }, date)
 
   booked = Appointment { date, time: clock(12), services: did("dye") }
-  text = entry(kept.client("Ann"), booked, kept.rules, kept.margin).text
+  text = briefing(kept.client("Ann"), booked, kept.rules, kept.margin).text
   expect text.contains("WARNING  dye over bleach") and not text.contains("No warnings")
 }
 
