@@ -94,14 +94,6 @@ fn Head.allowance(self, section: Section) -> Size {
   @tresses[Int(section)].stops.last()?.former_length else 0
 }
 
-// The length that a visit shows a section to have grown to, if it does. A cut that leaves more hair
-// than was expected shows that too.
-fn Head.measured_length(self, section: Section, visit: Visit) -> Length? {
-  if visit.grown_to.get(section) is some(length) { return length }
-  cut = try visit.cut.get(section)
-  if cut > @tresses[Int(section)].expected_length(@rate.pace(), visit.date) { cut } else { none }
-}
-
 // Whether the lengths that a visit gives for a section can be right. Hair doesn't shrink uncut, and
 // grows by at most 1 mm a day plus 50 mm. Only a lenient head lets a cut alone be longer than that.
 spec fn Head.is_possible(self, section: Section, visit: Visit) -> Bool {
@@ -129,7 +121,7 @@ spec fn Head.formerly_expected_on(self, section: Section, date: time.Date) -> In
 }
 
 // Whether a section's cut shows more growth than they expected, and no more than is possible.
-spec fn Head.is_long_cut(self, section: Section, visit: Visit) -> Bool {
+spec fn Head.is_formerly_long_cut(self, section: Section, visit: Visit) -> Bool {
   most = @tresses[Int(section)].recorded + 50 + @days_since_recorded(section, visit.date)
   not visit.grown_to.has(section)
     and visit.cut.get(section) is some(cut)
@@ -191,14 +183,14 @@ fn Head.excuses_cut(self, section: Section, date: time.Date, cut: Length) -> Boo
 
 // The growth that earlier versions learned from cuts, if most of the head had a long one.
 fn Head.former_spurts(self, visit: Visit) -> List<Spurt> {
-  spec long = Section.all.filter(section => @is_long_cut(section, visit))
+  spec long = Section.all.filter(section => @is_formerly_long_cut(section, visit))
   claim @are_spurts_of(result, if long.size >= 4 { long } else { [] }, visit)
 
   var implied = List<Spurt>()
   for done, section in Section.all {
     invariant @are_spurts_of(
       implied,
-      Section.all[..done].filter(each => @is_long_cut(each, visit)),
+      Section.all[..done].filter(each => @is_formerly_long_cut(each, visit)),
       visit,
     )
 
@@ -301,23 +293,25 @@ fn Head.stop(self, section: Section, visit: Visit, rate: Growth, former_rate: Gr
   claim is_stop_of(result, visit, section)
   claim result.pace == rate.pace() and result.former_pace == former_rate.pace()
   claim if @tresses[Int(section)].stops.last() is some(before) {
-    follows(result, before, visit, section, @is_lenient)
+    follows(result, before, @is_lenient)
   } else {
-    is_first(result, visit, section)
+    is_first(result)
   }
 
   was = @tresses[Int(section)]
-  measured = @measured_length(section, visit)
+  grown_to = visit.grown_to.get(section)
   cut = visit.cut.get(section)
-  uncut: Size = measured else was.expected_length(rate.pace(), visit.date)
-  formerly_uncut: Size = measured else was.expected_length(former_rate.pace(), visit.date)
+  uncut: Size = grown_to else was.expected_length(rate.pace(), visit.date)
+  formerly_uncut: Size = grown_to else was.expected_length(former_rate.pace(), visit.date)
   Stop {
     date: visit.date,
     from: was.recorded,
     days: was.days_until(visit.date),
-    measured,
-    has_grown_to: visit.grown_to.has(section),
+    grown_to,
     cut,
+    is_long_cut: grown_to is none
+      and cut is some(length)
+      and length > was.expected_length(@rate.pace(), visit.date),
     services: visit.services,
     pace: rate.pace(),
     assumed_length: cut else uncut,

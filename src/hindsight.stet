@@ -8,59 +8,48 @@ import ./strand { Layer }
 import ./tress { Stop }
 
 // The last length that was recorded, at this visit or before it.
-pub spec fn last_length(stop: Stop) -> Int { stop.cut else stop.measured else stop.from }
+pub spec fn last_length(stop: Stop) -> Int { stop.cut else stop.grown_to else stop.from }
 
 // The days from when that length was recorded until a later date.
 pub spec fn days_since_length(stop: Stop, date: time.Date) -> Int {
   since_visit = time.epoch_day(date) - time.epoch_day(stop.date)
-  if stop.cut is none and stop.measured is none { stop.days + since_visit } else { since_visit }
+  if stop.cut is none and stop.grown_to is none { stop.days + since_visit } else { since_visit }
 }
 
 // Whether these are the stops that some visits, in order, make at a section.
 pub spec fn records(stops: [Stop], visits: [Visit], section: Section, is_lenient: Bool) -> Bool {
   stops.size == visits.size
     and (every at, stop in stops { is_stop_of(stop, visits[at], section) })
-    and (if stops.size > 0 { is_first(stops[0], visits[0], section) })
-    and every at in 1..stops.size {
-      follows(stops[at], stops[at - 1], visits[at], section, is_lenient)
-    }
+    and (if stops.size > 0 { is_first(stops[0]) })
+    and every at in 1..stops.size { follows(stops[at], stops[at - 1], is_lenient) }
 }
 
 pub spec fn is_stop_of(stop: Stop, visit: Visit, section: Section) -> Bool {
   stop.date == visit.date
     and stop.services == visit.services
     and stop.cut == visit.cut.get(section)
-    and stop.has_grown_to == visit.grown_to.has(section)
-    and if visit.grown_to.get(section) is some(length) { stop.measured == length }
+    and stop.grown_to == visit.grown_to.get(section)
 }
 
 // A first visit gives a length, and there's no growth before it.
-pub spec fn is_first(stop: Stop, visit: Visit, section: Section) -> Bool {
-  stop.measured == visit.grown_to.get(section)
-    and (stop.measured else stop.cut) == stop.from
+pub spec fn is_first(stop: Stop) -> Bool {
+  not stop.is_long_cut
+    and (stop.grown_to else stop.cut) == stop.from
     and stop.days == 0
     and stop.assumed_length == stop.former_length == last_length(stop)
 }
 
-// A later one counts from the last recorded length. With no --grown-to, it's measured only by a cut
-// that leaves more hair than was expected before it.
-pub spec fn follows(
-  stop: Stop,
-  before: Stop,
-  visit: Visit,
-  section: Section,
-  is_lenient: Bool,
-) -> Bool {
+// A later one counts from the last recorded length. With no --grown-to, its cut is a long one if
+// it leaves more hair than was expected before it.
+pub spec fn follows(stop: Stop, before: Stop, is_lenient: Bool) -> Bool {
   expected = stop.from + before.pace.growth_in(stop.days)
-  uncut = stop.measured else (stop.from + stop.pace.growth_in(stop.days))
-  formerly_uncut = stop.measured else (stop.from + stop.former_pace.growth_in(stop.days))
+  uncut = stop.grown_to else (stop.from + stop.pace.growth_in(stop.days))
+  formerly_uncut = stop.grown_to else (stop.from + stop.former_pace.growth_in(stop.days))
   allowance = if is_lenient { before.former_length } else { 0 }
   before.date <= stop.date
     and stop.from == last_length(before)
     and stop.days == days_since_length(before, stop.date)
-    and (if not visit.grown_to.has(section) {
-      stop.measured == if stop.cut is some(cut) and cut > expected { stop.cut } else { none }
-    })
+    and stop.is_long_cut == (stop.grown_to is none and stop.cut is some(cut) and cut > expected)
     and stop.assumed_length == (stop.cut else uncut)
     and stop.former_length == (stop.cut else max(formerly_uncut, allowance))
 }
@@ -72,9 +61,9 @@ pub spec fn grown_by(stops: [Stop], next: Int, days: Int, learned: Pace) -> Int 
 
   if not (0 <= next < stops.size) { return learned.growth_in(days) }
   stop = stops[next]
-  if stop.measured is some(length) { return share(length - stop.from, stop.days, days) }
+  if stop.grown_to is some(length) { return share(length - stop.from, stop.days, days) }
   cut = stop.cut else return grown_by(stops, next + 1, days, learned)
-  if cut > stop.from + slower_growth(stop, stop.days, learned) {
+  if stop.is_long_cut or cut > stop.from + slower_growth(stop, stop.days, learned) {
     share(cut - stop.from, stop.days, days)
   } else {
     slower_growth(stop, days, learned)
@@ -89,8 +78,9 @@ pub spec fn slower_growth(stop: Stop, days: Int, learned: Pace) -> Int {
 // The hair's length as the client arrived for a visit.
 pub spec fn length_before(stops: [Stop], at: Int, learned: Pace) -> Int {
   stop = stops.get(at) else return 0
-  if stop.measured is some(length) { return length }
+  if stop.grown_to is some(length) { return length }
   if stop.cut is some(cut) {
+    if stop.is_long_cut { return cut }
     return max(cut, stop.from + slower_growth(stop, stop.days, learned))
   }
 
@@ -156,10 +146,10 @@ pub spec fn is_measured(stops: [Stop], next: Int) -> Bool {
 
   if not (0 <= next < stops.size) { return false }
   stop = stops[next]
-  if stop.measured is none and stop.cut is none {
+  if stop.grown_to is none and stop.cut is none {
     is_measured(stops, next + 1)
   } else {
-    stop.has_grown_to
+    stop.grown_to is not none
   }
 }
 

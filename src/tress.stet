@@ -12,11 +12,11 @@ import ./strand { Layer, Mark, Span, Strand }
 // A visit to one section, and what was known at that visit.
 pub data Stop {
   date: time.Date,
-  from: Length,        // the last recorded length before it
-  days: Size,          // since that length was recorded
-  measured: Length?,   // the length on arrival, if the visit showed it
-  has_grown_to: Bool,  // whether it showed that by --grown-to, and not just by a long cut
+  from: Length,  // the last recorded length before it
+  days: Size,    // since that length was recorded
+  grown_to: Length?,
   cut: Length?,
+  is_long_cut: Bool,  // whether a cut with no --grown-to left more hair than was expected
   services: List<Service>,
   pace: Pace,            // counting what the visit taught
   assumed_length: Size,  // that the services were thought to go on
@@ -38,6 +38,11 @@ pub fn Stop.has_room_for(self, service: Service, section: Section) -> Bool {
     or service.span(section, @former_length) is not none
 }
 
+// The length on arrival, if the visit shows it. A long cut does, though it isn't a measurement.
+fn Stop.known_arrival(self) -> Length? {
+  @grown_to else if @is_long_cut { @cut } else { none }
+}
+
 // A visit in hindsight: the hair grew to one length, was left at another, and was then treated.
 data Step {
   on_arrival: Size,
@@ -53,19 +58,19 @@ spec fn is_within(mm: Int, days: Int, pace: Pace) -> Bool {
 
 // The pace from the last recorded length to this visit, or none if it gives no length.
 fn Stop.pace_before(self, learned: Pace) -> Pace? {
-  claim if @measured is none and @cut is some(cut) {
+  claim if @grown_to is none and not @is_long_cut and @cut is some(cut) {
     result is some(pace)
       and if pace.over(@days) returns grown and @from + grown > cut {
         is_within(grown, @days, learned) and is_within(grown, @days, @pace)
       }
   }
 
-  claim (result is none) == (@measured is none and @cut is none)
+  claim (result is none) == (@grown_to is none and @cut is none)
   claim if result is some(pace) {
     every days: Size { pace.growth_in(days) == grown_by([self], 0, days, learned) }
   }
 
-  if @measured is some(length) { return Pace.even(length - @from, @days) }
+  if @known_arrival() is some(length) { return Pace.even(length - @from, @days) }
   cut = try @cut
 
   // A cut doesn't say how much came off. The slower pace keeps old treatments on the hair.
@@ -104,7 +109,7 @@ fn Stop.span(self, service: Service, section: Section, length: Size) -> Span? {
 
 // Whether a step has the visit's lengths, takes hair off only by its cut, and has its services.
 spec fn Step.is_true_to(self, stop: Stop, section: Section) -> Bool {
-  @on_arrival == (stop.measured else @on_arrival)
+  @on_arrival == (stop.grown_to else if stop.is_long_cut { @length } else { @on_arrival })
     and @length == (stop.cut else @on_arrival)
     and every service in stop.services {
       layer = Layer { treatment: service.treatment, date: stop.date }
@@ -132,7 +137,7 @@ fn Stop.step(self, section: Section, pace: Pace, is_growth_measured: Bool) -> St
   claim result.has_just_services_of(self, section)
   claim result.is_growth_measured == is_growth_measured
 
-  on_arrival: Size = @measured else max(@from + pace.over(@days), @cut else 0)
+  on_arrival: Size = @known_arrival() else max(@from + pace.over(@days), @cut else 0)
   length: Size = @cut else on_arrival
   marks = @services.filter_map(service => Mark {
     layer: Layer { treatment: service.treatment, date: @date },
@@ -145,7 +150,10 @@ fn Stop.step(self, section: Section, pace: Pace, is_growth_measured: Bool) -> St
 // Unless a length shows it, hair is never taken to have outgrown the learned rate or the one that
 // was known at a cut. Otherwise that cut would remove treatments that are still there.
 spec fn Step.is_cautious(self, stop: Stop, learned: Pace) -> Bool {
-  if stop.measured is none and stop.cut is some(cut) and @on_arrival > cut {
+  if stop.grown_to is none
+      and not stop.is_long_cut
+      and stop.cut is some(cut)
+      and @on_arrival > cut {
     is_within(@on_arrival - stop.from, stop.days, learned)
       and is_within(@on_arrival - stop.from, stop.days, stop.pace)
   }
@@ -182,7 +190,7 @@ fn steps_of(stops: [Stop], section: Section, learned: Pace) -> List<Step> {
 
     if stop.pace_before(learned) is some(recorded) {
       pace = recorded
-      is_growth_measured = stop.has_grown_to
+      is_growth_measured = stop.grown_to is not none
     }
 
     steps.push(stop.step(section, pace, is_growth_measured))
@@ -327,7 +335,7 @@ pub fn Tress.expected_length(self, pace: Pace, date: time.Date) -> Size {
 }
 
 pub fn Tress.add(edit self, take stop: Stop) {
-  if (stop.cut else stop.measured) is some(length) {
+  if (stop.cut else stop.grown_to) is some(length) {
     @recorded = length
     @recorded_on = stop.date
   }
@@ -338,7 +346,7 @@ pub fn Tress.add(edit self, take stop: Stop) {
 // The hair as the last visit left it.
 pub fn Tress.strand(self, section: Section, learned: Pace) -> Strand {
   claim if steps_of(@stops, section, learned) returns steps { remembers(result, steps) }
-  claim if @stops.last() is some(last) and (last.cut else last.measured) is some(length) {
+  claim if @stops.last() is some(last) and (last.cut else last.grown_to) is some(length) {
     result.length == length
   }
 

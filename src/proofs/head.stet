@@ -81,7 +81,7 @@ pub proof fn uncut_hair_loses_nothing(
 }
 
 // The least that a visit's lengths show the hair to have grown to.
-spec fn length_shown(stop: Stop) -> Length? { stop.measured else stop.cut }
+spec fn length_shown(stop: Stop) -> Length? { stop.grown_to else stop.cut }
 
 // Whether the first length that's given from this visit on shows more than 1 mm a day.
 spec fn is_shown_faster(stops: [Stop], next: Int) -> Bool {
