@@ -127,6 +127,62 @@ pub spec fn time_in_hand(broken: [Rule], possible: [Rule]) -> Int {
   possible.filter(rule => not broken.has(rule)).sum(rule => rule.extra_minutes)
 }
 
+// Whether a mark is a service's treatment, on just the millimeters that it names.
+spec fn is_mark_of(mark: Mark, service: Service, section: Section, length: Int) -> Bool {
+  mark.layer.treatment == service.treatment and every mm: Int {
+    service.lands_on(section, length, mm) == (mark.span.from <= mm < mark.span.to)
+  }
+}
+
+// Whether each mark is a service's, and those before it are from earlier services.
+spec fn are_only_marks_of(
+  marks: [Mark],
+  applied: [Service],
+  section: Section,
+  length: Int,
+) -> Bool {
+  every i, mark in marks {
+    any at, service in applied {
+      is_mark_of(mark, service, section, length) and every under in marks[..i] {
+        any earlier in applied[..at] { is_mark_of(under, earlier, section, length) }
+      }
+    }
+  }
+}
+
+// Whether each service that lands has a mark, which comes after those of the earlier services.
+spec fn are_all_marks_of(marks: [Mark], applied: [Service], section: Section, length: Int) -> Bool {
+  every at, service in applied {
+    if service.lands(section, length) {
+      any i, mark in marks {
+        is_mark_of(mark, service, section, length) and every earlier in applied[..at] {
+          if earlier.lands(section, length) {
+            any under in marks[..i] { is_mark_of(under, earlier, section, length) }
+          }
+        }
+      }
+    }
+  }
+}
+
+// The marks that some services leave on a section of this length, in the order given.
+fn marks_of(applied: [Service], section: Section, length: Size, date: time.Date) -> List<Mark> {
+  claim every mark in result { mark.span.to <= length }
+  claim every service in applied {
+    if service.span(section, length) is some(span) {
+      result.has(Mark { layer: Layer { treatment: service.treatment, date }, span })
+    }
+  }
+
+  claim are_only_marks_of(result, applied, section, length)
+  claim are_all_marks_of(result, applied, section, length)
+
+  applied.filter_map(service => {
+    span = try service.span(section, length)
+    Mark { layer: Layer { treatment: service.treatment, date }, span }
+  })
+}
+
 fn Appointment.plan(self, hair: Head, section: Section, margin: Margin) -> SectionPlan {
   require @date >= hair.last_visit
   claim if hair.forecast(section, @date) returns forecast {
@@ -150,7 +206,7 @@ fn Appointment.plan(self, hair: Head, section: Section, margin: Margin) -> Secti
     reaches = reaches.cut(length)
   }
 
-  planned = head.marks_of(@services, section, found.length, @date)
+  planned = marks_of(@services, section, found.length, @date)
   plan = SectionPlan { section, hair: found, reaches, planned }
   prove every rule: Rule { rule.is_broken_in(plan) == @breaks_in(rule, hair, section) } by {
     if rule.is_broken_in(plan) { contact_breaks_rule(self, hair, plan, rule) }

@@ -217,67 +217,6 @@ pub spec fn keeps_history(was: Strand, now: Strand, moved: Int, cut: Length?) ->
   }
 }
 
-// Whether a mark is a service's treatment, on just the millimeters that it names.
-pub spec fn is_mark_of(mark: Mark, service: Service, section: Section, length: Int) -> Bool {
-  mark.layer.treatment == service.treatment and every mm: Int {
-    service.lands_on(section, length, mm) == (mark.span.from <= mm < mark.span.to)
-  }
-}
-
-// Whether each mark is a service's, and those before it are from earlier services.
-pub spec fn are_only_marks_of(
-  marks: [Mark],
-  applied: [Service],
-  section: Section,
-  length: Int,
-) -> Bool {
-  every i, mark in marks {
-    any at, service in applied {
-      is_mark_of(mark, service, section, length) and every under in marks[..i] {
-        any earlier in applied[..at] { is_mark_of(under, earlier, section, length) }
-      }
-    }
-  }
-}
-
-// Whether each service that lands has a mark, which comes after those of the earlier services.
-pub spec fn are_all_marks_of(
-  marks: [Mark],
-  applied: [Service],
-  section: Section,
-  length: Int,
-) -> Bool {
-  every at, service in applied {
-    if service.lands(section, length) {
-      any i, mark in marks {
-        is_mark_of(mark, service, section, length) and every earlier in applied[..at] {
-          if earlier.lands(section, length) {
-            any under in marks[..i] { is_mark_of(under, earlier, section, length) }
-          }
-        }
-      }
-    }
-  }
-}
-
-// The marks that some services leave on a section of this length, in the order given.
-pub fn marks_of(applied: [Service], section: Section, length: Size, date: time.Date) -> List<Mark> {
-  claim every mark in result { mark.span.to <= length }
-  claim every service in applied {
-    if service.span(section, length) is some(span) {
-      result.has(Mark { layer: Layer { treatment: service.treatment, date }, span })
-    }
-  }
-
-  claim are_only_marks_of(result, applied, section, length)
-  claim are_all_marks_of(result, applied, section, length)
-
-  applied.filter_map(service => {
-    span = try service.span(section, length)
-    Mark { layer: Layer { treatment: service.treatment, date }, span }
-  })
-}
-
 // A head with no visits is only made to be given the one that its lengths came from.
 pub spec fn Head.can_start_from(self, visit: Visit) -> Bool {
   if @visits.is_empty() {

@@ -9,8 +9,8 @@ spec fn is_plan_of(plan: SectionPlan, booked: Appointment, hair: Head) -> Bool {
         == (hair.carries_on(plan.section, booked.date, layer, mm) and mm < length)
     })
     and (every mark in plan.planned { mark.span.to <= length })
-    and head.are_only_marks_of(plan.planned, booked.services, plan.section, length)
-    and head.are_all_marks_of(plan.planned, booked.services, plan.section, length)
+    and are_only_marks_of(plan.planned, booked.services, plan.section, length)
+    and are_all_marks_of(plan.planned, booked.services, plan.section, length)
 }
 
 proof fn contact_breaks_rule(booked: Appointment, hair: Head, plan: SectionPlan, rule: Rule) {
