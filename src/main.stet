@@ -10,6 +10,7 @@ import ./growth { Margin }
 import ./head { Visit }
 import ./history
 import ./lengths { TypedLength }
+import ./names { client_key }
 import ./pages
 import ./rules { Minutes, Rule }
 import ./salon { Refused, Salon }
@@ -124,7 +125,7 @@ fn set_margin(edit kept: Salon, margin: Margin) -> Text {
 
 fn list_clients(kept: Salon) -> Text {
   names = kept.clients.map(client => client.name)
-  as_lines(names.sorted_by(name => (salon.client_key(name), unicode.name_key(name))))
+  as_lines(names.sorted_by(name => (client_key(name), unicode.name_key(name))))
 }
 
 fn record_visit(

@@ -6,6 +6,7 @@ import ./appointments { Appointment, StartTime }
 import ./growth { Margin }
 import ./head { Visit }
 import ./history { History, Inconsistent }
+import ./names { client_key, is_printable, is_unseen, single_spaced }
 import ./rules { Rule }
 import ./services { Section, Service }
 
@@ -75,32 +76,9 @@ fn are_known(named: [Service], treatments: [Text], dropped: [Text]) -> Bool {
 
 pub fn Salon.empty() -> Salon { Salon {} }
 
-// Makes i, ı and an i with a dot above the same letter, in a key from unicode.name_key. That has
-// already made I and İ into the first and the last of those.
-fn with_plain_i(key: Str) -> Text {
-  if key.is_ascii() { return key }
-
-  // Taking the accents apart finds the dot even where another accent has come before it.
-  var plain = "", is_on_i = false
-  for c in unicode.nfd(key).chars {
-    if unicode.category(c) != :nonspacing_mark { is_on_i = c is 'i' | 'ı' }
-    if not (is_on_i and c == '\u{307}') {
-      plain.push_char(if c == 'ı' { 'i' } else { c })
-    }
-  }
-
-  unicode.nfc(plain)
-}
-
 // A typed treatment's name in lower case, with each i as it's listed or remembered, if it is.
 pub fn Salon.spelling_of(self, typed: Str) -> Text {
-  name = unicode.name_key(typed)
-  known = (@treatments + @dropped).map(other => unicode.name_key(other))
-
-  // Earlier versions could save two that differ only in an i, and each keeps its own spelling.
-  if known.has(name) { return name }
-  key = with_plain_i(name)
-  known.first_where(other => with_plain_i(other) == key) else name
+  names.closest_treatment(@treatments + @dropped, typed)
 }
 
 pub fn Salon.respelled(self, typed: [Service]) -> List<Service> {
@@ -315,18 +293,9 @@ pub fn Salon.set_margin(edit self, margin: Margin) {
 
 fn Salon.find_client(self, name: Str) -> Int? {
   // One client's visits and warnings never go to another who has a similar name.
-  claim if result is some(at) {
-    client_key(@clients[at].name) == client_key(name)
-      or spelling_key(@clients[at].name) == spelling_key(name)
-  }
+  claim if result is some(at) { names.are_one_client(@clients[at].name, name) }
 
-  // Earlier versions could save two clients with one key, so the closer spelling goes first.
-  spelling = spelling_key(name)
-  visible = visible_key(name)
-  key = client_key(name)
-  @clients.find_where(client => spelling_key(client.name) == spelling)
-    else @clients.find_where(client => visible_key(client.name) == visible)
-    else @clients.find_where(client => client_key(client.name) == key)
+  names.closest_client(@clients.map(client => client.name[..]), name)
 }
 
 fn Salon.client_index(self, name: Str) -> Int {
@@ -335,29 +304,6 @@ fn Salon.client_index(self, name: Str) -> Int {
 }
 
 pub fn Salon.client(self, name: Str) -> read Client { @clients[@client_index(name)] }
-
-fn single_spaced(name: Str) -> Text { unicode.trim(name).words().list().join(" ") }
-
-fn spelling_key(name: Str) -> Text { unicode.name_key(single_spaced(name)) }
-
-// The soft hyphen and the zero-width characters that come along when a name is pasted.
-fn is_unseen(c: Char) -> Bool {
-  c is '\u{ad}' | '\u{200b}'..='\u{200d}' | '\u{2060}' | '\u{feff}'
-}
-
-fn visible_key(name: Str) -> Text {
-  seen = unicode.split_where(name, is_unseen).join("")
-  unicode.name_key(unicode.words(seen).join(" "))
-}
-
-fn is_curly_apostrophe(c: Char) -> Bool { c is '\u{2018}' | '\u{2019}' | '\u{2bc}' }
-
-// Names with the same key are one client's.
-pub fn client_key(name: Str) -> Text {
-  unicode.split_where(with_plain_i(visible_key(name)), is_curly_apostrophe).join("'")
-}
-
-pub fn is_printable(text: Str) -> Bool { text.char_list().all(c => not c.is_unsafe_to_print()) }
 
 // Returns the name as it's kept.
 pub fn Salon.add_client(edit self, typed: Str) -> Text {
