@@ -1,6 +1,9 @@
 // A client's visits. Only these are saved, and the bands are worked out from them when needed.
+part history_checks
+
 import time
 import ./head { Head, Impossible, Visit }
+import ./refusals { Refused }
 import ./services { Length, Section, Service }
 
 // A visit as it now stands, or none if it was struck out, and the mistakes that were entered for
@@ -28,55 +31,6 @@ pub spec fn History.corrects(self, was: History, number: Int, correction: Visit?
     and identical(@entries[at].visit, correction)
     and was.entries[at].visit is some(mistake)
     and identical(@entries[at].mistakes, was.entries[at].mistakes + [mistake])
-}
-
-// Whether the entry at this index stands, and comes before every other one that does.
-spec fn History.begins_at(self, at: Int) -> Bool {
-  first = @entries.get(at)?.visit else return false
-  every index, entry in @entries {
-    if entry.visit is some(other) {
-      first.date < other.date or (first.date == other.date and at <= index)
-    }
-  }
-}
-
-// Whether a first visit that gave --grown-to is still the first, so that no growth is measured up
-// to it. That leaves out the visit with this number, which the stylist has just typed.
-pub spec fn History.keeps_first_measurement(self, was: History, typed: Int) -> Bool {
-  every at, entry in was.entries {
-    if was.begins_at(at) and entry.visit is some(first) and not first.grown_to.is_empty() {
-      at + 1 == typed or @begins_at(at)
-    }
-  }
-}
-
-// A section's last recorded length before the entry at this index, if it had by then been cut on
-// that day.
-spec fn History.length_since_cut(self, at: Int, date: time.Date, section: Section) -> Length? {
-  decreases at
-
-  if not (0 < at <= @entries.size) { return none }
-  before = @length_since_cut(at - 1, date, section)
-  visit = @entries[at - 1].visit else return before
-  if visit.date != date or (before is none and not visit.cut.has(section)) { return before }
-  visit.length_given(section) else before
-}
-
-// Whether the entry stands on that day, and the longest length that it gives a section is that one,
-// which is longer than the last since a cut.
-spec fn History.has_regrowth(self, grown: Regrowth, section: Section) -> Bool {
-  visit = @entries.get(grown.at)?.visit else return false
-  left = @length_since_cut(grown.at, grown.date, section) else return false
-  visit.date == grown.date
-    and left < grown.mm == max(visit.grown_to.get(section) else 0, visit.cut.get(section) else 0)
-}
-
-// Whether hair grows back on the day of a cut only at visits where it did before, and to the same
-// length.
-pub spec fn History.has_no_new_regrowth(self, was: History) -> Bool {
-  every section: Section, each: Regrowth {
-    if @has_regrowth(each, section) { was.has_regrowth(each, section) }
-  }
 }
 
 // Returns the visit's number.
@@ -133,31 +87,6 @@ pub fn History.by_date(self) -> List<NumberedVisit> {
 
   numbered.sort_by(each => each.visit.date)
   numbered
-}
-
-// A visit that makes a section longer, on a day when it has already been cut. That would be taken
-// for new growth, and a cut would then take the hair off a second time.
-pub data Regrowth { at: Int, date: time.Date, mm: Length }
-
-pub fn History.regrowths(self, section: Section) -> List<Regrowth> {
-  claim every each: Regrowth { result.has(each) == @has_regrowth(each, section) }
-
-  var found = List<Regrowth>(), since_cut = Map<time.Date, Length>()
-  for at, entry in @entries {
-    invariant every date: time.Date { since_cut.get(date) == @length_since_cut(at, date, section) }
-    invariant every each: Regrowth {
-      found.has(each) == (each.at < at and @has_regrowth(each, section))
-    }
-
-    visit = entry.visit else continue
-    left = visit.cut.get(section) else visit.grown_to.get(section) else continue
-    mm: Length = max(left, visit.grown_to.get(section) else left)
-    was = since_cut.get(visit.date)
-    if was is some(length) and mm > length { found.push(Regrowth { at, date: visit.date, mm }) }
-    if was is not none or visit.cut.has(section) { since_cut[visit.date] = left }
-  }
-
-  found
 }
 
 // Whether a head was worked out from just the visits up to a date, in the order listed. There's no
@@ -261,6 +190,15 @@ pub fn History.misses(self) -> List<Miss> {
 pub spec fn History.has_no_new_miss(self, was: History) -> Bool {
   if was.misses() returns known {
     @misses() returns found and every miss in found { known.has(miss) }
+  }
+}
+
+// Fails if a change makes a visit impossible. What earlier versions saved is let be.
+fn check_fit(changed: History, saved: History) {
+  if saved.needs_leniency() { return changed.check(is_lenient: true) }
+  known = saved.misses()
+  if changed.misses().first_where(miss => not known.has(miss)) is some(miss) {
+    fail Inconsistent { date: miss.date, reason: :no_hair_there(miss.service) }
   }
 }
 

@@ -13,10 +13,11 @@ import ./lengths { TypedLength }
 import ./names { client_key }
 import ./pages
 import ./rules { Minutes, Rule }
-import ./salon { Refused, Salon }
+import ./salon { Salon }
 import ./services { Service }
 import ./sheet
 import ./storage
+import ./refusals
 
 // Remembers the treatments along each client's hair, and shows what an appointment will work on.
 data Options {
@@ -248,7 +249,7 @@ fn main() -> u8 {
   today = local.to_local(Clock.now()).date
   output = run(options.file?.path() else "salon.json", options.command, today) catch e {
     return match e {
-      Refused(refused) => report(1, refused.message)
+      refusals.Refused(refused) => report(1, refused.message)
       history.Inconsistent(inconsistent) => report(1, "{inconsistent}")
       storage.Unusable(unusable) => report(3, unusable.message)
     }

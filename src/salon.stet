@@ -5,13 +5,11 @@ import unicode
 import ./appointments { Appointment, StartTime }
 import ./growth { Margin }
 import ./head { Visit }
-import ./history { History, Inconsistent }
+import ./history { History }
 import ./names { client_key, is_printable, is_unseen, single_spaced }
 import ./rules { Rule }
-import ./services { Section, Service }
-
-// A command that can't be done, and what to tell the stylist.
-pub data Refused { message: Text }
+import ./services { Service }
+import ./refusals
 
 pub data Client { name: Text, history: History = History {}, appointments: List<Appointment> = [] }
 
@@ -91,13 +89,15 @@ pub fn Salon.add_treatment(edit self, typed: Str) {
     (old @treatments).has(listed) or listed == unicode.name_key((old self).spelling_of(typed))
   }
 
-  name = services.treatment_name(@spelling_of(typed)) else fail Refused {
+  name = services.treatment_name(@spelling_of(typed)) else fail refusals.Refused {
     message: "a treatment's name is one word with no : , or @, unlike \"{typed}\"",
   }
 
   // It would look like another treatment, whose rules it wouldn't share.
   if not @treatments.has(name) and name.char_list().any(is_unseen) {
-    fail Refused { message: "a treatment's name can't have invisible characters, so type it again" }
+    fail refusals.Refused {
+      message: "a treatment's name can't have invisible characters, so type it again",
+    }
   }
 
   @treatments.push_unique(name)
@@ -212,7 +212,7 @@ fn Salon.check_not_booked(self, name: Str, today: time.Date) {
   for client in @clients {
     for booked in client.appointments {
       if booked.date >= today and has_treatment(booked.services, name) {
-        fail Refused {
+        fail refusals.Refused {
           message: "{client.name} is booked for {name} on {booked.date} {booked.clock_time()}; cancel that first",
         }
       }
@@ -226,15 +226,15 @@ pub fn Salon.check_spellings(self) {
   for name in @rules.flat_map(rule => [rule.planned, rule.over]) {
     usual = services.treatment_name(name) else continue
     if usual != name and (@treatments.has(usual) or @dropped.has(usual)) {
-      fail Refused {
+      fail refusals.Refused {
         message: "a rule names \"{name}\", so it can't match a service, which is spelled \"{usual}\"",
       }
     }
   }
 }
 
-fn not_listed(name: Str) -> Refused {
-  Refused {
+fn not_listed(name: Str) -> refusals.Refused {
+  refusals.Refused {
     message: "{name} isn't one of the salon's treatments; `hair treatments` lists and adds them",
   }
 }
@@ -259,7 +259,7 @@ pub fn Salon.set_rule(edit self, take rule: Rule) {
   @check_treatment(rule.planned)
   @check_treatment(rule.over)
   if not is_printable(rule.note) {
-    fail Refused { message: "a note can't have control characters" }
+    fail refusals.Refused { message: "a note can't have control characters" }
   }
 
   if @find_rule(rule.planned, rule.over) is some(at) {
@@ -276,7 +276,7 @@ pub fn Salon.drop_rule(edit self, planned: Str, over: Str) -> Rule {
   }
 
   at = @find_rule(planned, over)
-    else fail Refused { message: "there's no rule about {planned} over {over}" }
+    else fail refusals.Refused { message: "there's no rule about {planned} over {over}" }
   @rules.remove(at)
 }
 
@@ -300,7 +300,7 @@ fn Salon.find_client(self, name: Str) -> Int? {
 
 fn Salon.client_index(self, name: Str) -> Int {
   @find_client(name)
-    else fail Refused { message: "there's no client named {name}; `hair client` adds one" }
+    else fail refusals.Refused { message: "there's no client named {name}; `hair client` adds one" }
 }
 
 pub fn Salon.client(self, name: Str) -> read Client { @clients[@client_index(name)] }
@@ -309,11 +309,11 @@ pub fn Salon.client(self, name: Str) -> read Client { @clients[@client_index(nam
 pub fn Salon.add_client(edit self, typed: Str) -> Text {
   name = single_spaced(typed)
   if client_key(name).is_empty() or not is_printable(name) {
-    fail Refused { message: "a client's name can't be blank or have control characters" }
+    fail refusals.Refused { message: "a client's name can't be blank or have control characters" }
   }
 
   if @find_client(name) is some(at) {
-    fail Refused { message: "there's already a client named {@clients[at].name}" }
+    fail refusals.Refused { message: "there's already a client named {@clients[at].name}" }
   }
 
   @clients.push(Client { name })
@@ -322,7 +322,7 @@ pub fn Salon.add_client(edit self, typed: Str) -> Text {
 
 pub fn Client.visit(self, number: Int) -> Visit {
   @history.visit(number)
-    else fail Refused { message: "{@name} has no visit {number}; `hair show` lists them" }
+    else fail refusals.Refused { message: "{@name} has no visit {number}; `hair show` lists them" }
 }
 
 // A correction may keep what its visit `had`, or mending a length would take a dropped treatment
@@ -334,48 +334,16 @@ fn Salon.check_visit(self, visit: Visit, today: time.Date, had: [Service]) {
     }
   }
 
-  if visit.date > today { fail Refused { message: "{visit.date} hasn't come yet" } }
+  if visit.date > today {
+    fail refusals.Refused { message: "{visit.date} hasn't come yet" }
+  }
+
   if visit.grown_to.is_empty() and visit.cut.is_empty() and visit.services.is_empty() {
-    fail Refused { message: "a visit needs a service, --cut or --grown-to" }
+    fail refusals.Refused { message: "a visit needs a service, --cut or --grown-to" }
   }
 
   for service in visit.services {
     if not has_treatment(had, service.treatment) { @check_treatment(service.treatment) }
-  }
-}
-
-// A first visit's --grown-to is only a length. With a visit before it, it would say that nobody had
-// cut the hair in between, and so teach a false rate.
-fn refuse_before_first_measurement(saved: History, number: Int, date: time.Date) {
-  first = saved.by_date().first() else return
-  if first.visit.grown_to.is_empty() or first.number == number { return }
-  if date < first.visit.date or (date == first.visit.date and number < first.number) {
-    fail Refused {
-      message: "visit {first.number} is the earliest, and an older one would turn its --grown-to into measured growth; correct it to --cut first, with --instead-of {first.number}",
-    }
-  }
-}
-
-// Those that were already saved are let be, so that they don't keep other visits out.
-fn refuse_new_regrowth(changed: History, saved: History) {
-  claim succeeds == changed.has_no_new_regrowth(saved)
-
-  for section in Section.all {
-    known = saved.regrowths(section)
-    if changed.regrowths(section).first_where(each => not known.has(each)) is some(grown) {
-      fail Refused {
-        message: "{section} was already cut on {grown.date}, so it can't grow to {grown.mm} mm that day; `hair show` lists the visits, and --instead-of corrects one",
-      }
-    }
-  }
-}
-
-// Fails if a change makes a visit impossible. What earlier versions saved is let be.
-fn check_fit(changed: History, saved: History) {
-  if saved.needs_leniency() { return changed.check(is_lenient: true) }
-  known = saved.misses()
-  if changed.misses().first_where(miss => not known.has(miss)) is some(miss) {
-    fail Inconsistent { date: miss.date, reason: :no_hair_there(miss.service) }
   }
 }
 
@@ -395,33 +363,15 @@ pub fn Salon.record(edit self, name: Str, take visit: Visit, today: time.Date) -
       and identical(@clients[at].history.entries[result - 1].visit, some(old visit))
   }
 
-  // The allowance is only for a history that needed it already.
   claim if succeeds and (old self).find_client(name) is some(at) {
-    (old @clients)[at].history.needs_leniency() or not @clients[at].history.needs_leniency()
-  }
-
-  // Nor can a cut's rate make room for a service, unless that was saved already.
-  claim if succeeds and (old self).find_client(name) is some(at) {
-    @clients[at].history.has_no_new_miss((old @clients)[at].history)
-  }
-
-  // An older visit never turns a first visit's --grown-to into measured growth.
-  claim if succeeds and (old self).find_client(name) is some(at) {
-    @clients[at].history.keeps_first_measurement((old @clients)[at].history, result)
-  }
-
-  // It doesn't make hair grow back on the day that it was cut.
-  claim if succeeds and (old self).find_client(name) is some(at) {
-    @clients[at].history.has_no_new_regrowth((old @clients)[at].history)
+    @clients[at].history.is_sound_change((old @clients)[at].history, result)
   }
 
   @check_visit(visit, today, had: [])
   edit client = @clients[@client_index(name)]
-  refuse_before_first_measurement(client.history, client.history.entries.size + 1, visit.date)
   saved = copy client.history
   number = client.history.add(visit)
-  refuse_new_regrowth(client.history, saved)
-  check_fit(client.history, saved)
+  client.history.check_change(saved, number)
   number
 }
 
@@ -443,38 +393,17 @@ pub fn Salon.correct(edit self, name: Str, number: Int, take correction: Visit?,
       and @clients[at].history.corrects((old @clients)[at].history, number, old correction)
   }
 
-  // The allowance is only for a history that needed it already.
   claim if succeeds and (old self).find_client(name) is some(at) {
-    (old @clients)[at].history.needs_leniency() or not @clients[at].history.needs_leniency()
-  }
-
-  // Nor can a cut's rate make room for a service, unless that was saved already.
-  claim if succeeds and (old self).find_client(name) is some(at) {
-    @clients[at].history.has_no_new_miss((old @clients)[at].history)
-  }
-
-  // An older visit never turns a first visit's --grown-to into measured growth.
-  claim if succeeds and (old self).find_client(name) is some(at) {
-    @clients[at].history.keeps_first_measurement((old @clients)[at].history, number)
-  }
-
-  // A correction doesn't make hair grow back on the day that it was cut.
-  claim if succeeds and old correction is not none and (old self).find_client(name) is some(at) {
-    @clients[at].history.has_no_new_regrowth((old @clients)[at].history)
+    @clients[at].history.is_sound_change((old @clients)[at].history, number)
   }
 
   index = @client_index(name)
   mistaken = @clients[index].visit(number)
   if correction is some(visit) { @check_visit(visit, today, had: mistaken.services) }
   edit client = @clients[index]
-  if correction is some(visit) {
-    refuse_before_first_measurement(client.history, number, visit.date)
-  }
-
   saved = copy client.history
   client.history.correct(number, correction)
-  if correction is not none { refuse_new_regrowth(client.history, saved) }
-  check_fit(client.history, saved)
+  client.history.check_change(saved, number)
 }
 
 pub fn Salon.book(edit self, name: Str, take booked: Appointment, today: time.Date) {
@@ -484,15 +413,18 @@ pub fn Salon.book(edit self, name: Str, take booked: Appointment, today: time.Da
       and is_permutation(@clients[at].appointments, (old @clients)[at].appointments + [old booked])
   }
 
-  if booked.date < today { fail Refused { message: "{booked.date} has passed" } }
+  if booked.date < today {
+    fail refusals.Refused { message: "{booked.date} has passed" }
+  }
+
   if booked.cut.is_empty() and booked.services.is_empty() {
-    fail Refused { message: "an appointment needs a service or --cut" }
+    fail refusals.Refused { message: "an appointment needs a service or --cut" }
   }
 
   for service in booked.services { @check_treatment(service.treatment) }
   edit client = @clients[@client_index(name)]
   if client.appointments.any(other => other.starts() == booked.starts()) {
-    fail Refused { message: "{client.name} is already booked then; cancel that first" }
+    fail refusals.Refused { message: "{client.name} is already booked then; cancel that first" }
   }
 
   client.appointments.push(booked)
@@ -509,6 +441,6 @@ pub fn Salon.cancel(edit self, name: Str, date: time.Date, start: StartTime) -> 
 
   edit client = @clients[@client_index(name)]
   at = client.appointments.find_where(booked => booked.date == date and booked.time == start)
-    else fail Refused { message: "{client.name} isn't booked then" }
+    else fail refusals.Refused { message: "{client.name} isn't booked then" }
   client.appointments.remove(at)
 }

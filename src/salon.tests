@@ -2,6 +2,7 @@ import ./helpers { clock, day, did, everywhere, later, lengths_on, stocked }
 import ./services { Length, Section, Service }
 import ./sheet
 import ./strand { Mark }
+import ./refusals
 
 // A salon with these clients, even if `add_client` would refuse them.
 pub fn with_saved_clients(take clients: List<Client>) -> Salon { Salon { clients } }
@@ -23,7 +24,7 @@ test "the rules agree with a plain model" (changes: List<RuleChange>) {
       :drop(planned, over) => if model.swap_remove((planned.name, over.name)) is some(minutes) {
         expect kept.drop_rule(planned.name, over.name).extra_minutes == minutes
       } else {
-        expect kept.drop_rule(planned.name, over.name) fails Refused { .. }
+        expect kept.drop_rule(planned.name, over.name) fails refusals.Refused { .. }
       }
     }
 
@@ -115,7 +116,7 @@ test "a visit is refused just when it would come before another's first --grown-
       } else {
         changed.correct("Ann", number, each.visit(), today)
       }
-    } catch Refused(refused) {
+    } catch refusals.Refused(refused) {
       refusal = refused.message
     }
 
@@ -196,7 +197,7 @@ test "an entry that adds up is refused just when hair would grow back on the day
       } else {
         _ = changed.record("Ann", each.visit(), today)
       }
-    } catch Refused(refused) {
+    } catch refusals.Refused(refused) {
       refusal = refused.message
     }
 
@@ -289,7 +290,7 @@ test "the list agrees with a plain model, and a drop loses no warning that's sti
     if model.follow(step, today) {
       kept.follow(step, today)
     } else {
-      expect kept.follow(step, today) fails Refused { .. }
+      expect kept.follow(step, today) fails refusals.Refused { .. }
     }
 
     kept = json.decode_saved<Salon>(json.encode(kept))

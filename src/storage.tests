@@ -2,6 +2,7 @@ import ./appointments { Appointment }
 import ./head { Visit }
 import ./helpers { clock, did, everywhere, today }
 import ./sheet
+import ./refusals
 
 // A file as it might be left by hand. A service is read in lower case, but a rule is not.
 table Name | typed: Str | meant: Str {
@@ -93,7 +94,7 @@ test "however a rule and the list are spelled, work against the rule is refused 
       Appointment { date: today, time: clock(12), services: did(planned.typed) },
       today,
     )
-  } catch salon.Refused(_) {
+  } catch refusals.Refused(_) {
     return
   }
 
