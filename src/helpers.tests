@@ -47,7 +47,7 @@ pub fn outline(hair: Strand) -> Text {
 pub fn stocked(treatments: [Text], rules: [Rule] = [], clients: [Str] = ["Ann"]) -> Salon {
   var kept = Salon.empty()
   for name in treatments { kept.add_treatment(name) }
-  for rule in rules { kept.set_rule(rule) }
+  for rule in rules { _ = kept.set_rule(rule) }
   for name in clients { _ = kept.add_client(name) }
   kept
 }

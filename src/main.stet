@@ -12,12 +12,12 @@ import ./history
 import ./lengths { TypedLength }
 import ./names { client_key }
 import ./pages
+import ./refusals { Refused }
 import ./rules { Minutes, Rule }
 import ./salon { Salon }
 import ./services { Service }
 import ./sheet
 import ./storage
-import ./refusals
 
 // Remembers the treatments along each client's hair, and shows what an appointment will work on.
 data Options {
@@ -95,26 +95,25 @@ fn add_treatments(edit kept: Salon, names: [Text]) -> Text {
 }
 
 fn drop_treatment(edit kept: Salon, name: Str, today: time.Date) -> Text {
-  dropped = kept.drop_treatment(kept.spelling_of(name), today)
+  dropped = kept.drop_treatment(name, today)
   "Dropped {dropped.name}.\n" + dropped.rules.map(rule => describe_dropped_rule(rule)).join("")
 }
 
 fn set_rule(edit kept: Salon, treatment: Str, options: RuleOptions) -> Text {
-  rule = Rule {
-    planned: kept.spelling_of(treatment),
-    over: kept.spelling_of(options.over),
+  rule = kept.set_rule(Rule {
+    planned: treatment,
+    over: options.over,
     extra_minutes: options.minutes,
     note: options.note,
-  }
+  })
 
-  kept.set_rule(rule)
   "Will warn of {rule.summary()}\n"
 }
 
 fn describe_dropped_rule(rule: Rule) -> Text { "Won't warn of {rule.summary()}\n" }
 
 fn drop_rule(edit kept: Salon, treatment: Str, over: Str) -> Text {
-  describe_dropped_rule(kept.drop_rule(kept.spelling_of(treatment), kept.spelling_of(over)))
+  describe_dropped_rule(kept.drop_rule(treatment, over))
 }
 
 fn describe_margin(kept: Salon) -> Text { "Margin: {kept.margin}% of unmeasured growth.\n" }
@@ -142,7 +141,7 @@ fn record_visit(
     date: options.on else usual_date,
     grown_to: lengths.by_section(options.grown_to),
     cut: lengths.by_section(options.cut),
-    services: kept.respelled(done),
+    services: done,
   }
 
   number = if options.instead_of is some(mistaken) {
@@ -152,8 +151,9 @@ fn record_visit(
     kept.record(name, visit, today)
   }
 
-  "{before.name}, visit {number}: {pages.describe_visit(visit)}\n"
-    + pages.treatments_gone(before.history, kept.client(name).history, kept.margin)
+  after = kept.client(name)
+  "{before.name}, visit {number}: {pages.describe_visit(after.visit(number))}\n"
+    + pages.treatments_gone(before.history, after.history, kept.margin)
 }
 
 fn strike_visit(edit kept: Salon, name: Str, number: Int, today: time.Date) -> Text {
@@ -163,13 +163,13 @@ fn strike_visit(edit kept: Salon, name: Str, number: Int, today: time.Date) -> T
     + pages.treatments_gone(before.history, kept.client(name).history, kept.margin)
 }
 
-fn book(edit kept: Salon, name: Str, booked: Appointment, today: time.Date) -> Text {
+fn book(edit kept: Salon, name: Str, typed: Appointment, today: time.Date) -> Text {
   claim if succeeds {
     kept.client(name) returns client
-      and sheet.covers(result, client, booked, kept.rules, kept.margin)
+      and sheet.covers(result, client, (old kept).as_booked(typed), kept.rules, kept.margin)
   }
 
-  kept.book(name, booked, today)
+  booked = kept.book(name, typed, today)
   briefing = sheet.briefing(kept.client(name), booked, kept.rules, kept.margin)
   "Booked for {sheet.long_date(booked.date)}\n\n{briefing.text}"
 }
@@ -216,14 +216,14 @@ fn run(file: Path, command: Command, today: time.Date) -> Text {
       pages.client_page(kept.client(name), options.on else today, kept.margin)
     }
     :book(name, date, start, planned, options) => storage.change(file, (edit kept) => {
-      booked = Appointment {
+      typed = Appointment {
         date,
         time: start,
         cut: lengths.by_section(options.cut),
-        services: kept.respelled(planned),
+        services: planned,
       }
 
-      book(edit kept, name, booked, today)
+      book(edit kept, name, typed, today)
     })
     :cancel(name, date, start) =>
       storage.change(file, (edit kept) => cancel(edit kept, name, date, start))
@@ -249,7 +249,7 @@ fn main() -> u8 {
   today = local.to_local(Clock.now()).date
   output = run(options.file?.path() else "salon.json", options.command, today) catch e {
     return match e {
-      refusals.Refused(refused) => report(1, refused.message)
+      Refused(refused) => report(1, refused.message)
       history.Inconsistent(inconsistent) => report(1, "{inconsistent}")
       storage.Unusable(unusable) => report(3, unusable.message)
     }

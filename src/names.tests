@@ -1,6 +1,6 @@
 import ./helpers { stocked }
+import ./refusals { Refused }
 import ./salon { Client, Salon }
-import ./refusals
 
 // All of Unicode's white space, and the characters that a name is compared without.
 const spaces = "\t\n\u{b}\u{c}\r \u{85}\u{a0}\u{1680}\u{2000}\u{2001}\u{2002}\u{2003}\u{2004}\u{2005}\u{2006}\u{2007}\u{2008}\u{2009}\u{200a}\u{2028}\u{2029}\u{202f}\u{205f}\u{3000}"
@@ -56,11 +56,11 @@ test "two names are one client just when they look the same" (names: List<Spelli
   for name in names + names.map(name => respelled(name)) {
     if model.get(seen(name)) is some(added) {
       expect kept.client(typed(name)).name == added
-      expect kept.add_client(typed(name)) fails refusals.Refused { .. }
+      expect kept.add_client(typed(name)) fails Refused { .. }
     } else if seen(name).is_empty() {
-      expect kept.add_client(typed(name)) fails refusals.Refused { .. }
+      expect kept.add_client(typed(name)) fails Refused { .. }
     } else {
-      expect kept.client(typed(name)) fails refusals.Refused { .. }
+      expect kept.client(typed(name)) fails Refused { .. }
       model[seen(name)] = kept.add_client(typed(name))
     }
   }
@@ -107,7 +107,7 @@ test "a saved twin keeps the spellings that reached her, and any other reaches t
     if meant is some(twin) {
       expect kept.client(typed(asked)).name == typed(twin)
     } else {
-      expect kept.client(typed(asked)) fails refusals.Refused { .. }
+      expect kept.client(typed(asked)) fails Refused { .. }
     }
   }
 }

@@ -7,9 +7,9 @@ import ./growth { Margin }
 import ./head { Visit }
 import ./history { History }
 import ./names { client_key, is_printable, is_unseen, single_spaced }
+import ./refusals { Refused }
 import ./rules { Rule }
 import ./services { Service }
-import ./refusals
 
 pub data Client { name: Text, history: History = History {}, appointments: List<Appointment> = [] }
 
@@ -74,13 +74,22 @@ fn are_known(named: [Service], treatments: [Text], dropped: [Text]) -> Bool {
 
 pub fn Salon.empty() -> Salon { Salon {} }
 
-// A typed treatment's name in lower case, with each i as it's listed or remembered, if it is.
-pub fn Salon.spelling_of(self, typed: Str) -> Text {
+// A typed treatment's name in lower case, with each i as it's listed or remembered, if it is. Every
+// change takes its treatments as they were typed, and respells them by this.
+fn Salon.spelling_of(self, typed: Str) -> Text {
   names.closest_treatment(@treatments + @dropped, typed)
 }
 
-pub fn Salon.respelled(self, typed: [Service]) -> List<Service> {
+fn Salon.respelled(self, typed: [Service]) -> List<Service> {
   typed.map(service => Service { ..service, treatment: @spelling_of(service.treatment) })
+}
+
+spec fn Salon.as_recorded(self, typed: Visit) -> Visit {
+  Visit { ..typed, services: @respelled(typed.services) }
+}
+
+pub spec fn Salon.as_booked(self, typed: Appointment) -> Appointment {
+  Appointment { ..typed, services: @respelled(typed.services) }
 }
 
 pub fn Salon.add_treatment(edit self, typed: Str) {
@@ -89,15 +98,13 @@ pub fn Salon.add_treatment(edit self, typed: Str) {
     (old @treatments).has(listed) or listed == unicode.name_key((old self).spelling_of(typed))
   }
 
-  name = services.treatment_name(@spelling_of(typed)) else fail refusals.Refused {
+  name = services.treatment_name(@spelling_of(typed)) else fail Refused {
     message: "a treatment's name is one word with no : , or @, unlike \"{typed}\"",
   }
 
   // It would look like another treatment, whose rules it wouldn't share.
   if not @treatments.has(name) and name.char_list().any(is_unseen) {
-    fail refusals.Refused {
-      message: "a treatment's name can't have invisible characters, so type it again",
-    }
+    fail Refused { message: "a treatment's name can't have invisible characters, so type it again" }
   }
 
   @treatments.push_unique(name)
@@ -108,8 +115,8 @@ pub fn Salon.add_treatment(edit self, typed: Str) {
 // A treatment's name as it was listed, and the rules that went with it.
 pub data Dropped { name: Text, rules: List<Rule> }
 
-spec fn Salon.is_listed_as(self, listed: Str, typed: Str) -> Bool {
-  @treatments.has(listed) and unicode.name_key(listed) == unicode.name_key(typed)
+spec fn Salon.is_listed_as(self, listed: Str, named: Str) -> Bool {
+  @treatments.has(listed) and unicode.name_key(listed) == unicode.name_key(named)
 }
 
 spec fn Salon.has_visit_with(self, name: Str) -> Bool {
@@ -129,32 +136,33 @@ spec fn Salon.has_booking_from(self, name: Str, date: time.Date) -> Bool {
 }
 
 // Whether a rule goes when this treatment is dropped.
-spec fn Salon.goes_with(self, rule: Rule, typed: Str) -> Bool {
-  @is_listed_as(rule.planned, typed)
-    or (@is_listed_as(rule.over, typed) and not @has_visit_with(rule.over))
+spec fn Salon.goes_with(self, rule: Rule, named: Str) -> Bool {
+  @is_listed_as(rule.planned, named)
+    or (@is_listed_as(rule.over, named) and not @has_visit_with(rule.over))
 }
 
 pub fn Salon.drop_treatment(edit self, typed: Str, today: time.Date) -> Dropped {
   spec was = old self
+  spec named = was.spelling_of(typed)
 
   claim succeeds
-    == ((any listed in was.treatments { was.is_listed_as(listed, typed) })
+    == ((any listed in was.treatments { was.is_listed_as(listed, named) })
       and every listed in was.treatments {
-        if was.is_listed_as(listed, typed) { not was.has_booking_from(listed, today) }
+        if was.is_listed_as(listed, named) { not was.has_booking_from(listed, today) }
       })
 
   claim if fails { identical(self, was) }
   claim identical(@clients, was.clients)
   claim if succeeds {
-    was.is_listed_as(result.name, typed)
-      and @treatments == was.treatments.filter(listed => not was.is_listed_as(listed, typed))
-      and @rules == was.rules.filter(rule => not was.goes_with(rule, typed))
-      and result.rules == was.rules.filter(rule => was.goes_with(rule, typed))
+    was.is_listed_as(result.name, named)
+      and @treatments == was.treatments.filter(listed => not was.is_listed_as(listed, named))
+      and @rules == was.rules.filter(rule => not was.goes_with(rule, named))
+      and result.rules == was.rules.filter(rule => was.goes_with(rule, named))
   }
 
   // A rule that doesn't name the treatment is left alone.
   claim every rule in was.rules {
-    @rules.has(rule) or was.is_listed_as(rule.planned, typed) or was.is_listed_as(rule.over, typed)
+    @rules.has(rule) or was.is_listed_as(rule.planned, named) or was.is_listed_as(rule.over, named)
   }
 
   // Work that can still be booked loses no rule against what any client has had.
@@ -163,7 +171,7 @@ pub fn Salon.drop_treatment(edit self, typed: Str, today: time.Date) -> Dropped 
   }
 
   // An edited list may have several, and any that stayed could still be booked.
-  key = unicode.name_key(typed)
+  key = unicode.name_key(@spelling_of(typed))
   spellings = @treatments.filter(listed => unicode.name_key(listed) == key)
   name = spellings.first() else fail not_listed(key)
   for spelling in spellings { @check_not_booked(spelling, today) }
@@ -171,7 +179,7 @@ pub fn Salon.drop_treatment(edit self, typed: Str, today: time.Date) -> Dropped 
   applied = spellings.filter(spelling => @was_applied(spelling))
   on_record = spellings.filter(spelling => applied.has(spelling) or @was_booked(spelling))
   prove every rule in @rules {
-    is_of_no_use(rule, spellings, applied) == was.goes_with(rule, typed)
+    is_of_no_use(rule, spellings, applied) == was.goes_with(rule, named)
   }
 
   gone = @rules.filter(rule => is_of_no_use(rule, spellings, applied))
@@ -212,7 +220,7 @@ fn Salon.check_not_booked(self, name: Str, today: time.Date) {
   for client in @clients {
     for booked in client.appointments {
       if booked.date >= today and has_treatment(booked.services, name) {
-        fail refusals.Refused {
+        fail Refused {
           message: "{client.name} is booked for {name} on {booked.date} {booked.clock_time()}; cancel that first",
         }
       }
@@ -226,15 +234,15 @@ pub fn Salon.check_spellings(self) {
   for name in @rules.flat_map(rule => [rule.planned, rule.over]) {
     usual = services.treatment_name(name) else continue
     if usual != name and (@treatments.has(usual) or @dropped.has(usual)) {
-      fail refusals.Refused {
+      fail Refused {
         message: "a rule names \"{name}\", so it can't match a service, which is spelled \"{usual}\"",
       }
     }
   }
 }
 
-fn not_listed(name: Str) -> refusals.Refused {
-  refusals.Refused {
+fn not_listed(name: Str) -> Refused {
+  Refused {
     message: "{name} isn't one of the salon's treatments; `hair treatments` lists and adds them",
   }
 }
@@ -243,23 +251,29 @@ fn Salon.check_treatment(self, name: Str) {
   if not @treatments.any(known => known == name) { fail not_listed(name) }
 }
 
-// Replaces any rule about the same two treatments, so that their time isn't counted twice.
-pub fn Salon.set_rule(edit self, take rule: Rule) {
+// Replaces any rule about the same two treatments, so that their time isn't counted twice. Returns
+// the rule as it's kept.
+pub fn Salon.set_rule(edit self, typed: Rule) -> Rule {
+  spec planned = (old self).spelling_of(typed.planned)
+  spec over = (old self).spelling_of(typed.over)
+
   claim succeeds
-    == (@treatments.has((old rule).planned)
-      and @treatments.has((old rule).over)
-      and is_printable((old rule).note))
-  claim if succeeds { @rules.has(old rule) }
+    == (@treatments.has(planned) and @treatments.has(over) and is_printable(typed.note))
+  claim if succeeds {
+    result == Rule { ..typed, planned, over } and @rules.has(result)
+  }
+
   claim every other: Rule {
-    if other.planned != (old rule).planned or other.over != (old rule).over {
+    if other.planned != planned or other.over != over {
       @rules.has(other) == (old @rules).has(other)
     }
   }
 
+  rule = Rule { ..typed, planned: @spelling_of(typed.planned), over: @spelling_of(typed.over) }
   @check_treatment(rule.planned)
   @check_treatment(rule.over)
   if not is_printable(rule.note) {
-    fail refusals.Refused { message: "a note can't have control characters" }
+    fail Refused { message: "a note can't have control characters" }
   }
 
   if @find_rule(rule.planned, rule.over) is some(at) {
@@ -267,16 +281,21 @@ pub fn Salon.set_rule(edit self, take rule: Rule) {
   } else {
     @rules.push(rule)
   }
+
+  rule
 }
 
-pub fn Salon.drop_rule(edit self, planned: Str, over: Str) -> Rule {
-  claim succeeds == any rule in old @rules { rule.planned == planned and rule.over == over }
+pub fn Salon.drop_rule(edit self, typed_planned: Str, typed_over: Str) -> Rule {
+  spec pair = ((old self).spelling_of(typed_planned), (old self).spelling_of(typed_over))
+
+  claim succeeds == any rule in old @rules { (rule.planned, rule.over) == pair }
   claim every rule: Rule {
-    @rules.has(rule) == ((old @rules).has(rule) and (rule.planned != planned or rule.over != over))
+    @rules.has(rule) == ((old @rules).has(rule) and (rule.planned, rule.over) != pair)
   }
 
+  (planned, over) = (@spelling_of(typed_planned), @spelling_of(typed_over))
   at = @find_rule(planned, over)
-    else fail refusals.Refused { message: "there's no rule about {planned} over {over}" }
+    else fail Refused { message: "there's no rule about {planned} over {over}" }
   @rules.remove(at)
 }
 
@@ -300,7 +319,7 @@ fn Salon.find_client(self, name: Str) -> Int? {
 
 fn Salon.client_index(self, name: Str) -> Int {
   @find_client(name)
-    else fail refusals.Refused { message: "there's no client named {name}; `hair client` adds one" }
+    else fail Refused { message: "there's no client named {name}; `hair client` adds one" }
 }
 
 pub fn Salon.client(self, name: Str) -> read Client { @clients[@client_index(name)] }
@@ -309,11 +328,11 @@ pub fn Salon.client(self, name: Str) -> read Client { @clients[@client_index(nam
 pub fn Salon.add_client(edit self, typed: Str) -> Text {
   name = single_spaced(typed)
   if client_key(name).is_empty() or not is_printable(name) {
-    fail refusals.Refused { message: "a client's name can't be blank or have control characters" }
+    fail Refused { message: "a client's name can't be blank or have control characters" }
   }
 
   if @find_client(name) is some(at) {
-    fail refusals.Refused { message: "there's already a client named {@clients[at].name}" }
+    fail Refused { message: "there's already a client named {@clients[at].name}" }
   }
 
   @clients.push(Client { name })
@@ -322,7 +341,7 @@ pub fn Salon.add_client(edit self, typed: Str) -> Text {
 
 pub fn Client.visit(self, number: Int) -> Visit {
   @history.visit(number)
-    else fail refusals.Refused { message: "{@name} has no visit {number}; `hair show` lists them" }
+    else fail Refused { message: "{@name} has no visit {number}; `hair show` lists them" }
 }
 
 // A correction may keep what its visit `had`, or mending a length would take a dropped treatment
@@ -334,12 +353,10 @@ fn Salon.check_visit(self, visit: Visit, today: time.Date, had: [Service]) {
     }
   }
 
-  if visit.date > today {
-    fail refusals.Refused { message: "{visit.date} hasn't come yet" }
-  }
+  if visit.date > today { fail Refused { message: "{visit.date} hasn't come yet" } }
 
   if visit.grown_to.is_empty() and visit.cut.is_empty() and visit.services.is_empty() {
-    fail refusals.Refused { message: "a visit needs a service, --cut or --grown-to" }
+    fail Refused { message: "a visit needs a service, --cut or --grown-to" }
   }
 
   for service in visit.services {
@@ -354,19 +371,22 @@ spec fn changes_one_history(was: [Client], now: [Client], at: Int) -> Bool {
 }
 
 // Returns the visit's number.
-pub fn Salon.record(edit self, name: Str, take visit: Visit, today: time.Date) -> Int {
-  claim if succeeds { are_listed((old visit).services, @treatments) }
+pub fn Salon.record(edit self, name: Str, typed: Visit, today: time.Date) -> Int {
+  spec recorded = (old self).as_recorded(typed)
+
+  claim if succeeds { are_listed(recorded.services, @treatments) }
   claim if succeeds {
     (old self).find_client(name) is some(at)
       and changes_one_history(old @clients, @clients, at)
       and result == @clients[at].history.entries.size == (old @clients)[at].history.entries.size + 1
-      and identical(@clients[at].history.entries[result - 1].visit, some(old visit))
+      and identical(@clients[at].history.entries[result - 1].visit, some(recorded))
   }
 
   claim if succeeds and (old self).find_client(name) is some(at) {
     @clients[at].history.is_sound_change((old @clients)[at].history, result)
   }
 
+  visit = Visit { ..typed, services: @respelled(typed.services) }
   @check_visit(visit, today, had: [])
   edit client = @clients[@client_index(name)]
   saved = copy client.history
@@ -376,9 +396,11 @@ pub fn Salon.record(edit self, name: Str, take visit: Visit, today: time.Date) -
 }
 
 // With no correction, the visit is struck out.
-pub fn Salon.correct(edit self, name: Str, number: Int, take correction: Visit?, today: time.Date) {
+pub fn Salon.correct(edit self, name: Str, number: Int, typed: Visit?, today: time.Date) {
+  spec recorded = typed.map(visit => (old self).as_recorded(visit))
+
   // It can keep a dropped treatment, but can't add one.
-  claim if succeeds and old correction is some(visit) {
+  claim if succeeds and recorded is some(visit) {
     (old self).find_client(name) is some(at)
       and (old @clients)[at].history.visit(number) is some(mistaken)
       and every service in visit.services {
@@ -390,13 +412,14 @@ pub fn Salon.correct(edit self, name: Str, number: Int, take correction: Visit?,
   claim if succeeds {
     (old self).find_client(name) is some(at)
       and changes_one_history(old @clients, @clients, at)
-      and @clients[at].history.corrects((old @clients)[at].history, number, old correction)
+      and @clients[at].history.corrects((old @clients)[at].history, number, recorded)
   }
 
   claim if succeeds and (old self).find_client(name) is some(at) {
     @clients[at].history.is_sound_change((old @clients)[at].history, number)
   }
 
+  correction = typed.map(visit => Visit { ..visit, services: @respelled(visit.services) })
   index = @client_index(name)
   mistaken = @clients[index].visit(number)
   if correction is some(visit) { @check_visit(visit, today, had: mistaken.services) }
@@ -406,29 +429,31 @@ pub fn Salon.correct(edit self, name: Str, number: Int, take correction: Visit?,
   client.history.check_change(saved, number)
 }
 
-pub fn Salon.book(edit self, name: Str, take booked: Appointment, today: time.Date) {
-  claim if succeeds { are_listed((old booked).services, @treatments) }
+// Returns the appointment as it's kept.
+pub fn Salon.book(edit self, name: Str, typed: Appointment, today: time.Date) -> Appointment {
+  claim if succeeds { result == (old self).as_booked(typed) }
+  claim if succeeds { are_listed(result.services, @treatments) }
   claim if succeeds {
     (old self).find_client(name) is some(at)
-      and is_permutation(@clients[at].appointments, (old @clients)[at].appointments + [old booked])
+      and is_permutation(@clients[at].appointments, (old @clients)[at].appointments + [result])
   }
 
-  if booked.date < today {
-    fail refusals.Refused { message: "{booked.date} has passed" }
-  }
+  booked = Appointment { ..typed, services: @respelled(typed.services) }
+  if booked.date < today { fail Refused { message: "{booked.date} has passed" } }
 
   if booked.cut.is_empty() and booked.services.is_empty() {
-    fail refusals.Refused { message: "an appointment needs a service or --cut" }
+    fail Refused { message: "an appointment needs a service or --cut" }
   }
 
   for service in booked.services { @check_treatment(service.treatment) }
   edit client = @clients[@client_index(name)]
   if client.appointments.any(other => other.starts() == booked.starts()) {
-    fail refusals.Refused { message: "{client.name} is already booked then; cancel that first" }
+    fail Refused { message: "{client.name} is already booked then; cancel that first" }
   }
 
   client.appointments.push(booked)
   client.appointments.sort_by(each => each.starts())
+  booked
 }
 
 pub fn Salon.cancel(edit self, name: Str, date: time.Date, start: StartTime) -> Appointment {
@@ -441,6 +466,6 @@ pub fn Salon.cancel(edit self, name: Str, date: time.Date, start: StartTime) -> 
 
   edit client = @clients[@client_index(name)]
   at = client.appointments.find_where(booked => booked.date == date and booked.time == start)
-    else fail refusals.Refused { message: "{client.name} isn't booked then" }
+    else fail Refused { message: "{client.name} isn't booked then" }
   client.appointments.remove(at)
 }

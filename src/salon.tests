@@ -1,8 +1,8 @@
 import ./helpers { clock, day, did, everywhere, later, lengths_on, stocked }
+import ./refusals { Refused }
 import ./services { Length, Section, Service }
 import ./sheet
 import ./strand { Mark }
-import ./refusals
 
 // A salon with these clients, even if `add_client` would refuse them.
 pub fn with_saved_clients(take clients: List<Client>) -> Salon { Salon { clients } }
@@ -18,13 +18,13 @@ test "the rules agree with a plain model" (changes: List<RuleChange>) {
   for change in changes {
     match change {
       :set(planned, over, extra_minutes) => {
-        kept.set_rule(Rule { planned: planned.name, over: over.name, extra_minutes })
+        _ = kept.set_rule(Rule { planned: planned.name, over: over.name, extra_minutes })
         model[(planned.name, over.name)] = extra_minutes
       }
       :drop(planned, over) => if model.swap_remove((planned.name, over.name)) is some(minutes) {
         expect kept.drop_rule(planned.name, over.name).extra_minutes == minutes
       } else {
-        expect kept.drop_rule(planned.name, over.name) fails refusals.Refused { .. }
+        expect kept.drop_rule(planned.name, over.name) fails Refused { .. }
       }
     }
 
@@ -116,7 +116,7 @@ test "a visit is refused just when it would come before another's first --grown-
       } else {
         changed.correct("Ann", number, each.visit(), today)
       }
-    } catch refusals.Refused(refused) {
+    } catch Refused(refused) {
       refusal = refused.message
     }
 
@@ -197,7 +197,7 @@ test "an entry that adds up is refused just when hair would grow back on the day
       } else {
         _ = changed.record("Ann", each.visit(), today)
       }
-    } catch refusals.Refused(refused) {
+    } catch Refused(refused) {
       refusal = refused.message
     }
 
@@ -259,14 +259,14 @@ fn Salon.follow(edit self, step: Step, today: time.Date) {
   match step {
     :add(product) => @add_treatment(product.name)
     :drop(product) => _ = @drop_treatment(product.name, today)
-    :rule(planned, over) => @set_rule(Rule { planned: planned.name, over: over.name })
+    :rule(planned, over) => _ = @set_rule(Rule { planned: planned.name, over: over.name })
     :visit(product) =>
       _ = @record("Ann", Visit { date: today, cut, services: did(product.name) }, today)
     :book(product, days_ahead) => {
       minutes = @client("Ann").appointments.size
       start = clock(minutes / 60, minutes % 60)
       date = later(today, days_ahead)
-      @book("Ann", Appointment { date, time: start, services: did(product.name) }, today)
+      _ = @book("Ann", Appointment { date, time: start, services: did(product.name) }, today)
     }
     :next_day => {}
   }
@@ -290,7 +290,7 @@ test "the list agrees with a plain model, and a drop loses no warning that's sti
     if model.follow(step, today) {
       kept.follow(step, today)
     } else {
-      expect kept.follow(step, today) fails refusals.Refused { .. }
+      expect kept.follow(step, today) fails Refused { .. }
     }
 
     kept = json.decode_saved<Salon>(json.encode(kept))

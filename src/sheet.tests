@@ -126,7 +126,7 @@ test "the day's sheet has just the warnings and times that a plain model gives" 
     // The last client to be added comes in first.
     start = clock(15 - at)
     planned = guest.wants.map(patch => patch.service())
-    kept.book(
+    _ = kept.book(
       name,
       Appointment { date: today, time: start, cut: everywhere(12), services: planned },
       today,
@@ -181,7 +181,7 @@ test "as a day's bookings are done and recorded, just those still to come are in
   var to_come = List<Text>()
   for at, slot in slots {
     booked = slot.booked_for(10 + at)
-    kept.book("Ann", booked, today)
+    _ = kept.book("Ann", booked, today)
     if at < finished {
       _ = kept.record(
         "Ann",
@@ -254,7 +254,7 @@ test "the sheet says CHECK for each doubt and no other, and No warnings only wit
   month_growth: MonthGrowth,
 ) {
   var kept = stocked(treatments + ["perm"]), expected = List<Text>()
-  if has_rules { kept.set_rule(Rule { planned: "perm", over: "bleach" }) }
+  if has_rules { _ = kept.set_rule(Rule { planned: "perm", over: "bleach" }) }
   _ = kept.record("Ann", Visit { date: days_ago(4100), cut: everywhere(100) }, today)
   grown_to = everywhere(100 + month_growth.mm)
   _ = kept.record("Ann", Visit { date: days_ago(4070), grown_to }, today)
@@ -266,7 +266,7 @@ test "the sheet says CHECK for each doubt and no other, and No warnings only wit
     roots = Patch { treatment: :henna, one_end: 0, other_end: 0, section: none }
     slot = Slot { wants: if other.is_just_a_cut { [] } else { [roots] }, has_cut: false }
     earlier = Appointment { ..slot.booked_for(10), date: days_ago(other.days_ago) }
-    kept.book("Ann", earlier, earlier.date)
+    _ = kept.book("Ann", earlier, earlier.date)
     if other.days_ago < 0 { continue }
     match other.fate {
       :unrecorded => expected.push("Booked for {earlier.date} 10:00")
@@ -285,7 +285,7 @@ test "the sheet says CHECK for each doubt and no other, and No warnings only wit
     cut: everywhere(cut else 11),
   }
 
-  kept.book("Ann", booked, today)
+  _ = kept.book("Ann", booked, today)
   for patch in wants {
     if patch.first() >= min(length_today(patch.section else :crown), cut else 11) {
       expected.push("No hair is expected where {patch.service()} would go")
@@ -343,7 +343,7 @@ test "the sheet has just the MAYBEs that a plain model gives, and the margin cha
     Visit { date: days_ago(5 * half_grown), cut: everywhere(12), services: done },
     today,
   )
-  kept.book("Ann", Slot { wants: guest.wants, has_cut: true }.booked_for(10), today)
+  _ = kept.book("Ann", Slot { wants: guest.wants, has_cut: true }.booked_for(10), today)
   without = for_day(kept, today)
   kept.set_margin(margin)
   text = for_day(kept, today)

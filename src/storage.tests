@@ -1,8 +1,8 @@
 import ./appointments { Appointment }
 import ./head { Visit }
 import ./helpers { clock, did, everywhere, today }
+import ./refusals { Refused }
 import ./sheet
-import ./refusals
 
 // A file as it might be left by hand. A service is read in lower case, but a rule is not.
 table Name | typed: Str | meant: Str {
@@ -89,12 +89,12 @@ test "however a rule and the list are spelled, work against the rule is refused 
       Visit { date: today, cut: everywhere(300), services: did(over.typed) },
       today,
     )
-    kept.book(
+    _ = kept.book(
       "Ann",
       Appointment { date: today, time: clock(12), services: did(planned.typed) },
       today,
     )
-  } catch refusals.Refused(_) {
+  } catch Refused(_) {
     return
   }
 
