@@ -29,24 +29,24 @@ pub type Impossible =
   | cut_adds_length(Section)
   | no_hair_there(Service)
 
+// What a visit may have beyond the rules in this file, in the order of Section.all. The default is
+// nothing, and only allowances.stet gives any.
+pub data Leeway {
+  longest_cuts: [Size; 6] = [0; 6],  // a cut up to this isn't refused as too much growth
+  lengths: [Size; 6] = [0; 6],       // a service also lands if it would on hair of this length
+}
+
 // The tresses are in the order of Section.all.
 pub type Head {
-  tresses: List<Tress>,
+  pub readonly tresses: List<Tress>,
   pub readonly rate: Growth,
-
-  // What earlier versions learned, which counted long cuts. It says what they could have saved, and
-  // never moves a band.
-  former_rate: Growth,
   pub readonly last_visit: time.Date,
-  pub readonly is_lenient: Bool,
   pub readonly visits: ProofOnly<List<Visit>>,
 }
   claim @tresses.size == Section.all.size
 
   // Each section has a stop for each visit, and no other.
-  claim every section: Section {
-    records(@tresses[Int(section)].stops, @visits, section, @is_lenient)
-  }
+  claim every section: Section { records(@tresses[Int(section)].stops, @visits, section) }
 
   claim every tress in @tresses { is_up_to_date(tress, @rate, @last_visit) }
 
@@ -65,9 +65,10 @@ pub fn Head.strand(self, section: Section) -> Strand {
   @tresses[Int(section)].strand(section, @rate.capped_pace())
 }
 
-pub fn Head.at_first_visit(visit: Visit, is_lenient: Bool = false) -> Head {
+pub fn Head.at_first_visit(visit: Visit) -> Head {
+  claim if succeeds { identical(result.visits, [visit]) }
   claim if succeeds {
-    identical(result.visits, [visit]) and result.is_lenient == is_lenient
+    every tress in result.tresses { tress.stops[0].leeway_length == 0 }
   }
 
   tresses = Section.all.map(section => {
@@ -77,26 +78,14 @@ pub fn Head.at_first_visit(visit: Visit, is_lenient: Bool = false) -> Head {
     Tress { recorded: length, recorded_on: visit.date }
   })
 
-  Head {
-    tresses,
-    rate: Growth.unknown(),
-    former_rate: Growth.unknown(),
-    last_visit: visit.date,
-    is_lenient,
-    visits: proof_only([]),
-  }.after(visit)
-}
-
-// Earlier versions never took back growth that they had assumed, so they saved visits that only fit
-// on that longer hair. A lenient head lets a cut or a service reach that far.
-fn Head.allowance(self, section: Section) -> Size {
-  if not @is_lenient { return 0 }
-  @tresses[Int(section)].stops.last()?.former_length else 0
+  Head { tresses, rate: Growth.unknown(), last_visit: visit.date, visits: proof_only([]) }.after(
+    visit
+  )
 }
 
 // Whether the lengths that a visit gives for a section can be right. Hair doesn't shrink uncut, and
-// grows by at most 1 mm a day plus 50 mm. Only a lenient head lets a cut alone be longer than that.
-spec fn Head.is_possible(self, section: Section, visit: Visit) -> Bool {
+// grows by at most 1 mm a day plus 50 mm.
+spec fn Head.is_possible(self, section: Section, visit: Visit, leeway: Leeway) -> Bool {
   tress = @tresses[Int(section)]
   most = tress.recorded + 50 + @days_since_recorded(section, visit.date)
   if visit.grown_to.get(section) is some(length) {
@@ -104,32 +93,15 @@ spec fn Head.is_possible(self, section: Section, visit: Visit) -> Bool {
   }
 
   cut = visit.cut.get(section) else return true
-  cut <= most
-    or (@is_lenient and cut <= @formerly_expected_on(section, visit.date))
-    or (@is_lenient and tress.stops.last() is some(last) and cut <= last.former_length)
+  cut <= most or cut <= leeway.longest_cuts[Int(section)]
 }
 
-spec fn Head.days_since_recorded(self, section: Section, date: time.Date) -> Int {
+pub spec fn Head.days_since_recorded(self, section: Section, date: time.Date) -> Int {
   time.epoch_day(date) - time.epoch_day(@tresses[Int(section)].recorded_on)
 }
 
-// The length that earlier versions judged a visit by: the last that was recorded, and growth at the
-// rate that they learned, however fast that is.
-spec fn Head.formerly_expected_on(self, section: Section, date: time.Date) -> Int {
-  @tresses[Int(section)].recorded
-    + @former_rate.pace().growth_in(@days_since_recorded(section, date))
-}
-
-// Whether a section's cut shows more growth than they expected, and no more than is possible.
-spec fn Head.is_formerly_long_cut(self, section: Section, visit: Visit) -> Bool {
-  most = @tresses[Int(section)].recorded + 50 + @days_since_recorded(section, visit.date)
-  not visit.grown_to.has(section)
-    and visit.cut.get(section) is some(cut)
-    and @formerly_expected_on(section, visit.date) < cut <= most
-}
-
 // Whether there's a spurt for each of these sections, from its last recorded length to this visit.
-spec fn Head.are_spurts_of(self, spurts: [Spurt], sections: [Section], visit: Visit) -> Bool {
+pub spec fn Head.are_spurts_of(self, spurts: [Spurt], sections: [Section], visit: Visit) -> Bool {
   spurts.size == sections.size and every at, section in sections {
     length = visit.grown_to.get(section) else visit.cut.get(section) else 0
     spurts[at].mm == length - @tresses[Int(section)].recorded
@@ -139,8 +111,8 @@ spec fn Head.are_spurts_of(self, spurts: [Spurt], sections: [Section], visit: Vi
 
 // The growth to learn from. It refuses a length that can't be right, since that would move the
 // bands to the wrong place.
-fn Head.spurts(self, visit: Visit) -> List<Spurt> {
-  claim succeeds == every section: Section { @is_possible(section, visit) }
+pub fn Head.spurts(self, visit: Visit, leeway: Leeway) -> List<Spurt> {
+  claim succeeds == every section: Section { @is_possible(section, visit, leeway) }
   claim if succeeds {
     @are_spurts_of(result, Section.all.filter(section => visit.grown_to.has(section)), visit)
   }
@@ -148,7 +120,7 @@ fn Head.spurts(self, visit: Visit) -> List<Spurt> {
   var measured = List<Spurt>()
   for done, section in Section.all {
     invariant every each: Section {
-      if Int(each) < done { @is_possible(each, visit) }
+      if Int(each) < done { @is_possible(each, visit, leeway) }
     }
 
     invariant @are_spurts_of(
@@ -166,46 +138,12 @@ fn Head.spurts(self, visit: Visit) -> List<Spurt> {
       if length > longest { fail Impossible.grew_too_fast(section, was.recorded) }
       if cut > length { fail Impossible.cut_adds_length(section) }
       measured.push(Spurt { mm, days })
-    } else if cut > longest and not @excuses_cut(section, visit.date, cut) {
+    } else if cut > longest and cut > leeway.longest_cuts[Int(section)] {
       fail Impossible.grew_too_fast(section, was.recorded)
     }
   }
 
   measured
-}
-
-// Earlier versions also saved any cut that their rate predicted, even if that's more growth than is
-// possible.
-fn Head.excuses_cut(self, section: Section, date: time.Date, cut: Length) -> Bool {
-  expected = @tresses[Int(section)].expected_length(@former_rate.pace(), date)
-  @is_lenient and cut <= max(expected, @allowance(section))
-}
-
-// The growth that earlier versions learned from cuts, if most of the head had a long one.
-fn Head.former_spurts(self, visit: Visit) -> List<Spurt> {
-  spec long = Section.all.filter(section => @is_formerly_long_cut(section, visit))
-  claim @are_spurts_of(result, if long.size >= 4 { long } else { [] }, visit)
-
-  var implied = List<Spurt>()
-  for done, section in Section.all {
-    invariant @are_spurts_of(
-      implied,
-      Section.all[..done].filter(each => @is_formerly_long_cut(each, visit)),
-      visit,
-    )
-
-    if visit.grown_to.has(section) { continue }
-    cut = visit.cut.get(section) else continue
-    was = @tresses[Int(section)]
-    days = was.days_until(visit.date)
-    if was.expected_length(@former_rate.pace(), visit.date)
-        < cut
-        <= was.recorded + growth.most_possible(days) {
-      implied.push(Spurt { mm: cut - was.recorded, days })
-    }
-  }
-
-  if implied.size > Section.all.size / 2 { implied } else { [] }
 }
 
 // Whether `now` has all that `was` had, moved outward by `moved`, except what lay past a cut.
@@ -226,13 +164,13 @@ pub spec fn Head.can_start_from(self, visit: Visit) -> Bool {
   }
 }
 
-// What's known of a section at a visit. The rates count what that visit taught.
-fn Head.stop(self, section: Section, visit: Visit, rate: Growth, former_rate: Growth) -> Stop {
+// What's known of a section at a visit. The rate counts what that visit taught.
+fn Head.stop(self, section: Section, visit: Visit, rate: Growth, leeway: Leeway) -> Stop {
   proved require visit.date >= @last_visit and @can_start_from(visit)
   claim is_stop_of(result, visit, section)
-  claim result.pace == rate.pace() and result.former_pace == former_rate.pace()
+  claim result.pace == rate.pace() and result.leeway_length == leeway.lengths[Int(section)]
   claim if @tresses[Int(section)].stops.last() is some(before) {
-    follows(result, before, @is_lenient)
+    follows(result, before)
   } else {
     is_first(result)
   }
@@ -240,56 +178,43 @@ fn Head.stop(self, section: Section, visit: Visit, rate: Growth, former_rate: Gr
   was = @tresses[Int(section)]
   grown_to = visit.grown_to.get(section)
   cut = visit.cut.get(section)
-  uncut: Size = grown_to else was.expected_length(rate.pace(), visit.date)
-  formerly_uncut: Size = grown_to else was.expected_length(former_rate.pace(), visit.date)
+  days = was.days_until(visit.date)
   Stop {
     date: visit.date,
     from: was.recorded,
-    days: was.days_until(visit.date),
+    days,
     grown_to,
     cut,
     is_long_cut: grown_to is none
       and cut is some(length)
-      and length > was.expected_length(@rate.pace(), visit.date),
+      and length > was.recorded + @rate.over(days),
     services: visit.services,
     pace: rate.pace(),
-    assumed_length: cut else uncut,
-    former_pace: former_rate.pace(),
-    former_length: cut else max(formerly_uncut, @allowance(section)),
+    assumed_length: cut else grown_to else (was.recorded + rate.over(days)),
+    leeway_length: leeway.lengths[Int(section)],
   }
 }
 
 // The rate is learned, and the visit is refused, by what's known at that visit alone.
-pub fn Head.after(take self, visit: Visit) -> Head {
+pub fn Head.after(take self, visit: Visit, leeway: Leeway = Leeway {}) -> Head {
   require visit.date >= @last_visit
   proved require @can_start_from(visit)
 
+  claim if succeeds { identical(result.visits, (old self).visits + [visit]) }
   claim if succeeds {
-    identical(result.visits, (old self).visits + [visit])
-      and result.is_lenient == (old self).is_lenient
-  }
-
-  claim if succeeds {
-    (old self).spurts(visit) returns spurts and result.rate.has_learned((old self).rate, spurts)
-  }
-
-  claim if succeeds and (old self).former_spurts(visit) returns implied {
-    (old self).spurts(visit) returns spurts
-      and result.former_rate.has_learned((old self).former_rate, spurts + implied)
+    (old self).spurts(visit, leeway) returns spurts
+      and result.rate.has_learned((old self).rate, spurts)
   }
 
   // However long its cuts are, a visit that measures nothing teaches nothing.
   claim if succeeds and visit.grown_to.is_empty() { result.rate == (old self).rate }
 
-  // A visit with possible lengths is refused just when one of its services lands on no hair, even
-  // as earlier versions knew it.
-  claim if (old self).spurts(visit) returns spurts
-      and (old self).former_spurts(visit) returns implied {
+  // A visit with possible lengths is refused just when one of its services lands on no hair.
+  claim if (old self).spurts(visit, leeway) returns spurts {
     rate = (old self).rate.learning(spurts)
-    former_rate = (old self).former_rate.learning(spurts + implied)
     succeeds == every service in visit.services {
       any section: Section {
-        (old self).stop(section, visit, rate, former_rate).seemed_to_land(service, section)
+        (old self).stop(section, visit, rate, leeway).seemed_to_land(service, section)
       }
     }
   }
@@ -302,6 +227,7 @@ pub fn Head.after(take self, visit: Visit) -> Head {
       now.size == was.size + 1
         and now[..was.size] == was
         and is_stop_of(now[was.size], visit, section)
+        and now[was.size].leeway_length == leeway.lengths[Int(section)]
     }
   }
 
@@ -314,10 +240,9 @@ pub fn Head.after(take self, visit: Visit) -> Head {
     }
   }
 
-  measured = @spurts(visit)
+  measured = @spurts(visit, leeway)
   rate = @rate.learning(measured)
-  former_rate = @former_rate.learning(measured + @former_spurts(visit))
-  stops = Section.all.map(section => @stop(section, visit, rate, former_rate))
+  stops = Section.all.map(section => @stop(section, visit, rate, leeway))
   for service in visit.services {
     if not Section.all.any(section => stops[Int(section)].has_room_for(service, section)) {
       fail Impossible.no_hair_there(service)
@@ -335,22 +260,7 @@ pub fn Head.after(take self, visit: Visit) -> Head {
     tresses[at].add(stop)
   }
 
-  Head {
-    tresses,
-    rate,
-    former_rate,
-    last_visit: visit.date,
-    is_lenient: @is_lenient,
-    visits: proof_only(visits),
-  }
-}
-
-// Whether a service lands on any of the hair as it was known at a visit, whatever earlier versions
-// took its length to be.
-pub fn Head.had_hair_for(self, service: Service, at: Size) -> Bool {
-  Section.all.any(section => {
-    service.span(section, @tresses[Int(section)].stops[at].assumed_length) is not none
-  })
+  Head { tresses, rate, last_visit: visit.date, visits: proof_only(visits) }
 }
 
 // A section's length on a day after its visits: the last that was recorded, and growth since then.

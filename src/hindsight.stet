@@ -17,11 +17,11 @@ pub spec fn days_since_length(stop: Stop, date: time.Date) -> Int {
 }
 
 // Whether these are the stops that some visits, in order, make at a section.
-pub spec fn records(stops: [Stop], visits: [Visit], section: Section, is_lenient: Bool) -> Bool {
+pub spec fn records(stops: [Stop], visits: [Visit], section: Section) -> Bool {
   stops.size == visits.size
     and (every at, stop in stops { is_stop_of(stop, visits[at], section) })
     and (if stops.size > 0 { is_first(stops[0]) })
-    and every at in 1..stops.size { follows(stops[at], stops[at - 1], is_lenient) }
+    and every at in 1..stops.size { follows(stops[at], stops[at - 1]) }
 }
 
 pub spec fn is_stop_of(stop: Stop, visit: Visit, section: Section) -> Bool {
@@ -36,22 +36,19 @@ pub spec fn is_first(stop: Stop) -> Bool {
   not stop.is_long_cut
     and (stop.grown_to else stop.cut) == stop.from
     and stop.days == 0
-    and stop.assumed_length == stop.former_length == last_length(stop)
+    and stop.assumed_length == last_length(stop)
 }
 
 // A later one counts from the last recorded length. With no --grown-to, its cut is a long one if
 // it leaves more hair than was expected before it.
-pub spec fn follows(stop: Stop, before: Stop, is_lenient: Bool) -> Bool {
+pub spec fn follows(stop: Stop, before: Stop) -> Bool {
   expected = stop.from + before.pace.growth_in(stop.days)
   uncut = stop.grown_to else (stop.from + stop.pace.growth_in(stop.days))
-  formerly_uncut = stop.grown_to else (stop.from + stop.former_pace.growth_in(stop.days))
-  allowance = if is_lenient { before.former_length } else { 0 }
   before.date <= stop.date
     and stop.from == last_length(before)
     and stop.days == days_since_length(before, stop.date)
     and stop.is_long_cut == (stop.grown_to is none and stop.cut is some(cut) and cut > expected)
     and stop.assumed_length == (stop.cut else uncut)
-    and stop.former_length == (stop.cut else max(formerly_uncut, allowance))
 }
 
 // How far the hair had grown, that many days after its last recorded length. That's settled by the

@@ -1,10 +1,13 @@
 // A client's visits. Only these are saved, and the bands are worked out from them when needed.
-part history_checks
+part history_checks, allowances
 
+import arrays
 import time
-import ./head { Head, Impossible, Visit }
+import ./growth { Growth, Pace, Spurt }
+import ./head { Head, Impossible, Leeway, Visit }
 import ./refusals { Refused }
 import ./services { Length, Section, Service }
+import ./tress { Stop }
 
 // A visit as it now stands, or none if it was struck out, and the mistakes that were entered for
 // it.
@@ -100,38 +103,6 @@ pub spec fn is_made_from(made: Head?, listed: [NumberedVisit], until: time.Date?
   }
 }
 
-// With no date, it goes through all of the visits.
-fn History.replay(self, until: time.Date?, is_lenient: Bool) -> Head? {
-  claim if succeeds and @by_date() returns listed { is_made_from(result, listed, until) }
-  claim if succeeds and result is some(hair) { hair.is_lenient == is_lenient }
-
-  listed = @by_date()
-  var latest: Head? = none
-  for done, numbered in listed {
-    invariant (latest is none) == (done == 0)
-    invariant if latest is some(hair) {
-      identical(hair.visits, listed[..done].map(each => each.visit))
-        and hair.is_lenient == is_lenient
-    }
-
-    invariant if until is some(date) {
-      every each in listed[..done] { each.visit.date <= date }
-    }
-
-    visit = numbered.visit
-    if until is some(date) and visit.date > date { break }
-    latest = (if latest.take() is some(was) {
-      was.after(visit)
-    } else {
-      Head.at_first_visit(visit, is_lenient)
-    }) catch reason {
-      fail Inconsistent { date: visit.date, reason }
-    }
-  }
-
-  latest
-}
-
 // The head after every visit up to and including that date, or none if there was no visit by then.
 pub fn History.head_by(self, date: time.Date) -> Head? {
   claim if succeeds and @by_date() returns listed { is_made_from(result, listed, date) }
@@ -145,62 +116,11 @@ pub fn History.head_by(self, date: time.Date) -> Head? {
     }
   }
 
-  // The allowance is only for visits that don't fit without it.
-  claim if @replay(date, is_lenient: false) returns _ {
-    succeeds and if result is some(hair) { not hair.is_lenient }
-  }
-
-  @replay(date, is_lenient: false) catch _ { @replay(date, is_lenient: true) }
+  @head_with_allowances(date)
 }
 
 // The head after all of the visits.
 pub fn History.latest_head(self) -> Head? { @head_by(try @by_date().last()?.visit.date) }
-
-// Fails if a visit doesn't fit those before it.
-pub fn History.check(self, is_lenient: Bool = false) { _ = @replay(none, is_lenient) }
-
-// Whether it has a visit that would be refused today, as one that an earlier version saved may.
-// That mustn't keep other visits from being recorded.
-pub fn History.needs_leniency(self) -> Bool {
-  claim result == not (@replay(none, is_lenient: false) returns _)
-
-  @check() catch _ { return true }
-  false
-}
-
-// A service that lands on no hair, and only fits by the rate that earlier versions learned from
-// cuts.
-pub data Miss { number: Int, date: time.Date, service: Service }
-
-// Fails if the history needs leniency.
-pub fn History.misses(self) -> List<Miss> {
-  hair = @replay(none, is_lenient: false) else return []
-  var found = List<Miss>()
-  for at, each in @by_date() {
-    for service in each.visit.services {
-      if not hair.had_hair_for(service, at) {
-        found.push(Miss { number: each.number, date: each.visit.date, service })
-      }
-    }
-  }
-
-  found
-}
-
-pub spec fn History.has_no_new_miss(self, was: History) -> Bool {
-  if was.misses() returns known {
-    @misses() returns found and every miss in found { known.has(miss) }
-  }
-}
-
-// Fails if a change makes a visit impossible. What earlier versions saved is let be.
-fn check_fit(changed: History, saved: History) {
-  if saved.needs_leniency() { return changed.check(is_lenient: true) }
-  known = saved.misses()
-  if changed.misses().first_where(miss => not known.has(miss)) is some(miss) {
-    fail Inconsistent { date: miss.date, reason: :no_hair_there(miss.service) }
-  }
-}
 
 pub Inconsistent is Shown {
   fn text(self) -> Text {

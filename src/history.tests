@@ -87,11 +87,14 @@ fn first_visit() -> Visit {
   }
 }
 
+// Fails if a visit doesn't fit those before it.
+pub fn check_adds_up(past: History) { _ = past.replay(none, is_lenient: false) }
+
 // Returns none if the visit is refused.
 fn History.recording(self, visit: Visit, is_lenient: Bool = false) -> History? {
   var changed = copy self
   _ = changed.add(visit)
-  changed.check(is_lenient) catch _ { return none }
+  _ = changed.replay(none, is_lenient) catch _ { return none }
   changed
 }
 
@@ -119,9 +122,9 @@ test "on the day of a length, the bands end at the last one that was given" (tri
   }
 }
 
-// It begins with hair that's 70 mm shorter than was assumed, so that later visits can use the
-// allowance.
-test "a history that needs the allowance opens on every day, at the lengths given" (trips: Trips) {
+// It begins with hair that's 70 mm shorter than was assumed, so that later visits can use
+// leniency.
+test "a history that needs leniency opens on every day, at the lengths given" (trips: Trips) {
   slow_start = [
     Trip { gap: :half_year, tape: :unused, place: :whole_head, aim: :all },
     Trip { gap: :same_day, tape: :grown(2), place: :whole_head, aim: none },
@@ -129,7 +132,7 @@ test "a history that needs the allowance opens on every day, at the lengths give
   ]
 
   past = drawn(slow_start + trips, is_lenient: true)
-  expect past.needs_leniency()
+  expect past.replay(none, is_lenient: false) fails Inconsistent { .. }
   for visit in past.visits() {
     so_far = past.visits().filter(other => other.date <= visit.date)
     for section in Section.all {
@@ -194,8 +197,8 @@ fn grown_in(days: Int, rate: (Int, Int)) -> Int {
 
 fn at_most_a_mm_a_day(rate: (Int, Int)) -> (Int, Int) { (min(rate.0, rate.1), rate.1) }
 
-// The growth that a visit teaches. Earlier versions also learned from cuts that were longer than
-// `former_rate` gave.
+// The growth that a visit teaches. The former rate also learns from cuts that are longer than it
+// gave.
 fn model_measurement(earlier: [Visit], visit: Visit, former_rate: (Int, Int)?) -> (Int, Int)? {
   var measured = List<(Int, Int)>(), long_cuts = List<(Int, Int)>()
   for section in Section.all {
@@ -263,8 +266,7 @@ fn model_lengths(visits: [Visit], at: Int, section: Section, rates: [(Int, Int)]
   (if all_days == 0 { from } else { from + grown_in(days, (to - from, all_days)) }, thought)
 }
 
-// Whether a service landed on a section as it was known at its visit, or as an earlier version
-// knew it.
+// Whether a service landed on a section as it was known at its visit, or by the former rate.
 fn was_thought_to_land(service: Service, visits: [Visit], at: Int, section: Section) -> Bool {
   [false, true].any(is_former => {
     (_, thought) = model_lengths(visits, at, section, rates_known(visits, is_former))
@@ -314,7 +316,7 @@ test "the rate is the one that a plain model learns" (trips: Trips) {
   expect rates_known(past.visits()).last() == (Int(pace.mm), Int(pace.days))
 }
 
-// These teach an earlier version a fast rate, and then make the crown the longest section.
+// These teach a fast former rate, and then make the crown the longest section.
 const generous_start: List<Trip> = [
   Trip { gap: :month, tape: :cut(40), place: :whole_head, aim: none },
   Trip { gap: :same_day, tape: :cut(30), place: :crown, aim: none },

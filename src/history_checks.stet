@@ -4,8 +4,7 @@ part of history
 // Whether a history keeps them, after the visit with this number was added, corrected or struck
 // out.
 pub spec fn History.is_sound_change(self, was: History, number: Int) -> Bool {
-  (was.needs_leniency() or not @needs_leniency())
-    and @has_no_new_miss(was)
+  @needs_no_new_allowance(was)
     and @keeps_first_measurement(was, number)
     and if @visit(number) is not none { @has_no_new_regrowth(was) }
 }
@@ -30,7 +29,7 @@ pub fn History.check_change(self, saved: History, number: Int) {
     refuse_new_regrowth(self, saved)
   }
 
-  check_fit(self, saved)
+  @check_fit(saved)
 }
 
 // --- A first visit's --grown-to stays a first length ---

@@ -190,7 +190,7 @@ test "an entry that adds up is refused just when hair would grow back on the day
       _ = wanted.add(each.visit())
     }
 
-    wanted.check() catch _ { continue }
+    history.check_adds_up(wanted) catch _ { continue }
     {
       if number is some(mistaken) {
         changed.correct("Ann", mistaken, each.visit(), today)

@@ -20,22 +20,19 @@ pub data Stop {
   services: List<Service>,
   pace: Pace,            // counting what the visit taught
   assumed_length: Size,  // that the services were thought to go on
-
-  // The same two, as earlier versions worked them out. They're only for keeping what those saved.
-  former_pace: Pace,
-  former_length: Size,
+  leeway_length: Size,   // another that counts as well, from the visit's Leeway
 }
 
-// Whether a service landed as the hair was known at this visit, or as an earlier version knew it.
+// Whether a service landed as the hair was known at this visit, or by its leeway.
 pub spec fn Stop.seemed_to_land(self, service: Service, section: Section) -> Bool {
-  service.lands(section, @assumed_length) or service.lands(section, @former_length)
+  service.lands(section, @assumed_length) or service.lands(section, @leeway_length)
 }
 
 pub fn Stop.has_room_for(self, service: Service, section: Section) -> Bool {
   claim result == @seemed_to_land(service, section)
 
   service.span(section, @assumed_length) is not none
-    or service.span(section, @former_length) is not none
+    or service.span(section, @leeway_length) is not none
 }
 
 // The length on arrival, if the visit shows it. A long cut does, though it isn't a measurement.
