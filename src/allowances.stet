@@ -95,29 +95,37 @@ fn History.misses(self) -> List<Miss> {
 // Whether the visits fail to add up without it. A Miss alone doesn't count.
 spec fn History.needs_leniency(self) -> Bool { not (@replay(none, is_lenient: false) returns _) }
 
-// The length that a lenient history's section was taken to have at its last visit.
-fn Replay.once_assumed(self, section: Section) -> Size {
+// The length that a section was taken to have at its last visit.
+spec fn Replay.once_assumed(self, section: Section) -> Int {
   stops = @hair.tresses[Int(section)].stops
-  if @is_lenient { stops[stops.size - 1].leeway_length } else { 0 }
+  stops[stops.size - 1].leeway_length
 }
 
-// The longest that each section's cut may be, even if that's more growth than is possible.
+fn last_leeway(tress: Tress) -> Size { tress.stops[tress.stops.size - 1].leeway_length }
+
+// The longest that a section's cut may be, even if that's more growth than is possible.
+spec fn Replay.longest_cut(self, section: Section, date: time.Date) -> Int {
+  if @is_lenient {
+    max(@formerly_expected_on(section, date), @once_assumed(section))
+  } else {
+    0
+  }
+}
+
 fn Replay.longest_cuts(self, date: time.Date) -> [Size; 6] {
-  claim every section: Section {
-    stops = @hair.tresses[Int(section)].stops
-    result[Int(section)]
-      == if @is_lenient {
-        max(@formerly_expected_on(section, date), stops[stops.size - 1].leeway_length)
-      } else {
-        0
-      }
+  claim every section: Section { result[Int(section)] == @longest_cut(section, date) }
+
+  var longest: [Size; 6] = [0; 6]
+  if not @is_lenient { return longest }
+  for at, tress in @hair.tresses {
+    invariant every section: Section {
+      if Int(section) < at { longest[Int(section)] == @longest_cut(section, date) }
+    }
+
+    longest[at] = max(tress.expected_length(@former_rate.pace(), date), last_leeway(tress))
   }
 
-  if not @is_lenient { return [0; 6] }
-  arrays.map(Section.all, section => {
-    expected = @hair.tresses[Int(section)].expected_length(@former_rate.pace(), date)
-    Size(max(expected, @once_assumed(section)))
-  })
+  longest
 }
 
 // --- Going through the visits with both ---
@@ -138,14 +146,34 @@ spec fn have_allowed_lengths(stops: [Stop], former_paces: [Pace], is_lenient: Bo
     }
 }
 
-// The lengths on which a visit's services count as landing. The rate counts what that visit taught.
+// The length on which a visit's services count as landing. The rate counts what that visit taught.
+spec fn Replay.allowed_length(self, section: Section, visit: Visit, former_rate: Growth) -> Int {
+  grown = former_rate.pace().growth_in(@hair.days_since_recorded(section, visit.date))
+  uncut = visit.grown_to.get(section) else (@hair.tresses[Int(section)].recorded + grown)
+  visit.cut.get(section) else max(uncut, if @is_lenient { @once_assumed(section) } else { 0 })
+}
+
 fn Replay.allowed_lengths(self, visit: Visit, former_rate: Growth) -> [Size; 6] {
-  arrays.map(Section.all, section => {
-    if visit.cut.get(section) is some(cut) { return Size(cut) }
-    uncut: Size = visit.grown_to.get(section)
-      else @hair.tresses[Int(section)].expected_length(former_rate.pace(), visit.date)
-    Size(max(uncut, @once_assumed(section)))
-  })
+  claim every section: Section {
+    result[Int(section)] == @allowed_length(section, visit, former_rate)
+  }
+
+  var lengths: [Size; 6] = [0; 6]
+  for at, section in Section.all {
+    invariant every each: Section {
+      if Int(each) < at {
+        lengths[Int(each)] == @allowed_length(each, visit, former_rate)
+      }
+    }
+
+    tress = @hair.tresses[at]
+    lengths[at] = visit.cut.get(section) else max(
+      visit.grown_to.get(section) else tress.expected_length(former_rate.pace(), visit.date),
+      if @is_lenient { last_leeway(tress) } else { 0 },
+    )
+  }
+
+  lengths
 }
 
 fn Replay.at_first_visit(visit: Visit, is_lenient: Bool) -> Replay {
@@ -195,12 +223,21 @@ fn Replay.after(take self, visit: Visit) -> Replay {
   former_rate = @former_rate.learning(measured + @cut_spurts(visit))
   leeway = Leeway { longest_cuts, lengths: @allowed_lengths(visit, former_rate) }
   spec former_paces = @former_paces + [former_rate.pace()]
-  Replay {
-    hair: (take @hair).after(visit, leeway),
-    former_rate,
-    is_lenient: @is_lenient,
-    former_paces: proof_only(former_paces),
+  is_lenient = @is_lenient
+  hair = (take @hair).after(visit, leeway)
+  prove every section: Section {
+    stops = hair.tresses[Int(section)].stops
+    last = stops[stops.size - 1]
+    last.from == was.hair.tresses[Int(section)].recorded
+      and last.days == was.hair.days_since_recorded(section, visit.date)
   }
+
+  prove every section: Section {
+    stops = hair.tresses[Int(section)].stops
+    has_allowed_length(stops[stops.size - 1], stops[stops.size - 2], former_rate.pace(), is_lenient)
+  }
+
+  Replay { hair, former_rate, is_lenient, former_paces: proof_only(former_paces) }
 }
 
 // With no date, it goes through all of the visits. Fails if one doesn't fit those before it.

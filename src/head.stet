@@ -168,6 +168,8 @@ pub spec fn Head.can_start_from(self, visit: Visit) -> Bool {
 fn Head.stop(self, section: Section, visit: Visit, rate: Growth, leeway: Leeway) -> Stop {
   proved require visit.date >= @last_visit and @can_start_from(visit)
   claim is_stop_of(result, visit, section)
+  claim result.from == @tresses[Int(section)].recorded
+  claim result.days == @days_since_recorded(section, visit.date)
   claim result.pace == rate.pace() and result.leeway_length == leeway.lengths[Int(section)]
   claim if @tresses[Int(section)].stops.last() is some(before) {
     follows(result, before)
@@ -227,6 +229,8 @@ pub fn Head.after(take self, visit: Visit, leeway: Leeway = Leeway {}) -> Head {
       now.size == was.size + 1
         and now[..was.size] == was
         and is_stop_of(now[was.size], visit, section)
+        and now[was.size].from == (old self).tresses[Int(section)].recorded
+        and now[was.size].days == (old self).days_since_recorded(section, visit.date)
         and now[was.size].leeway_length == leeway.lengths[Int(section)]
     }
   }

@@ -1,13 +1,12 @@
 // A client's visits. Only these are saved, and the bands are worked out from them when needed.
 part history_checks, allowances
 
-import arrays
 import time
 import ./growth { Growth, Pace, Spurt }
 import ./head { Head, Impossible, Leeway, Visit }
 import ./refusals { Refused }
 import ./services { Length, Section, Service }
-import ./tress { Stop }
+import ./tress { Stop, Tress }
 
 // A visit as it now stands, or none if it was struck out, and the mistakes that were entered for
 // it.

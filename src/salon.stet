@@ -44,8 +44,12 @@ pub type Salon {
     }) and every booked in client.appointments { are_known(booked.services, @treatments, @dropped) }
   }
 
-  claim every method except [add_treatment, drop_treatment] { @treatments == old @treatments }
-  claim every method except [set_rule, drop_rule, drop_treatment] { @rules == old @rules }
+  claim every method except [add_treatment, drop_treatment, drop_named] {
+    @treatments == old @treatments
+  }
+  claim every method except [set_rule, drop_rule, drop_treatment, drop_named] {
+    @rules == old @rules
+  }
   claim every method except [set_margin] { @margin == old @margin }
 
   // Nobody loses a visit, unless it's to a correction.
@@ -142,8 +146,11 @@ spec fn Salon.goes_with(self, rule: Rule, named: Str) -> Bool {
 }
 
 pub fn Salon.drop_treatment(edit self, typed: Str, today: time.Date) -> Dropped {
+  @drop_named(@spelling_of(typed), today)
+}
+
+fn Salon.drop_named(edit self, named: Str, today: time.Date) -> Dropped {
   spec was = old self
-  spec named = was.spelling_of(typed)
 
   claim succeeds
     == ((any listed in was.treatments { was.is_listed_as(listed, named) })
@@ -171,7 +178,7 @@ pub fn Salon.drop_treatment(edit self, typed: Str, today: time.Date) -> Dropped 
   }
 
   // An edited list may have several, and any that stayed could still be booked.
-  key = unicode.name_key(@spelling_of(typed))
+  key = unicode.name_key(named)
   spellings = @treatments.filter(listed => unicode.name_key(listed) == key)
   name = spellings.first() else fail not_listed(key)
   for spelling in spellings { @check_not_booked(spelling, today) }
@@ -431,7 +438,7 @@ pub fn Salon.correct(edit self, name: Str, number: Int, typed: Visit?, today: ti
 
 // Returns the appointment as it's kept.
 pub fn Salon.book(edit self, name: Str, typed: Appointment, today: time.Date) -> Appointment {
-  claim if succeeds { result == (old self).as_booked(typed) }
+  claim if succeeds { identical(result, (old self).as_booked(typed)) }
   claim if succeeds { are_listed(result.services, @treatments) }
   claim if succeeds {
     (old self).find_client(name) is some(at)

@@ -8,7 +8,7 @@ import ./head { Head }
 import ./pages { describe_plan, group_sections, indented }
 import ./rules { Contact, Rule, Alert }
 import ./salon { Client, Salon }
-import ./wording { is_one_line, says, says_all }
+import ./wording { is_one_line, keeps, says, says_all }
 
 // An appointment's part of the sheet.
 pub data Briefing { text: Text, warnings: Int = 0, extra_minutes: Int = 0, is_fully_checked: Bool }
@@ -66,6 +66,23 @@ proof fn still_reports(text: [u8], part: [u8]) {
 
   claim every broken: [Rule], possible: [Rule] {
     if reports_maybes(part, broken, possible) { reports_maybes(text, broken, possible) }
+  }
+
+  prove every rule: Rule {
+    keeps(text, part, warning_line(rule)) and keeps(text, part, maybe_line(rule))
+  } by {
+    wording.still_says(text, part, warning_line(rule))
+    wording.still_says(text, part, maybe_line(rule))
+  }
+
+  prove every minutes: Int {
+    is_one_line(time_line(minutes))
+      and keeps(text, part, time_line(minutes))
+      and is_one_line(in_hand_line(minutes))
+      and keeps(text, part, in_hand_line(minutes))
+  } by {
+    wording.still_says(text, part, time_line(minutes))
+    wording.still_says(text, part, in_hand_line(minutes))
   }
 
   prove every broken: [Rule], possible: [Rule] {

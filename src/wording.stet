@@ -11,9 +11,21 @@ pub spec fn is_one_line(words: [u8]) -> Bool {
 
 // Whether a text says all that another does.
 pub spec fn says_all(text: [u8], part: [u8]) -> Bool {
+  opaque
+
   every words: [u8] {
     if is_one_line(words) and says(part, words) { says(text, words) }
   }
+}
+
+// The same, for just these words.
+pub spec fn keeps(text: [u8], part: [u8], words: [u8]) -> Bool {
+  if is_one_line(words) and says(part, words) { says(text, words) }
+}
+
+pub proof fn still_says(text: [u8], part: [u8], words: [u8]) {
+  require says_all(text, part)
+  claim keeps(text, part, words)
 }
 
 pub proof fn join_says_all(pieces: [[u8]], between: [u8]) {
