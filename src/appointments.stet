@@ -168,6 +168,8 @@ spec fn are_all_marks_of(marks: [Mark], applied: [Service], section: Section, le
 // The marks that some services leave on a section of this length, in the order given.
 fn marks_of(applied: [Service], section: Section, length: Size, date: time.Date) -> List<Mark> {
   claim every mark in result { mark.span.to <= length }
+
+  // The claims after this one say nothing of a mark's date.
   claim every service in applied {
     if service.span(section, length) is some(span) {
       result.has(Mark { layer: Layer { treatment: service.treatment, date }, span })
@@ -195,6 +197,7 @@ fn Appointment.plan(self, hair: Head, section: Section, margin: Margin) -> Secti
     }
   }
 
+  claim result.section == section and is_plan_of(result, self, hair)
   claim every rule: Rule { rule.is_broken_in(result) == @breaks_in(rule, hair, section) }
   claim every rule: Rule {
     rule.may_be_broken_in(result) == @touches_reach_in(rule, hair, section, margin)
@@ -231,27 +234,11 @@ pub fn Appointment.review(self, hair: Head, salon_rules: [Rule], margin: Margin)
     }
   }
 
-  // A service never goes on or next to a millimeter that it's ruled incompatible with, unless
-  // there's a warning.
-  claim every section: Section, layer: Layer, mm: Int {
-    found = result.plans[Int(section)].hair
-    every service in @services {
-      every rule in salon_rules {
-        if service.lands_near(section, found.length, mm)
-            and found.carries(layer, mm)
-            and rule.planned == service.treatment
-            and rule.over == layer.treatment {
-          any warning in result.warnings { warning.rule == rule }
-        }
-      }
-    }
+  // The plans have just the hair and the services that the warnings and the time are about.
+  claim result.plans.size == Section.all.size and every section: Section {
+    plan = result.plans[Int(section)]
+    plan.section == section and is_plan_of(plan, self, hair)
   }
-
-  // The extra time is that of the rules that are broken, each counted once.
-  claim result.extra_minutes
-    == salon_rules
-      .filter(rule => result.plans.any(plan => rule.is_broken_in(plan)))
-      .sum(rule => rule.extra_minutes)
 
   claim result.warnings.map(warning => warning.rule) == @broken_rules(hair, salon_rules)
   claim result.extra_minutes == @broken_rules(hair, salon_rules).sum(rule => rule.extra_minutes)
@@ -311,6 +298,38 @@ pub fn Appointment.review(self, hair: Head, salon_rules: [Rule], margin: Margin)
     .filter(rule => not warned.has(rule))
     .sum(rule => rule.extra_minutes)
   Review { plans, warnings, extra_minutes, maybes, minutes_in_hand }
+}
+
+// A service never goes on or next to a millimeter that it's ruled incompatible with, unless there's
+// a warning. The claim doesn't use `breaks_in`, so it would catch a mistake there.
+pub proof fn no_band_goes_unwarned(
+  booked: Appointment,
+  hair: Head,
+  salon_rules: [Rule],
+  margin: Margin,
+  rule: Rule,
+  service: Service,
+  section: Section,
+  layer: Layer,
+  mm: Int,
+) {
+  require booked.date >= hair.last_visit, salon_rules.has(rule), booked.services.has(service)
+  require rule.planned == service.treatment, rule.over == layer.treatment
+
+  claim if booked.review(hair, salon_rules, margin) returns review {
+    found = review.plans[Int(section)].hair
+    if service.lands_near(section, found.length, mm) and found.carries(layer, mm) {
+      any warning in review.warnings { warning.rule == rule }
+    }
+  }
+
+  length = booked.length_left(hair, section)
+  if 0 <= mm < length
+      and service.lands_near(section, length, mm)
+      and hair.carries_on(section, booked.date, layer, mm) {
+    prove booked.breaks_in(rule, hair, section)
+    prove booked.broken_rules(hair, salon_rules).has(rule)
+  }
 }
 
 // A service never goes on or next to hair that may have a treatment that it's ruled against, unless

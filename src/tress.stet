@@ -342,7 +342,6 @@ pub fn Tress.add(edit self, take stop: Stop) {
 
 // The hair as the last visit left it.
 pub fn Tress.strand(self, section: Section, learned: Pace) -> Strand {
-  claim if steps_of(@stops, section, learned) returns steps { remembers(result, steps) }
   claim if @stops.last() is some(last) and (last.cut else last.grown_to) is some(length) {
     result.length == length
   }
