@@ -60,7 +60,7 @@ fn refuse_before_first_measurement(saved: History, number: Int, date: time.Date)
   first = saved.by_date().first() else return
   if first.visit.grown_to.is_empty() or first.number == number { return }
   if date < first.visit.date or (date == first.visit.date and number < first.number) {
-    fail refusals.Refused {
+    fail Refused {
       message: "visit {first.number} is the earliest, and an older one would turn its --grown-to into measured growth; correct it to --cut first, with --instead-of {first.number}",
     }
   }
@@ -129,7 +129,7 @@ fn refuse_new_regrowth(changed: History, saved: History) {
   for section in Section.all {
     known = saved.regrowths(section)
     if changed.regrowths(section).first_where(each => not known.has(each)) is some(grown) {
-      fail refusals.Refused {
+      fail Refused {
         message: "{section} was already cut on {grown.date}, so it can't grow to {grown.mm} mm that day; `hair show` lists the visits, and --instead-of corrects one",
       }
     }

@@ -47,9 +47,11 @@ pub type Salon {
   claim every method except [add_treatment, drop_treatment, drop_named] {
     @treatments == old @treatments
   }
+
   claim every method except [set_rule, drop_rule, drop_treatment, drop_named] {
     @rules == old @rules
   }
+
   claim every method except [set_margin] { @margin == old @margin }
 
   // Nobody loses a visit, unless it's to a correction.
@@ -85,6 +87,11 @@ fn Salon.spelling_of(self, typed: Str) -> Text {
 }
 
 fn Salon.respelled(self, typed: [Service]) -> List<Service> {
+  // Other claims are about the respelled services, so they wouldn't notice one that was lost here.
+  claim result.size == typed.size and every at, service in result {
+    service.placement == typed[at].placement and service.sections == typed[at].sections
+  }
+
   typed.map(service => Service { ..service, treatment: @spelling_of(service.treatment) })
 }
 
@@ -149,6 +156,7 @@ pub fn Salon.drop_treatment(edit self, typed: Str, today: time.Date) -> Dropped 
   @drop_named(@spelling_of(typed), today)
 }
 
+// Takes a name that has been respelled.
 fn Salon.drop_named(edit self, named: Str, today: time.Date) -> Dropped {
   spec was = old self
 

@@ -1,4 +1,5 @@
-// Saved visits that would be refused if they were entered today.
+// Saved visits that would be refused if they were entered today. ../allowances.stet explains the
+// two allowances for them.
 import server/scenarios
 import ../main {
   edit_by_hand, hair, in_salon, refusal, save_unchecked_visit, with_old_bleach,
@@ -18,7 +19,7 @@ fn with_service_past_the_tip(scene: fn()) {
   })
 }
 
-test "a saved service that only a cut's rate made room for is on the last millimeter"
+test "a saved service that only the former rate made room for is on the last millimeter"
     with scenarios {
   with_service_past_the_tip(() => {
     expect hair("show Gia --on 2026-07-30") == """
@@ -44,7 +45,7 @@ test "a saved service that only a cut's rate made room for is on the last millim
   })
 }
 
-test "a cut's rate makes no room for a new service" with scenarios {
+test "the former rate makes no room for a new service" with scenarios {
   with_service_past_the_tip(() => {
     for entry in [
       "dye:397-470 --on 2026-07-30",
@@ -133,7 +134,7 @@ test "a saved cut still counts if the former rate predicted it" with scenarios {
   })
 }
 
-test "a correction can't use the allowance for what earlier versions saved" with scenarios {
+test "a correction can't bring leniency to a history that didn't need it" with scenarios {
   with_slow_growth(() => {
     _ = hair("visit Ann henna:1-2 --on 2026-10-06")
     expect refusal("visit Ann henna:390-408 --instead-of 5").contains("there's no hair where")
@@ -145,7 +146,7 @@ test "a correction can't use the allowance for what earlier versions saved" with
   })
 }
 
-test "the allowance ends when the visit that needed it is corrected" with scenarios {
+test "leniency ends when the visit that needed it is corrected" with scenarios {
   with_slow_growth(() => {
     save_unchecked_visit("Ann", 5, "2026-10-06", "henna:390-408")
     _ = hair("visit Ann dye:390-408 --on 2026-10-06")

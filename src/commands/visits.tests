@@ -252,7 +252,7 @@ test "the same trim can be made on another day" with scenarios {
   })
 }
 
-test "a trim that an earlier version saved twice blocks nothing, and can be struck" with scenarios {
+test "a trim that's already saved twice blocks nothing, and can be struck" with scenarios {
   with_bleached_tips(() => {
     _ = hair("visit Ann --grown-to 350 --cut 345")
     save_unchecked_visit("Ann", 3, "2027-01-09", grown_to: 350, cut: 345)
