@@ -7,14 +7,16 @@
    corrected. Dyeing over it never removes it, and recording a visit that gives no length never
    moves or removes it. The exception is a service that turns out to have gone on a bare head.
 3. Growth moves every band outward by the same distance, and the new hair is untreated.
-4. A cut from a measured length takes off just the difference, and every treatment on the rest stays.
+4. A cut from a measured length takes off just the difference, and every treatment on the rest
+   stays.
 5. Unless a length that was given shows it, hair is never taken to grow more than 1 mm a day. That
    doesn't limit a reach's slack.
 6. Only `--grown-to` teaches the growth rate. A cut's length never does, and adding an older visit
    never turns a first visit's `--grown-to` into measured growth.
-7. No new visit or correction makes hair grow back on the day that it was cut.
-8. A planned service that touches a band that the salon has ruled incompatible always gets a WARNING.
-   One that touches such a reach always gets a WARNING or a MAYBE.
+7. No new visit or correction makes hair grow back on the day that it was cut, unless a saved visit
+   already did.
+8. A planned service that touches a band that the salon has ruled incompatible always gets a
+   WARNING. One that touches such a reach always gets a WARNING or a MAYBE.
 9. The extra time to book is that of the rules that were warned about, each counted once.
 10. The sheet never says "No warnings" where a CHECK or a MAYBE is due.
 11. Every band lies within its reach, and a larger margin never shrinks a reach. The margin never
