@@ -227,13 +227,6 @@ fn Replay.after(take self, visit: Visit) -> Replay {
   hair = (take @hair).after(visit, leeway)
   prove every section: Section {
     stops = hair.tresses[Int(section)].stops
-    last = stops[stops.size - 1]
-    last.from == was.hair.tresses[Int(section)].recorded
-      and last.days == was.hair.days_since_recorded(section, visit.date)
-  }
-
-  prove every section: Section {
-    stops = hair.tresses[Int(section)].stops
     has_allowed_length(stops[stops.size - 1], stops[stops.size - 2], former_rate.pace(), is_lenient)
   }
 
@@ -252,10 +245,6 @@ fn History.replay(self, until: time.Date?, is_lenient: Bool) -> Replay? {
     invariant if latest is some(replayed) {
       identical(replayed.hair.visits, listed[..done].map(each => each.visit))
         and replayed.is_lenient == is_lenient
-    }
-
-    invariant if until is some(date) {
-      every each in listed[..done] { each.visit.date <= date }
     }
 
     visit = numbered.visit

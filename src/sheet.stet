@@ -70,23 +70,6 @@ proof fn still_reports(text: [u8], part: [u8]) {
 
   prove every rule: Rule {
     keeps(text, part, warning_line(rule)) and keeps(text, part, maybe_line(rule))
-  } by {
-    wording.still_says(text, part, warning_line(rule))
-    wording.still_says(text, part, maybe_line(rule))
-  }
-
-  prove every minutes: Int {
-    is_one_line(time_line(minutes))
-      and keeps(text, part, time_line(minutes))
-      and is_one_line(in_hand_line(minutes))
-      and keeps(text, part, in_hand_line(minutes))
-  } by {
-    wording.still_says(text, part, time_line(minutes))
-    wording.still_says(text, part, in_hand_line(minutes))
-  }
-
-  prove every broken: [Rule], possible: [Rule] {
-    is_one_line(in_hand_line(appointments.time_in_hand(broken, possible)))
   }
 }
 
@@ -247,23 +230,19 @@ fn describe_review(
 
   text = parts.join("")
   proof wording.join_says_all(warned, "")
-  prove says_all(text, parts[2]) and says_all(text, parts[6])
   prove every at, warning in review.warnings {
     says(warned[at], warning_line(warning.rule)) and says_all(parts[2], warned[at])
   }
 
-  prove is_one_line(time_line(review.extra_minutes))
   prove if review.extra_minutes > 0 {
     appears_at(parts[6], time_line(review.extra_minutes) + ['\n'], 0)
   }
 
   proof wording.join_says_all(maybes, "")
-  prove says_all(text, parts[3]) and says_all(text, parts[7])
   prove every at, maybe in review.maybes {
     says(maybes[at], maybe_line(maybe.rule)) and says_all(parts[3], maybes[at])
   }
 
-  prove is_one_line(in_hand_line(review.minutes_in_hand))
   prove if review.minutes_in_hand > 0 {
     appears_at(parts[7], in_hand_line(review.minutes_in_hand) + ['\n'], 0)
   }

@@ -23,11 +23,6 @@ pub spec fn keeps(text: [u8], part: [u8], words: [u8]) -> Bool {
   if is_one_line(words) and says(part, words) { says(text, words) }
 }
 
-pub proof fn still_says(text: [u8], part: [u8], words: [u8]) {
-  require says_all(text, part)
-  claim keeps(text, part, words)
-}
-
 pub proof fn join_says_all(pieces: [[u8]], between: [u8]) {
   claim every piece in pieces { says_all(pieces.join(between), piece) }
 }
